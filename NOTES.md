@@ -1,0 +1,16 @@
+# Notes
+
+## Open questions about the spec
+- **Whose repairs are a caller's "own"?** Taken as their company's. Every estimator at the shop and every adjuster at the insurer can work on a repair, so it isn't stranded when one of them leaves.
+- **Is money tied to hours and parts by a rate?** Taken as no. The three are stated and limited separately, so a shop can bill all of a line's money with only some of its hours.
+- **Can an adjuster raise a decision later?** Taken as no. A line is decided once, and its approval can then only fall. To ask again, the shop files another supplement.
+- **Is the original estimate invoiced here?** Taken as no. Its total is kept for reference, and gives no room to any line.
+
+## Rules that must always hold
+1. A line is never billed, after credits, for more hours, parts or money than is approved for it now, even when requests arrive together.
+2. Room left on one line never covers another.
+3. A withdrawal never leaves billed work uncovered, and a credit never gives back more than its invoice still bills on that line.
+4. Only the repair's insurer decides or withdraws, and only its shop requests, invoices or credits.
+5. Nobody sees a repair that isn't their own.
+6. What was decided, billed or reversed stays visible with its author, and is never edited or removed.
+7. A request is saved whole or not at all, and what was acknowledged survives a crash.
