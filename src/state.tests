@@ -1,0 +1,26 @@
+// These tests break each rule in `State.rules` on purpose. The routes never do, so nothing else
+// would notice if a rule were weakened or removed.
+
+fn sample() -> State {
+  var state = State {}
+  state.companies.put("dents", Company { name: "Dents", side: :shop })
+  state
+}
+
+// Returns whether the rules let this user make this edit to the sample.
+fn is_allowed(user_id: Str, make_edit: fn(edit State)) -> Bool {
+  before = sample()
+  role = if user_id == "operator" { operator_role } else { 0 }
+  var after = copy before, tx = saved_state.fake_tx(user_id, Moment.epoch(), role: role)
+  make_edit(edit after)
+  saved_state.run_rules(before, after, edit tx)
+  tx.broken_rule is none
+}
+
+test "only the operator adds a company, and none changes" {
+  insurer = Company { name: "Dents", side: :insurer }
+  expect is_allowed("operator", state => state.companies.put("new", insurer))
+  expect not is_allowed("eve", state => state.companies.put("new", insurer))
+  expect not is_allowed("operator", state => state.companies.put("dents", insurer))
+  expect not is_allowed("operator", state => state.companies.remove("dents"))
+}
