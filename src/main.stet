@@ -2,6 +2,7 @@
 // and invoices stay within what's approved. NOTES.md lists the rules that must always hold, and
 // README.md says what enforces each.
 
+import codec
 import cores
 import settings
 import system
@@ -18,7 +19,14 @@ fn add_routes(edit router: http.Router<Text>) {
 }
 
 fn sign_in(operators: config.Tokens, request: http.SignInRequest) -> auth.SignIn<Text> {
-  auth.by_proof(auth.verify_token(request.bearer(), operators), operator_role)
+  if auth.verify_token(request.bearer(), operators) is some(proof) {
+    return auth.by_proof(proof, operator_role)
+  }
+
+  auth.by_hash(request.bearer(), hash => {
+    user_id = database.state().user_with_token(codec.hex(hash)) else return :unknown
+    :found(user_id, 0)
+  })
 }
 
 fn main() {

@@ -4,7 +4,12 @@
 fn sample() -> State {
   var state = State {}
   state.companies.put("dents", Company { name: "Dents", side: :shop })
+  state.users.put("eve", user("dents", "eve"))
   state
+}
+
+fn user(company_id: Str, name: Label) -> User {
+  User { company_id, name, token_hash: "hash of {name}" }
 }
 
 // Returns whether the rules let this user make this edit to the sample.
@@ -23,4 +28,14 @@ test "only the operator adds a company, and none changes" {
   expect not is_allowed("eve", state => state.companies.put("new", insurer))
   expect not is_allowed("operator", state => state.companies.put("dents", insurer))
   expect not is_allowed("operator", state => state.companies.remove("dents"))
+}
+
+test "only the operator adds or revokes a user, and nothing else changes one" {
+  expect is_allowed("operator", state => state.users.put("new", user("dents", "new")))
+  expect is_allowed("operator", state => state.revoke_user("eve"))
+  expect not is_allowed("eve", state => state.users.put("new", user("dents", "new")))
+  expect not is_allowed("eve", state => state.revoke_user("eve"))
+  expect not is_allowed("operator", state => state.users.put("new", user("nowhere", "new")))
+  expect not is_allowed("operator", state => state.users.put("eve", user("dents", "renamed")))
+  expect not is_allowed("operator", state => state.users.remove("eve"))
 }
