@@ -14,3 +14,7 @@
 5. Nobody sees a repair that isn't their own.
 6. What was decided, billed or reversed stays visible with its author, and is never edited or removed.
 7. A request is saved whole or not at all, and what was acknowledged survives a crash.
+
+## Other rules
+- A revoked user's name stays on what they did. A lost token can't be replaced: the operator revokes that user and adds another.
+- Two repairs may have the same claim number, since one claim can cover several vehicles.

@@ -11,10 +11,12 @@ import server/config
 import server/http
 import server/saved_state
 import ./companies
+import ./repairs
 import ./state { database, operator_role }
 
 fn add_routes(edit router: http.Router<Text>) {
   companies.add_routes(edit router)
+  repairs.add_routes(edit router)
   router.health("/healthz", () => true)
 }
 

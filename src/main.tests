@@ -1,5 +1,7 @@
 // These tests run the real server on a simulated network, disk and clock.
 import json
+import server/access_test { Customer }
+import server/request_search
 import server/scenarios { TestClient, anonymous, as_user }
 
 const operator_token = "the-operators-long-test-token"
@@ -27,6 +29,28 @@ fn enroll(company_id: Str, name: Str) -> Person {
 fn found(side: Str, name: Str) -> Person {
   body = json.object().put("name", "{name} and Co").put("side", side).finish()
   enroll(operator().post("/companies", body).text_at("id"), name)
+}
+
+fn repair_body(insurer_id: Str, vehicle: Str) -> Text {
+  json.object()
+    .put("insurer_id", insurer_id)
+    .put("claim_number", "CL-1")
+    .put("vehicle", vehicle)
+    .put("original_estimate", 3200)
+    .finish()
+}
+
+// A repair, with someone on each side of it.
+data Job { estimator: Person, adjuster: Person, path: Text }
+
+fn new_job(name: Str = "ann") -> Job {
+  (estimator, adjuster) = (found("shop", "{name} estimator"), found("insurer", "{name} adjuster"))
+  open_job(estimator, adjuster, "{name} sedan")
+}
+
+fn open_job(estimator: Person, adjuster: Person, vehicle: Str) -> Job {
+  opened = estimator.client.post("/repairs", repair_body(adjuster.company_id, vehicle))
+  Job { estimator, adjuster, path: "/repairs/{opened.text_at("id")}" }
 }
 
 test "only the operator enrolls a company" with scenarios {
@@ -67,4 +91,77 @@ test "a list comes in pages, oldest first" with scenarios {
     rest = operator().get("/companies?from={first.text_at("next")}")
     expect rest.text_at("items.0.name") == "a and Co" and rest.json_at("next") == "null"
   })
+}
+
+test "only a shop opens a repair, and only with an insurer" with scenarios {
+  with_server(() => {
+    (eve, al) = (found("shop", "eve"), found("insurer", "al"))
+    insurers = eve.client.get("/insurers")
+    expect insurers.int_at("items.size") == 1 and insurers.text_at("items.0.id") == al.company_id
+
+    body = repair_body(al.company_id, "sedan")
+    expect al.client.post("/repairs", body).status() == 403
+    expect operator().post("/repairs", body).status() == 403
+    for not_insurer in [eve.company_id, "nobody"] {
+      expect eve.client.post("/repairs", repair_body(not_insurer, "sedan")).text_at("error")
+        == "unknown_insurer"
+    }
+
+    opened = eve.client.post("/repairs", body)
+    expect opened.status() == 201 and opened.text_at("author.name") == "eve"
+    expect opened.text_at("insurer.name") == "al and Co"
+      and opened.json_at("original_estimate") == "3200.00"
+  })
+}
+
+test "a repair is seen by its shop and its insurer, and by nobody else" with scenarios {
+  with_server(() => {
+    job = new_job()
+    for insider in [job.estimator, job.adjuster, enroll(job.adjuster.company_id, "colleague")] {
+      expect insider.client.get(job.path).text_at("vehicle") == "ann sedan"
+      expect insider.client.get("/repairs").int_at("items.size") == 1
+    }
+
+    // Sharing an insurer or a shop with the repair isn't enough.
+    (rival_shop, rival_insurer) = (found("shop", "bo"), found("insurer", "cy"))
+    _ = open_job(rival_shop, job.adjuster, "van")
+    _ = open_job(job.estimator, rival_insurer, "truck")
+    for outsider in [rival_shop, rival_insurer] {
+      expect outsider.client.get(job.path).status() == 404
+      listed = outsider.client.get("/repairs")
+      expect listed.int_at("items.size") == 1 and not listed.contains("sedan")
+    }
+
+    expect operator().get(job.path).status() == 404 and operator().get("/repairs").status() == 403
+    expect anonymous().get(job.path).status() == 401
+  })
+}
+
+// A customer here is a shop and an insurer who work only with each other. The tests that use this
+// find each route by themselves. If they can't make a request work, send that route one here.
+fn set_up_customer(name: Str) -> Customer {
+  job = new_job(name)
+  spare = enroll(job.adjuster.company_id, "{name} spare")
+  Customer {
+    people: [job.estimator.client, job.adjuster.client],
+    staff: [operator()],
+    staff_only: ["/companies/*", "/users/*"],
+    leavers: [(spare.client, operator().new_request("DELETE", "/users/{spare.id}/token", ""))],
+  }
+}
+
+test "each route keeps customers apart" with scenarios {
+  set_time_limit(5m)
+
+  // The list of insurers is public, and a shop may open a repair with any of them.
+  access_test.run(with_server, set_up_customer, [
+    :shared_reply("GET /insurers"),
+    :shared_input("POST /repairs", "insurer_id"),
+  ])
+}
+
+// This sends generated requests, and fails if one breaks a rule, panics or gets a 500.
+test "no sequence of requests breaks a rule" (seed: request_search.Seed) with scenarios {
+  set_time_limit(5m)
+  request_search.run(with_server, seed, set_up_customer)
 }

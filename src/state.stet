@@ -1,8 +1,13 @@
-// The stored data, and the rules that every change to it has to follow.
+// The stored data, and the rules that every change to it has to follow. access.stet says who may
+// see and do what.
+part access
+
 import error
 import json { Json }
+import server/http { SignedIn }
 import server/saved_state { Tx }
 import server/store
+import ./amounts { Money }
 
 // The operator runs the service and enrolls its users. They have no part in any repair.
 pub const operator_role = 1
@@ -27,10 +32,33 @@ pub UserIndexes is store.Indexes<Text, User> {
   }
 }
 
-// A route can only change a row through this module.
+// Who did something, and when.
+pub data Stamp { author_id: Text, at: Moment }
+
+// The original estimate is only for reference. It gives no room to any line.
+pub data Repair {
+  shop_id: Text,
+  insurer_id: Text,
+  claim_number: Label,
+  vehicle: Label,
+  original_estimate: Money,
+  opened: Stamp,
+}
+
+pub data RepairIndexes { company: store.Index<Text> }
+
+pub RepairIndexes is store.Indexes<Text, Repair> {
+  fn add_keys(edit self, _id: Text, repair: Repair) {
+    @company.add(repair.shop_id)
+    @company.add(repair.insurer_id)
+  }
+}
+
+// A route can only change a row through this module, and only see a repair through access.stet.
 pub type State {
   pub readonly companies: store.Table<Text, Company> = store.Table(),
   pub readonly users: store.Table<Text, User, store.InMemory, UserIndexes> = store.Table(),
+  repairs: store.Table<Text, Repair, store.InMemory, RepairIndexes> = store.Table(),
 }
 
 pub State is store.Tables
@@ -46,7 +74,8 @@ pub State is saved_state.Stored {
 
   // This runs after every change. If a rule is broken, nothing is saved.
   fn rules(before: State, after: State, edit tx: Tx) {
-    State { companies, users } = after  // A new table won't compile until it's listed here.
+    // A new table won't compile until it's listed here.
+    State { companies, users, repairs } = after
     is_operator = tx.role == operator_role
 
     companies_are_fixed =
@@ -63,8 +92,37 @@ pub State is saved_state.Stored {
       "only the operator adds or revokes a user, and nothing else changes one",
       users_are_fixed,
     )
+
+    repairs_are_fixed = repairs.all_changes(before.repairs, (_, was, now) => {
+      was is none
+        and now is some(repair)
+        and repair.opened == stamp(tx)
+        and before.users.get(tx.user_id)?.company_id == repair.shop_id
+        and before.companies.get(repair.shop_id)?.side == :shop
+        and before.companies.get(repair.insurer_id)?.side == :insurer
+    })
+
+    tx.guard_rule(
+      "a shop opens its own repairs, with an insurer, and none changes",
+      repairs_are_fixed,
+    )
+
+    within_quota = repairs.all_new_values(
+      before.repairs,
+      repair => repair.shop_id,
+      shop_id => repairs.count_by(it => it.company, shop_id) <= 100_000,
+    )
+    tx.guard_rule(
+      "the quota of repairs",
+      within_quota,
+      message: "A shop can have at most 100,000 repairs.",
+    )
   }
 }
+
+fn stamp(tx: Tx) -> Stamp { Stamp { author_id: tx.user_id, at: tx.now } }
+
+// ## Companies and users
 
 pub fn State.add_company(edit self, id: Str, take company: Company) {
   @companies.insert(id, company)
@@ -82,5 +140,35 @@ pub fn State.revoke_user(edit self, id: Str) {
 // Returns the id of the user whose token has this hash.
 pub fn State.user_with_token(self, hash: Str) -> Text? {
   (id, _) = try @users.find(it => it.token, hash)
+  id
+}
+
+// ## Repairs
+
+pub data NewRepair is Json {
+  insurer_id: Text,
+  claim_number: Label,
+  vehicle: Label,
+  original_estimate: Money,
+}
+
+// Returns the new repair's id.
+pub fn State.open_repair(edit self, edit tx: Tx, new: NewRepair) -> Text {
+  shop_id = @shop_of(tx.user_id)
+  NewRepair { insurer_id, claim_number, vehicle, original_estimate } = new
+  if @companies.get(insurer_id)?.side != :insurer {
+    fail error.bad_request("There's no such insurer.", code: "unknown_insurer")
+  }
+
+  id = tx.new_id()
+  @repairs.insert(id, Repair {
+    shop_id,
+    insurer_id,
+    claim_number,
+    vehicle,
+    original_estimate,
+    opened: stamp(tx),
+  })
+
   id
 }

@@ -4,12 +4,30 @@
 fn sample() -> State {
   var state = State {}
   state.companies.put("dents", Company { name: "Dents", side: :shop })
+  state.companies.put("rival", Company { name: "Rival", side: :shop })
+  state.companies.put("mutual", Company { name: "Mutual", side: :insurer })
   state.users.put("eve", user("dents", "eve"))
+  state.users.put("rob", user("rival", "rob"))
+  state.users.put("al", user("mutual", "al"))
+  state.repairs.put("sedan", repair("dents", "mutual", "eve"))
   state
 }
 
 fn user(company_id: Str, name: Label) -> User {
   User { company_id, name, token_hash: "hash of {name}" }
+}
+
+fn by(author_id: Str) -> Stamp { Stamp { author_id, at: Moment.epoch() } }
+
+fn repair(shop_id: Str, insurer_id: Str, author_id: Str) -> Repair {
+  Repair {
+    shop_id,
+    insurer_id,
+    claim_number: "1",
+    vehicle: "car",
+    original_estimate: 0,
+    opened: by(author_id),
+  }
 }
 
 // Returns whether the rules let this user make this edit to the sample.
@@ -38,4 +56,25 @@ test "only the operator adds or revokes a user, and nothing else changes one" {
   expect not is_allowed("operator", state => state.users.put("new", user("nowhere", "new")))
   expect not is_allowed("operator", state => state.users.put("eve", user("dents", "renamed")))
   expect not is_allowed("operator", state => state.users.remove("eve"))
+}
+
+test "a shop opens its own repairs, with an insurer, and none changes" {
+  expect is_allowed("eve", state => state.repairs.put("new", repair("dents", "mutual", "eve")))
+  expect not is_allowed("eve", state => state.repairs.put("new", repair("dents", "mutual", "al")))
+  expect not is_allowed("eve", state => state.repairs.put("new", repair("dents", "dents", "eve")))
+  expect not is_allowed("rob", state => state.repairs.put("new", repair("dents", "mutual", "rob")))
+  expect not is_allowed("al", state => state.repairs.put("new", repair("mutual", "mutual", "al")))
+  expect not is_allowed(
+    "rob",
+    state => state.repairs.put("sedan", repair("rival", "mutual", "rob")),
+  )
+  expect not is_allowed("eve", state => state.repairs.remove("sedan"))
+}
+
+test "a shop has at most 100,000 repairs" {
+  set_time_limit(120s)
+  count = each(100_000, 100_001)
+  expect is_allowed("eve", state => {
+    for i in 1..count { state.repairs.put("{i}", repair("dents", "mutual", "eve")) }
+  }) == (count == 100_000)
 }

@@ -1,0 +1,69 @@
+// Who may see and do what. A repair belongs to its shop and its insurer, and to nobody else.
+part of state
+
+// Returns the side that a user is on in a repair, or none if it isn't theirs or doesn't exist.
+fn State.side_in(self, user_id: Str, repair_id: Str) -> Side? {
+  // The rules and the routes both call this, so only these claims would notice a mistake in it.
+  claim (result is not none)
+    == (@users.row(user_id) is some(user)
+      and @repairs.row(repair_id) is some(repair)
+      and (user.company_id == repair.shop_id or user.company_id == repair.insurer_id))
+  claim if result is some(side) {
+    (side == :shop) == (@users.row(user_id)?.company_id == @repairs.row(repair_id)?.shop_id)
+  }
+
+  company_id = (try @users.get(user_id)).company_id
+  found = try @repairs.get(repair_id)
+  if company_id == found.shop_id {
+    :shop
+  } else if company_id == found.insurer_id {
+    :insurer
+  } else {
+    none
+  }
+}
+
+// Returns the id of an estimator's shop, and refuses anyone else.
+fn State.shop_of(self, user_id: Str) -> Text {
+  if @users.get(user_id) is some(user) and @companies.get(user.company_id)?.side == :shop {
+    return user.company_id
+  }
+
+  fail wrong_side(:shop)
+}
+
+fn wrong_side(needed: Side) -> error.Error {
+  match needed {
+    :shop => error.forbidden("Only a shop's estimator can do that.", code: "shop_only")
+    :insurer => error.forbidden("Only an insurer's adjuster can do that.", code: "insurer_only")
+  }
+}
+
+// ## Reading
+
+// Permission to read one repair. Only this module can make one, so a route can't skip the check.
+pub check Access { repair_id: Text }
+
+// Someone else's repair gets 404, as if it didn't exist.
+pub fn State.access(self, caller: SignedIn<Text>, repair_id: Str) -> Access {
+  claim succeeds == (@side_in(caller.id, repair_id) is not none)
+  claim if succeeds { result.repair_id == repair_id }
+
+  if @side_in(caller.id, repair_id) is none { fail error.not_found() }
+  Access { repair_id }
+}
+
+pub fn State.repair(self, access: Access) -> Repair {
+  @repairs.get(access.repair_id) else panic("a repair is never removed")
+}
+
+pub fn State.own_repairs(
+  self,
+  caller: SignedIn<Text>,
+) -> store.Iter<Text, Repair, store.InMemory, store.ByIndex<Text>> {
+  from self
+  claim if succeeds { not result.has_started }
+
+  user = @users.get(caller.id) else fail error.forbidden("The operator has no repairs.")
+  @repairs.all_with_key(it => it.company, user.company_id)
+}
