@@ -23,6 +23,15 @@ fn State.side_in(self, user_id: Str, repair_id: Str) -> Side? {
   }
 }
 
+// Refuses a change unless it's made for someone on this side of the repair. Someone else's repair
+// gets 404, as if it didn't exist.
+fn State.permit(self, tx: Tx, repair_id: Str, needed: Side) {
+  claim succeeds == (@side_in(tx.user_id, repair_id) == needed)
+
+  side = error.found(@side_in(tx.user_id, repair_id))
+  if side != needed { fail wrong_side(needed) }
+}
+
 // Returns the id of an estimator's shop, and refuses anyone else.
 fn State.shop_of(self, user_id: Str) -> Text {
   if @users.get(user_id) is some(user) and @companies.get(user.company_id)?.side == :shop {
@@ -44,7 +53,6 @@ fn wrong_side(needed: Side) -> error.Error {
 // Permission to read one repair. Only this module can make one, so a route can't skip the check.
 pub check Access { repair_id: Text }
 
-// Someone else's repair gets 404, as if it didn't exist.
 pub fn State.access(self, caller: SignedIn<Text>, repair_id: Str) -> Access {
   claim succeeds == (@side_in(caller.id, repair_id) is not none)
   claim if succeeds { result.repair_id == repair_id }
@@ -66,4 +74,23 @@ pub fn State.own_repairs(
 
   user = @users.get(caller.id) else fail error.forbidden("The operator has no repairs.")
   @repairs.all_with_key(it => it.company, user.company_id)
+}
+
+pub fn State.supplement(self, access: Access, id: Str) -> Supplement {
+  error.found(@supplements.get((access.repair_id, id)))
+}
+
+pub fn State.supplements_of(
+  self,
+  access: Access,
+) -> store.Iter<(Text, Text), Supplement, store.InMemory> {
+  from self
+  claim not result.has_started
+
+  @supplements.all().under(access.repair_id)
+}
+
+// This lends the line to `look`, since one with a long history is costly to copy.
+pub fn State.read_line<R: Owned>(self, access: Access, id: Str, look: fn(Line) -> R) -> R {
+  error.found(@lines.read((access.repair_id, id), line => look(line)))
 }

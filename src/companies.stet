@@ -5,8 +5,9 @@ import json { Json }
 import server/auth
 import server/http { Created, Reply, Request, Response, Staff }
 import server/verbs { Verbs }
+import ./fields { Label }
 import ./paging { Listing, listing, Wanted }
-import ./state { Company, database, Label, Side, User }
+import ./state { Company, database, Side, User }
 
 pub fn add_routes(edit router: http.Router<Text>) {
   router.write("POST /companies", add_company)

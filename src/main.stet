@@ -13,10 +13,12 @@ import server/saved_state
 import ./companies
 import ./repairs
 import ./state { database, operator_role }
+import ./supplements
 
 fn add_routes(edit router: http.Router<Text>) {
   companies.add_routes(edit router)
   repairs.add_routes(edit router)
+  supplements.add_routes(edit router)
   router.health("/healthz", () => true)
 }
 
@@ -36,7 +38,7 @@ fn main() {
   host = settings.host("HOST") else "127.0.0.1"
   port = settings.port("PORT") else 8080
   operators = config.tokens_from_env("OPERATOR_TOKENS")
-  http_config = http.Config { max_body: 65_536, staff_role: operator_role }
+  http_config = http.Config { max_body: 262_144, staff_role: operator_role }
 
   // Check the settings first, since opening the data may upgrade it, and that can't be undone.
   http_config.validate(host)

@@ -2,7 +2,7 @@
 import json
 import server/access_test { Customer }
 import server/request_search
-import server/scenarios { TestClient, anonymous, as_user }
+import server/scenarios { Reply, TestClient, anonymous, as_user }
 
 const operator_token = "the-operators-long-test-token"
 
@@ -51,6 +51,22 @@ fn new_job(name: Str = "ann") -> Job {
 fn open_job(estimator: Person, adjuster: Person, vehicle: Str) -> Job {
   opened = estimator.client.post("/repairs", repair_body(adjuster.company_id, vehicle))
   Job { estimator, adjuster, path: "/repairs/{opened.text_at("id")}" }
+}
+
+// Writes amounts as a reply does, if they're given with two decimal places.
+fn amounts(hours: Str, parts: Int, money: Str) -> Text {
+  "\{\"hours\":{hours},\"parts\":{parts},\"money\":{money}}"
+}
+
+const asked = amounts("4.00", 2, "500.00")
+
+fn supplement_body(lines: [Text]) -> Text {
+  items = lines.map(line => `{"description":"radiator support","amounts":` + line + "}")
+  `{"note":"found behind the bumper","lines":[` + items.join(",") + "]}"
+}
+
+fn Job.file(self, lines: [Text]) -> Reply {
+  @estimator.client.post("{@path}/supplements", supplement_body(lines))
 }
 
 test "only the operator enrolls a company" with scenarios {
@@ -137,10 +153,62 @@ test "a repair is seen by its shop and its insurer, and by nobody else" with sce
   })
 }
 
+test "a shop files a supplement, which its insurer can read but can't file" with scenarios {
+  with_server(() => {
+    job = new_job()
+    filed = job.file([asked, amounts("0.5", 0, "31.1")])
+    expect filed.status() == 201 and filed.text_at("author.id") == job.estimator.id
+    expect filed.json_at("lines.0.requested") == asked
+    expect filed.json_at("lines.1.requested") == amounts("0.50", 0, "31.10")
+
+    supplements = "{job.path}/supplements"
+    expect job.adjuster.client.get("{supplements}/{filed.text_at("id")}").body == filed.body
+    expect job.adjuster.client.post(supplements, supplement_body([asked])).status() == 403
+    expect found("shop", "bo").client.post(supplements, supplement_body([asked])).status() == 404
+    expect job.adjuster.client.get(supplements).int_at("items.size") == 1
+  })
+}
+
+test "amounts that are empty, negative, too large or too fine are refused, not rounded"
+    with scenarios {
+  with_server(() => {
+    job = new_job()
+    for bad in [
+      amounts("0", 0, "0"),
+      amounts("-1", 1, "1"),
+      amounts("1", -1, "1"),
+      amounts("1", 1, "-0.01"),
+      amounts("10000.01", 1, "1"),
+      amounts("1", 100_001, "1"),
+      amounts("1", 1, "100000000.01"),
+      amounts("1.005", 1, "1"),
+      amounts("1", 1, "0.999"),
+      amounts("1", 1, "1e400"),
+      `{"hours":1,"parts":1.5,"money":1}`,
+      `{"hours":1,"parts":1}`,
+    ] {
+      expect job.file([asked, bad]).status() == 400
+    }
+
+    expect job.file([]).status() == 400 and job.file(List.filled(101, asked)).status() == 400
+    expect job.estimator.client.get("{job.path}/supplements").int_at("items.size") == 0
+    expect job.file([amounts("10000", 100_000, "100000000")]).status() == 201
+  })
+}
+
+test "a repair has at most 1,000 lines" with scenarios {
+  with_server(() => {
+    job = new_job()
+    for _ in 0..10 { expect job.file(List.filled(100, asked)).status() == 201 }
+    expect job.file([asked]).status() == 409
+  })
+}
+
 // A customer here is a shop and an insurer who work only with each other. The tests that use this
 // find each route by themselves. If they can't make a request work, send that route one here.
 fn set_up_customer(name: Str) -> Customer {
   job = new_job(name)
+  _ = job.file([asked, asked])
   spare = enroll(job.adjuster.company_id, "{name} spare")
   Customer {
     people: [job.estimator.client, job.adjuster.client],

@@ -1,18 +1,18 @@
-// The stored data, and the rules that every change to it has to follow. access.stet says who may
-// see and do what.
-part access
+// The stored data, and the changes that can be made to it. access.stet says who may see and do
+// what, and rules.stet has the rules that every change has to follow.
+part access, rules
 
 import error
 import json { Json }
 import server/http { SignedIn }
 import server/saved_state { Tx }
 import server/store
-import ./amounts { Money }
+import ./amounts { Money, SomeAmounts }
+import ./fields { Label, Note, Stamp }
+import ./ledger { Line }
 
 // The operator runs the service and enrolls its users. They have no part in any repair.
 pub const operator_role = 1
-
-pub type Label = Text where not it.is_blank() and it.size <= 200, "must have 1 to 200 bytes of text"
 
 pub type Side = shop | insurer
 pub Side is Json
@@ -31,9 +31,6 @@ pub UserIndexes is store.Indexes<Text, User> {
     @company.add(user.company_id)
   }
 }
-
-// Who did something, and when.
-pub data Stamp { author_id: Text, at: Moment }
 
 // The original estimate is only for reference. It gives no room to any line.
 pub data Repair {
@@ -54,71 +51,21 @@ pub RepairIndexes is store.Indexes<Text, Repair> {
   }
 }
 
+pub data Supplement { note: Note, line_ids: List<Text>, filed: Stamp }
+
 // A route can only change a row through this module, and only see a repair through access.stet.
+// A key with two parts is a repair's id and then the row's own.
 pub type State {
   pub readonly companies: store.Table<Text, Company> = store.Table(),
   pub readonly users: store.Table<Text, User, store.InMemory, UserIndexes> = store.Table(),
   repairs: store.Table<Text, Repair, store.InMemory, RepairIndexes> = store.Table(),
+  supplements: store.Table<(Text, Text), Supplement> = store.Table(),
+  lines: store.Table<(Text, Text), Line> = store.Table(),
 }
 
 pub State is store.Tables
 
 pub const database = saved_state.Database<State>.new()
-
-pub State is saved_state.Stored {
-  // A token may be revoked between a request's sign-in and its change.
-  fn check_caller(self, user: saved_state.AppUser, _now: Moment) {
-    hash = user.key_hash else return
-    if @user_with_token(hash) is none { fail error.new(401, code: "token_revoked") }
-  }
-
-  // This runs after every change. If a rule is broken, nothing is saved.
-  fn rules(before: State, after: State, edit tx: Tx) {
-    // A new table won't compile until it's listed here.
-    State { companies, users, repairs } = after
-    is_operator = tx.role == operator_role
-
-    companies_are_fixed =
-      companies.all_changes(before.companies, (_, was, _) => is_operator and was is none)
-    tx.guard_rule("only the operator adds a company, and none changes", companies_are_fixed)
-
-    users_are_fixed = users.all_changes(before.users, (_, was, now) => match (was, now) {
-      (none, some(user)) => is_operator and companies.has(user.company_id)
-      (some(user), some(edited)) => is_operator and edited == User { ..user, token_hash: none }
-      (_, none) => false
-    })
-
-    tx.guard_rule(
-      "only the operator adds or revokes a user, and nothing else changes one",
-      users_are_fixed,
-    )
-
-    repairs_are_fixed = repairs.all_changes(before.repairs, (_, was, now) => {
-      was is none
-        and now is some(repair)
-        and repair.opened == stamp(tx)
-        and before.users.get(tx.user_id)?.company_id == repair.shop_id
-        and before.companies.get(repair.shop_id)?.side == :shop
-        and before.companies.get(repair.insurer_id)?.side == :insurer
-    })
-
-    tx.guard_rule(
-      "a shop opens its own repairs, with an insurer, and none changes",
-      repairs_are_fixed,
-    )
-
-    within_quota = repairs.all_new_values(
-      before.repairs,
-      repair => repair.shop_id,
-      shop_id => repairs.count_by(it => it.company, shop_id) <= 100_000,
-    )
-    tx.guard_rule(
-      "the quota of repairs",
-      within_quota,
-      message: "A shop can have at most 100,000 repairs.",
-    )
-  }
-}
 
 fn stamp(tx: Tx) -> Stamp { Stamp { author_id: tx.user_id, at: tx.now } }
 
@@ -170,5 +117,27 @@ pub fn State.open_repair(edit self, edit tx: Tx, new: NewRepair) -> Text {
     opened: stamp(tx),
   })
 
+  id
+}
+
+// ## Supplements
+
+pub data NewLine is Json { description: Label, amounts: SomeAmounts }
+pub type NewLines = List<NewLine> where 1 <= it.size <= 100, "must have 1 to 100 lines"
+pub data NewSupplement is Json { note: Note = "", lines: NewLines }
+
+// Returns the new supplement's id.
+pub fn State.file_supplement(edit self, edit tx: Tx, repair_id: Str, new: NewSupplement) -> Text {
+  @permit(tx, repair_id, :shop)
+
+  var line_ids = List<Text>()
+  for line in new.lines {
+    line_id = tx.new_id()
+    @lines.insert((repair_id, line_id), Line(line.description, line.amounts))
+    line_ids.push(line_id)
+  }
+
+  id = tx.new_id()
+  @supplements.insert((repair_id, id), Supplement { note: new.note, line_ids, filed: stamp(tx) })
   id
 }

@@ -1,5 +1,6 @@
 // These tests break each rule in `State.rules` on purpose. The routes never do, so nothing else
 // would notice if a rule were weakened or removed.
+import ./amounts { Amounts }
 
 fn sample() -> State {
   var state = State {}
@@ -10,6 +11,8 @@ fn sample() -> State {
   state.users.put("rob", user("rival", "rob"))
   state.users.put("al", user("mutual", "al"))
   state.repairs.put("sedan", repair("dents", "mutual", "eve"))
+  state.supplements.put(("sedan", "first"), supplement("eve"))
+  state.lines.put(("sedan", "door"), new_line())
   state
 }
 
@@ -30,6 +33,14 @@ fn repair(shop_id: Str, insurer_id: Str, author_id: Str) -> Repair {
   }
 }
 
+fn supplement(author_id: Str) -> Supplement {
+  Supplement { note: "", line_ids: [], filed: by(author_id) }
+}
+
+const asked = Amounts { hours: 4, parts: 2, money: 500 }
+
+fn new_line() -> Line { Line("door", asked) }
+
 // Returns whether the rules let this user make this edit to the sample.
 fn is_allowed(user_id: Str, make_edit: fn(edit State)) -> Bool {
   before = sample()
@@ -48,7 +59,7 @@ test "only the operator adds a company, and none changes" {
   expect not is_allowed("operator", state => state.companies.remove("dents"))
 }
 
-test "only the operator adds or revokes a user, and nothing else changes one" {
+test "only the operator adds or revokes a user, who is otherwise fixed" {
   expect is_allowed("operator", state => state.users.put("new", user("dents", "new")))
   expect is_allowed("operator", state => state.revoke_user("eve"))
   expect not is_allowed("eve", state => state.users.put("new", user("dents", "new")))
@@ -77,4 +88,20 @@ test "a shop has at most 100,000 repairs" {
   expect is_allowed("eve", state => {
     for i in 1..count { state.repairs.put("{i}", repair("dents", "mutual", "eve")) }
   }) == (count == 100_000)
+}
+
+test "only a repair's shop files a supplement, and none changes" {
+  who = each("eve", "al", "rob", "operator")
+  expect is_allowed(who, state => state.supplements.put(("sedan", "new"), supplement(who)))
+    == (who == "eve")
+  expect is_allowed(who, state => state.lines.put(("sedan", "new"), new_line())) == (who == "eve")
+  expect not is_allowed(who, state => state.supplements.put(("sedan", "new"), supplement("other")))
+  expect not is_allowed(who, state => state.supplements.put(("sedan", "first"), Supplement {
+    ..supplement(who),
+    note: "edited",
+  }))
+
+  expect not is_allowed(who, state => state.supplements.remove(("sedan", "first")))
+  expect not is_allowed(who, state => state.lines.put(("sedan", "door"), Line("roof", asked)))
+  expect not is_allowed(who, state => state.lines.remove(("sedan", "door")))
 }

@@ -1,0 +1,83 @@
+// The rules that every change has to follow, whichever route makes it. Each is tested before the
+// change is saved, and each with a `proved require` is also proved for every route.
+part of state
+
+pub State is saved_state.Stored {
+  // A token may be revoked between a request's sign-in and its change.
+  fn check_caller(self, user: saved_state.AppUser, _now: Moment) {
+    hash = user.key_hash else return
+    if @user_with_token(hash) is none { fail error.new(401, code: "token_revoked") }
+  }
+
+  fn rules(before: State, after: State, edit tx: Tx) {
+    // A new table won't compile until it's listed here.
+    State { companies, users, repairs, supplements, lines } = after
+    is_operator = tx.role == operator_role
+
+    companies_are_fixed =
+      companies.all_changes(before.companies, (_, was, _) => is_operator and was is none)
+    tx.guard_rule("only the operator adds a company, and none changes", companies_are_fixed)
+
+    users_are_fixed = users.all_changes(before.users, (_, was, now) => match (was, now) {
+      (none, some(user)) => is_operator and companies.has(user.company_id)
+      (some(user), some(edited)) => is_operator and edited == User { ..user, token_hash: none }
+      (_, none) => false
+    })
+
+    tx.guard_rule(
+      "only the operator adds or revokes a user, who is otherwise fixed",
+      users_are_fixed,
+    )
+
+    repairs_are_fixed = repairs.all_changes(before.repairs, (_, was, now) => {
+      was is none
+        and now is some(repair)
+        and is_signed(repair.opened, tx)
+        and before.users.get(tx.user_id)?.company_id == repair.shop_id
+        and before.companies.get(repair.shop_id)?.side == :shop
+        and before.companies.get(repair.insurer_id)?.side == :insurer
+    })
+
+    kept_repairs =
+      tx.keeps_rule("a shop opens its own repairs, and none changes", repairs_are_fixed)
+    proved require kept_repairs
+
+    supplements_are_fixed = supplements.all_changes(before.supplements, (key, was, now) => {
+      was is none
+        and now is some(supplement)
+        and is_signed(supplement.filed, tx)
+        and before.side_in(tx.user_id, key.0) == :shop
+    })
+
+    kept_supplements =
+      tx.keeps_rule("only the shop files a supplement, and none changes", supplements_are_fixed)
+    proved require kept_supplements
+
+    lines_are_fixed = lines.all_changes(before.lines, (key, was, now) => {
+      was is none and now is not none and before.side_in(tx.user_id, key.0) == :shop
+    })
+
+    kept_lines = tx.keeps_rule("only the shop adds a line, and none changes", lines_are_fixed)
+    proved require kept_lines
+
+    guard_quotas(before, after, edit tx)
+  }
+}
+
+fn is_signed(signed: Stamp, tx: Tx) -> Bool {
+  signed.author_id == tx.user_id and signed.at == tx.now
+}
+
+// A request may break these, and then gets 409 with the message.
+fn guard_quotas(before: State, after: State, edit tx: Tx) {
+  State { repairs, lines, .. } = after
+  repairs_fit = repairs.all_new_values(
+    before.repairs,
+    repair => repair.shop_id,
+    shop_id => repairs.count_by(it => it.company, shop_id) <= 100_000,
+  )
+  tx.guard_rule("quota of repairs", repairs_fit, message: "A shop can have 100,000 repairs.")
+
+  lines_fit = lines.all_changes(before.lines, (key, _, _) => lines.count_under(key.0) <= 1_000)
+  tx.guard_rule("quota of lines", lines_fit, message: "A repair can have 1,000 lines.")
+}

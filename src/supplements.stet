@@ -1,0 +1,72 @@
+// The routes by which a shop asks for additions to an estimate.
+import json { Json }
+import server/http { Created, Reply, Request, Response, SignedIn }
+import server/verbs { Verbs }
+import ./paging { Listing, listing, Wanted }
+import ./state { Access, database, NewSupplement, State, Supplement }
+import ./views { author_of, line_view, LineView, Named }
+
+pub fn add_routes(edit router: http.Router<Text>) {
+  router.write("POST /repairs/:repair_id/supplements", file)
+  router.read("GET /repairs/:repair_id/supplements", list)
+  router.read("GET /repairs/:repair_id/supplements/:supplement_id", show)
+}
+
+data SupplementView is Json {
+  id: Text,
+  note: Text,
+  author: Named,
+  at: Moment,
+  lines: List<LineView>,
+}
+
+fn view(state: State, access: Access, id: Str, supplement: Supplement) -> SupplementView {
+  SupplementView {
+    id,
+    note: supplement.note,
+    author: author_of(state, supplement.filed),
+    at: supplement.filed.at,
+    lines: supplement.line_ids.map(
+      line_id => state.read_line(access, line_id, line => line_view(line_id, line))
+    ),
+  }
+}
+
+fn file(caller: SignedIn<Text>, request: Request, repair_id: Str, new: NewSupplement) -> Response {
+  database.write(request, caller, (state, tx) => {
+    id = state.file_supplement(edit tx, repair_id, new)
+    access = state.access(caller, repair_id)
+    Created(view(state, access, id, state.supplement(access, id))).respond()
+  })
+}
+
+fn list(
+  caller: SignedIn<Text>,
+  request: Request,
+  repair_id: Str,
+  wanted: Wanted,
+) -> Listing<SupplementView> {
+  database.read(request, state => {
+    access = state.access(caller, repair_id)
+    supplements = state.supplements_of(access)
+    listing(
+      supplements.page(
+        wanted.from,
+        wanted.limit,
+        ((_, id), supplement) => view(state, access, id, supplement),
+      )
+    )
+  })
+}
+
+fn show(
+  caller: SignedIn<Text>,
+  request: Request,
+  repair_id: Str,
+  supplement_id: Str,
+) -> SupplementView {
+  database.read(request, state => {
+    access = state.access(caller, repair_id)
+    view(state, access, supplement_id, state.supplement(access, supplement_id))
+  })
+}
