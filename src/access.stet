@@ -1,6 +1,9 @@
 // Who may see and do what. A repair belongs to its shop and its insurer, and to nobody else.
 part of state
 
+// Which side may add each kind of entry to a line's history.
+table side_for(action: Action) -> Side { :approved or :reduced or :rejected => :insurer }
+
 // Returns the side that a user is on in a repair, or none if it isn't theirs or doesn't exist.
 fn State.side_in(self, user_id: Str, repair_id: Str) -> Side? {
   // The rules and the routes both call this, so only these claims would notice a mistake in it.

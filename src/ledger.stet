@@ -1,10 +1,78 @@
-// One line of a supplement.
+// One line of a supplement, and all that has happened to it. No total is stored: each is added up
+// from the history, so the two can't disagree.
 import server/store
-import ./amounts { Amounts }
-import ./fields { Label }
+import ./amounts { Amounts, Measure, nothing }
+import ./fields { Label, Note, Stamp }
 
-pub type Line { pub readonly description: Label, pub readonly requested: Amounts }
+pub type Action = approved | reduced | rejected
+
+pub data Entry { action: Action, amounts: Amounts, note: Note, stamp: Stamp }
+
+// How far an entry moves what's approved.
+fn Entry.approves(self, measure: Measure) -> Int {
+  match @action {
+    :approved | :reduced => @amounts.units(measure)
+    :rejected => 0
+  }
+}
+
+// The bound keeps the sums from overflowing. The quotas in rules.stet stop a line well short of it.
+pub type History = List<Entry> where it.size <= 1_000
+
+pub type Line {
+  pub readonly description: Label,
+  pub readonly requested: Amounts,
+  pub readonly history: History,
+}
+  // No more is approved than was asked for.
+  claim every measure in Measure.all {
+    0 <= @history.sum(entry => entry.approves(measure)) <= @requested.units(measure)
+  }
+
 pub Line is store.Row
 pub Line is Equal
 
-pub fn Line.new(description: Label, requested: Amounts) -> Line { Line { description, requested } }
+pub fn Line.new(description: Label, requested: Amounts) -> Line {
+  Line { description, requested, history: [] }
+}
+
+// What's approved now.
+pub fn Line.approved(self) -> Amounts {
+  Amounts.from_units(measure => @history.sum(entry => entry.approves(measure)))
+}
+
+pub type Refusal = already_decided | wrong_amounts
+
+// Returns why the history doesn't allow this entry next, or none if it does.
+fn Line.refusal(self, entry: Entry) -> Refusal? {
+  amounts = entry.amounts
+  match entry.action {
+    :approved => @decision_refusal(amounts == @requested)
+    :reduced => @decision_refusal(amounts.fits_in(@requested) and amounts != @requested)
+    :rejected => @decision_refusal(amounts == nothing)
+  }
+}
+
+fn Line.decision_refusal(self, has_right_amounts: Bool) -> Refusal? {
+  if not @history.is_empty() {
+    :already_decided
+  } else if has_right_amounts {
+    none
+  } else {
+    :wrong_amounts
+  }
+}
+
+// This is the only way that a line changes.
+pub fn Line.record(edit self, entry: Entry) {
+  claim @description == old @description and @requested == old @requested
+  claim @history == if succeeds { old @history + [entry] } else { old @history }
+
+  // A line is decided once.
+  claim if entry.action is :approved | :reduced | :rejected and succeeds {
+    (old @history).is_empty()
+  }
+
+  if @refusal(entry) is some(reason) { fail reason }
+  @history.push(entry)
+}

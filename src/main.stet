@@ -11,6 +11,7 @@ import server/config
 import server/http
 import server/saved_state
 import ./companies
+import ./lines
 import ./repairs
 import ./state { database, operator_role }
 import ./supplements
@@ -19,6 +20,7 @@ fn add_routes(edit router: http.Router<Text>) {
   companies.add_routes(edit router)
   repairs.add_routes(edit router)
   supplements.add_routes(edit router)
+  lines.add_routes(edit router)
   router.health("/healthz", () => true)
 }
 

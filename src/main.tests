@@ -69,6 +69,20 @@ fn Job.file(self, lines: [Text]) -> Reply {
   @estimator.client.post("{@path}/supplements", supplement_body(lines))
 }
 
+// Files a supplement of one line, and returns the line's id.
+fn Job.pending_line(self) -> Text { @file([asked]).text_at("lines.0.id") }
+
+fn Job.line(self, line_id: Str) -> Reply { @estimator.client.get("{@path}/lines/{line_id}") }
+
+const approve = `{"verdict":"approve"}`
+const reject = `{"verdict":"reject","note":"old damage"}`
+
+fn reduce(to: Str) -> Text { `{"verdict":"reduce","amounts":` + to + "}" }
+
+fn Job.decide(self, line_id: Str, decision: Str) -> Reply {
+  @adjuster.client.post("{@path}/lines/{line_id}/decision", decision)
+}
+
 test "only the operator enrolls a company" with scenarios {
   with_server(() => {
     body = `{"name":"Dent Doctors","side":"shop"}`
@@ -204,11 +218,69 @@ test "a repair has at most 1,000 lines" with scenarios {
   })
 }
 
+test "an adjuster approves, reduces or rejects each line by itself" with scenarios {
+  with_server(() => {
+    job = new_job()
+    filed = job.file(List.filled(4, asked))
+    (less, zero) = (amounts("3.00", 2, "420.00"), amounts("0.00", 0, "0.00"))
+    for i, decision in [Text(approve), reduce(less), Text(reject)] {
+      expect job.decide(filed.text_at("lines.{i}.id"), decision).status() == 201
+    }
+
+    seen = job.estimator.client.get("{job.path}/supplements/{filed.text_at("id")}")
+    for i, (decision, approved) in [
+      ("approved", asked),
+      ("reduced", less),
+      ("rejected", zero),
+      ("pending", zero),
+    ] {
+      expect seen.text_at("lines.{i}.decision") == decision
+      expect seen.json_at("lines.{i}.approved") == approved
+    }
+  })
+}
+
+test "a decision is refused from a shop or a stranger, or if it's unclear or comes second"
+    with scenarios {
+  with_server(() => {
+    job = new_job()
+    line = job.pending_line()
+    path = "{job.path}/lines/{line}/decision"
+    expect job.estimator.client.post(path, approve).status() == 403
+    expect found("insurer", "cy").client.post(path, approve).status() == 404
+    expect operator().post(path, approve).status() == 404
+    expect open_job(job.estimator, job.adjuster, "van").decide(line, approve).status() == 404
+
+    expect job.decide(line, `{"verdict":"reduce"}`).status() == 400
+    expect job.decide(line, reduce(asked).replace("reduce", "approve")).status() == 400
+    expect job.decide(line, reduce(amounts("0", 0, "0"))).status() == 400
+    expect job.decide(line, reduce(amounts("5", 1, "1"))).text_at("error") == "not_a_reduction"
+    expect job.line(line).text_at("decision") == "pending"
+
+    expect job.decide(line, reject).status() == 201
+    expect job.decide(line, approve).text_at("error") == "already_decided"
+  })
+}
+
+test "a decision keeps its author after they're revoked" with scenarios {
+  with_server(() => {
+    job = new_job()
+    line = job.pending_line()
+    expect job.decide(line, reject).is_time_near("history.0.at", 0s)
+    expect operator().delete("/users/{job.adjuster.id}/token").status() == 204
+    seen = job.line(line)
+    expect seen.text_at("history.0.author.name") == "ann adjuster"
+    expect seen.text_at("history.0.note") == "old damage"
+  })
+}
+
 // A customer here is a shop and an insurer who work only with each other. The tests that use this
 // find each route by themselves. If they can't make a request work, send that route one here.
 fn set_up_customer(name: Str) -> Customer {
   job = new_job(name)
-  _ = job.file([asked, asked])
+  _ = job.pending_line()
+  _ = job.decide(job.pending_line(), reduce(amounts("3", 1, "300")))
+  _ = job.decide(job.pending_line(), approve)
   spare = enroll(job.adjuster.company_id, "{name} spare")
   Customer {
     people: [job.estimator.client, job.adjuster.client],

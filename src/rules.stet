@@ -53,11 +53,12 @@ pub State is saved_state.Stored {
       tx.keeps_rule("only the shop files a supplement, and none changes", supplements_are_fixed)
     proved require kept_supplements
 
-    lines_are_fixed = lines.all_changes(before.lines, (key, was, now) => {
-      was is none and now is not none and before.side_in(tx.user_id, key.0) == :shop
+    history_only_grows = lines.all_changes(before.lines, (key, was, now) => {
+      is_fair_change(was, now, before.side_in(tx.user_id, key.0), tx)
     })
 
-    kept_lines = tx.keeps_rule("only the shop adds a line, and none changes", lines_are_fixed)
+    kept_lines =
+      tx.keeps_rule("a line's history only grows, by its author's own side", history_only_grows)
     proved require kept_lines
 
     guard_quotas(before, after, edit tx)
@@ -66,6 +67,20 @@ pub State is saved_state.Stored {
 
 fn is_signed(signed: Stamp, tx: Tx) -> Bool {
   signed.author_id == tx.user_id and signed.at == tx.now
+}
+
+// Whether someone on this side of a repair may make this change to one of its lines.
+fn is_fair_change(was: Line?, now: Line?, side: Side?, tx: Tx) -> Bool {
+  line = now else return false
+  earlier = was else return side == :shop and line.history.is_empty()
+  kept = earlier.history.size
+  line.description == earlier.description
+    and line.requested == earlier.requested
+    and kept <= line.history.size
+    and line.history[..kept] == earlier.history[..]
+    and line.history[kept..].all(
+      entry => is_signed(entry.stamp, tx) and side == side_for(entry.action)
+    )
 }
 
 // A request may break these, and then gets 409 with the message.

@@ -7,9 +7,9 @@ import json { Json }
 import server/http { SignedIn }
 import server/saved_state { Tx }
 import server/store
-import ./amounts { Money, SomeAmounts }
+import ./amounts { Amounts, Money, nothing, SomeAmounts }
 import ./fields { Label, Note, Stamp }
-import ./ledger { Line }
+import ./ledger { Action, Entry, Line }
 
 // The operator runs the service and enrolls its users. They have no part in any repair.
 pub const operator_role = 1
@@ -140,4 +140,42 @@ pub fn State.file_supplement(edit self, edit tx: Tx, repair_id: Str, new: NewSup
   id = tx.new_id()
   @supplements.insert((repair_id, id), Supplement { note: new.note, line_ids, filed: stamp(tx) })
   id
+}
+
+// ## Lines
+
+// Adds an entry to a line's history, or fails with the line's refusal.
+fn State.record(edit self, repair_id: Str, line_id: Str, entry: Entry) {
+  is_found = @lines.update((repair_id, line_id), line => line.record(entry)) catch reason {
+    fail refused(reason)
+  }
+
+  if not is_found { fail error.not_found() }
+}
+
+fn refused(reason: ledger.Refusal) -> error.Error {
+  match reason {
+    :already_decided => error.conflict("The line has been decided.", code: "already_decided")
+    :wrong_amounts =>
+      error.conflict("A reduction has to be less than was requested.", code: "not_a_reduction")
+  }
+}
+
+pub type Verdict = approve | reduce | reject
+
+pub data NewDecision is Json { verdict: Verdict, amounts: SomeAmounts?, note: Note = "" }
+  where (verdict == :reduce) == (amounts is not none),
+    "must have amounts to reduce, and otherwise none"
+
+pub fn State.decide(edit self, tx: Tx, repair_id: Str, line_id: Str, new: NewDecision) {
+  @permit(tx, repair_id, :insurer)
+
+  requested = error.found(@lines.read((repair_id, line_id), line => line.requested))
+  (action, amounts): (Action, Amounts) = match new.verdict {
+    :approve => (:approved, requested)
+    :reduce => (:reduced, new.amounts else panic("a reduction has amounts"))
+    :reject => (:rejected, nothing)
+  }
+
+  @record(repair_id, line_id, Entry { action, amounts, note: new.note, stamp: stamp(tx) })
 }

@@ -1,6 +1,5 @@
 // These tests break each rule in `State.rules` on purpose. The routes never do, so nothing else
 // would notice if a rule were weakened or removed.
-import ./amounts { Amounts }
 
 fn sample() -> State {
   var state = State {}
@@ -13,6 +12,8 @@ fn sample() -> State {
   state.repairs.put("sedan", repair("dents", "mutual", "eve"))
   state.supplements.put(("sedan", "first"), supplement("eve"))
   state.lines.put(("sedan", "door"), new_line())
+  state.lines.put(("sedan", "hood"), new_line())
+  state.append("hood", :approved, asked, "al")
   state
 }
 
@@ -104,4 +105,28 @@ test "only a repair's shop files a supplement, and none changes" {
   expect not is_allowed(who, state => state.supplements.remove(("sedan", "first")))
   expect not is_allowed(who, state => state.lines.put(("sedan", "door"), Line("roof", asked)))
   expect not is_allowed(who, state => state.lines.remove(("sedan", "door")))
+}
+
+fn State.append(edit self, line_id: Str, action: Action, amounts: Amounts, author_id: Str) {
+  @record("sedan", line_id, Entry { action, amounts, note: "", stamp: by(author_id) })
+}
+
+test "only the insurer decides a line, and in their own name" {
+  who = each("eve", "al", "rob", "operator")
+  expect is_allowed(who, state => state.append("door", :approved, asked, who)) == (who == "al")
+  expect not is_allowed(who, state => state.append("door", :approved, asked, "other"))
+
+  // Nor can a shop add a line that's approved already.
+  expect not is_allowed(who, state => {
+    state.lines.put(("sedan", "new"), new_line())
+    state.append("new", :approved, asked, who)
+  })
+}
+
+test "a past decision is never erased or replaced" {
+  expect not is_allowed("al", state => state.lines.put(("sedan", "hood"), new_line()))
+  expect not is_allowed("al", state => {
+    state.lines.put(("sedan", "hood"), new_line())
+    state.append("hood", :rejected, nothing, "al")
+  })
 }

@@ -2,7 +2,7 @@
 import json { Json }
 import ./amounts { Amounts }
 import ./fields { Stamp }
-import ./ledger { Line }
+import ./ledger { Action, Line }
 import ./state { State }
 
 pub data Named is Json { id: Text, name: Text }
@@ -12,8 +12,27 @@ pub fn author_of(state: State, stamp: Stamp) -> Named {
   Named { id: stamp.author_id, name: user.name }
 }
 
-pub data LineView is Json { id: Text, description: Text, requested: Amounts }
+// `decision` is "pending", or the action of the line's first entry.
+pub data LineView is Json {
+  id: Text,
+  description: Text,
+  decision: Text,
+  requested: Amounts,
+  approved: Amounts,
+}
 
 pub fn line_view(id: Str, line: Line) -> LineView {
-  LineView { id, description: line.description, requested: line.requested }
+  LineView {
+    id,
+    description: line.description,
+    decision: line.history.first().map(entry => action_name(entry.action)) else "pending",
+    requested: line.requested,
+    approved: line.approved(),
+  }
+}
+
+pub table action_name(action: Action) -> Str {
+  :approved => "approved"
+  :reduced  => "reduced"
+  :rejected => "rejected"
 }

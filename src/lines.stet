@@ -1,0 +1,52 @@
+// The routes that show one line's history, or add to it.
+import format
+import json { Json }
+import server/http { Created, Reply, Request, Response, SignedIn }
+import server/verbs { Verbs }
+import ./amounts { Amounts }
+import ./ledger { Entry }
+import ./state { database, NewDecision, State }
+import ./views { action_name, author_of, line_view, LineView, Named }
+
+pub fn add_routes(edit router: http.Router<Text>) {
+  router.read("GET /repairs/:repair_id/lines/:line_id", show)
+  router.write("POST /repairs/:repair_id/lines/:line_id/decision", decide)
+}
+
+data EntryView is Json { action: Text, amounts: Amounts, note: Text, author: Named, at: Moment }
+
+fn entry_view(state: State, entry: Entry) -> EntryView {
+  EntryView {
+    action: action_name(entry.action),
+    amounts: entry.amounts,
+    note: entry.note,
+    author: author_of(state, entry.stamp),
+    at: entry.stamp.at,
+  }
+}
+
+data LineWithHistory is Json { line: format.Flat<LineView>, history: List<EntryView> }
+
+fn view(state: State, caller: SignedIn<Text>, repair_id: Str, line_id: Str) -> LineWithHistory {
+  state.read_line(state.access(caller, repair_id), line_id, line => LineWithHistory {
+    line: format.Flat(line_view(line_id, line)),
+    history: line.history.map(entry => entry_view(state, entry)),
+  })
+}
+
+fn show(caller: SignedIn<Text>, request: Request, repair_id: Str, line_id: Str) -> LineWithHistory {
+  database.read(request, state => view(state, caller, repair_id, line_id))
+}
+
+fn decide(
+  caller: SignedIn<Text>,
+  request: Request,
+  repair_id: Str,
+  line_id: Str,
+  new: NewDecision,
+) -> Response {
+  database.write(request, caller, (state, tx) => {
+    state.decide(tx, repair_id, line_id, new)
+    Created(view(state, caller, repair_id, line_id)).respond()
+  })
+}
