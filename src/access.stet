@@ -2,7 +2,10 @@
 part of state
 
 // Which side may add each kind of entry to a line's history.
-table side_for(action: Action) -> Side { :approved or :reduced or :rejected => :insurer }
+table side_for(action: Action) -> Side {
+  :approved or :reduced or :rejected => :insurer
+  :invoiced(_)                       => :shop
+}
 
 // Returns the side that a user is on in a repair, or none if it isn't theirs or doesn't exist.
 fn State.side_in(self, user_id: Str, repair_id: Str) -> Side? {
@@ -96,4 +99,18 @@ pub fn State.supplements_of(
 // This lends the line to `look`, since one with a long history is costly to copy.
 pub fn State.read_line<R: Owned>(self, access: Access, id: Str, look: fn(Line) -> R) -> R {
   error.found(@lines.read((access.repair_id, id), line => look(line)))
+}
+
+pub fn State.invoice(self, access: Access, id: Str) -> Invoice {
+  error.found(@invoices.get((access.repair_id, id)))
+}
+
+pub fn State.invoices_of(
+  self,
+  access: Access,
+) -> store.Iter<(Text, Text), Invoice, store.InMemory> {
+  from self
+  claim not result.has_started
+
+  @invoices.all().under(access.repair_id)
 }

@@ -4,7 +4,7 @@ import server/store
 import ./amounts { Amounts, Measure, nothing }
 import ./fields { Label, Note, Stamp }
 
-pub type Action = approved | reduced | rejected
+pub type Action = approved | reduced | rejected | invoiced(invoice_id: Text)
 
 pub data Entry { action: Action, amounts: Amounts, note: Note, stamp: Stamp }
 
@@ -12,7 +12,15 @@ pub data Entry { action: Action, amounts: Amounts, note: Note, stamp: Stamp }
 fn Entry.approves(self, measure: Measure) -> Int {
   match @action {
     :approved | :reduced => @amounts.units(measure)
-    :rejected => 0
+    :rejected | :invoiced(_) => 0
+  }
+}
+
+// How far an entry moves what's billed.
+fn Entry.bills(self, measure: Measure) -> Int {
+  match @action {
+    :invoiced(_) => @amounts.units(measure)
+    :approved | :reduced | :rejected => 0
   }
 }
 
@@ -24,9 +32,12 @@ pub type Line {
   pub readonly requested: Amounts,
   pub readonly history: History,
 }
-  // No more is approved than was asked for.
+  // No more is billed than is approved, and no more is approved than was asked for.
   claim every measure in Measure.all {
-    0 <= @history.sum(entry => entry.approves(measure)) <= @requested.units(measure)
+    0
+      <= @history.sum(entry => entry.bills(measure))
+      <= @history.sum(entry => entry.approves(measure))
+      <= @requested.units(measure)
   }
 
 pub Line is store.Row
@@ -41,7 +52,23 @@ pub fn Line.approved(self) -> Amounts {
   Amounts.from_units(measure => @history.sum(entry => entry.approves(measure)))
 }
 
-pub type Refusal = already_decided | wrong_amounts
+// What's billed now.
+pub fn Line.billed(self) -> Amounts {
+  Amounts.from_units(measure => @history.sum(entry => entry.bills(measure)))
+}
+
+// What's approved and not billed.
+pub fn Line.available(self) -> Amounts {
+  (approved, billed) = (@approved(), @billed())
+  Amounts.from_units(measure => approved.units(measure) - billed.units(measure))
+}
+
+// What one invoice charged to this line.
+pub fn Line.charged_by(self, invoice_id: Str) -> Amounts? {
+  @history.first_where(entry => entry.action is :invoiced(id) and id == invoice_id)?.amounts
+}
+
+pub type Refusal = already_decided | wrong_amounts | exceeds_approval
 
 // Returns why the history doesn't allow this entry next, or none if it does.
 fn Line.refusal(self, entry: Entry) -> Refusal? {
@@ -50,6 +77,7 @@ fn Line.refusal(self, entry: Entry) -> Refusal? {
     :approved => @decision_refusal(amounts == @requested)
     :reduced => @decision_refusal(amounts.fits_in(@requested) and amounts != @requested)
     :rejected => @decision_refusal(amounts == nothing)
+    :invoiced(_) => if amounts.fits_in(@available()) { none } else { :exceeds_approval }
   }
 }
 
@@ -71,6 +99,14 @@ pub fn Line.record(edit self, entry: Entry) {
   // A line is decided once.
   claim if entry.action is :approved | :reduced | :rejected and succeeds {
     (old @history).is_empty()
+  }
+
+  // An invoice is accepted exactly when it stays within the approval.
+  claim if entry.action is :invoiced(_) {
+    succeeds == every measure: Measure {
+      (old self).billed().units(measure) + entry.amounts.units(measure)
+        <= (old self).approved().units(measure)
+    }
   }
 
   if @refusal(entry) is some(reason) { fail reason }

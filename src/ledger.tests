@@ -35,3 +35,32 @@ test "a reduction lowers something, and raises nothing" {
   )
   expect line_after([entry(:reduced, amounts)]) fails :wrong_amounts
 }
+
+// The smallest step in each measure.
+const steps = [
+  Amounts { ..nothing, hours: 0.01 },
+  Amounts { ..nothing, parts: 1 },
+  Amounts { ..nothing, money: 0.01 },
+]
+
+const half = Amounts { hours: 2, parts: 1, money: 250 }
+
+test "installments can use up an approval, and can't go a step past it" {
+  installments = [approval, entry(:invoiced("a"), half), entry(:invoiced("b"), half)]
+  expect line_after(installments[..2]).available() == half
+  expect line_after(installments).billed() == asked
+  expect line_after(
+    installments + [entry(:invoiced("c"), steps[each(0..3)])]
+  ) fails :exceeds_approval
+}
+
+test "what was only requested can't be invoiced" {
+  invoice = entry(:invoiced("a"), steps[each(0..3)])
+  expect line_after([invoice]) fails :exceeds_approval
+  expect line_after([entry(:rejected, nothing), invoice]) fails :exceeds_approval
+  expect line_after([
+    entry(:reduced, half),
+    entry(:invoiced("b"), half),
+    invoice,
+  ]) fails :exceeds_approval
+}

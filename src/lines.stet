@@ -13,11 +13,19 @@ pub fn add_routes(edit router: http.Router<Text>) {
   router.write("POST /repairs/:repair_id/lines/:line_id/decision", decide)
 }
 
-data EntryView is Json { action: Text, amounts: Amounts, note: Text, author: Named, at: Moment }
+data EntryView is Json {
+  action: Text,
+  invoice_id: Text?,
+  amounts: Amounts,
+  note: Text,
+  author: Named,
+  at: Moment,
+}
 
 fn entry_view(state: State, entry: Entry) -> EntryView {
   EntryView {
     action: action_name(entry.action),
+    invoice_id: if entry.action is :invoiced(id) { id } else { none },
     amounts: entry.amounts,
     note: entry.note,
     author: author_of(state, entry.stamp),

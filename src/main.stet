@@ -11,6 +11,7 @@ import server/config
 import server/http
 import server/saved_state
 import ./companies
+import ./invoices
 import ./lines
 import ./repairs
 import ./state { database, operator_role }
@@ -21,6 +22,7 @@ fn add_routes(edit router: http.Router<Text>) {
   repairs.add_routes(edit router)
   supplements.add_routes(edit router)
   lines.add_routes(edit router)
+  invoices.add_routes(edit router)
   router.health("/healthz", () => true)
 }
 

@@ -1,5 +1,6 @@
 // These tests run the real server on a simulated network, disk and clock.
 import json
+import tasks
 import server/access_test { Customer }
 import server/request_search
 import server/scenarios { Reply, TestClient, anonymous, as_user }
@@ -81,6 +82,25 @@ fn reduce(to: Str) -> Text { `{"verdict":"reduce","amounts":` + to + "}" }
 
 fn Job.decide(self, line_id: Str, decision: Str) -> Reply {
   @adjuster.client.post("{@path}/lines/{line_id}/decision", decision)
+}
+
+fn Job.approved_line(self) -> Text {
+  line_id = @pending_line()
+  expect @decide(line_id, approve).status() == 201
+  line_id
+}
+
+const half = amounts("2.00", 1, "250.00")
+const zero = amounts("0.00", 0, "0.00")
+
+// Each charge is a line's id and its amounts.
+fn invoice_body(number: Str, charges: [(Text, Text)]) -> Text {
+  items = charges.map(((line_id, charged)) => "\{\"line_id\":\"{line_id}\",\"amounts\":{charged}}")
+  "\{\"number\":\"{number}\",\"lines\":[{items.join(",")}]}"
+}
+
+fn Job.invoice(self, number: Str, charges: [(Text, Text)]) -> Reply {
+  @estimator.client.post("{@path}/invoices", invoice_body(number, charges))
 }
 
 test "only the operator enrolls a company" with scenarios {
@@ -222,7 +242,7 @@ test "an adjuster approves, reduces or rejects each line by itself" with scenari
   with_server(() => {
     job = new_job()
     filed = job.file(List.filled(4, asked))
-    (less, zero) = (amounts("3.00", 2, "420.00"), amounts("0.00", 0, "0.00"))
+    less = amounts("3.00", 2, "420.00")
     for i, decision in [Text(approve), reduce(less), Text(reject)] {
       expect job.decide(filed.text_at("lines.{i}.id"), decision).status() == 201
     }
@@ -274,13 +294,69 @@ test "a decision keeps its author after they're revoked" with scenarios {
   })
 }
 
+test "a shop invoices in installments, up to what's approved" with scenarios {
+  with_server(() => {
+    job = new_job()
+    (door, hood) = (job.approved_line(), job.approved_line())
+    first = job.invoice("1", [(door, half), (hood, asked)])
+    expect first.status() == 201 and first.json_at("lines.1.amounts") == asked
+    expect job.adjuster.client.get("{job.path}/invoices/{first.text_at("id")}").body == first.body
+    expect job.line(door).json_at("available") == half
+    expect job.line(door).text_at("history.1.invoice_id") == first.text_at("id")
+
+    expect job.invoice("1", [(door, half)]).text_at("error") == "duplicate_number"
+    expect job.invoice("2", [(door, half)]).status() == 201
+    expect job.invoice("3", [(door, amounts("0", 0, "0.01"))]).text_at("error")
+      == "exceeds_approval"
+    expect job.line(door).json_at("billed") == asked
+    expect job.adjuster.client.get("{job.path}/invoices").int_at("items.size") == 2
+  })
+}
+
+test "room on one line doesn't cover another, and a refused invoice bills no line" with scenarios {
+  with_server(() => {
+    job = new_job()
+    (door, hood) = (job.approved_line(), job.approved_line())
+    for over in [amounts("4.01", 1, "1"), amounts("1", 3, "1"), amounts("1", 1, "500.01")] {
+      refused = job.invoice("1", [(door, half), (hood, over)])
+      expect refused.status() == 409 and refused.text_at("field") == "lines[1]"
+    }
+
+    elsewhere = open_job(job.estimator, job.adjuster, "van").approved_line()
+    expect job.invoice("1", [(door, half), (elsewhere, half)]).status() == 404
+    expect job.invoice("1", [(door, half), (job.pending_line(), half)]).status() == 409
+    expect job.invoice("1", [(door, asked), (door, asked)]).status() == 400
+    expect job.invoice("1", [(door, zero)]).status() == 400 and job.invoice("1", []).status() == 400
+    expect job.adjuster.client.post("{job.path}/invoices", invoice_body("1", [(door, half)]))
+        .status()
+      == 403
+
+    expect job.line(door).json_at("billed") == zero and job.line(door).int_at("history.size") == 1
+    expect job.estimator.client.get("{job.path}/invoices").int_at("items.size") == 0
+  })
+}
+
+// `simulate` runs this many times. With `only: []`, just the order of the server's tasks changes.
+test "invoices that arrive together share one approval" with scenarios {
+  with_server(() => {
+    job = new_job()
+    line = job.approved_line()
+    statuses =
+      simulate(only: [], () => tasks.map_index(4, i => job.invoice("{i}", [(line, half)]).status()))
+    expect statuses.sorted() == [201, 201, 409, 409]
+    expect job.line(line).json_at("billed") == asked
+  })
+}
+
 // A customer here is a shop and an insurer who work only with each other. The tests that use this
 // find each route by themselves. If they can't make a request work, send that route one here.
 fn set_up_customer(name: Str) -> Customer {
   job = new_job(name)
   _ = job.pending_line()
   _ = job.decide(job.pending_line(), reduce(amounts("3", 1, "300")))
-  _ = job.decide(job.pending_line(), approve)
+  _ = job.decide(job.pending_line(), reject)
+  line = job.approved_line()
+  _ = job.invoice("{name} 1", [(line, amounts("1", 1, "100"))])
   spare = enroll(job.adjuster.company_id, "{name} spare")
   Customer {
     people: [job.estimator.client, job.adjuster.client],

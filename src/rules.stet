@@ -11,7 +11,7 @@ pub State is saved_state.Stored {
 
   fn rules(before: State, after: State, edit tx: Tx) {
     // A new table won't compile until it's listed here.
-    State { companies, users, repairs, supplements, lines } = after
+    State { companies, users, repairs, supplements, lines, invoices } = after
     is_operator = tx.role == operator_role
 
     companies_are_fixed =
@@ -61,6 +61,17 @@ pub State is saved_state.Stored {
       tx.keeps_rule("a line's history only grows, by its author's own side", history_only_grows)
     proved require kept_lines
 
+    invoices_are_fixed = invoices.all_changes(before.invoices, (key, was, now) => {
+      was is none
+        and now is some(invoice)
+        and is_signed(invoice.issued, tx)
+        and before.side_in(tx.user_id, key.0) == :shop
+    })
+
+    kept_invoices =
+      tx.keeps_rule("only the shop issues an invoice, and none changes", invoices_are_fixed)
+    proved require kept_invoices
+
     guard_quotas(before, after, edit tx)
   }
 }
@@ -77,10 +88,13 @@ fn is_fair_change(was: Line?, now: Line?, side: Side?, tx: Tx) -> Bool {
   line.description == earlier.description
     and line.requested == earlier.requested
     and kept <= line.history.size
-    and line.history[..kept] == earlier.history[..]
-    and line.history[kept..].all(
-      entry => is_signed(entry.stamp, tx) and side == side_for(entry.action)
-    )
+    and every i, entry in line.history {
+      if i < kept {
+        entry == earlier.history[i]
+      } else {
+        is_signed(entry.stamp, tx) and side == side_for(entry.action)
+      }
+    }
 }
 
 // A request may break these, and then gets 409 with the message.
@@ -95,4 +109,13 @@ fn guard_quotas(before: State, after: State, edit tx: Tx) {
 
   lines_fit = lines.all_changes(before.lines, (key, _, _) => lines.count_under(key.0) <= 1_000)
   tx.guard_rule("quota of lines", lines_fit, message: "A repair can have 1,000 lines.")
+
+  invoices_fit =
+    lines.all_changes(before.lines, (_, _, now) => has_few(now, action => action is :invoiced(_)))
+  tx.guard_rule("quota of invoices", invoices_fit, message: "A line can be on 100 invoices.")
+}
+
+fn has_few(line: Line?, is_counted: fn(Action) -> Bool) -> Bool {
+  history = line?.history else return true
+  history.count(entry => is_counted(entry.action)) <= 100
 }

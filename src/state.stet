@@ -53,6 +53,17 @@ pub RepairIndexes is store.Indexes<Text, Repair> {
 
 pub data Supplement { note: Note, line_ids: List<Text>, filed: Stamp }
 
+// What an invoice charges is kept only in its lines' histories.
+pub data Invoice { number: Label, line_ids: List<Text>, issued: Stamp }
+
+pub data InvoiceIndexes { number: store.Index<(Text, Text)> }
+
+pub InvoiceIndexes is store.Indexes<(Text, Text), Invoice> {
+  fn add_keys(edit self, key: (Text, Text), invoice: Invoice) {
+    @number.add_unique((key.0, invoice.number))
+  }
+}
+
 // A route can only change a row through this module, and only see a repair through access.stet.
 // A key with two parts is a repair's id and then the row's own.
 pub type State {
@@ -61,6 +72,7 @@ pub type State {
   repairs: store.Table<Text, Repair, store.InMemory, RepairIndexes> = store.Table(),
   supplements: store.Table<(Text, Text), Supplement> = store.Table(),
   lines: store.Table<(Text, Text), Line> = store.Table(),
+  invoices: store.Table<(Text, Text), Invoice, store.InMemory, InvoiceIndexes> = store.Table(),
 }
 
 pub State is store.Tables
@@ -158,6 +170,8 @@ fn refused(reason: ledger.Refusal) -> error.Error {
     :already_decided => error.conflict("The line has been decided.", code: "already_decided")
     :wrong_amounts =>
       error.conflict("A reduction has to be less than was requested.", code: "not_a_reduction")
+    :exceeds_approval =>
+      error.conflict("That's more than is approved and not yet billed.", code: "exceeds_approval")
   }
 }
 
@@ -178,4 +192,47 @@ pub fn State.decide(edit self, tx: Tx, repair_id: Str, line_id: Str, new: NewDec
   }
 
   @record(repair_id, line_id, Entry { action, amounts, note: new.note, stamp: stamp(tx) })
+}
+
+// ## Invoices
+
+pub data Charge is Json { line_id: Text, amounts: SomeAmounts }
+
+pub type Charges = List<Charge>
+  where 1 <= it.size <= 100 and Set.of(it.map(charge => charge.line_id)).size == it.size,
+    "must have 1 to 100 different lines"
+
+pub data NewInvoice is Json { number: Label, lines: Charges }
+
+// Returns the new invoice's id. If one line refuses its charge, the whole change fails.
+pub fn State.issue_invoice(edit self, edit tx: Tx, repair_id: Str, new: NewInvoice) -> Text {
+  @permit(tx, repair_id, :shop)
+
+  id = tx.new_id()
+  invoice = Invoice {
+    number: new.number,
+    line_ids: new.lines.map(charge => charge.line_id),
+    issued: stamp(tx),
+  }
+
+  if @invoices.has_conflict((repair_id, id), invoice) {
+    fail error.conflict("The repair has an invoice with that number.", code: "duplicate_number")
+  }
+
+  for position, charge in new.lines {
+    invariant every key: (Text, Text) {
+      identical(@lines.row(key), (old @lines).row(key))
+        or (key.0 == repair_id
+          and (old @lines).row(key) is not none
+          and is_fair_change((old @lines).row(key), @lines.row(key), :shop, tx))
+    }
+
+    entry = Entry { action: :invoiced(id), amounts: charge.amounts, note: "", stamp: stamp(tx) }
+    @record(repair_id, charge.line_id, entry) catch failure {
+      fail error.with_field(failure, "lines[{position}]")
+    }
+  }
+
+  @invoices.insert((repair_id, id), invoice)
+  id
 }

@@ -14,6 +14,13 @@ fn sample() -> State {
   state.lines.put(("sedan", "door"), new_line())
   state.lines.put(("sedan", "hood"), new_line())
   state.append("hood", :approved, asked, "al")
+  state.invoices.put(("sedan", "bill"), Invoice {
+    number: "1",
+    line_ids: ["hood"],
+    issued: by("eve"),
+  })
+
+  state.append("hood", :invoiced("bill"), Amounts { ..nothing, money: 200 }, "eve")
   state
 }
 
@@ -39,6 +46,7 @@ fn supplement(author_id: Str) -> Supplement {
 }
 
 const asked = Amounts { hours: 4, parts: 2, money: 500 }
+const little = Amounts { ..nothing, money: 0.01 }
 
 fn new_line() -> Line { Line("door", asked) }
 
@@ -129,4 +137,19 @@ test "a past decision is never erased or replaced" {
     state.lines.put(("sedan", "hood"), new_line())
     state.append("hood", :rejected, nothing, "al")
   })
+}
+
+test "only the shop issues an invoice, and none changes" {
+  who = each("eve", "al", "rob", "operator")
+  invoice = Invoice { number: "2", line_ids: [], issued: by(who) }
+  expect is_allowed(who, state => state.invoices.put(("sedan", "new"), invoice)) == (who == "eve")
+  expect is_allowed(who, state => state.append("hood", :invoiced("new"), little, who))
+    == (who == "eve")
+  expect not is_allowed(who, state => state.invoices.put(("sedan", "new"), Invoice {
+    ..invoice,
+    issued: by("other"),
+  }))
+
+  expect not is_allowed(who, state => state.invoices.put(("sedan", "bill"), invoice))
+  expect not is_allowed(who, state => state.invoices.remove(("sedan", "bill")))
 }

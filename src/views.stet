@@ -19,6 +19,8 @@ pub data LineView is Json {
   decision: Text,
   requested: Amounts,
   approved: Amounts,
+  billed: Amounts,
+  available: Amounts,
 }
 
 pub fn line_view(id: Str, line: Line) -> LineView {
@@ -28,11 +30,14 @@ pub fn line_view(id: Str, line: Line) -> LineView {
     decision: line.history.first().map(entry => action_name(entry.action)) else "pending",
     requested: line.requested,
     approved: line.approved(),
+    billed: line.billed(),
+    available: line.available(),
   }
 }
 
 pub table action_name(action: Action) -> Str {
-  :approved => "approved"
-  :reduced  => "reduced"
-  :rejected => "rejected"
+  :approved    => "approved"
+  :reduced     => "reduced"
+  :rejected    => "rejected"
+  :invoiced(_) => "invoiced"
 }
