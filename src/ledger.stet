@@ -4,7 +4,7 @@ import server/store
 import ./amounts { Amounts, Measure, nothing }
 import ./fields { Label, Note, Stamp }
 
-pub type Action = approved | reduced | rejected | invoiced(invoice_id: Text)
+pub type Action = approved | reduced | rejected | withdrawn | invoiced(invoice_id: Text)
 
 pub data Entry { action: Action, amounts: Amounts, note: Note, stamp: Stamp }
 
@@ -12,6 +12,7 @@ pub data Entry { action: Action, amounts: Amounts, note: Note, stamp: Stamp }
 fn Entry.approves(self, measure: Measure) -> Int {
   match @action {
     :approved | :reduced => @amounts.units(measure)
+    :withdrawn => -@amounts.units(measure)
     :rejected | :invoiced(_) => 0
   }
 }
@@ -20,7 +21,7 @@ fn Entry.approves(self, measure: Measure) -> Int {
 fn Entry.bills(self, measure: Measure) -> Int {
   match @action {
     :invoiced(_) => @amounts.units(measure)
-    :approved | :reduced | :rejected => 0
+    :approved | :reduced | :rejected | :withdrawn => 0
   }
 }
 
@@ -68,7 +69,7 @@ pub fn Line.charged_by(self, invoice_id: Str) -> Amounts? {
   @history.first_where(entry => entry.action is :invoiced(id) and id == invoice_id)?.amounts
 }
 
-pub type Refusal = already_decided | wrong_amounts | exceeds_approval
+pub type Refusal = already_decided | wrong_amounts | exceeds_approval | uncovers_billing
 
 // Returns why the history doesn't allow this entry next, or none if it does.
 fn Line.refusal(self, entry: Entry) -> Refusal? {
@@ -77,6 +78,8 @@ fn Line.refusal(self, entry: Entry) -> Refusal? {
     :approved => @decision_refusal(amounts == @requested)
     :reduced => @decision_refusal(amounts.fits_in(@requested) and amounts != @requested)
     :rejected => @decision_refusal(amounts == nothing)
+    :withdrawn if not amounts.fits_in(@approved()) => :exceeds_approval
+    :withdrawn => if amounts.fits_in(@available()) { none } else { :uncovers_billing }
     :invoiced(_) => if amounts.fits_in(@available()) { none } else { :exceeds_approval }
   }
 }
@@ -101,8 +104,8 @@ pub fn Line.record(edit self, entry: Entry) {
     (old @history).is_empty()
   }
 
-  // An invoice is accepted exactly when it stays within the approval.
-  claim if entry.action is :invoiced(_) {
+  // An invoice or a withdrawal is accepted exactly when it leaves all that's billed covered.
+  claim if entry.action is :invoiced(_) | :withdrawn {
     succeeds == every measure: Measure {
       (old self).billed().units(measure) + entry.amounts.units(measure)
         <= (old self).approved().units(measure)

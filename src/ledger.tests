@@ -64,3 +64,18 @@ test "what was only requested can't be invoiced" {
     invoice,
   ]) fails :exceeds_approval
 }
+
+test "a withdrawal can take all that isn't billed, and not a step more" {
+  step = steps[each(0..3)]
+  withdrawn = [approval, entry(:invoiced("a"), half), entry(:withdrawn, half)]
+  expect line_after(withdrawn).approved() == half and line_after(withdrawn).available() == nothing
+  expect line_after(withdrawn + [entry(:withdrawn, step)]) fails :uncovers_billing
+  expect line_after(withdrawn + [entry(:invoiced("b"), step)]) fails :exceeds_approval
+}
+
+test "only what's approved can be withdrawn, and that doesn't reopen the line" {
+  emptied = [approval, entry(:withdrawn, asked)]
+  expect line_after([entry(:withdrawn, half)]) fails :exceeds_approval
+  expect line_after(emptied + [entry(:withdrawn, steps[each(0..3)])]) fails :exceeds_approval
+  expect line_after(emptied + [approval]) fails :already_decided
+}

@@ -5,12 +5,13 @@ import server/http { Created, Reply, Request, Response, SignedIn }
 import server/verbs { Verbs }
 import ./amounts { Amounts }
 import ./ledger { Entry }
-import ./state { database, NewDecision, State }
+import ./state { database, NewDecision, NewWithdrawal, State }
 import ./views { action_name, author_of, line_view, LineView, Named }
 
 pub fn add_routes(edit router: http.Router<Text>) {
   router.read("GET /repairs/:repair_id/lines/:line_id", show)
   router.write("POST /repairs/:repair_id/lines/:line_id/decision", decide)
+  router.write("POST /repairs/:repair_id/lines/:line_id/withdrawals", withdraw)
 }
 
 data EntryView is Json {
@@ -55,6 +56,19 @@ fn decide(
 ) -> Response {
   database.write(request, caller, (state, tx) => {
     state.decide(tx, repair_id, line_id, new)
+    Created(view(state, caller, repair_id, line_id)).respond()
+  })
+}
+
+fn withdraw(
+  caller: SignedIn<Text>,
+  request: Request,
+  repair_id: Str,
+  line_id: Str,
+  new: NewWithdrawal,
+) -> Response {
+  database.write(request, caller, (state, tx) => {
+    state.withdraw(tx, repair_id, line_id, new)
     Created(view(state, caller, repair_id, line_id)).respond()
   })
 }

@@ -103,6 +103,14 @@ fn Job.invoice(self, number: Str, charges: [(Text, Text)]) -> Reply {
   @estimator.client.post("{@path}/invoices", invoice_body(number, charges))
 }
 
+fn withdrawal_body(withdrawn: Str) -> Text {
+  `{"note":"priced too high","amounts":` + withdrawn + "}"
+}
+
+fn Job.withdraw(self, line_id: Str, withdrawn: Str) -> Reply {
+  @adjuster.client.post("{@path}/lines/{line_id}/withdrawals", withdrawal_body(withdrawn))
+}
+
 test "only the operator enrolls a company" with scenarios {
   with_server(() => {
     body = `{"name":"Dent Doctors","side":"shop"}`
@@ -348,6 +356,48 @@ test "invoices that arrive together share one approval" with scenarios {
   })
 }
 
+test "an adjuster withdraws part of an approval, unless billed work would be uncovered"
+    with scenarios {
+  with_server(() => {
+    job = new_job()
+    (line, _roomy) = (job.approved_line(), job.approved_line())
+    expect job.invoice("1", [(line, half)]).status() == 201
+    expect job.withdraw(line, amounts("0", 0, "250.01")).text_at("error") == "uncovers_billing"
+    expect job.withdraw(line, zero).status() == 400
+    expect job.estimator.client.post("{job.path}/lines/{line}/withdrawals", withdrawal_body(half))
+        .status()
+      == 403
+
+    // A colleague withdraws it, and the first decision is still there under its own author.
+    seen = Job { ..job, adjuster: enroll(job.adjuster.company_id, "senior") }.withdraw(line, half)
+    expect seen.status() == 201 and seen.json_at("approved") == half
+    expect seen.json_at("history.0.amounts") == asked
+      and seen.text_at("history.0.author.name") == "ann adjuster"
+    expect seen.text_at("history.2.action") == "withdrawn"
+      and seen.text_at("history.2.author.name") == "senior"
+    expect job.invoice("2", [(line, amounts("0.01", 0, "0"))]).status() == 409
+  })
+}
+
+test "when an invoice and a withdrawal race for the same room, exactly one gets it" with scenarios {
+  with_server(() => {
+    job = new_job()
+    line = job.approved_line()
+    statuses = simulate(only: [], () => tasks.map_index(2, i => {
+      if i == 0 {
+        job.invoice("1", [(line, asked)]).status()
+      } else {
+        job.withdraw(line, half).status()
+      }
+    }))
+
+    expect statuses.sorted() == [201, 409]
+    (approved, billed) = if statuses[0] == 201 { (asked, asked) } else { (half, zero) }
+    expect job.line(line).json_at("approved") == approved
+      and job.line(line).json_at("billed") == billed
+  })
+}
+
 // A customer here is a shop and an insurer who work only with each other. The tests that use this
 // find each route by themselves. If they can't make a request work, send that route one here.
 fn set_up_customer(name: Str) -> Customer {
@@ -357,6 +407,7 @@ fn set_up_customer(name: Str) -> Customer {
   _ = job.decide(job.pending_line(), reject)
   line = job.approved_line()
   _ = job.invoice("{name} 1", [(line, amounts("1", 1, "100"))])
+  _ = job.withdraw(line, amounts("1", 0, "100"))
   spare = enroll(job.adjuster.company_id, "{name} spare")
   Customer {
     people: [job.estimator.client, job.adjuster.client],

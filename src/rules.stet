@@ -113,6 +113,15 @@ fn guard_quotas(before: State, after: State, edit tx: Tx) {
   invoices_fit =
     lines.all_changes(before.lines, (_, _, now) => has_few(now, action => action is :invoiced(_)))
   tx.guard_rule("quota of invoices", invoices_fit, message: "A line can be on 100 invoices.")
+
+  // Each kind of entry has its own quota, so that a shop can't fill a line to block a withdrawal.
+  withdrawals_fit =
+    lines.all_changes(before.lines, (_, _, now) => has_few(now, action => action is :withdrawn))
+  tx.guard_rule(
+    "quota of withdrawals",
+    withdrawals_fit,
+    message: "A line can have 100 withdrawals.",
+  )
 }
 
 fn has_few(line: Line?, is_counted: fn(Action) -> Bool) -> Bool {

@@ -172,6 +172,8 @@ fn refused(reason: ledger.Refusal) -> error.Error {
       error.conflict("A reduction has to be less than was requested.", code: "not_a_reduction")
     :exceeds_approval =>
       error.conflict("That's more than is approved and not yet billed.", code: "exceeds_approval")
+    :uncovers_billing =>
+      error.conflict("That would leave billed work uncovered.", code: "uncovers_billing")
   }
 }
 
@@ -192,6 +194,15 @@ pub fn State.decide(edit self, tx: Tx, repair_id: Str, line_id: Str, new: NewDec
   }
 
   @record(repair_id, line_id, Entry { action, amounts, note: new.note, stamp: stamp(tx) })
+}
+
+pub data NewWithdrawal is Json { amounts: SomeAmounts, note: Note = "" }
+
+pub fn State.withdraw(edit self, tx: Tx, repair_id: Str, line_id: Str, new: NewWithdrawal) {
+  @permit(tx, repair_id, :insurer)
+
+  entry = Entry { action: :withdrawn, amounts: new.amounts, note: new.note, stamp: stamp(tx) }
+  @record(repair_id, line_id, entry)
 }
 
 // ## Invoices

@@ -153,3 +153,20 @@ test "only the shop issues an invoice, and none changes" {
   expect not is_allowed(who, state => state.invoices.put(("sedan", "bill"), invoice))
   expect not is_allowed(who, state => state.invoices.remove(("sedan", "bill")))
 }
+
+test "only the insurer withdraws an approval" {
+  who = each("eve", "al", "rob", "operator")
+  expect is_allowed(who, state => state.append("hood", :withdrawn, little, who)) == (who == "al")
+}
+
+test "each kind of entry has its own quota" {
+  count = each(100, 101)
+  expect is_allowed("al", state => {
+    for _ in 0..count { state.append("hood", :withdrawn, little, "al") }
+  }) == (count == 100)
+
+  // The line is on one invoice already.
+  expect is_allowed("eve", state => {
+    for i in 1..count { state.append("hood", :invoiced("{i}"), little, "eve") }
+  }) == (count == 100)
+}

@@ -39,5 +39,6 @@ pub table action_name(action: Action) -> Str {
   :approved    => "approved"
   :reduced     => "reduced"
   :rejected    => "rejected"
+  :withdrawn   => "withdrawn"
   :invoiced(_) => "invoiced"
 }
