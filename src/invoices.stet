@@ -13,7 +13,8 @@ pub fn add_routes(edit router: http.Router<Text>) {
   router.read("GET /repairs/:repair_id/invoices/:invoice_id", show)
 }
 
-data ChargeView is Json { line_id: Text, description: Text, amounts: Amounts }
+// `amounts` is what the invoice charged, and `billed` is what's left of that after credits.
+data ChargeView is Json { line_id: Text, description: Text, amounts: Amounts, billed: Amounts }
 
 data InvoiceView is Json {
   id: Text,
@@ -33,6 +34,7 @@ fn view(state: State, access: Access, id: Str, invoice: Invoice) -> InvoiceView 
       line_id,
       description: line.description,
       amounts: line.charged_by(id) else panic("an invoice is in the history of each of its lines"),
+      billed: line.billed_by(id),
     })),
   }
 }

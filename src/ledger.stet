@@ -4,7 +4,13 @@ import server/store
 import ./amounts { Amounts, Measure, nothing }
 import ./fields { Label, Note, Stamp }
 
-pub type Action = approved | reduced | rejected | withdrawn | invoiced(invoice_id: Text)
+pub type Action =
+  | approved
+  | reduced
+  | rejected
+  | withdrawn
+  | invoiced(invoice_id: Text)
+  | credited(invoice_id: Text)
 
 pub data Entry { action: Action, amounts: Amounts, note: Note, stamp: Stamp }
 
@@ -13,7 +19,7 @@ fn Entry.approves(self, measure: Measure) -> Int {
   match @action {
     :approved | :reduced => @amounts.units(measure)
     :withdrawn => -@amounts.units(measure)
-    :rejected | :invoiced(_) => 0
+    :rejected | :invoiced(_) | :credited(_) => 0
   }
 }
 
@@ -21,8 +27,14 @@ fn Entry.approves(self, measure: Measure) -> Int {
 fn Entry.bills(self, measure: Measure) -> Int {
   match @action {
     :invoiced(_) => @amounts.units(measure)
+    :credited(_) => -@amounts.units(measure)
     :approved | :reduced | :rejected | :withdrawn => 0
   }
+}
+
+// The same, counting only one invoice and its credits.
+fn Entry.bills_on(self, invoice_id: Str, measure: Measure) -> Int {
+  if @action is :invoiced(id) | :credited(id) and id == invoice_id { @bills(measure) } else { 0 }
 }
 
 // The bound keeps the sums from overflowing. The quotas in rules.stet stop a line well short of it.
@@ -40,6 +52,14 @@ pub type Line {
       <= @history.sum(entry => entry.approves(measure))
       <= @requested.units(measure)
   }
+  // No invoice is credited for more than it charged.
+  claim every credit in @history {
+    if credit.action is :credited(invoice_id) {
+      every measure in Measure.all {
+        @history.sum(entry => entry.bills_on(invoice_id, measure)) >= 0
+      }
+    }
+  }
 
 pub Line is store.Row
 pub Line is Equal
@@ -53,7 +73,7 @@ pub fn Line.approved(self) -> Amounts {
   Amounts.from_units(measure => @history.sum(entry => entry.approves(measure)))
 }
 
-// What's billed now.
+// What's billed now, after credits.
 pub fn Line.billed(self) -> Amounts {
   Amounts.from_units(measure => @history.sum(entry => entry.bills(measure)))
 }
@@ -69,7 +89,17 @@ pub fn Line.charged_by(self, invoice_id: Str) -> Amounts? {
   @history.first_where(entry => entry.action is :invoiced(id) and id == invoice_id)?.amounts
 }
 
-pub type Refusal = already_decided | wrong_amounts | exceeds_approval | uncovers_billing
+// What one invoice still bills on this line, after its credits.
+pub fn Line.billed_by(self, invoice_id: Str) -> Amounts {
+  Amounts.from_units(measure => @history.sum(entry => entry.bills_on(invoice_id, measure)))
+}
+
+pub type Refusal =
+  | already_decided
+  | wrong_amounts
+  | exceeds_approval
+  | uncovers_billing
+  | exceeds_invoice
 
 // Returns why the history doesn't allow this entry next, or none if it does.
 fn Line.refusal(self, entry: Entry) -> Refusal? {
@@ -81,6 +111,7 @@ fn Line.refusal(self, entry: Entry) -> Refusal? {
     :withdrawn if not amounts.fits_in(@approved()) => :exceeds_approval
     :withdrawn => if amounts.fits_in(@available()) { none } else { :uncovers_billing }
     :invoiced(_) => if amounts.fits_in(@available()) { none } else { :exceeds_approval }
+    :credited(id) => if amounts.fits_in(@billed_by(id)) { none } else { :exceeds_invoice }
   }
 }
 
@@ -112,6 +143,51 @@ pub fn Line.record(edit self, entry: Entry) {
     }
   }
 
+  // A credit is accepted exactly when its invoice still bills that much.
+  claim if entry.action is :credited(id) {
+    succeeds == every measure: Measure {
+      entry.amounts.units(measure) <= (old self).billed_by(id).units(measure)
+    }
+  }
+
   if @refusal(entry) is some(reason) { fail reason }
   @history.push(entry)
+  prove every measure in Measure.all { @history.sum(each => each.bills(measure)) >= 0 } by {
+    total_is_not_negative(@history, measure)
+  }
+}
+
+// If no invoice is over-credited, then nor is the line. This takes away one invoice at a time.
+proof fn total_is_not_negative(history: [Entry], measure: Measure) {
+  require every credit in history {
+    if credit.action is :credited(id) { history.sum(entry => entry.bills_on(id, measure)) >= 0 }
+  }
+
+  claim history.sum(entry => entry.bills(measure)) >= 0
+  decreases history.size
+
+  if history.first_where(entry => entry.action is :credited(_)) is some(credit)
+      and credit.action is :credited(id) {
+    splits_by_invoice(history, id, measure)
+    total_is_not_negative(without_invoice(history, id), measure)
+  }
+}
+
+spec fn without_invoice(history: [Entry], id: Str) -> [Entry] {
+  history.filter(entry => not (entry.action is :invoiced(other) | :credited(other) and other == id))
+}
+
+// Taking one invoice away takes its share of the total, and leaves the other invoices as they were.
+proof fn splits_by_invoice(history: [Entry], id: Str, measure: Measure) {
+  spec rest = without_invoice(history, id)
+  claim history.sum(entry => entry.bills(measure))
+    == history.sum(entry => entry.bills_on(id, measure)) + rest.sum(entry => entry.bills(measure))
+  claim every other: Text {
+    if other != id {
+      rest.sum(entry => entry.bills_on(other, measure))
+        == history.sum(entry => entry.bills_on(other, measure))
+    }
+  }
+
+  if not history.is_empty() { splits_by_invoice(history[..history.size - 1], id, measure) }
 }

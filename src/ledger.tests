@@ -79,3 +79,22 @@ test "only what's approved can be withdrawn, and that doesn't reopen the line" {
   expect line_after(emptied + [entry(:withdrawn, steps[each(0..3)])]) fails :exceeds_approval
   expect line_after(emptied + [approval]) fails :already_decided
 }
+
+test "a credit can give back all that its invoice still bills, and not a step more" {
+  billed = [approval, entry(:invoiced("a"), half), entry(:invoiced("b"), half)]
+  credited = billed[..] + [entry(:credited("a"), half)]
+  expect line_after(credited).billed() == half
+  expect line_after(credited).billed_by("a") == nothing
+    and line_after(credited).billed_by("b") == half
+
+  // The line still has "b" billed, but that gives no room to a credit on another invoice.
+  expect line_after(
+    credited + [entry(:credited(each("a", "c")), steps[each(0..3)])]
+  ) fails :exceeds_invoice
+}
+
+test "a credit frees room, to bill again or to withdraw" {
+  credited = [approval, entry(:invoiced("a"), asked), entry(:credited("a"), half)]
+  expect line_after(credited + [entry(:invoiced("b"), half)]).billed() == asked
+  expect line_after(credited + [entry(:withdrawn, half)]).approved() == half
+}

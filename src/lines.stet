@@ -5,13 +5,14 @@ import server/http { Created, Reply, Request, Response, SignedIn }
 import server/verbs { Verbs }
 import ./amounts { Amounts }
 import ./ledger { Entry }
-import ./state { database, NewDecision, NewWithdrawal, State }
+import ./state { database, NewCredit, NewDecision, NewWithdrawal, State }
 import ./views { action_name, author_of, line_view, LineView, Named }
 
 pub fn add_routes(edit router: http.Router<Text>) {
   router.read("GET /repairs/:repair_id/lines/:line_id", show)
   router.write("POST /repairs/:repair_id/lines/:line_id/decision", decide)
   router.write("POST /repairs/:repair_id/lines/:line_id/withdrawals", withdraw)
+  router.write("POST /repairs/:repair_id/lines/:line_id/credits", credit)
 }
 
 data EntryView is Json {
@@ -26,7 +27,7 @@ data EntryView is Json {
 fn entry_view(state: State, entry: Entry) -> EntryView {
   EntryView {
     action: action_name(entry.action),
-    invoice_id: if entry.action is :invoiced(id) { id } else { none },
+    invoice_id: if entry.action is :invoiced(id) | :credited(id) { id } else { none },
     amounts: entry.amounts,
     note: entry.note,
     author: author_of(state, entry.stamp),
@@ -69,6 +70,19 @@ fn withdraw(
 ) -> Response {
   database.write(request, caller, (state, tx) => {
     state.withdraw(tx, repair_id, line_id, new)
+    Created(view(state, caller, repair_id, line_id)).respond()
+  })
+}
+
+fn credit(
+  caller: SignedIn<Text>,
+  request: Request,
+  repair_id: Str,
+  line_id: Str,
+  new: NewCredit,
+) -> Response {
+  database.write(request, caller, (state, tx) => {
+    state.credit(tx, repair_id, line_id, new)
     Created(view(state, caller, repair_id, line_id)).respond()
   })
 }

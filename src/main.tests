@@ -111,6 +111,14 @@ fn Job.withdraw(self, line_id: Str, withdrawn: Str) -> Reply {
   @adjuster.client.post("{@path}/lines/{line_id}/withdrawals", withdrawal_body(withdrawn))
 }
 
+fn credit_body(invoice_id: Str, credited: Str) -> Text {
+  "\{\"invoice_id\":\"{invoice_id}\",\"amounts\":{credited},\"note\":\"part returned\"}"
+}
+
+fn Job.credit(self, line_id: Str, invoice_id: Str, credited: Str) -> Reply {
+  @estimator.client.post("{@path}/lines/{line_id}/credits", credit_body(invoice_id, credited))
+}
+
 test "only the operator enrolls a company" with scenarios {
   with_server(() => {
     body = `{"name":"Dent Doctors","side":"shop"}`
@@ -398,6 +406,40 @@ test "when an invoice and a withdrawal race for the same room, exactly one gets 
   })
 }
 
+test "a shop credits part of an invoice, which lets the adjuster withdraw that much"
+    with scenarios {
+  with_server(() => {
+    job = new_job()
+    (line, other) = (job.approved_line(), job.approved_line())
+    invoice = job.invoice("1", [(line, asked)]).text_at("id")
+    _ = job.invoice("2", [(other, asked)])
+    expect job.withdraw(line, half).status() == 409
+    expect job.adjuster.client.post("{job.path}/lines/{line}/credits", credit_body(invoice, half))
+        .status()
+      == 403
+    expect job.credit(other, invoice, half).text_at("error") == "exceeds_invoice"
+    expect job.credit(line, "unknown", half).text_at("error") == "exceeds_invoice"
+
+    credited = job.credit(line, invoice, half)
+    expect credited.status() == 201 and credited.text_at("history.2.invoice_id") == invoice
+    seen = job.adjuster.client.get("{job.path}/invoices/{invoice}")
+    expect seen.json_at("lines.0.amounts") == asked and seen.json_at("lines.0.billed") == half
+    expect job.withdraw(line, half).status() == 201
+  })
+}
+
+test "credits that arrive together give back no more than their invoice" with scenarios {
+  with_server(() => {
+    job = new_job()
+    line = job.approved_line()
+    invoice = job.invoice("1", [(line, half)]).text_at("id")
+    _ = job.invoice("2", [(line, half)])
+    statuses =
+      simulate(only: [], () => tasks.map_index(2, _ => job.credit(line, invoice, half).status()))
+    expect statuses.sorted() == [201, 409] and job.line(line).json_at("billed") == half
+  })
+}
+
 // A customer here is a shop and an insurer who work only with each other. The tests that use this
 // find each route by themselves. If they can't make a request work, send that route one here.
 fn set_up_customer(name: Str) -> Customer {
@@ -406,7 +448,8 @@ fn set_up_customer(name: Str) -> Customer {
   _ = job.decide(job.pending_line(), reduce(amounts("3", 1, "300")))
   _ = job.decide(job.pending_line(), reject)
   line = job.approved_line()
-  _ = job.invoice("{name} 1", [(line, amounts("1", 1, "100"))])
+  invoice = job.invoice("{name} 1", [(line, amounts("1", 1, "100"))]).text_at("id")
+  _ = job.credit(line, invoice, amounts("0", 0, "1"))
   _ = job.withdraw(line, amounts("1", 0, "100"))
   spare = enroll(job.adjuster.company_id, "{name} spare")
   Customer {

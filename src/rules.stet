@@ -114,6 +114,10 @@ fn guard_quotas(before: State, after: State, edit tx: Tx) {
     lines.all_changes(before.lines, (_, _, now) => has_few(now, action => action is :invoiced(_)))
   tx.guard_rule("quota of invoices", invoices_fit, message: "A line can be on 100 invoices.")
 
+  credits_fit =
+    lines.all_changes(before.lines, (_, _, now) => has_few(now, action => action is :credited(_)))
+  tx.guard_rule("quota of credits", credits_fit, message: "A line can have 100 credits.")
+
   // Each kind of entry has its own quota, so that a shop can't fill a line to block a withdrawal.
   withdrawals_fit =
     lines.all_changes(before.lines, (_, _, now) => has_few(now, action => action is :withdrawn))

@@ -174,6 +174,10 @@ fn refused(reason: ledger.Refusal) -> error.Error {
       error.conflict("That's more than is approved and not yet billed.", code: "exceeds_approval")
     :uncovers_billing =>
       error.conflict("That would leave billed work uncovered.", code: "uncovers_billing")
+    :exceeds_invoice => error.conflict(
+      "That's more than the invoice still bills on this line.",
+      code: "exceeds_invoice",
+    )
   }
 }
 
@@ -246,4 +250,19 @@ pub fn State.issue_invoice(edit self, edit tx: Tx, repair_id: Str, new: NewInvoi
 
   @invoices.insert((repair_id, id), invoice)
   id
+}
+
+pub data NewCredit is Json { invoice_id: Text, amounts: SomeAmounts, note: Note = "" }
+
+pub fn State.credit(edit self, tx: Tx, repair_id: Str, line_id: Str, new: NewCredit) {
+  @permit(tx, repair_id, :shop)
+
+  // An invoice that isn't in this line's history bills nothing on it, so the line refuses that too.
+  action = Action.credited(new.invoice_id)
+  @record(repair_id, line_id, Entry {
+    action,
+    amounts: new.amounts,
+    note: new.note,
+    stamp: stamp(tx),
+  })
 }

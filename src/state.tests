@@ -154,8 +154,10 @@ test "only the shop issues an invoice, and none changes" {
   expect not is_allowed(who, state => state.invoices.remove(("sedan", "bill")))
 }
 
-test "only the insurer withdraws an approval" {
+test "only the insurer withdraws, and only the shop credits" {
   who = each("eve", "al", "rob", "operator")
+  expect is_allowed(who, state => state.append("hood", :credited("bill"), little, who))
+    == (who == "eve")
   expect is_allowed(who, state => state.append("hood", :withdrawn, little, who)) == (who == "al")
 }
 
@@ -163,6 +165,10 @@ test "each kind of entry has its own quota" {
   count = each(100, 101)
   expect is_allowed("al", state => {
     for _ in 0..count { state.append("hood", :withdrawn, little, "al") }
+  }) == (count == 100)
+
+  expect is_allowed("eve", state => {
+    for _ in 0..count { state.append("hood", :credited("bill"), little, "eve") }
   }) == (count == 100)
 
   // The line is on one invoice already.

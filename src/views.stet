@@ -41,4 +41,5 @@ pub table action_name(action: Action) -> Str {
   :rejected    => "rejected"
   :withdrawn   => "withdrawn"
   :invoiced(_) => "invoiced"
+  :credited(_) => "credited"
 }
