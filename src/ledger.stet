@@ -157,6 +157,46 @@ pub fn Line.record(edit self, entry: Entry) {
   }
 }
 
+// ## Proofs
+
+// The spec's main rule in its own words. It shares no arithmetic with the code above, so it would
+// catch an entry that was counted on the wrong side, or with the wrong sign.
+pub proof fn billing_is_covered(line: Line) {
+  claim is_covered(line.history, amounts => amounts.hours.units) by {
+    adds_up(line.history, :hours, amounts => amounts.hours.units)
+  }
+
+  claim is_covered(line.history, amounts => amounts.parts) by {
+    adds_up(line.history, :parts, amounts => amounts.parts)
+  }
+
+  claim is_covered(line.history, amounts => amounts.money.units) by {
+    adds_up(line.history, :money, amounts => amounts.money.units)
+  }
+}
+
+spec fn is_covered(history: [Entry], size: fn(Amounts) -> Int) -> Bool {
+  invoiced_less_credited(history, size) <= decided_less_withdrawn(history, size)
+}
+
+spec fn invoiced_less_credited(history: [Entry], size: fn(Amounts) -> Int) -> Int {
+  history.sum(entry => if entry.action is :invoiced(_) { size(entry.amounts) } else { 0 })
+    - history.sum(entry => if entry.action is :credited(_) { size(entry.amounts) } else { 0 })
+}
+
+spec fn decided_less_withdrawn(history: [Entry], size: fn(Amounts) -> Int) -> Int {
+  history.sum(entry => if entry.action is :approved | :reduced { size(entry.amounts) } else { 0 })
+    - history.sum(entry => if entry.action is :withdrawn { size(entry.amounts) } else { 0 })
+}
+
+proof fn adds_up(history: [Entry], measure: Measure, size: fn(Amounts) -> Int) {
+  require every entry in history { size(entry.amounts) == entry.amounts.units(measure) }
+  claim history.sum(entry => entry.bills(measure)) == invoiced_less_credited(history, size)
+  claim history.sum(entry => entry.approves(measure)) == decided_less_withdrawn(history, size)
+
+  if not history.is_empty() { adds_up(history[..history.size - 1], measure, size) }
+}
+
 // If no invoice is over-credited, then nor is the line. This takes away one invoice at a time.
 proof fn total_is_not_negative(history: [Entry], measure: Measure) {
   require every credit in history {

@@ -1,3 +1,5 @@
+import ./amounts { Cash, Time }
+
 const asked = Amounts { hours: 4, parts: 2, money: 500 }
 
 fn entry(action: Action, amounts: Amounts) -> Entry {
@@ -97,4 +99,57 @@ test "a credit frees room, to bill again or to withdraw" {
   credited = [approval, entry(:invoiced("a"), asked), entry(:credited("a"), half)]
   expect line_after(credited + [entry(:invoiced("b"), half)]).billed() == asked
   expect line_after(credited + [entry(:withdrawn, half)]).approved() == half
+}
+
+// A plain model, with running totals in place of a history. It has two invoices, and counts in
+// small whole numbers, so that random steps often reach a limit.
+type Few = Int where 0 <= it <= 3
+type Step = withdraw([Few; 3]) | invoice(Bool, [Few; 3]) | credit(Bool, [Few; 3])
+
+fn amounts_of(counts: [Int]) -> Amounts {
+  Amounts { hours: Time(counts[0]), parts: counts[1], money: Cash(counts[2]) }
+}
+
+test "a line accepts the same steps as a plain model, and ends with its totals" (
+  taken: List<Step>,
+) {
+  var line = Line("door", amounts_of([9, 9, 9]))
+  line.record(entry(:reduced, amounts_of([9, 7, 8])))
+  var model = Model { approved: [9, 7, 8], first: [0, 0, 0], second: [0, 0, 0] }
+
+  // The quotas stop a real history sooner than this.
+  for step in taken.first_items(500) {
+    var next = copy model
+    (action, counts): (Action, [Few; 3]) = match step {
+      :withdraw(by) => (:withdrawn, by)
+      :invoice(is_first, by) => (:invoiced("{is_first}"), by)
+      :credit(is_first, by) => (:credited("{is_first}"), by)
+    }
+
+    for i in 0..3 {
+      match step {
+        :withdraw(_) => next.approved[i] -= counts[i]
+        :invoice(true, _) => next.first[i] += counts[i]
+        :invoice(false, _) => next.second[i] += counts[i]
+        :credit(true, _) => next.first[i] -= counts[i]
+        :credit(false, _) => next.second[i] -= counts[i]
+      }
+    }
+
+    var is_accepted = true
+    line.record(entry(action, amounts_of(counts.map(n => Int(n))))) catch _ { is_accepted = false }
+    expect is_accepted == next.is_sound()
+    if is_accepted { model = next }
+    expect line.approved() == amounts_of(model.approved)
+    expect line.billed() == amounts_of(List.filled_by(3, i => model.first[i] + model.second[i]))
+    expect line.billed_by("true") == amounts_of(model.first)
+  }
+}
+
+data Model { approved: [Int; 3], first: [Int; 3], second: [Int; 3] }
+
+fn Model.is_sound(self) -> Bool {
+  every i in 0..3 {
+    @first[i] >= 0 and @second[i] >= 0 and @first[i] + @second[i] <= @approved[i]
+  }
 }
