@@ -3,7 +3,8 @@ import json
 import tasks
 import server/access_test { Customer }
 import server/request_search
-import server/scenarios { Reply, TestClient, anonymous, as_user }
+import server/scenarios { Reply, TestClient, anonymous, as_user, power_loss, start }
+import server/two_worlds
 
 const operator_token = "the-operators-long-test-token"
 
@@ -437,6 +438,95 @@ test "credits that arrive together give back no more than their invoice" with sc
     statuses =
       simulate(only: [], () => tasks.map_index(2, _ => job.credit(line, invoice, half).status()))
     expect statuses.sorted() == [201, 409] and job.line(line).json_at("billed") == half
+  })
+}
+
+// Returns the same job, with both sides sending this idempotency key.
+fn Job.keyed(self, key: Str) -> Job {
+  var keyed = copy self
+  keyed.estimator.client = @estimator.client.with_header("idempotency-key", key)
+  keyed.adjuster.client = @adjuster.client.with_header("idempotency-key", key)
+  keyed
+}
+
+// This runs many times, each with a different fault inside `simulate`: a crash, a power loss, a
+// full disk or a failed sync, at each write and sync in turn.
+test "whatever fails, a request is saved whole or not at all, and a retry doesn't repeat it"
+    with scenarios {
+  set_time_limit(5m)
+  with_server(() => {
+    job = new_job()
+    (door, hood, roof) = (job.approved_line(), job.approved_line(), job.approved_line())
+    first = job.invoice("1", [(roof, asked)]).text_at("id")
+    replies = simulate(() => tasks.map_index(3, i => send_change(job, i, door, hood, roof, first)))
+
+    // The server is running again now. A call that was cut off has no status.
+    expect job.line(door).json_at("billed") == job.line(hood).json_at("billed")
+    if replies[0].end is :status(201) { expect job.line(door).json_at("billed") == half }
+    if replies[1].end is :status(201) { expect job.line(hood).json_at("approved") == half }
+    if replies[2].end is :status(201) { expect job.line(roof).json_at("billed") == half }
+
+    for i in 0..3 {
+      expect send_change(job, i, door, hood, roof, first).status() == 201
+    }
+
+    for line in [door, hood, roof] { expect job.line(line).json_at("billed") == half }
+    expect job.line(hood).json_at("approved") == half
+    expect job.estimator.client.get("{job.path}/invoices").int_at("items.size") == 2
+  })
+}
+
+fn send_change(job: Job, which: Int, door: Str, hood: Str, roof: Str, invoice_id: Str) -> Reply {
+  keyed = job.keyed("key-{which}")
+  match which {
+    0 => keyed.invoice("2", [(door, half), (hood, half)])
+    1 => keyed.withdraw(hood, half)
+    else => keyed.credit(roof, invoice_id, half)
+  }
+}
+
+test "a line's history and its limits outlast a power failure" with scenarios {
+  with_server(() => {
+    job = new_job()
+    line = job.approved_line()
+    invoice = job.invoice("1", [(line, asked)]).text_at("id")
+    _ = job.credit(line, invoice, half)
+    before = job.withdraw(line, half).body
+
+    power_loss()
+    start([])
+    expect job.line(line).body == before and job.line(line).int_at("history.size") == 4
+    expect job.invoice("2", [(line, half)]).text_at("error") == "exceeds_approval"
+  })
+}
+
+test "an id that's far too long is refused" with scenarios {
+  with_server(() => {
+    job = new_job()
+    (line, long) = (job.approved_line(), "a".repeat(10_000))
+    expect job.invoice("1", [(long, half)]).status() == 404
+    expect job.credit(line, long, half).status() == 409
+    expect job.estimator.client.post("/repairs", repair_body(long, "van")).status() == 400
+    for path in ["/repairs/{long}", "{job.path}/lines/{long}", "{job.path}/invoices/{long}"] {
+      expect job.estimator.client.get(path).status() == 414  // The library limits a path to 4 KB.
+    }
+  })
+}
+
+// This runs in two worlds, and the work is only done in one. Then the outsiders try every route,
+// and the test fails if they're sent anything different.
+test "another shop or insurer can't tell that a repair exists" with scenarios {
+  set_time_limit(5m)
+  two_worlds.run(with_server, worlds => {
+    (job, rival) = (new_job("ann"), new_job("bo"))
+    _ = worlds.secretly(
+      owner: job.estimator.client,
+      outsiders: [rival.estimator.client, rival.adjuster.client, anonymous()],
+      () => {
+        secret = open_job(job.estimator, job.adjuster, "van")
+        secret.invoice("1", [(secret.approved_line(), half)])
+      },
+    )
   })
 }
 
