@@ -1,13 +1,25 @@
-// Checks the built server, for what a simulation can't show: real sockets and files, and its speed
-// at the largest sizes. Its path is in PROGRAM, and its address in URL.
+// Checks the built server, for what a simulation can't show: real sockets, cores and files, and
+// the largest requests. Its path is in PROGRAM, and its address in URL.
 import exec
 import json { Json }
 import settings
+import tasks
 import web
 
 data Created is Json { id: Text }
+data Enrolled is Json { token: Text }
+data Supplement is Json { lines: List<Created> }
+data Amounts is Json { hours: Decimal2, parts: Int, money: Decimal2 }
+data Line is Json { approved: Amounts, billed: Amounts, history: List<json.RawJson> }
+data Page is Json { items: List<json.RawJson>, next: Text? }
+data NewLine is Json { description: Text, amounts: Amounts }
+data Charge is Json { line_id: Text, amounts: Amounts }
+
+type Decimal2 = Decimal(2)
 
 const operator_token: Literal = "the-operators-long-test-token"
+const longest_label = "a".repeat(200)
+const longest_note = "a".repeat(1_000)
 
 // Starts the server, and waits until it says that it's ready.
 fn start() -> exec.Child {
@@ -29,8 +41,123 @@ fn client(token: Str) -> web.Client {
   web.Client { site: web.site(url), auth: web.bearer_from_secret(copy token, url) }
 }
 
+// Returns a new company's id, and a client for its first user.
+fn enroll(side: Str) -> (Text, web.Client) {
+  operator = client(operator_token)
+  company = json.object().put("name", longest_label).put("side", side).finish()
+  id = operator.post_json<Created>("/companies", company).id
+  user = json.object().put("name", longest_label).finish()
+  (id, client(operator.post_json<Enrolled>("/companies/{id}/users", user).token))
+}
+
+fn each_of(count: Int) -> Amounts {
+  Amounts { hours: Decimal2(count), parts: count, money: Decimal2(count) }
+}
+
+data Repair { id: Text, shop: web.Client, insurer: web.Client }
+
+fn open_repair() -> Repair {
+  ((_, shop), (insurer_id, insurer)) = (enroll("shop"), enroll("insurer"))
+  body = json.object()
+    .put("insurer_id", insurer_id)
+    .put("claim_number", longest_label)
+    .put("vehicle", longest_label)
+    .put("original_estimate", 100_000_000)
+  Repair { id: shop.post_json<Created>("/repairs", body.finish()).id, shop, insurer }
+}
+
+// Files the largest supplement, and returns the ids of its lines.
+fn Repair.file(self, count: Int) -> List<Text> {
+  lines = List.filled(100, NewLine { description: longest_label, amounts: each_of(count) })
+  body = json.object().put("note", longest_note).put("lines", lines).finish()
+  @shop.post_json<Supplement>("/repairs/{@id}/supplements", body).lines.map(line => line.id)
+}
+
+fn Repair.approve(self, line_id: Str) {
+  _ = @insurer.post_json<Created>(
+    "/repairs/{@id}/lines/{line_id}/decision",
+    `{"verdict":"approve"}`,
+  )
+}
+
+fn Repair.invoice(self, number: Str, line_ids: [Text]) -> Text {
+  charges = line_ids.map(line_id => Charge { line_id, amounts: each_of(1) })
+  body = json.object().put("number", number).put("lines", charges).finish()
+  @shop.post_json<Created>("/repairs/{@id}/invoices", body).id
+}
+
+fn reversal() -> json.Writer {
+  json.object().put("amounts", each_of(1)).put("note", longest_note)
+}
+
+fn Repair.withdraw(self, line_id: Str) {
+  _ = @insurer.post_json<Created>("/repairs/{@id}/lines/{line_id}/withdrawals", reversal().finish())
+}
+
+fn Repair.credit(self, line_id: Str, invoice_id: Str) {
+  body = reversal().put("invoice_id", invoice_id).finish()
+  _ = @shop.post_json<Created>("/repairs/{@id}/lines/{line_id}/credits", body)
+}
+
+fn Repair.line(self, line_id: Str) -> Line {
+  @shop.get_json<Line>("/repairs/{@id}/lines/{line_id}")
+}
+
+// Invoices and withdrawals race for a line that has room for ten of them.
+fn race(repair: Repair) {
+  line_id = repair.file(10)[0]
+  repair.approve(line_id)
+  accepted = tasks.map_index(60, i => {
+    {
+      if i % 2 == 0 { _ = repair.invoice("race {i}", [line_id]) } else { repair.withdraw(line_id) }
+    } catch failure {
+      if failure.code != "409" { fail failure }
+      return false
+    }
+
+    true
+  })
+
+  line = repair.line(line_id)
+  if accepted.count(it => it) != 10 or line.billed != line.approved { panic("the race went wrong") }
+}
+
+// Fills the repair with lines, a hundred lines with invoices, and one line with reversals too.
+// Returns that line's id.
+fn fill(repair: Repair) -> Text {
+  for _ in 0..8 { _ = repair.file(1) }
+  line_ids = repair.file(200)
+  for line_id in line_ids { repair.approve(line_id) }
+  for number in 0..100 {
+    invoice_id = repair.invoice("{number}", line_ids)
+    repair.credit(line_ids[0], invoice_id)
+    repair.withdraw(line_ids[0])
+  }
+
+  line_ids[0]
+}
+
 fn main() {
+  var server = start()
+  repair = open_repair()
+  race(repair)
+  fullest = fill(repair)
+
+  // It's all really on the disk.
+  _ = exec.stop(server, :kill, 0s)
   server = start()
-  _ = client(operator_token).post_json<Created>("/companies", `{"name":"Dents","side":"shop"}`)
+  line = repair.line(fullest)
+  if line.history.size != 301 or line.approved != each_of(100) or line.billed != each_of(0) {
+    panic("the line's history is lost")
+  }
+
+  if repair.shop.get_json<Page>("/repairs/{repair.id}/supplements?limit=200").items.size != 10 {
+    panic("a supplement is lost")
+  }
+
+  if repair.shop.get_json<Page>("/repairs/{repair.id}/invoices?limit=200").items.is_empty() {
+    panic("the invoices are lost")
+  }
+
   if exec.stop(server, :term, 10s) is not :exited(0) { panic("the server didn't stop cleanly") }
 }
