@@ -42,7 +42,11 @@ fn main() {
   host = settings.host("HOST") else "127.0.0.1"
   port = settings.port("PORT") else 8080
   operators = config.tokens_from_env("OPERATOR_TOKENS")
-  http_config = http.Config { max_body: 262_144, staff_role: operator_role }
+  http_config = http.Config {
+    max_body: 262_144,
+    staff_role: operator_role,
+    logged_params: ["company_id", "user_id", "repair_id", "line_id"],  // None of these is secret.
+  }
 
   // Check the settings first, since opening the data may upgrade it, and that can't be undone.
   http_config.validate(host)

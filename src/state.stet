@@ -235,6 +235,7 @@ pub fn State.issue_invoice(edit self, edit tx: Tx, repair_id: Str, new: NewInvoi
   }
 
   for position, charge in new.lines {
+    // Each line is as it was, or has only gained entries that this shop may add.
     invariant every key: (Text, Text) {
       identical(@lines.row(key), (old @lines).row(key))
         or (key.0 == repair_id
