@@ -175,6 +175,48 @@ pub proof fn billing_is_covered(line: Line) {
   }
 }
 
+// The totals by which `record` decides are the ones that the spec means.
+pub proof fn totals_are_right(line: Line, invoice_id: Str, measure: Measure) {
+  claim line.approved().units(measure)
+    == decided_less_withdrawn(line.history, amounts => amounts.units(measure))
+  claim line.billed().units(measure)
+    == invoiced_less_credited(line.history, amounts => amounts.units(measure))
+  claim if line.billed_by(invoice_id) returns billed {
+    billed.units(measure) == left_on_invoice(line.history, invoice_id, measure)
+  }
+
+  adds_up(line.history, measure, amounts => amounts.units(measure))
+  invoice_adds_up(line.history, invoice_id, measure)
+}
+
+pub proof fn no_invoice_is_over_credited(line: Line, invoice_id: Str, measure: Measure) {
+  claim left_on_invoice(line.history, invoice_id, measure) >= 0
+
+  invoice_adds_up(line.history, invoice_id, measure)
+}
+
+spec fn left_on_invoice(history: [Entry], invoice_id: Str, measure: Measure) -> Int {
+  history.sum(entry => if entry.action is :invoiced(id) and id == invoice_id {
+    entry.amounts.units(measure)
+  } else {
+    0
+  })
+    - history.sum(entry => if entry.action is :credited(id) and id == invoice_id {
+      entry.amounts.units(measure)
+    } else {
+      0
+    })
+}
+
+proof fn invoice_adds_up(history: [Entry], invoice_id: Str, measure: Measure) {
+  claim history.sum(entry => entry.bills_on(invoice_id, measure))
+    == left_on_invoice(history, invoice_id, measure)
+
+  if not history.is_empty() {
+    invoice_adds_up(history[..history.size - 1], invoice_id, measure)
+  }
+}
+
 spec fn is_covered(history: [Entry], size: fn(Amounts) -> Int) -> Bool {
   invoiced_less_credited(history, size) <= decided_less_withdrawn(history, size)
 }
