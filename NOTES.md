@@ -18,3 +18,8 @@
 ## Other rules
 - A revoked user's name stays on what they did. A lost token can't be replaced: the operator revokes that user and adds another.
 - Two repairs may have the same claim number, since one claim can cover several vehicles.
+- A shop may open a repair with any enrolled insurer, who doesn't have to accept it first.
+- A reduction lowers at least one of hours, parts and money, and raises none. To approve nothing, reject the line.
+- A withdrawal may take all that isn't billed, and a credit all that its invoice still bills. Room that a credit frees can be billed again or withdrawn.
+- An invoice names a line only once. Its number is compared exactly, and can't be used again on that repair, even after a full credit.
+- All money is in one currency, which the service doesn't name.

@@ -2,5 +2,83 @@
 
 An HTTP service where a body shop asks for additions to an estimate, the insurer decides them line by line, and invoices stay within what's approved.
 
+## Running it
+
     stet build
-    OPERATOR_TOKENS=operator:a-long-random-secret tmp/main    # serves http://127.0.0.1:8080
+    OPERATOR_TOKENS=operator:replace-with-a-long-random-secret tmp/main
+
+It serves http://127.0.0.1:8080 and keeps its data in data/. `HOST`, `PORT` and `DATA` change those. `OPERATOR_TOKENS` is a list of `name:token` pairs, separated by commas. An operator enrolls companies and issues their users' tokens, and so has to be trusted by both sides.
+
+This takes one line from request to reversal:
+
+```sh
+post() { curl -s "127.0.0.1:8080$2" -H "Authorization: Bearer $1" --json "$3"; }
+field() { python3 -c "import json, sys; print(json.load(sys.stdin)$1)"; }
+operator=replace-with-a-long-random-secret
+
+shop=$(post $operator /companies '{"name": "Dent Doctors", "side": "shop"}' | field '["id"]')
+insurer=$(post $operator /companies '{"name": "Acme Mutual", "side": "insurer"}' | field '["id"]')
+eve=$(post $operator /companies/$shop/users '{"name": "Eve"}' | field '["token"]')
+al=$(post $operator /companies/$insurer/users '{"name": "Al"}' | field '["token"]')
+
+repair=/repairs/$(post $eve /repairs '{"insurer_id": "'$insurer'", "claim_number": "CL-1",
+  "vehicle": "2021 sedan", "original_estimate": 3200}' | field '["id"]')
+line=$(post $eve $repair/supplements '{"lines": [{"description": "Radiator support",
+  "amounts": {"hours": 4, "parts": 1, "money": 500}}]}' | field '["lines"][0]["id"]')
+post $al $repair/lines/$line/decision '{"verdict": "reduce",
+  "amounts": {"hours": 3, "parts": 1, "money": 420}}'
+invoice=$(post $eve $repair/invoices '{"number": "1001", "lines": [{"line_id": "'$line'",
+  "amounts": {"hours": 3, "parts": 1, "money": 420}}]}' | field '["id"]')
+
+hour='"amounts": {"hours": 1, "parts": 0, "money": 80}'
+post $al $repair/lines/$line/withdrawals "{$hour}"    # refused: uncovers_billing
+post $eve $repair/lines/$line/credits '{"invoice_id": "'$invoice'", '"$hour}"
+post $al $repair/lines/$line/withdrawals "{$hour}"    # accepted now
+```
+
+## Routes
+
+Send a token as `Authorization: Bearer TOKEN`. A shop's users are its estimators, and an insurer's are its adjusters. `…` stands for `/repairs/:id`, and `?` marks an optional field.
+
+| Route | Who | Body, or what it shows |
+|-|-|-|
+| `POST /companies` | operator | `name`, `side` (`shop` or `insurer`) |
+| `POST /companies/:id/users` | operator | `name`. The reply has the user's `token`, which is shown only once |
+| `GET /companies`, `GET /companies/:id/users` | operator | |
+| `DELETE /users/:id/token` | operator | Revokes the user |
+| `GET /insurers` | anyone signed in | Each insurer's id and name |
+| `POST /repairs` | shop | `insurer_id`, `claim_number`, `vehicle`, `original_estimate` |
+| `GET /repairs`, `GET …` | both sides | |
+| `POST …/supplements` | shop | `note?`, and `lines` of `description` and `amounts` |
+| `GET …/supplements`, `GET …/supplements/:id` | both sides | Each line's `decision`, and what's `requested`, `approved`, `billed` and `available` now |
+| `GET …/lines/:id` | both sides | The same, and its `history`, with each entry's author and time |
+| `POST …/lines/:id/decision` | insurer | `verdict` (`approve`, `reduce` or `reject`), `note?`, and for `reduce` the `amounts` to approve |
+| `POST …/lines/:id/withdrawals` | insurer | The `amounts` to take away, `note?` |
+| `POST …/invoices` | shop | `number`, and `lines` of `line_id` and `amounts` |
+| `GET …/invoices`, `GET …/invoices/:id` | both sides | Each line's `amounts`, and what's still `billed` after credits |
+| `POST …/lines/:id/credits` | shop | `invoice_id`, the `amounts` to give back, `note?` |
+| `GET /healthz` | anyone | |
+
+- **Amounts** always have `hours`, `parts` and `money`, which can't all be zero. Parts are whole, and hours and money have up to two decimal places. Nothing is rounded: a finer number gets 400.
+- **Errors** look like `{"error": CODE, "message": …}`. Someone else's repair gets 404, and the wrong side of one's own gets 403. The refusals that get 409 are `already_decided`, `not_a_reduction`, `exceeds_approval`, `uncovers_billing`, `exceeds_invoice` and `duplicate_number`. For an invoice, `field` names the line at fault.
+- **Retries.** Send an `Idempotency-Key` header with a write, and a repeat within a day isn't done again. Without one, a repeated withdrawal or credit counts twice.
+- **Lists** return `items`, oldest first, and `next`, which is passed as `?from=` for the next page. `?limit=` is 1 to 200.
+- **Sizes.** An amount is at most 10,000 hours, 100,000 parts and 100,000,000 in money. A name or a description has up to 200 bytes, a note 1,000, and a supplement or an invoice up to 100 lines.
+- **Quotas,** past which a write gets 409: 100,000 repairs for a shop, 1,000 lines for a repair, and 100 each of invoices, credits and withdrawals for a line.
+
+## What's proved, and what's only tested
+
+The proofs trust the server library's sign-in and store, which applies changes one at a time.
+
+**Proved**
+- In every line's history, the hours, parts and money invoiced, less credits, never exceed what was approved for that same line, less withdrawals. Nor is more approved than was requested, or an invoice credited for more than it charged to the line (src/ledger.stet).
+- A line accepts an invoice or a withdrawal exactly when its billing stays covered, and a credit exactly when that invoice still bills as much. It's decided only once. The quotas, and a route's other refusals, come on top of that.
+- No route edits or removes a repair, a supplement, an invoice or an entry in a line's history. Each new one has its caller as its author. Only the repair's insurer adds a decision or a withdrawal, and only its shop adds the rest (src/rules.stet). These are also checked at every change.
+- Permission to read a repair by its id is given to the users of its shop and its insurer, and to nobody else (src/access.stet).
+
+**Checked at every change, and tested:** only an operator adds companies or users, a user keeps their name and company, and the quotas hold.
+
+**Only tested**
+- That routes save the amounts that they were sent, and that replies show the right totals, rows and authors.
+- That lists and replies show nothing of another's repair, and that a revoked token stops working.
+- That requests which arrive together get the right answers, that an invoice is saved whole or not at all, and that acknowledged writes survive crashes and disk faults.
