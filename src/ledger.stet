@@ -12,6 +12,8 @@ pub type Action =
   | invoiced(invoice_id: Text)
   | credited(invoice_id: Text)
 
+pub fn Action.is_decision(self) -> Bool { self is :approved | :reduced | :rejected }
+
 pub data Entry { action: Action, amounts: Amounts, note: Note, stamp: Stamp }
 
 // How far an entry moves what's approved.
@@ -60,6 +62,8 @@ pub type Line {
       }
     }
   }
+  // A history starts with the line's decision, and has no other.
+  claim every i, entry in @history { entry.action.is_decision() == (i == 0) }
 
 pub Line is store.Row
 pub Line is Equal
@@ -127,12 +131,28 @@ fn Line.decision_refusal(self, has_right_amounts: Bool) -> Refusal? {
 
 // This is the only way that a line changes.
 pub fn Line.record(edit self, entry: Entry) {
+  // An empty invoice or reversal would fit an undecided line, and take its decision's place.
+  proved require if @history.is_empty() { entry.action.is_decision() or entry.amounts != nothing }
+
   claim @description == old @description and @requested == old @requested
   claim @history == if succeeds { old @history + [entry] } else { old @history }
 
   // A line is decided once.
   claim if entry.action is :approved | :reduced | :rejected and succeeds {
     (old @history).is_empty()
+  }
+
+  // Its first decision is accepted exactly when the amounts suit the verdict, and they're then
+  // what's approved.
+  claim if entry.action.is_decision() {
+    succeeds == ((old @history).is_empty() and suits_verdict(entry, @requested))
+  }
+
+  claim if entry.action.is_decision() and succeeds {
+    every measure: Measure {
+      decided_less_withdrawn(@history, amounts => amounts.units(measure))
+        == entry.amounts.units(measure)
+    }
   }
 
   // An invoice or a withdrawal is accepted exactly when it leaves all that's billed covered.
@@ -154,6 +174,21 @@ pub fn Line.record(edit self, entry: Entry) {
   @history.push(entry)
   prove every measure in Measure.all { @history.sum(each => each.bills(measure)) >= 0 } by {
     total_is_not_negative(@history, measure)
+  }
+}
+
+// An approval gives what was requested, and a rejection nothing. A reduction lowers at least one
+// measure, and raises none.
+pub spec fn suits_verdict(decision: Entry, requested: Amounts) -> Bool {
+  Amounts { hours, parts, money } = decision.amounts
+  match decision.action {
+    :approved => hours == requested.hours and parts == requested.parts and money == requested.money
+    :reduced => hours <= requested.hours
+      and parts <= requested.parts
+      and money <= requested.money
+      and (hours < requested.hours or parts < requested.parts or money < requested.money)
+    :rejected => hours == 0 and parts == 0 and money == 0
+    :withdrawn | :invoiced(_) | :credited(_) => false
   }
 }
 

@@ -38,6 +38,11 @@ test "a reduction lowers something, and raises nothing" {
   expect line_after([entry(:reduced, amounts)]) fails :wrong_amounts
 }
 
+test "an approval is for just what was requested, and a rejection is for nothing" {
+  amounts = each(Amounts { ..asked, money: 499.99 }, Amounts { ..asked, hours: 4.01 })
+  expect line_after([entry(each(Action.approved, :rejected), amounts)]) fails :wrong_amounts
+}
+
 // The smallest step in each measure.
 const steps = [
   Amounts { ..nothing, hours: 0.01 },

@@ -158,6 +158,8 @@ pub fn State.file_supplement(edit self, edit tx: Tx, repair_id: Str, new: NewSup
 
 // Adds an entry to a line's history, or fails with the line's refusal.
 fn State.record(edit self, repair_id: Str, line_id: Str, entry: Entry) {
+  proved require entry.action.is_decision() or entry.amounts != nothing
+
   is_found = @lines.update((repair_id, line_id), line => line.record(entry)) catch reason {
     fail refused(reason)
   }
