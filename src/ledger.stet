@@ -136,18 +136,9 @@ pub fn Line.record(edit self, entry: Entry) {
 
   claim @description == old @description and @requested == old @requested
   claim @history == if succeeds { old @history + [entry] } else { old @history }
+  claim succeeds == (old self).allows(entry)
 
-  // A line is decided once.
-  claim if entry.action is :approved | :reduced | :rejected and succeeds {
-    (old @history).is_empty()
-  }
-
-  // Its first decision is accepted exactly when the amounts suit the verdict, and they're then
-  // what's approved.
-  claim if entry.action.is_decision() {
-    succeeds == ((old @history).is_empty() and suits_verdict(entry, @requested))
-  }
-
+  // After a decision, what's approved is just its amounts.
   claim if entry.action.is_decision() and succeeds {
     every measure: Measure {
       decided_less_withdrawn(@history, amounts => amounts.units(measure))
@@ -155,21 +146,7 @@ pub fn Line.record(edit self, entry: Entry) {
     }
   }
 
-  // An invoice or a withdrawal is accepted exactly when it leaves all that's billed covered.
-  claim if entry.action is :invoiced(_) | :withdrawn {
-    succeeds == every measure: Measure {
-      (old self).billed().units(measure) + entry.amounts.units(measure)
-        <= (old self).approved().units(measure)
-    }
-  }
-
-  // A credit is accepted exactly when its invoice still bills that much.
-  claim if entry.action is :credited(id) {
-    succeeds == every measure: Measure {
-      entry.amounts.units(measure) <= (old self).billed_by(id).units(measure)
-    }
-  }
-
+  proof all_totals_add_up(@history)
   if @refusal(entry) is some(reason) { fail reason }
   @history.push(entry)
   prove every measure in Measure.all { @history.sum(each => each.bills(measure)) >= 0 } by {
@@ -177,9 +154,28 @@ pub fn Line.record(edit self, entry: Entry) {
   }
 }
 
+// Which entries a line accepts, in the spec's terms. It shares no arithmetic with `refusal`.
+pub spec fn Line.allows(self, entry: Entry) -> Bool {
+  match entry.action {
+    :approved | :reduced | :rejected => @history.is_empty() and suits_verdict(entry, @requested)
+
+    // All that's billed has to stay covered.
+    :invoiced(_) | :withdrawn => every measure: Measure {
+      invoiced_less_credited(@history, amounts => amounts.units(measure))
+          + entry.amounts.units(measure)
+        <= decided_less_withdrawn(@history, amounts => amounts.units(measure))
+    }
+
+    // Its invoice has to still bill that much.
+    :credited(id) => every measure: Measure {
+      entry.amounts.units(measure) <= left_on_invoice(@history, id, measure)
+    }
+  }
+}
+
 // An approval gives what was requested, and a rejection nothing. A reduction lowers at least one
 // measure, and raises none.
-pub spec fn suits_verdict(decision: Entry, requested: Amounts) -> Bool {
+spec fn suits_verdict(decision: Entry, requested: Amounts) -> Bool {
   Amounts { hours, parts, money } = decision.amounts
   match decision.action {
     :approved => hours == requested.hours and parts == requested.parts and money == requested.money
@@ -264,6 +260,23 @@ spec fn invoiced_less_credited(history: [Entry], size: fn(Amounts) -> Int) -> In
 spec fn decided_less_withdrawn(history: [Entry], size: fn(Amounts) -> Int) -> Int {
   history.sum(entry => if entry.action is :approved | :reduced { size(entry.amounts) } else { 0 })
     - history.sum(entry => if entry.action is :withdrawn { size(entry.amounts) } else { 0 })
+}
+
+proof fn all_totals_add_up(history: [Entry]) {
+  claim every measure: Measure {
+    history.sum(entry => entry.bills(measure))
+        == invoiced_less_credited(history, amounts => amounts.units(measure))
+      and history.sum(entry => entry.approves(measure))
+        == decided_less_withdrawn(history, amounts => amounts.units(measure))
+  } by {
+    adds_up(history, measure, amounts => amounts.units(measure))
+  }
+
+  claim every id: Text, measure: Measure {
+    history.sum(entry => entry.bills_on(id, measure)) == left_on_invoice(history, id, measure)
+  } by {
+    invoice_adds_up(history, id, measure)
+  }
 }
 
 proof fn adds_up(history: [Entry], measure: Measure, size: fn(Amounts) -> Int) {

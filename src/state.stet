@@ -1,6 +1,7 @@
 // The stored data, and the changes that can be made to it. access.stet says who may see and do
-// what, and rules.stet has the rules that every change has to follow.
-part access, rules
+// what, rules.stet has the rules that every change has to follow, and effects.stet has the terms in
+// which each change claims what it does.
+part access, effects, rules
 
 import error
 import json { Json }
@@ -159,6 +160,8 @@ pub fn State.file_supplement(edit self, edit tx: Tx, repair_id: Str, new: NewSup
 // Adds an entry to a line's history, or fails with the line's refusal.
 fn State.record(edit self, repair_id: Str, line_id: Str, entry: Entry) {
   proved require entry.action.is_decision() or entry.amounts != nothing
+  claim succeeds == (old self).allows((repair_id, line_id), entry)
+  claim if succeeds { @only_gained(old self, (repair_id, line_id), entry) }
 
   is_found = @lines.update((repair_id, line_id), line => line.record(entry)) catch reason {
     fail refused(reason)
@@ -190,6 +193,15 @@ pub data NewDecision is Json { verdict: Verdict, amounts: SomeAmounts?, note: No
     "must have amounts to reduce, and otherwise none"
 
 pub fn State.decide(edit self, tx: Tx, repair_id: Str, line_id: Str, new: NewDecision) {
+  claim match (old @lines).row((repair_id, line_id)) {
+    none => fails
+    some(line) => {
+      entry = decision_entry(tx, new, line.requested)
+      succeeds == ((old self).side_in(tx.user_id, repair_id) == :insurer and line.allows(entry))
+        and if succeeds { @only_gained(old self, (repair_id, line_id), entry) }
+    }
+  }
+
   @permit(tx, repair_id, :insurer)
 
   requested = error.found(@lines.read((repair_id, line_id), line => line.requested))
@@ -205,6 +217,12 @@ pub fn State.decide(edit self, tx: Tx, repair_id: Str, line_id: Str, new: NewDec
 pub data NewWithdrawal is Json { amounts: SomeAmounts, note: Note = "" }
 
 pub fn State.withdraw(edit self, tx: Tx, repair_id: Str, line_id: Str, new: NewWithdrawal) {
+  spec key = (repair_id, line_id)
+  spec wanted = signed_entry(tx, :withdrawn, new.amounts, new.note)
+  claim succeeds
+    == ((old self).side_in(tx.user_id, repair_id) == :insurer and (old self).allows(key, wanted))
+  claim if succeeds { @only_gained(old self, key, wanted) }
+
   @permit(tx, repair_id, :insurer)
 
   entry = Entry { action: :withdrawn, amounts: new.amounts, note: new.note, stamp: stamp(tx) }
@@ -258,6 +276,12 @@ pub fn State.issue_invoice(edit self, edit tx: Tx, repair_id: Str, new: NewInvoi
 pub data NewCredit is Json { invoice_id: Text, amounts: SomeAmounts, note: Note = "" }
 
 pub fn State.credit(edit self, tx: Tx, repair_id: Str, line_id: Str, new: NewCredit) {
+  spec key = (repair_id, line_id)
+  spec wanted = signed_entry(tx, :credited(new.invoice_id), new.amounts, new.note)
+  claim succeeds
+    == ((old self).side_in(tx.user_id, repair_id) == :shop and (old self).allows(key, wanted))
+  claim if succeeds { @only_gained(old self, key, wanted) }
+
   @permit(tx, repair_id, :shop)
 
   // An invoice that isn't in this line's history bills nothing on it, so the line refuses that too.
