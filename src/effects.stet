@@ -34,3 +34,65 @@ spec fn State.only_gained(self, was: State, key: (Text, Text), entry: Entry) -> 
     and @lines.differs_only_at(was.lines, key)
     and identical(self, State { ..was, lines: @lines })
 }
+
+// Each of these ids is a new, undecided line that asks for what's at its position in `asked`. All
+// other lines are as they were.
+spec fn State.only_added_lines(
+  self,
+  was: State,
+  repair_id: Str,
+  line_ids: [Text],
+  asked: [NewLine],
+) -> Bool {
+  line_ids.size <= asked.size
+    and every i in 0..line_ids.size {
+      was.lines.row((repair_id, line_ids[i])) is none
+        and @lines.row((repair_id, line_ids[i])) is some(line)
+        and line.description == asked[i].description
+        and line.requested == asked[i].amounts
+        and line.history.is_empty()
+    }
+    and every i in 0..line_ids.size, j in 0..i { line_ids[i] != line_ids[j] }
+    and @left_alone_but(was, repair_id, line_ids)
+}
+
+spec fn State.left_alone_but(self, was: State, repair_id: Str, line_ids: [Text]) -> Bool {
+  every key: (Text, Text) {
+    (key.0 == repair_id and line_ids.has(key.1)) or identical(@lines.row(key), was.lines.row(key))
+  }
+}
+
+spec fn State.has_number(self, repair_id: Str, number: Str) -> Bool {
+  any id: Text {
+    @invoices.row((repair_id, id)) is some(invoice) and invoice.number == number
+  }
+}
+
+spec fn State.has_room(self, repair_id: Str, charge: Charge) -> Bool {
+  @lines.row((repair_id, charge.line_id)) is some(line) and line.has_room_for(charge.amounts)
+}
+
+// Each of the first `count` charges is on the line that it names, under this invoice. All other
+// lines are as they were.
+spec fn State.only_charged(
+  self,
+  was: State,
+  tx: Tx,
+  repair_id: Str,
+  invoice_id: Text,
+  charges: [Charge],
+  count: Int,
+) -> Bool {
+  count <= charges.size
+    and every i in 0..count {
+      @gained(
+        was,
+        (repair_id, charges[i].line_id),
+        signed_entry(tx, :invoiced(invoice_id), charges[i].amounts, ""),
+      )
+    }
+    and every key: (Text, Text) {
+      (key.0 == repair_id and any i in 0..count { charges[i].line_id == key.1 })
+        or identical(@lines.row(key), was.lines.row(key))
+    }
+}

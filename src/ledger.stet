@@ -158,18 +158,21 @@ pub fn Line.record(edit self, entry: Entry) {
 pub spec fn Line.allows(self, entry: Entry) -> Bool {
   match entry.action {
     :approved | :reduced | :rejected => @history.is_empty() and suits_verdict(entry, @requested)
-
-    // All that's billed has to stay covered.
-    :invoiced(_) | :withdrawn => every measure: Measure {
-      invoiced_less_credited(@history, amounts => amounts.units(measure))
-          + entry.amounts.units(measure)
-        <= decided_less_withdrawn(@history, amounts => amounts.units(measure))
-    }
+    :invoiced(_) | :withdrawn => @has_room_for(entry.amounts)
 
     // Its invoice has to still bill that much.
     :credited(id) => every measure: Measure {
       entry.amounts.units(measure) <= left_on_invoice(@history, id, measure)
     }
+  }
+}
+
+// All that's billed would stay covered if this much more were billed, or this much less approved.
+pub spec fn Line.has_room_for(self, more: Amounts) -> Bool {
+  opaque
+  every measure: Measure {
+    invoiced_less_credited(@history, amounts => amounts.units(measure)) + more.units(measure)
+      <= decided_less_withdrawn(@history, amounts => amounts.units(measure))
   }
 }
 

@@ -114,6 +114,25 @@ pub data NewRepair is Json {
 
 // Returns the new repair's id.
 pub fn State.open_repair(edit self, edit tx: Tx, new: NewRepair) -> Text {
+  spec shop = (old @users).row(old tx.user_id)?.company_id
+  claim succeeds
+    == (shop is some(id)
+      and (old @companies).row(id)?.side == :shop
+      and (old @companies).row(new.insurer_id)?.side == :insurer)
+  claim if succeeds {
+    @repairs.row(result) is some(repair)
+      and shop == repair.shop_id
+      and repair.insurer_id == new.insurer_id
+      and repair.claim_number == new.claim_number
+      and repair.vehicle == new.vehicle
+      and repair.original_estimate == new.original_estimate
+  }
+
+  claim if succeeds {
+    @repairs.differs_only_at(old @repairs, result)
+      and identical(self, State { ..old self, repairs: @repairs })
+  }
+
   shop_id = @shop_of(tx.user_id)
   NewRepair { insurer_id, claim_number, vehicle, original_estimate } = new
   if @companies.get(insurer_id)?.side != :insurer {
@@ -141,10 +160,25 @@ pub data NewSupplement is Json { note: Note = "", lines: NewLines }
 
 // Returns the new supplement's id.
 pub fn State.file_supplement(edit self, edit tx: Tx, repair_id: Str, new: NewSupplement) -> Text {
+  claim succeeds == ((old self).side_in(old tx.user_id, repair_id) == :shop)
+  claim if succeeds {
+    @supplements.row((repair_id, result)) is some(supplement)
+      and supplement.note == new.note
+      and supplement.line_ids.size == new.lines.size
+      and @only_added_lines(old self, repair_id, supplement.line_ids, new.lines)
+  }
+
+  claim if succeeds {
+    @supplements.differs_only_at(old @supplements, (repair_id, result))
+      and identical(self, State { ..old self, supplements: @supplements, lines: @lines })
+  }
+
   @permit(tx, repair_id, :shop)
 
   var line_ids = List<Text>()
-  for line in new.lines {
+  for done, line in new.lines {
+    invariant line_ids.size == done and @only_added_lines(old self, repair_id, line_ids, new.lines)
+
     line_id = tx.new_id()
     @lines.insert((repair_id, line_id), Line(line.description, line.amounts))
     line_ids.push(line_id)
@@ -241,6 +275,25 @@ pub data NewInvoice is Json { number: Label, lines: Charges }
 
 // Returns the new invoice's id. If one line refuses its charge, the whole change fails.
 pub fn State.issue_invoice(edit self, edit tx: Tx, repair_id: Str, new: NewInvoice) -> Text {
+  claim succeeds
+    == ((old self).side_in(old tx.user_id, repair_id) == :shop
+      and not (old self).has_number(repair_id, new.number)
+      and every charge in new.lines { (old self).has_room(repair_id, charge) })
+  claim if succeeds {
+    @invoices.row((repair_id, result)) is some(invoice)
+      and invoice.number == new.number
+      and invoice.line_ids == new.lines.map(charge => charge.line_id)
+  }
+
+  claim if succeeds {
+    @only_charged(old self, old tx, repair_id, result, new.lines, new.lines.size)
+  }
+
+  claim if succeeds {
+    @invoices.differs_only_at(old @invoices, (repair_id, result))
+      and identical(self, State { ..old self, invoices: @invoices, lines: @lines })
+  }
+
   @permit(tx, repair_id, :shop)
 
   id = tx.new_id()
@@ -250,27 +303,45 @@ pub fn State.issue_invoice(edit self, edit tx: Tx, repair_id: Str, new: NewInvoi
     issued: stamp(tx),
   }
 
-  if @invoices.has_conflict((repair_id, id), invoice) {
+  if @invoices.find(it => it.number, (repair_id, new.number)) is not none {
     fail error.conflict("The repair has an invoice with that number.", code: "duplicate_number")
   }
 
-  for position, charge in new.lines {
-    // Each line is as it was, or has only gained entries that this shop may add.
-    invariant every key: (Text, Text) {
-      identical(@lines.row(key), (old @lines).row(key))
-        or (key.0 == repair_id
-          and (old @lines).row(key) is not none
-          and is_fair_change((old @lines).row(key), @lines.row(key), :shop, tx))
+  @charge_lines(tx, repair_id, id, new.lines)
+  @invoices.insert((repair_id, id), invoice)
+  id
+}
+
+fn State.charge_lines(edit self, tx: Tx, repair_id: Str, invoice_id: Text, charges: Charges) {
+  claim succeeds == every charge in charges { (old self).has_room(repair_id, charge) }
+  claim if succeeds {
+    @only_charged(old self, tx, repair_id, invoice_id, charges, charges.size)
+  }
+
+  claim identical(self, State { ..old self, lines: @lines }) and @lines.has_same_origin(old @lines)
+
+  prove every i in 0..charges.size, j in 0..i { charges[i].line_id != charges[j].line_id }
+  for position, charge in charges {
+    invariant @only_charged(old self, tx, repair_id, invoice_id, charges, position)
+    invariant every i in 0..position { (old self).has_room(repair_id, charges[i]) }
+    invariant identical(self, State { ..old self, lines: @lines })
+      and @lines.has_same_origin(old @lines)
+
+    prove identical(
+      @lines.row((repair_id, charge.line_id)),
+      (old @lines).row((repair_id, charge.line_id)),
+    )
+    entry = Entry {
+      action: :invoiced(invoice_id),
+      amounts: charge.amounts,
+      note: "",
+      stamp: stamp(tx),
     }
 
-    entry = Entry { action: :invoiced(id), amounts: charge.amounts, note: "", stamp: stamp(tx) }
     @record(repair_id, charge.line_id, entry) catch failure {
       fail error.with_field(failure, "lines[{position}]")
     }
   }
-
-  @invoices.insert((repair_id, id), invoice)
-  id
 }
 
 pub data NewCredit is Json { invoice_id: Text, amounts: SomeAmounts, note: Note = "" }
