@@ -40,7 +40,13 @@ fn view(state: State, access: Access, id: Str, invoice: Invoice) -> InvoiceView 
 }
 
 fn issue(caller: SignedIn<Text>, request: Request, repair_id: Str, new: NewInvoice) -> Response {
+  claim before State.issue_invoice(_, _, repair, sent) { repair == repair_id and sent == new }
+
   database.write(request, caller, (state, tx) => {
+    claim if succeeds {
+      State.issue_invoice.calls.size == 1 and State.issue_invoice never failed
+    }
+
     id = state.issue_invoice(edit tx, repair_id, new)
     access = state.access(caller, repair_id)
     Created(view(state, access, id, state.invoice(access, id))).respond()

@@ -55,7 +55,13 @@ fn decide(
   line_id: Str,
   new: NewDecision,
 ) -> Response {
+  claim before State.decide(_, _, repair, line, sent) {
+    (repair, line, sent) == (repair_id, line_id, new)
+  }
+
   database.write(request, caller, (state, tx) => {
+    claim if succeeds { State.decide.calls.size == 1 and State.decide never failed }
+
     state.decide(tx, repair_id, line_id, new)
     Created(view(state, caller, repair_id, line_id)).respond()
   })
@@ -68,7 +74,15 @@ fn withdraw(
   line_id: Str,
   new: NewWithdrawal,
 ) -> Response {
+  claim before State.withdraw(_, _, repair, line, sent) {
+    (repair, line, sent) == (repair_id, line_id, new)
+  }
+
   database.write(request, caller, (state, tx) => {
+    claim if succeeds {
+      State.withdraw.calls.size == 1 and State.withdraw never failed
+    }
+
     state.withdraw(tx, repair_id, line_id, new)
     Created(view(state, caller, repair_id, line_id)).respond()
   })
@@ -81,7 +95,13 @@ fn credit(
   line_id: Str,
   new: NewCredit,
 ) -> Response {
+  claim before State.credit(_, _, repair, line, sent) {
+    (repair, line, sent) == (repair_id, line_id, new)
+  }
+
   database.write(request, caller, (state, tx) => {
+    claim if succeeds { State.credit.calls.size == 1 and State.credit never failed }
+
     state.credit(tx, repair_id, line_id, new)
     Created(view(state, caller, repair_id, line_id)).respond()
   })

@@ -52,7 +52,13 @@ fn list_insurers(_: SignedIn<Text>, request: Request, wanted: Wanted) -> Listing
 }
 
 fn open(caller: SignedIn<Text>, request: Request, new: NewRepair) -> Response {
+  claim before State.open_repair(_, _, sent) { sent == new }
+
   database.write(request, caller, (state, tx) => {
+    claim if succeeds {
+      State.open_repair.calls.size == 1 and State.open_repair never failed
+    }
+
     id = state.open_repair(edit tx, new)
     Created(view(state, id, state.repair(state.access(caller, id)))).respond()
   })

@@ -33,7 +33,13 @@ fn view(state: State, access: Access, id: Str, supplement: Supplement) -> Supple
 }
 
 fn file(caller: SignedIn<Text>, request: Request, repair_id: Str, new: NewSupplement) -> Response {
+  claim before State.file_supplement(_, _, repair, sent) { repair == repair_id and sent == new }
+
   database.write(request, caller, (state, tx) => {
+    claim if succeeds {
+      State.file_supplement.calls.size == 1 and State.file_supplement never failed
+    }
+
     id = state.file_supplement(edit tx, repair_id, new)
     access = state.access(caller, repair_id)
     Created(view(state, access, id, state.supplement(access, id))).respond()
