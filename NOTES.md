@@ -14,6 +14,7 @@
 5. Nobody sees a repair that isn't their own.
 6. What was decided, billed or reversed stays visible with its author, and is never edited or removed.
 7. A request is saved whole or not at all, and what was acknowledged survives a crash.
+8. An invoice and its lines agree: it charges each line that it names, once, and no line is charged in any other way.
 
 ## Other rules
 - A revoked user's name stays on what they did. A lost token can't be replaced: the operator revokes that user and adds another.

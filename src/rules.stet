@@ -72,6 +72,24 @@ pub State is saved_state.Stored {
       tx.keeps_rule("only the shop issues an invoice, and none changes", invoices_are_fixed)
     proved require kept_invoices
 
+    invoices_are_whole = invoices.all_changes(before.invoices, (key, _, now) => {
+      invoice = now else return true
+      invoice.line_ids.all(line_id => after.is_charged((key.0, line_id), key.1))
+    })
+
+    kept_whole =
+      tx.keeps_rule("an invoice is in the history of each of its lines", invoices_are_whole)
+    proved require kept_whole
+
+    charges_have_invoices = lines.all_changes(before.lines, (key, was, now) => {
+      line = now else return true
+      has_new_invoices(before, after, key, line.history, was?.history.size else 0)
+    })
+
+    kept_charges =
+      tx.keeps_rule("a line is charged once, by a new invoice that names it", charges_have_invoices)
+    proved require kept_charges
+
     guard_quotas(before, after, edit tx)
   }
 }
@@ -95,6 +113,33 @@ fn is_fair_change(was: Line?, now: Line?, side: Side?, tx: Tx) -> Bool {
         is_signed(entry.stamp, tx) and side == side_for(entry.action)
       }
     }
+}
+
+fn State.is_charged(self, key: (Text, Text), invoice_id: Str) -> Bool {
+  @lines.read(
+    key,
+    line => line.history.any(entry => entry.action is :invoiced(id) and id == invoice_id),
+  ) == true
+}
+
+// Whether each charge after the first `kept` entries has an invoice of its own, which this change
+// added and which names the line.
+fn has_new_invoices(
+  before: State,
+  after: State,
+  key: (Text, Text),
+  history: [Entry],
+  kept: Size,
+) -> Bool {
+  every i in kept..history.size {
+    if history[i].action is :invoiced(id) {
+      not before.invoices.has((key.0, id))
+        and after.invoices.read((key.0, id), invoice => invoice.line_ids.has(key.1)) == true
+        and every j in kept..i { history[j].action != history[i].action }
+    } else {
+      true
+    }
+  }
 }
 
 // A request may break these, and then gets 409 with the message.

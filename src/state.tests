@@ -50,14 +50,18 @@ const little = Amounts { ..nothing, money: 0.01 }
 
 fn new_line() -> Line { Line("door", asked) }
 
-// Returns whether the rules let this user make this edit to the sample.
-fn is_allowed(user_id: Str, make_edit: fn(edit State)) -> Bool {
+// Returns the first rule that this user would break by making this edit to the sample.
+fn broken_rule(user_id: Str, make_edit: fn(edit State)) -> Text? {
   before = sample()
   role = if user_id == "operator" { operator_role } else { 0 }
   var after = copy before, tx = saved_state.fake_tx(user_id, Moment.epoch(), role: role)
   make_edit(edit after)
   saved_state.run_rules(before, after, edit tx)
-  tx.broken_rule is none
+  tx.broken_rule.map(name => "{name}")
+}
+
+fn is_allowed(user_id: Str, make_edit: fn(edit State)) -> Bool {
+  broken_rule(user_id, make_edit) is none
 }
 
 test "only the operator adds a company, and none changes" {
@@ -139,12 +143,23 @@ test "a past decision is never erased or replaced" {
   })
 }
 
+const history_rule: Text = "a line's history only grows, by its author's own side"
+
+fn State.put_invoice(edit self, id: Label, line_ids: List<Text>, author_id: Str) {
+  @invoices.put(("sedan", id), Invoice { number: id, line_ids, issued: by(author_id) })
+}
+
+fn State.bill_hood(edit self, invoice_id: Label, author_id: Str) {
+  @put_invoice(invoice_id, ["hood"], author_id)
+  @append("hood", :invoiced(invoice_id), little, author_id)
+}
+
 test "only the shop issues an invoice, and none changes" {
   who = each("eve", "al", "rob", "operator")
   invoice = Invoice { number: "2", line_ids: [], issued: by(who) }
   expect is_allowed(who, state => state.invoices.put(("sedan", "new"), invoice)) == (who == "eve")
-  expect is_allowed(who, state => state.append("hood", :invoiced("new"), little, who))
-    == (who == "eve")
+  expect broken_rule(who, state => state.bill_hood("new", who))
+    == if who == "eve" { none } else { some(history_rule) }
   expect not is_allowed(who, state => state.invoices.put(("sedan", "new"), Invoice {
     ..invoice,
     issued: by("other"),
@@ -152,6 +167,34 @@ test "only the shop issues an invoice, and none changes" {
 
   expect not is_allowed(who, state => state.invoices.put(("sedan", "bill"), invoice))
   expect not is_allowed(who, state => state.invoices.remove(("sedan", "bill")))
+}
+
+test "an invoice is in the history of each of its lines" {
+  rule = "an invoice is in the history of each of its lines"
+
+  // The hood's only charge is another invoice's.
+  expect broken_rule("eve", state => state.put_invoice("new", ["hood"], "eve")) == rule
+  expect broken_rule("eve", state => {
+    state.put_invoice("new", ["hood", each("door", "no such line")], "eve")
+    state.append("hood", :invoiced("new"), little, "eve")
+  }) == rule
+}
+
+test "a line is charged once, by a new invoice that names it" {
+  rule = "a line is charged once, by a new invoice that names it"
+  expect broken_rule("eve", state => {
+    state.append("hood", :invoiced(each("no such invoice", "bill")), little, "eve")
+  }) == rule
+
+  expect broken_rule("eve", state => {
+    state.put_invoice("new", [], "eve")
+    state.append("hood", :invoiced("new"), little, "eve")
+  }) == rule
+
+  expect broken_rule("eve", state => {
+    state.bill_hood("new", "eve")
+    state.append("hood", :invoiced("new"), little, "eve")
+  }) == rule
 }
 
 test "only the insurer withdraws, and only the shop credits" {
@@ -173,6 +216,6 @@ test "each kind of entry has its own quota" {
 
   // The line is on one invoice already.
   expect is_allowed("eve", state => {
-    for i in 1..count { state.append("hood", :invoiced("{i}"), little, "eve") }
+    for i in 1..count { state.bill_hood("part {i}", "eve") }
   }) == (count == 100)
 }
