@@ -15,6 +15,7 @@
 6. What was decided, billed or reversed stays visible with its author, and is never edited or removed.
 7. A request is saved whole or not at all, and what was acknowledged survives a crash.
 8. An invoice and its lines agree: it charges each line that it names, once, and no line is charged in any other way.
+9. A supplement and its lines are added together, so no line is left out of the list of supplements.
 
 ## Other rules
 - A revoked user's name stays on what they did. A lost token can't be replaced: the operator revokes that user and adds another.

@@ -72,6 +72,21 @@ pub State is saved_state.Stored {
       tx.keeps_rule("only the shop issues an invoice, and none changes", invoices_are_fixed)
     proved require kept_invoices
 
+    supplements_are_whole = supplements.all_changes(before.supplements, (key, _, now) => {
+      supplement = now else return true
+      supplement.line_ids.all(id => lines.has((key.0, id)) and not before.lines.has((key.0, id)))
+    })
+
+    kept_new_lines = tx.keeps_rule("a supplement's lines are added with it", supplements_are_whole)
+    proved require kept_new_lines
+
+    lines_have_supplements = lines.all_changes(before.lines, (key, was, _) => {
+      was is not none or has_new_supplement(before, after, key)
+    })
+
+    kept_listed = tx.keeps_rule("a new line is in a new supplement", lines_have_supplements)
+    proved require kept_listed
+
     invoices_are_whole = invoices.all_changes(before.invoices, (key, _, now) => {
       invoice = now else return true
       invoice.line_ids.all(line_id => after.is_charged((key.0, line_id), key.1))
@@ -113,6 +128,13 @@ fn is_fair_change(was: Line?, now: Line?, side: Side?, tx: Tx) -> Bool {
         is_signed(entry.stamp, tx) and side == side_for(entry.action)
       }
     }
+}
+
+// Whether this change saved a supplement that names the line.
+fn has_new_supplement(before: State, after: State, line_key: (Text, Text)) -> Bool {
+  not after.supplements.all_changes(before.supplements, (key, _, now) => {
+    not (key.0 == line_key.0 and now is some(supplement) and supplement.line_ids.has(line_key.1))
+  })
 }
 
 fn State.is_charged(self, key: (Text, Text), invoice_id: Str) -> Bool {

@@ -50,6 +50,8 @@ const little = Amounts { ..nothing, money: 0.01 }
 
 fn new_line() -> Line { Line("door", asked) }
 
+const history_rule: Text = "a line's history only grows, by its author's own side"
+
 // Returns the first rule that this user would break by making this edit to the sample.
 fn broken_rule(user_id: Str, make_edit: fn(edit State)) -> Text? {
   before = sample()
@@ -103,11 +105,22 @@ test "a shop has at most 100,000 repairs" {
   }) == (count == 100_000)
 }
 
+fn State.put_supplement(edit self, line_ids: List<Text>, author_id: Str) {
+  @supplements.put(("sedan", "new"), Supplement { ..supplement(author_id), line_ids })
+}
+
+fn State.file_line(edit self, line_id: Str, author_id: Str) {
+  @lines.put(("sedan", line_id), new_line())
+  @put_supplement([line_id], author_id)
+}
+
 test "only a repair's shop files a supplement, and none changes" {
   who = each("eve", "al", "rob", "operator")
   expect is_allowed(who, state => state.supplements.put(("sedan", "new"), supplement(who)))
     == (who == "eve")
-  expect is_allowed(who, state => state.lines.put(("sedan", "new"), new_line())) == (who == "eve")
+  expect is_allowed(who, state => state.file_line("new", who)) == (who == "eve")
+  expect (broken_rule(who, state => state.lines.put(("sedan", "new"), new_line())) == history_rule)
+    == (who != "eve")
   expect not is_allowed(who, state => state.supplements.put(("sedan", "new"), supplement("other")))
   expect not is_allowed(who, state => state.supplements.put(("sedan", "first"), Supplement {
     ..supplement(who),
@@ -117,6 +130,15 @@ test "only a repair's shop files a supplement, and none changes" {
   expect not is_allowed(who, state => state.supplements.remove(("sedan", "first")))
   expect not is_allowed(who, state => state.lines.put(("sedan", "door"), Line("roof", asked)))
   expect not is_allowed(who, state => state.lines.remove(("sedan", "door")))
+}
+
+test "a supplement and its lines are added together" {
+  expect broken_rule("eve", state => state.put_supplement([each("door", "no such line")], "eve"))
+    == "a supplement's lines are added with it"
+  expect broken_rule("eve", state => {
+    state.file_line("listed", "eve")
+    state.lines.put(("sedan", "left out"), new_line())
+  }) == "a new line is in a new supplement"
 }
 
 fn State.append(edit self, line_id: Str, action: Action, amounts: Amounts, author_id: Str) {
@@ -130,7 +152,7 @@ test "only the insurer decides a line, and in their own name" {
 
   // Nor can a shop add a line that's approved already.
   expect not is_allowed(who, state => {
-    state.lines.put(("sedan", "new"), new_line())
+    state.file_line("new", who)
     state.append("new", :approved, asked, who)
   })
 }
@@ -142,8 +164,6 @@ test "a past decision is never erased or replaced" {
     state.append("hood", :rejected, nothing, "al")
   })
 }
-
-const history_rule: Text = "a line's history only grows, by its author's own side"
 
 fn State.put_invoice(edit self, id: Label, line_ids: List<Text>, author_id: Str) {
   @invoices.put(("sedan", id), Invoice { number: id, line_ids, issued: by(author_id) })
