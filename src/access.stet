@@ -33,6 +33,7 @@ fn State.side_in(self, user_id: Str, repair_id: Str) -> Side? {
 // gets 404, as if it didn't exist.
 fn State.permit(self, tx: Tx, repair_id: Str, needed: Side) {
   claim succeeds == (@side_in(tx.user_id, repair_id) == needed)
+  claim if @side_in(tx.user_id, repair_id) is none { fails refusal and is_plain_404(refusal) }
 
   side = error.found(@side_in(tx.user_id, repair_id))
   if side != needed { fail wrong_side(needed) }
@@ -54,6 +55,9 @@ fn wrong_side(needed: Side) -> error.Error {
   }
 }
 
+// This is the same for every request, so it can't tell an outsider whether a repair exists.
+spec fn is_plain_404(refusal: error.Error) -> Bool { identical(refusal, error.not_found()) }
+
 // ## Reading
 
 // Permission to read one repair. Only this module can make one, so a route can't skip the check.
@@ -62,12 +66,15 @@ pub check Access { repair_id: Text }
 pub fn State.access(self, caller: SignedIn<Text>, repair_id: Str) -> Access {
   claim succeeds == (@side_in(caller.id, repair_id) is not none)
   claim if succeeds { result.repair_id == repair_id }
+  claim if fails refusal { is_plain_404(refusal) }
 
   if @side_in(caller.id, repair_id) is none { fail error.not_found() }
   Access { repair_id }
 }
 
 pub fn State.repair(self, access: Access) -> Repair {
+  claim @repairs.row(access.repair_id) == result
+
   @repairs.get(access.repair_id) else panic("a repair is never removed")
 }
 
@@ -76,13 +83,22 @@ pub fn State.own_repairs(
   caller: SignedIn<Text>,
 ) -> store.Iter<Text, Repair, store.InMemory, store.ByIndex<Text>> {
   from self
-  claim if succeeds { not result.has_started }
+  claim succeeds == (@users.row(caller.id) is not none)
+  claim if succeeds { not result.has_started and is_whole_walk(result.plan) }
+  claim if succeeds {
+    every id: Text {
+      result.plan.rows.get(id)
+        == if @side_in(caller.id, id) is none { none } else { @repairs.row(id) }
+    }
+  }
 
   user = @users.get(caller.id) else fail error.forbidden("The operator has no repairs.")
   @repairs.all_with_key(it => it.company, user.company_id)
 }
 
 pub fn State.supplement(self, access: Access, id: Str) -> Supplement {
+  claim @supplements.row((access.repair_id, id)) == if succeeds { some(result) } else { none }
+
   error.found(@supplements.get((access.repair_id, id)))
 }
 
@@ -91,17 +107,28 @@ pub fn State.supplements_of(
   access: Access,
 ) -> store.Iter<(Text, Text), Supplement, store.InMemory> {
   from self
-  claim not result.has_started
+  claim not result.has_started and is_whole_walk(result.plan)
+  claim every key: (Text, Text) {
+    result.plan.rows.get(key)
+      == if key.0 == access.repair_id { @supplements.row(key) } else { none }
+  }
 
   @supplements.all().under(access.repair_id)
 }
 
 // This lends the line to `look`, since one with a long history is costly to copy.
 pub fn State.read_line<R: Owned>(self, access: Access, id: Str, look: fn(Line) -> R) -> R {
+  claim succeeds == (@lines.row((access.repair_id, id)) is not none)
+  claim if succeeds {
+    @lines.row((access.repair_id, id)) is some(line) and identical(result, look(line))
+  }
+
   error.found(@lines.read((access.repair_id, id), line => look(line)))
 }
 
 pub fn State.invoice(self, access: Access, id: Str) -> Invoice {
+  claim @invoices.row((access.repair_id, id)) == if succeeds { some(result) } else { none }
+
   error.found(@invoices.get((access.repair_id, id)))
 }
 
@@ -110,7 +137,15 @@ pub fn State.invoices_of(
   access: Access,
 ) -> store.Iter<(Text, Text), Invoice, store.InMemory> {
   from self
-  claim not result.has_started
+  claim not result.has_started and is_whole_walk(result.plan)
+  claim every key: (Text, Text) {
+    result.plan.rows.get(key) == if key.0 == access.repair_id { @invoices.row(key) } else { none }
+  }
 
   @invoices.all().under(access.repair_id)
+}
+
+// A walk gives each of its rows once, in the order of their ids, which is oldest first.
+spec fn is_whole_walk<K: store.SavedKey, V: Owned>(plan: store.WalkPlan<K, V>) -> Bool {
+  plan.is_exact and not plan.is_reversed and not plan.is_limited
 }

@@ -173,6 +173,10 @@ pub fn State.file_supplement(edit self, edit tx: Tx, repair_id: Str, new: NewSup
       and identical(self, State { ..old self, supplements: @supplements, lines: @lines })
   }
 
+  claim if (old self).side_in(old tx.user_id, repair_id) is none {
+    fails refusal and is_plain_404(refusal)
+  }
+
   @permit(tx, repair_id, :shop)
 
   var line_ids = List<Text>()
@@ -236,6 +240,10 @@ pub fn State.decide(edit self, tx: Tx, repair_id: Str, line_id: Str, new: NewDec
     }
   }
 
+  claim if (old self).side_in(tx.user_id, repair_id) is none {
+    fails refusal and is_plain_404(refusal)
+  }
+
   @permit(tx, repair_id, :insurer)
 
   requested = error.found(@lines.read((repair_id, line_id), line => line.requested))
@@ -256,6 +264,9 @@ pub fn State.withdraw(edit self, tx: Tx, repair_id: Str, line_id: Str, new: NewW
   claim succeeds
     == ((old self).side_in(tx.user_id, repair_id) == :insurer and (old self).allows(key, wanted))
   claim if succeeds { @only_gained(old self, key, wanted) }
+  claim if (old self).side_in(tx.user_id, repair_id) is none {
+    fails refusal and is_plain_404(refusal)
+  }
 
   @permit(tx, repair_id, :insurer)
 
@@ -292,6 +303,10 @@ pub fn State.issue_invoice(edit self, edit tx: Tx, repair_id: Str, new: NewInvoi
   claim if succeeds {
     @invoices.differs_only_at(old @invoices, (repair_id, result))
       and identical(self, State { ..old self, invoices: @invoices, lines: @lines })
+  }
+
+  claim if (old self).side_in(old tx.user_id, repair_id) is none {
+    fails refusal and is_plain_404(refusal)
   }
 
   @permit(tx, repair_id, :shop)
@@ -352,6 +367,9 @@ pub fn State.credit(edit self, tx: Tx, repair_id: Str, line_id: Str, new: NewCre
   claim succeeds
     == ((old self).side_in(tx.user_id, repair_id) == :shop and (old self).allows(key, wanted))
   claim if succeeds { @only_gained(old self, key, wanted) }
+  claim if (old self).side_in(tx.user_id, repair_id) is none {
+    fails refusal and is_plain_404(refusal)
+  }
 
   @permit(tx, repair_id, :shop)
 
