@@ -3,7 +3,7 @@ import json
 import tasks
 import server/access_test { Customer }
 import server/request_search
-import server/scenarios { Reply, TestClient, anonymous, as_user, power_loss, start }
+import server/scenarios { Reply, TestClient, anonymous, as_user, power_loss, start, wait }
 import server/two_worlds
 
 const operator_token = "the-operators-long-test-token"
@@ -308,6 +308,71 @@ test "a decision keeps its author after they're revoked" with scenarios {
     seen = job.line(line)
     expect seen.text_at("history.0.author.name") == "ann adjuster"
     expect seen.text_at("history.0.note") == "old damage"
+  })
+}
+
+// Approves a line by a body that takes this long to send. The server signs the adjuster in when the
+// headers arrive, and the user `revoked_id` is revoked just afterward.
+fn Job.approve_slowly(self, line_id: Str, time: Duration, revoked_id: Str) -> Reply {
+  replies = tasks.map_index(2, i => {
+    if i == 0 {
+      return @adjuster.client.with_slow_body(time).post("{@path}/lines/{line_id}/decision", approve)
+    }
+
+    wait(200ms)
+    operator().delete("/users/{revoked_id}/token")
+  })
+
+  expect replies[1].status() == 204
+  replies[0]
+}
+
+test "a token that's revoked between sign-in and the change saves nothing" with scenarios {
+  // After a long wait for the body, the library itself stops the request before its handler runs.
+  (time, status, code) = each((500ms, 401, "token_revoked"), (10s, 503, "unavailable"))
+  with_server(() => {
+    job = new_job()
+    colleague = enroll(job.adjuster.company_id, "colleague")
+    expect job.approve_slowly(job.pending_line(), time, colleague.id).status() == 201
+
+    line = job.pending_line()
+    refused = job.approve_slowly(line, time, job.adjuster.id)
+    expect refused.status() == status and refused.text_at("error") == code
+    expect job.decide(line, approve).status() == 401
+    expect job.line(line).text_at("decision") == "pending"
+  })
+}
+
+test "a decision that races with its author's revocation is saved just if it's acknowledged"
+    with scenarios {
+  with_server(() => {
+    job = new_job()
+    line = job.pending_line()
+    statuses = simulate(only: [], () => tasks.map_index(2, i => {
+      if i == 0 {
+        job.decide(line, approve).status()
+      } else {
+        operator().delete("/users/{job.adjuster.id}/token").status()
+      }
+    }))
+
+    is_saved = job.line(line).text_at("decision") == "approved"
+    expect statuses == [if is_saved { 201 } else { 401 }, 204]
+  })
+}
+
+test "a revoked token can't fetch a saved reply, even after a power failure" with scenarios {
+  with_server(() => {
+    job = new_job().keyed("once")
+    line = job.pending_line()
+    expect job.decide(line, approve).status() == 201
+    expect operator().delete("/users/{job.adjuster.id}/token").status() == 204
+
+    power_loss()
+    start([])
+    expect job.decide(line, approve).status() == 401
+    expect job.adjuster.client.get(job.path).status() == 401
+    expect job.line(line).text_at("decision") == "approved"
   })
 }
 

@@ -94,11 +94,21 @@ pub fn State.add_user(edit self, id: Str, take user: User) {
 }
 
 pub fn State.revoke_user(edit self, id: Str) {
+  claim succeeds == ((old @users).row(id) is not none)
+  claim if succeeds { @users.row(id) is some(user) and user.token_hash is none }
+  claim if succeeds { @users.differs_only_at(old @users, id) }
+
   if not @users.update(id, user => { user.token_hash = none }) { fail error.not_found() }
 }
 
 // Returns the id of the user whose token has this hash.
 pub fn State.user_with_token(self, hash: Str) -> Text? {
+  // A revoked user has no hash, so they're never found.
+  claim match result {
+    some(id) => @users.row(id)?.token_hash == hash
+    none => every id: Text { @users.row(id)?.token_hash != hash }
+  }
+
   (id, _) = try @users.find(it => it.token, hash)
   id
 }
