@@ -3,7 +3,7 @@ import json
 import tasks
 import server/access_test { Customer }
 import server/request_search
-import server/scenarios { Reply, TestClient, anonymous, as_user, power_loss, start, wait }
+import server/scenarios { Call, Reply, TestClient, anonymous, as_user, power_loss, start, wait }
 import server/two_worlds
 
 const operator_token = "the-operators-long-test-token"
@@ -595,24 +595,71 @@ test "another shop or insurer can't tell that a repair exists" with scenarios {
   })
 }
 
+// Takes a line through every kind of entry. Every repair here has an invoice with the same number.
+fn Job.work(self) -> Reply {
+  line = @approved_line()
+  invoice = @invoice("1", [(line, half)]).text_at("id")
+  expect @withdraw(line, half).status() == 201
+  credited = @credit(line, invoice, half)
+  expect credited.status() == 201
+  credited
+}
+
+// The outsider has repairs of their own with one of the secret's two sides, from before it and
+// after it, so that a leak could also show in their own lists, cursors and invoice numbers.
+test "a shop with the same insurer, or an insurer of the same shop, can't tell that a repair exists"
+    with scenarios {
+  set_time_limit(5m)
+  is_shop = each(true, false)
+  two_worlds.run(with_server, worlds => {
+    job = new_job()
+    outsider = found(if is_shop { "shop" } else { "insurer" }, "bo")
+    (estimator, adjuster) = if is_shop {
+      (outsider, job.adjuster)
+    } else {
+      (job.estimator, outsider)
+    }
+
+    _ = open_job(estimator, adjuster, "truck").work()
+    _ = worlds.secretly(
+      owner: job.estimator.client,
+      outsiders: [outsider.client],
+      () => open_job(job.estimator, job.adjuster, "van").work(),
+    )
+
+    _ = open_job(estimator, adjuster, "coupe").work()
+    worlds.also_get(["/repairs?limit=1", "/repairs?limit=2"])
+  })
+}
+
 // A customer here is a shop and an insurer who work only with each other. The tests that use this
 // find each route by themselves. If they can't make a request work, send that route one here.
 fn set_up_customer(name: Str) -> Customer {
   job = new_job(name)
-  _ = job.pending_line()
-  _ = job.decide(job.pending_line(), reduce(amounts("3", 1, "300")))
-  _ = job.decide(job.pending_line(), reject)
-  line = job.approved_line()
-  invoice = job.invoice("{name} 1", [(line, amounts("1", 1, "100"))]).text_at("id")
-  _ = job.credit(line, invoice, amounts("0", 0, "1"))
-  _ = job.withdraw(line, amounts("1", 0, "100"))
-  spare = enroll(job.adjuster.company_id, "{name} spare")
+  job.use_every_route(name)
   Customer {
     people: [job.estimator.client, job.adjuster.client],
     staff: [operator()],
-    staff_only: ["/companies/*", "/users/*"],
-    leavers: [(spare.client, operator().new_request("DELETE", "/users/{spare.id}/token", ""))],
+    staff_only: operator_routes,
+    leavers: [leaver(job.adjuster.company_id, name)],
   }
+}
+
+const operator_routes: List<Text> = ["/companies/*", "/users/*"]
+
+fn Job.use_every_route(self, name: Str) {
+  _ = @pending_line()
+  _ = @decide(@pending_line(), reduce(amounts("3", 1, "300")))
+  _ = @decide(@pending_line(), reject)
+  line = @approved_line()
+  invoice = @invoice("{name} 1", [(line, amounts("1", 1, "100"))]).text_at("id")
+  _ = @credit(line, invoice, amounts("0", 0, "1"))
+  _ = @withdraw(line, amounts("1", 0, "100"))
+}
+
+fn leaver(company_id: Str, name: Str) -> (TestClient, Call) {
+  spare = enroll(company_id, "{name} spare")
+  (spare.client, operator().new_request("DELETE", "/users/{spare.id}/token", ""))
 }
 
 test "each route keeps customers apart" with scenarios {
@@ -622,6 +669,66 @@ test "each route keeps customers apart" with scenarios {
   access_test.run(with_server, set_up_customer, [
     :shared_reply("GET /insurers"),
     :shared_input("POST /repairs", "insurer_id"),
+  ])
+}
+
+// Starts a server whose first company is the one that all customers work with.
+fn with_partner(side: Str, scene: fn()) {
+  with_server(() => {
+    _ = found(side, "partner")
+    scene()
+  })
+}
+
+fn partners_user() -> Person {
+  enroll(operator().get("/companies?limit=1").text_at("items.0.id"), "partner")
+}
+
+// A customer here is one shop. Their insurer rightly sees them all, so it's listed as staff.
+fn set_up_shop(name: Str) -> Customer {
+  adjuster = partners_user()
+  job = open_job(found("shop", "{name} estimator"), adjuster, "{name} sedan")
+  job.use_every_route(name)
+  Customer {
+    people: [job.estimator.client],
+    staff: [adjuster.client, operator()],
+    staff_only: operator_routes + [
+      "POST /repairs/:repair_id/lines/:line_id/decision",
+      "POST /repairs/:repair_id/lines/:line_id/withdrawals",
+    ],
+    leavers: [leaver(job.estimator.company_id, name)],
+  }
+}
+
+test "each route keeps apart the shops of one insurer" with scenarios {
+  set_time_limit(5m)
+  access_test.run(scene => with_partner("insurer", scene), set_up_shop, [
+    :shared_reply("GET /insurers"),
+  ])
+}
+
+// A customer here is one insurer, and the shop that they all use is listed as staff.
+fn set_up_insurer(name: Str) -> Customer {
+  estimator = partners_user()
+  job = open_job(estimator, found("insurer", "{name} adjuster"), "{name} sedan")
+  job.use_every_route(name)
+  Customer {
+    people: [job.adjuster.client],
+    staff: [estimator.client, operator()],
+    staff_only: operator_routes + [
+      "POST /repairs",
+      "POST /repairs/:repair_id/supplements",
+      "POST /repairs/:repair_id/invoices",
+      "POST /repairs/:repair_id/lines/:line_id/credits",
+    ],
+    leavers: [leaver(job.adjuster.company_id, name)],
+  }
+}
+
+test "each route keeps apart the insurers of one shop" with scenarios {
+  set_time_limit(5m)
+  access_test.run(scene => with_partner("shop", scene), set_up_insurer, [
+    :shared_reply("GET /insurers"),
   ])
 }
 
