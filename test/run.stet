@@ -11,7 +11,7 @@ data Enrolled is Json { token: Text }
 data Supplement is Json { lines: List<Created> }
 data Amounts is Json { hours: Decimal2, parts: Int, money: Decimal2 }
 data Line is Json { approved: Amounts, billed: Amounts, history: List<json.RawJson> }
-data Page is Json { items: List<json.RawJson>, next: Text? }
+data Page is Json { items: List<Created>, next: Text? }
 data NewLine is Json { description: Text, amounts: Amounts }
 data Charge is Json { line_id: Text, amounts: Amounts }
 
@@ -104,7 +104,8 @@ fn Repair.line(self, line_id: Str) -> Line {
 }
 
 // Invoices and withdrawals race for a line that has room for ten of them.
-fn race(repair: Repair) {
+// Returns how many invoices were accepted.
+fn race(repair: Repair) -> Int {
   line_id = repair.file(10)[0]
   repair.approve(line_id)
   accepted = tasks.map_index(60, i => {
@@ -120,6 +121,7 @@ fn race(repair: Repair) {
 
   line = repair.line(line_id)
   if accepted.count(it => it) != 10 or line.billed != line.approved { panic("the race went wrong") }
+  line.billed.parts
 }
 
 // Fills the repair with lines, a hundred lines with invoices, and one line with reversals too.
@@ -137,10 +139,20 @@ fn fill(repair: Repair) -> Text {
   line_ids[0]
 }
 
+// Returns the ids on all of a list's pages. Its rows are so large that a page may end early.
+fn Repair.listed(self, list: Str) -> List<Text> {
+  var ids = List<Text>(), from = ""
+  loop {
+    page = @shop.get_json<Page>("/repairs/{@id}/{list}?limit=200&from={from}")
+    ids.append(page.items.map(item => item.id))
+    from = page.next else return ids
+  }
+}
+
 fn main() {
   var server = start()
   repair = open_repair()
-  race(repair)
+  raced = race(repair)
   fullest = fill(repair)
 
   // It's all really on the disk.
@@ -151,12 +163,9 @@ fn main() {
     panic("the line's history is lost")
   }
 
-  if repair.shop.get_json<Page>("/repairs/{repair.id}/supplements?limit=200").items.size != 10 {
-    panic("a supplement is lost")
-  }
-
-  if repair.shop.get_json<Page>("/repairs/{repair.id}/invoices?limit=200").items.is_empty() {
-    panic("the invoices are lost")
+  for (list, count) in [("supplements", 10), ("invoices", raced + 100)] {
+    ids = repair.listed(list)
+    if ids.size != count or Set.of(ids).size != count { panic("a row is lost or listed twice") }
   }
 
   if exec.stop(server, :term, 10s) is not :exited(0) { panic("the server didn't stop cleanly") }
