@@ -808,3 +808,182 @@ test "no sequence of requests breaks a rule" (seed: request_search.Seed) with sc
   set_time_limit(5m)
   request_search.run(with_server, seed, set_up_customer)
 }
+
+// ## The server against a plain model
+
+// The model keeps running totals in place of a history, and shares no code with the server. It
+// counts hours, parts and money in small whole numbers, so that random steps often reach a limit.
+type Count = Int where 0 <= it <= 2
+data Counts { hours: Count, parts: Count, money: Count }
+type Place = Int where 0 <= it <= 2  // One of three lines, or of the first three invoices.
+
+type Step =
+  | approve(Place)
+  | reduce(Place, Counts)
+  | reject(Place)
+  | withdraw(Place, Counts)
+  | invoice(number: Place, line: Place, Counts, second: (Place, Counts)?)
+  | credit(line: Place, invoice: Place, Counts)
+  | crash
+
+type Steps = List<Step> where it.size <= 24
+
+data ModelLine {
+  id: Text,
+  requested: [Int; 3],
+  decision: Text = "pending",
+  approved: [Int; 3] = [0, 0, 0],
+  billed: [Int; 3] = [0, 0, 0],
+  shown: List<(Text, Text, Text)> = [],  // Each entry's action, amounts and author.
+}
+
+data ModelCharge { line: Int, charged: [Int; 3], billed: [Int; 3] }
+data ModelInvoice { id: Text, number: Int, charges: List<ModelCharge> }
+data Model { job: Job, lines: List<ModelLine>, invoices: List<ModelInvoice> = [] }
+
+fn counted(counts: [Int; 3]) -> Text { amounts("{counts[0]}.00", counts[1], "{counts[2]}.00") }
+fn plus(a: [Int; 3], b: [Int; 3]) -> [Int; 3] { [a[0] + b[0], a[1] + b[1], a[2] + b[2]] }
+fn minus(a: [Int; 3], b: [Int; 3]) -> [Int; 3] { [a[0] - b[0], a[1] - b[1], a[2] - b[2]] }
+fn fits(a: [Int; 3], b: [Int; 3]) -> Bool { a[0] <= b[0] and a[1] <= b[1] and a[2] <= b[2] }
+
+fn Counts.all(self) -> [Int; 3] { [@hours, @parts, @money] }
+fn ModelLine.room(self) -> [Int; 3] { minus(@approved, @billed) }
+
+// Expects the answer that the spec gives, and returns whether that's an acceptance.
+fn is_accepted(reply: Reply, is_well_formed: Bool, is_allowed: Bool) -> Bool {
+  expect reply.status() == if not is_well_formed { 400 } else if is_allowed { 201 } else { 409 }
+  is_well_formed and is_allowed
+}
+
+fn Model.decide(edit self, place: Int, decision: Str, body: Str, approved: [Int; 3]) {
+  edit line = @lines[place]
+  is_reduction = decision == "reduced"
+  is_less = fits(approved, line.requested) and approved != line.requested
+  if is_accepted(
+    @job.decide(line.id, body),
+    not is_reduction or approved != [0, 0, 0],
+    line.decision == "pending" and (is_less or not is_reduction),
+  ) {
+    line.decision = decision
+    line.approved = approved
+    line.shown.push((decision, counted(approved), @job.adjuster.id))
+  }
+}
+
+fn Model.withdraw(edit self, place: Int, counts: [Int; 3]) {
+  edit line = @lines[place]
+  reply = @job.withdraw(line.id, counted(counts))
+  if is_accepted(reply, counts != [0, 0, 0], fits(counts, line.room())) {
+    line.approved = minus(line.approved, counts)
+    line.shown.push(("withdrawn", counted(counts), @job.adjuster.id))
+  }
+}
+
+fn Model.invoice(edit self, number: Int, wanted: [(Int, [Int; 3])]) {
+  charges = wanted.map(((line, charged)) => ModelCharge { line, charged, billed: charged })
+  reply = @job.invoice("{number}", charges.map(it => (@lines[it.line].id, counted(it.charged))))
+  if is_accepted(
+    reply,
+    charges.all(
+      it => it.charged != [0, 0, 0] and charges.count(other => other.line == it.line) == 1
+    ),
+    @invoices.all(it => it.number != number)
+      and charges.all(it => fits(it.charged, @lines[it.line].room())),
+  ) {
+    for charge in charges {
+      edit line = @lines[charge.line]
+      line.billed = plus(line.billed, charge.charged)
+      line.shown.push(("invoiced", counted(charge.charged), @job.estimator.id))
+    }
+
+    @invoices.push(ModelInvoice { id: reply.text_at("id"), number, charges })
+  }
+}
+
+fn Model.credit(edit self, place: Int, which: Int, counts: [Int; 3]) {
+  edit line = @lines[place]
+  edit invoice = @invoices[which % @invoices.size]
+  still_billed = invoice.charges.first_where(it => it.line == place)?.billed else [0, 0, 0]
+  reply = @job.credit(line.id, invoice.id, counted(counts))
+  if is_accepted(reply, counts != [0, 0, 0], fits(counts, still_billed)) {
+    line.billed = minus(line.billed, counts)
+    line.shown.push(("credited", counted(counts), @job.estimator.id))
+    for edit charge in invoice.charges {
+      if charge.line == place { charge.billed = minus(charge.billed, counts) }
+    }
+  }
+}
+
+fn Model.follow(edit self, step: Step) {
+  match step {
+    :approve(line) => @decide(line, "approved", approve, @lines[line].requested)
+    :reduce(line, to) => @decide(line, "reduced", reduce(counted(to.all())), to.all())
+    :reject(line) => @decide(line, "rejected", reject, [0, 0, 0])
+    :withdraw(line, counts) => @withdraw(line, counts.all())
+    :invoice(number, line, counts, none) => @invoice(number, [(line, counts.all())])
+    :invoice(number, line, counts, some((other, more))) =>
+      @invoice(number, [(line, counts.all()), (other, more.all())])
+    :credit(line, invoice, counts) => @credit(line, invoice, counts.all())
+    :crash => {
+      power_loss()
+      start([])
+    }
+  }
+}
+
+// Expects every line and invoice to be shown as the model has it.
+fn Model.compare(self) {
+  supplements = @job.adjuster.client.get("{@job.path}/supplements")
+  for i, line in @lines {
+    seen = @job.line(line.id)
+    for (reply, at) in [(seen, ""), (supplements, "items.0.lines.{i}.")] {
+      expect reply.text_at("{at}id") == line.id and reply.text_at("{at}decision") == line.decision
+      expect ["requested", "approved", "billed", "available"].map(name => reply.json_at(at + name))
+        == [line.requested, line.approved, line.billed, line.room()].map(it => counted(it))
+    }
+
+    expect line.shown == List.filled_by(seen.int_at("history.size"), n => {
+      at = "history.{n}"
+      (seen.text_at("{at}.action"), seen.json_at("{at}.amounts"), seen.text_at("{at}.author.id"))
+    })
+  }
+
+  listed = @job.adjuster.client.get("{@job.path}/invoices")
+  expect listed.int_at("items.size") == @invoices.size
+  for i, invoice in @invoices {
+    expect listed.text_at("items.{i}.id") == invoice.id
+    expect listed.text_at("items.{i}.number") == "{invoice.number}"
+    expect listed.int_at("items.{i}.lines.size") == invoice.charges.size
+    for n, charge in invoice.charges {
+      at = "items.{i}.lines.{n}"
+      expect listed.text_at("{at}.line_id") == @lines[charge.line].id
+      expect listed.json_at("{at}.amounts") == counted(charge.charged)
+      expect listed.json_at("{at}.billed") == counted(charge.billed)
+    }
+  }
+}
+
+test "the server accepts the same steps as a plain model, and shows its totals" (steps: Steps)
+    with scenarios {
+  set_time_limit(5m)
+  with_server(() => {
+    job = new_job()
+    requests: List<[Int; 3]> = [[6, 5, 4], [3, 4, 5], [2, 1, 2]]
+    filed = job.file(requests.map(it => counted(it)))
+    lines = List.filled_by(3, i => ModelLine {
+      id: filed.text_at("lines.{i}.id"),
+      requested: requests[i],
+    })
+
+    var model = Model { job, lines }
+
+    // Two lines start out billed, so that the first steps already have something to reverse.
+    model.follow(:approve(0))
+    model.follow(:approve(1))
+    model.invoice(9, [(1, [1, 2, 2]), (0, [2, 2, 1])])
+    for step in steps {
+      model.follow(step)
+      model.compare()
+    }
+  })
+}
