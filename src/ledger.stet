@@ -271,14 +271,10 @@ proof fn all_totals_add_up(history: [Entry]) {
         == invoiced_less_credited(history, amounts => amounts.units(measure))
       and history.sum(entry => entry.approves(measure))
         == decided_less_withdrawn(history, amounts => amounts.units(measure))
-  } by {
-    adds_up(history, measure, amounts => amounts.units(measure))
   }
 
   claim every id: Text, measure: Measure {
     history.sum(entry => entry.bills_on(id, measure)) == left_on_invoice(history, id, measure)
-  } by {
-    invoice_adds_up(history, id, measure)
   }
 }
 

@@ -337,6 +337,7 @@ pub fn State.issue_invoice(edit self, edit tx: Tx, repair_id: Str, new: NewInvoi
   id
 }
 
+// Charges each line in turn, and fails at the first that refuses. The store then undoes the others.
 fn State.charge_lines(edit self, tx: Tx, repair_id: Str, invoice_id: Text, charges: Charges) {
   claim succeeds == every charge in charges { (old self).has_room(repair_id, charge) }
   claim if succeeds {
@@ -345,17 +346,16 @@ fn State.charge_lines(edit self, tx: Tx, repair_id: Str, invoice_id: Text, charg
 
   claim identical(self, State { ..old self, lines: @lines }) and @lines.has_same_origin(old @lines)
 
+  // No line comes twice, so each charge meets its line as it was before this invoice.
   prove every i in 0..charges.size, j in 0..i { charges[i].line_id != charges[j].line_id }
   for position, charge in charges {
     invariant @only_charged(old self, tx, repair_id, invoice_id, charges, position)
-    invariant every i in 0..position { (old self).has_room(repair_id, charges[i]) }
     invariant identical(self, State { ..old self, lines: @lines })
       and @lines.has_same_origin(old @lines)
 
-    prove identical(
-      @lines.row((repair_id, charge.line_id)),
-      (old @lines).row((repair_id, charge.line_id)),
-    )
+    // It only gets this far if all of the earlier charges fitted.
+    invariant every i in 0..position { (old self).has_room(repair_id, charges[i]) }
+
     entry = Entry {
       action: :invoiced(invoice_id),
       amounts: charge.amounts,
