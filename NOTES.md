@@ -19,6 +19,7 @@
 
 ## Other rules
 - A revoked user's name stays on what they did. A lost token can't be replaced: the operator revokes that user and adds another.
+- A write that's under way when its token is revoked saves nothing, unless its change had already begun. It gets 401 `token_revoked`, or 503 if its body took seconds to arrive, and a retry gets 401.
 - Two repairs may have the same claim number, since one claim can cover several vehicles.
 - A shop may open a repair with any enrolled insurer, who doesn't have to accept it first.
 - A reduction lowers at least one of hours, parts and money, and raises none. To approve nothing, reject the line.

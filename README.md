@@ -68,17 +68,34 @@ Send a token as `Authorization: Bearer TOKEN`. A shop's users are its estimators
 
 ## What's proved, and what's only tested
 
-The proofs trust the server library's sign-in and store, which applies changes one at a time.
+The proofs trust the server library's sign-in and store, which applies changes one at a time and undoes one that fails. They're about calls that don't panic.
 
-**Proved**
-- In every line's history, the hours, parts and money invoiced, less credits, never exceed what was approved for that same line, less withdrawals. Nor is more approved than was requested, or an invoice credited for more than it charged to the line (src/ledger.stet).
-- A line accepts an invoice or a withdrawal exactly when its billing stays covered, and a credit exactly when that invoice still bills as much. It's decided only once. The quotas, and a route's other refusals, come on top of that.
-- No route edits or removes a repair, a supplement, an invoice or an entry in a line's history. Each new one has its caller as its author. Only the repair's insurer adds a decision or a withdrawal, and only its shop adds the rest (src/rules.stet). These are also checked at every change.
-- Permission to read a repair by its id is given to the users of its shop and its insurer, and to nobody else (src/access.stet).
+**Proved of every line** (src/ledger.stet)
+- The hours, parts and money invoiced, less credits, never exceed what was approved for that same line, less withdrawals. Nor is more approved than was requested, or an invoice credited for more than it charged to the line.
+- A history starts with the line's only decision. That's accepted exactly when it approves what was requested, reduces at least one measure and raises none, or rejects with nothing approved.
+- A line accepts an invoice or a withdrawal exactly when its billing stays covered, and a credit exactly when that invoice still bills as much.
+
+**Proved of every route, and also checked at every change** (src/rules.stet)
+- No route edits or removes a repair, a supplement, an invoice or an entry in a line's history. Each new one has its caller as its author. Only the repair's insurer adds a decision or a withdrawal, and only its shop adds the rest.
+- An invoice is saved with a charge on each line that it names. A line is only charged by an invoice that's saved in the same change and names it, and only once by each.
+- A supplement is saved with each line that it names, and no line is added without one.
+
+**Proved of the six writes on a repair** (src/state.stet, and their handlers)
+- Each handler passes on the repair, line and body that it was sent. The change saves just that: the amounts go on the lines that were named, and every other line and row is left alone.
+- A change is accepted exactly when its caller is on the right side and each line that it names exists and allows it. An invoice also needs a number that its repair hasn't used, and a new repair needs an enrolled insurer.
+- This starts after the request is parsed, and stops before the reply is built. The sizes and quotas come on top of it, and it's only tested that a handler adds no refusal or edit of its own.
+
+**Proved of who sees what** (src/access.stet)
+- Permission to read a repair is given to the users of its shop and its insurer, and to nobody else. Anyone else's read or change is refused with the same plain 404, whether or not the repair exists.
+- That permission reads the supplement, line or invoice that's asked for, and only from that repair. A list is drawn from all of that repair's rows and no others, and the list of repairs from just the caller's own.
+- Revoking a user removes their token, and a token finds only a user who still has it (src/state.stet).
+- This stops at the rows that a handler is given. Cutting them into pages and building the reply are only tested.
 
 **Checked at every change, and tested:** only an operator adds companies or users, a user keeps their name and company, and the quotas hold.
 
 **Only tested**
-- That routes save the amounts that they were sent, and that replies show the right totals, rows and authors.
-- That lists and replies show nothing of another's repair, and that a revoked token stops working.
-- That requests which arrive together get the right answers, that an invoice is saved whole or not at all, and that acknowledged writes survive crashes and disk faults.
+- That requests are parsed exactly, and that replies show the right statuses, totals, rows and authors. The server is compared with a plain model for that.
+- That each list's pages have every row once, oldest first.
+- That no reply gives away another's repair, even to a shop with the same insurer or to another insurer of the same shop. How long a reply takes isn't compared.
+- That a revoked token is refused at sign-in, and saves nothing in a request that's already under way.
+- That requests which arrive together get the right answers, that a retry isn't done twice, and that a crash or a disk fault neither splits a write nor loses one that was acknowledged.
