@@ -414,6 +414,42 @@ test "a token that's revoked between sign-in and the change saves nothing" with 
   })
 }
 
+// A read can have a body too, and its sender chooses when that ends.
+test "a token that's revoked between sign-in and the read is shown nothing" with scenarios {
+  with_server(() => {
+    job = new_job()
+    filed = job.file([asked])
+    line = filed.text_at("lines.0.id")
+    expect job.decide(line, approve).status() == 201
+    invoice = job.invoice("1", [(line, half)])
+    path = each(
+      "{job.path}/lines/{line}",
+      "{job.path}/supplements",
+      "{job.path}/supplements/{filed.text_at("id")}",
+      "{job.path}/invoices",
+      "{job.path}/invoices/{invoice.text_at("id")}",
+      job.path,
+      "/repairs",
+      "/insurers",
+    )
+
+    leaver = enroll(job.adjuster.company_id, "leaver")
+    replies = tasks.map_index(3, i => {
+      if i < 2 {
+        reader = if i == 0 { job.adjuster } else { leaver }
+        return reader.client.with_slow_body(500ms).call("GET", path, `{"padding":true}`)
+      }
+
+      wait(200ms)
+      expect operator().delete("/users/{leaver.id}/token").status() == 204
+      job.withdraw(line, half)
+    })
+
+    expect replies[2].status() == 201 and replies[0].body == job.adjuster.client.get(path).body
+    expect replies[1].status() == 401 and replies[1].text_at("error") == "token_revoked"
+  })
+}
+
 test "a decision that races with its author's revocation is saved just if it's acknowledged"
     with scenarios {
   with_server(() => {
