@@ -58,13 +58,18 @@ fn wrong_side(needed: Side) -> error.Error {
 // This is the same for every request, so it can't tell an outsider whether a repair exists.
 spec fn is_plain_404(refusal: error.Error) -> Bool { identical(refusal, error.not_found()) }
 
+// A revoked user keeps their row and their company, so those aren't enough to let them read.
+spec fn State.is_revoked(self, user_id: Str) -> Bool {
+  @users.row(user_id) is some(user) and user.token_hash is none
+}
+
 // ## Reading
 
 // Permission to read one repair. Only this module can make one, so a route can't skip the check.
 pub check Access { repair_id: Text }
 
 pub fn State.access(self, caller: SignedIn<Text>, repair_id: Str) -> Access {
-  claim succeeds == (@side_in(caller.id, repair_id) is not none)
+  claim succeeds == (@side_in(caller.id, repair_id) is not none and not @is_revoked(caller.id))
   claim if succeeds { result.repair_id == repair_id }
   claim if fails refusal { is_plain_404(refusal) }
 
@@ -83,7 +88,7 @@ pub fn State.own_repairs(
   caller: SignedIn<Text>,
 ) -> store.Iter<Text, Repair, store.InMemory, store.ByIndex<Text>> {
   from self
-  claim succeeds == (@users.row(caller.id) is not none)
+  claim succeeds == (@users.row(caller.id) is not none and not @is_revoked(caller.id))
   claim if succeeds { not result.has_started and is_whole_walk(result.plan) }
   claim if succeeds {
     every id: Text {
