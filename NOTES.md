@@ -11,7 +11,7 @@
 2. Room left on one line never covers another.
 3. A withdrawal never leaves billed work uncovered, and a credit never gives back more than its invoice still bills on that line.
 4. Only the repair's insurer decides or withdraws, and only its shop requests, invoices or credits.
-5. Nobody sees a repair that isn't their own.
+5. Nobody sees a repair that isn't their own, or anything that's written after their token is revoked.
 6. What was decided, billed or reversed stays visible with its author, and is never edited or removed.
 7. A request is saved whole or not at all, and what was acknowledged survives a crash.
 8. An invoice and its lines agree: it charges each line that it names, once, and no line is charged in any other way.
@@ -19,7 +19,7 @@
 
 ## Other rules
 - A revoked user's name stays on what they did. A lost token can't be replaced: the operator revokes that user and adds another.
-- A write that's under way when its token is revoked saves nothing, unless its change had already begun. It gets 401 `token_revoked`, or 503 if its body took seconds to arrive, and a retry gets 401.
+- A request that's under way when its token is revoked saves and shows nothing, unless its change or read had already begun. It gets 401 `token_revoked`, or 503 if its body took seconds to arrive, and a retry gets 401.
 - Two repairs may have the same claim number, since one claim can cover several vehicles.
 - A shop may open a repair with any enrolled insurer, who doesn't have to accept it first.
 - A reduction lowers at least one of hours, parts and money, and raises none. To approve nothing, reject the line.

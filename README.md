@@ -86,7 +86,7 @@ The proofs trust the server library's sign-in and store, which applies changes o
 - This starts after the request is parsed, and stops before the reply is built. The sizes and quotas come on top of it, and it's only tested that a handler adds no refusal or edit of its own.
 
 **Proved of who sees what** (src/access.stet)
-- Permission to read a repair is given to the users of its shop and its insurer, and to nobody else. Anyone else's read or change is refused with the same plain 404, whether or not the repair exists.
+- Permission to read a repair is given to the users of its shop and its insurer until they're revoked, and to nobody else. An outsider's read or change is refused with the same plain 404, whether or not the repair exists. A revoked user's refusal doesn't depend on the repair either.
 - That permission reads the supplement, line or invoice that's asked for, and only from that repair. A list is drawn from all of that repair's rows and no others, and the list of repairs from just the caller's own.
 - Revoking a user removes their token, and a token finds only a user who still has it (src/state.stet).
 - This stops at the rows that a handler is given. Cutting them into pages and building the reply are only tested.
@@ -97,5 +97,5 @@ The proofs trust the server library's sign-in and store, which applies changes o
 - That requests are parsed exactly, and that replies show the right statuses, totals, rows and authors. The server is compared with a plain model for that.
 - That each list's pages have every row once, oldest first.
 - That no reply gives away another's repair, even to a shop with the same insurer or to another insurer of the same shop. How long a reply takes isn't compared.
-- That a revoked token is refused at sign-in, and saves nothing in a request that's already under way.
+- That a revoked token is refused at sign-in, and that a request which is already under way saves nothing and doesn't list the insurers.
 - That requests which arrive together get the right answers, that a retry isn't done twice, and that a crash or a disk fault neither splits a write nor loses one that was acknowledged.

@@ -55,6 +55,8 @@ fn wrong_side(needed: Side) -> error.Error {
   }
 }
 
+fn token_revoked() -> error.Error { error.new(401, code: "token_revoked") }
+
 // This is the same for every request, so it can't tell an outsider whether a repair exists.
 spec fn is_plain_404(refusal: error.Error) -> Bool { identical(refusal, error.not_found()) }
 
@@ -65,14 +67,25 @@ spec fn State.is_revoked(self, user_id: Str) -> Bool {
 
 // ## Reading
 
+// A token may be revoked between a request's sign-in and its read, as while its body arrives.
+pub fn State.check_reader(self, caller: SignedIn<Text>) {
+  claim fails == @is_revoked(caller.id)
+  claim if fails refusal { identical(refusal, token_revoked()) }
+
+  if @users.get(caller.id) is some(user) and user.token_hash is none { fail token_revoked() }
+}
+
 // Permission to read one repair. Only this module can make one, so a route can't skip the check.
 pub check Access { repair_id: Text }
 
 pub fn State.access(self, caller: SignedIn<Text>, repair_id: Str) -> Access {
   claim succeeds == (@side_in(caller.id, repair_id) is not none and not @is_revoked(caller.id))
   claim if succeeds { result.repair_id == repair_id }
-  claim if fails refusal { is_plain_404(refusal) }
+  claim if fails refusal {
+    if @is_revoked(caller.id) { identical(refusal, token_revoked()) } else { is_plain_404(refusal) }
+  }
 
+  @check_reader(caller)
   if @side_in(caller.id, repair_id) is none { fail error.not_found() }
   Access { repair_id }
 }
@@ -97,6 +110,7 @@ pub fn State.own_repairs(
     }
   }
 
+  @check_reader(caller)
   user = @users.get(caller.id) else fail error.forbidden("The operator has no repairs.")
   @repairs.all_with_key(it => it.company, user.company_id)
 }

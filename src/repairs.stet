@@ -43,8 +43,9 @@ fn company_named(state: State, id: Str) -> Named {
 }
 
 // A shop needs an insurer's id to open a repair.
-fn list_insurers(_: SignedIn<Text>, request: Request, wanted: Wanted) -> Listing<Named> {
+fn list_insurers(caller: SignedIn<Text>, request: Request, wanted: Wanted) -> Listing<Named> {
   database.read(request, state => {
+    state.check_reader(caller)
     listing(state.companies.all().page(wanted.from, wanted.limit, (id, company) => {
       if company.side == :insurer { some(Named { id, name: company.name }) } else { none }
     }))

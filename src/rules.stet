@@ -6,7 +6,7 @@ pub State is saved_state.Stored {
   // A token may be revoked between a request's sign-in and its change.
   fn check_caller(self, user: saved_state.AppUser, _now: Moment) {
     hash = user.key_hash else return
-    if @user_with_token(hash) is none { fail error.new(401, code: "token_revoked") }
+    if @user_with_token(hash) is none { fail token_revoked() }
   }
 
   fn rules(before: State, after: State, edit tx: Tx) {
