@@ -275,6 +275,24 @@ test "a repair is seen by its shop and its insurer, and by nobody else" with sce
   })
 }
 
+test "an operator whose name is a user's id isn't that user" with scenarios {
+  with_server(() => {
+    job = new_job()
+    line = job.pending_line()
+    namesake = each(job.adjuster, job.estimator)
+    start(["OPERATOR_TOKENS={namesake.id}:{operator_token}"])
+
+    expect operator().post("{job.path}/lines/{line}/decision", approve).status() == 404
+    expect operator().post("{job.path}/supplements", supplement_body([asked])).status() == 404
+    expect operator().post("/repairs", repair_body(job.adjuster.company_id, "van")).status() == 403
+    expect operator().get(job.path).status() == 404 and operator().get("/repairs").status() == 403
+
+    // Each of them still has their own rights.
+    expect operator().get("/companies").status() == 200
+    expect namesake.client.get(job.path).status() == 200
+  })
+}
+
 test "a shop files a supplement, which its insurer can read but can't file" with scenarios {
   with_server(() => {
     job = new_job()
