@@ -28,7 +28,8 @@ fn add_routes(edit router: http.Router<Text>) {
 
 fn sign_in(operators: config.Tokens, request: http.SignInRequest) -> auth.SignIn<Text> {
   if auth.verify_token(request.bearer(), operators) is some(proof) {
-    return auth.by_proof(proof, operator_role)
+    // Operators and users share one set of ids, and no user's has this prefix.
+    return auth.by_proof_lookup(proof, it => :found("operator:{it.id}", operator_role))
   }
 
   auth.by_hash(request.bearer(), hash => {
