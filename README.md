@@ -81,9 +81,9 @@ The proofs trust the server library's sign-in and store, which applies changes o
 - A supplement is saved with each line that it names, and no line is added without one.
 
 **Proved of the six writes on a repair** (src/state.stet, and their handlers)
-- Each handler passes on the repair, line and body that it was sent. The change saves just that: the amounts go on the lines that were named, and every other line and row is left alone.
+- Each handler passes on the repair, line and body that it was sent, makes none of the other five changes, and replies only with the outcome of its write. The change saves just what was sent: the amounts go on the lines that were named, and every other line and row is left alone.
 - A change is accepted exactly when its caller is on the right side and each line that it names exists and allows it. An invoice also needs a number that its repair hasn't used, and a new repair needs an enrolled insurer.
-- This starts after the request is parsed, and stops before the reply is built. The sizes and quotas come on top of it, and it's only tested that a handler adds no refusal or edit of its own.
+- This starts after the request is parsed, and stops before the reply is built. The sizes and quotas come on top of it, and it's only tested that a handler adds no refusal of its own.
 
 **Proved of who sees what** (src/access.stet)
 - Permission to read a repair is given to the users of its shop and its insurer until they're revoked, and to nobody else. An outsider's read or change is refused with the same plain 404, whether or not the repair exists. A revoked user's refusal doesn't depend on the repair either.

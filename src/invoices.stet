@@ -1,6 +1,7 @@
 // The routes by which a shop bills for approved lines.
 import json { Json }
 import server/http { Created, Reply, Request, Response, SignedIn }
+import server/saved_state { Database }
 import server/verbs { Verbs }
 import ./amounts { Amounts }
 import ./paging { Listing, listing, Wanted }
@@ -41,6 +42,7 @@ fn view(state: State, access: Access, id: Str, invoice: Invoice) -> InvoiceView 
 
 fn issue(caller: SignedIn<Text>, request: Request, repair_id: Str, new: NewInvoice) -> Response {
   claim before State.issue_invoice(_, _, repair, sent) { repair == repair_id and sent == new }
+  claim if succeeds { Database.write returned result }
 
   database.write(request, caller, (state, tx) => {
     claim if succeeds {

@@ -2,6 +2,7 @@
 import format
 import json { Json }
 import server/http { Created, Reply, Request, Response, SignedIn }
+import server/saved_state { Database }
 import server/verbs { Verbs }
 import ./amounts { Amounts }
 import ./ledger { Entry }
@@ -59,6 +60,8 @@ fn decide(
     (repair, line, sent) == (repair_id, line_id, new)
   }
 
+  claim if succeeds { Database.write returned result }
+
   database.write(request, caller, (state, tx) => {
     claim if succeeds { State.decide.calls.size == 1 and State.decide never failed }
 
@@ -77,6 +80,8 @@ fn withdraw(
   claim before State.withdraw(_, _, repair, line, sent) {
     (repair, line, sent) == (repair_id, line_id, new)
   }
+
+  claim if succeeds { Database.write returned result }
 
   database.write(request, caller, (state, tx) => {
     claim if succeeds {
@@ -98,6 +103,8 @@ fn credit(
   claim before State.credit(_, _, repair, line, sent) {
     (repair, line, sent) == (repair_id, line_id, new)
   }
+
+  claim if succeeds { Database.write returned result }
 
   database.write(request, caller, (state, tx) => {
     claim if succeeds { State.credit.calls.size == 1 and State.credit never failed }

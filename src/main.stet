@@ -14,8 +14,16 @@ import ./companies
 import ./invoices
 import ./lines
 import ./repairs
-import ./state { database, operator_role }
+import ./state { database, operator_role, State }
 import ./supplements
+
+// Only its own handler makes each change, so none can be slipped in beside another.
+claim never uses State.open_repair except [repairs.open]
+claim never uses State.file_supplement except [supplements.file]
+claim never uses State.decide except [lines.decide]
+claim never uses State.withdraw except [lines.withdraw]
+claim never uses State.issue_invoice except [invoices.issue]
+claim never uses State.credit except [lines.credit]
 
 fn add_routes(edit router: http.Router<Text>) {
   companies.add_routes(edit router)

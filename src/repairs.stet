@@ -1,6 +1,7 @@
 // The routes for opening a repair and finding it again.
 import json { Json }
 import server/http { Created, Reply, Request, Response, SignedIn }
+import server/saved_state { Database }
 import server/verbs { Verbs }
 import ./amounts { Money }
 import ./paging { Listing, listing, Wanted }
@@ -54,6 +55,7 @@ fn list_insurers(caller: SignedIn<Text>, request: Request, wanted: Wanted) -> Li
 
 fn open(caller: SignedIn<Text>, request: Request, new: NewRepair) -> Response {
   claim before State.open_repair(_, _, sent) { sent == new }
+  claim if succeeds { Database.write returned result }
 
   database.write(request, caller, (state, tx) => {
     claim if succeeds {

@@ -1,6 +1,7 @@
 // The routes by which a shop asks for additions to an estimate.
 import json { Json }
 import server/http { Created, Reply, Request, Response, SignedIn }
+import server/saved_state { Database }
 import server/verbs { Verbs }
 import ./paging { Listing, listing, Wanted }
 import ./state { Access, database, NewSupplement, State, Supplement }
@@ -34,6 +35,7 @@ fn view(state: State, access: Access, id: Str, supplement: Supplement) -> Supple
 
 fn file(caller: SignedIn<Text>, request: Request, repair_id: Str, new: NewSupplement) -> Response {
   claim before State.file_supplement(_, _, repair, sent) { repair == repair_id and sent == new }
+  claim if succeeds { Database.write returned result }
 
   database.write(request, caller, (state, tx) => {
     claim if succeeds {
