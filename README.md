@@ -60,15 +60,15 @@ Send a token as `Authorization: Bearer TOKEN`. A shop's users are its estimators
 | `GET /healthz` | anyone | |
 
 - **Amounts** always have `hours`, `parts` and `money`, which can't all be zero. Parts are whole, and hours and money have up to two decimal places. Nothing is rounded: a finer number gets 400.
-- **Errors** look like `{"error": CODE, "message": …}`. Someone else's repair gets 404, and the wrong side of one's own gets 403. The refusals that get 409 are `already_decided`, `not_a_reduction`, `exceeds_approval`, `uncovers_billing`, `exceeds_invoice` and `duplicate_number`. For an invoice, `field` names the line at fault.
-- **Retries.** Send an `Idempotency-Key` header with a write, and a repeat within a day isn't done again. Without one, a repeated withdrawal or credit counts twice.
+- **Errors** look like `{"error": CODE, "message": …}`. Someone else's repair gets 404, and the wrong side of one's own gets 403. The refusals that get 409 are `already_decided`, `not_a_reduction`, `exceeds_approval`, `uncovers_billing`, `exceeds_invoice` and `duplicate_number`, and `conflict` for a quota. If an invoice's line is missing or lacks room, `field` names it.
+- **Retries.** Send an `Idempotency-Key` header with a write, and a repeat within a day isn't done again. It gets the first reply, or 409 `already_done` if that wasn't kept, as for a new token. Another request under the same key gets 409 `key_reused`. Without a key, a repeated repair, supplement, withdrawal or credit counts twice.
 - **Lists** return `items`, oldest first, and `next`, which is passed as `?from=` for the next page. `?limit=` is 1 to 200.
 - **Sizes.** An amount is at most 10,000 hours, 100,000 parts and 100,000,000 in money. A name or a description has up to 200 bytes, a note 1,000, and a supplement or an invoice up to 100 lines.
-- **Quotas,** past which a write gets 409: 100,000 repairs for a shop, 1,000 lines for a repair, and 100 each of invoices, credits and withdrawals for a line.
+- **Quotas,** past which a write gets 409: 100,000 repairs for a shop, 1,000 lines for a repair, and 100 each of invoices, credits and withdrawals for a line. All data is held in memory, and these quotas don't stop one shop from filling it, after which writes get 507.
 
 ## What's proved, and what's only tested
 
-The proofs trust the server library's sign-in and store, which applies changes one at a time and undoes one that fails. They're about calls that don't panic.
+The proofs start once a caller is signed in, and trust the server library's store, which applies changes one at a time and undoes one that fails. They're about calls that don't panic.
 
 **Proved of every line** (src/ledger.stet)
 - The hours, parts and money invoiced, less credits, never exceed what was approved for that same line, less withdrawals. Nor is more approved than was requested, or an invoice credited for more than it charged to the line.
@@ -94,8 +94,10 @@ The proofs trust the server library's sign-in and store, which applies changes o
 **Checked at every change, and tested:** only an operator adds companies or users, a user keeps their name and company, and the quotas hold.
 
 **Only tested**
-- That requests are parsed exactly, and that replies show the right statuses, totals, rows and authors. The server is compared with a plain model for that.
+- That sign-in gives each token its own user and role, and never takes an operator for a user.
+- That the operator's routes enroll and revoke the company or user that they name.
+- That requests are parsed exactly, and that replies show the right statuses, totals, rows and authors. The server is compared with a plain model for that. Which error code a refusal gets is tested by examples.
 - That each list's pages have every row once, oldest first.
 - That no reply gives away another's repair, even to a shop with the same insurer or to another insurer of the same shop. How long a reply takes isn't compared.
-- That a revoked token is refused at sign-in, and that a request which is already under way saves nothing and doesn't list the insurers.
+- That a revoked token is refused at sign-in, and can't finish a write or a listing of insurers that's already under way.
 - That requests which arrive together get the right answers, that a retry isn't done twice, and that a crash or a disk fault neither splits a write nor loses one that was acknowledged.
