@@ -2,9 +2,11 @@
 
 ## Open questions about the spec
 - **Whose repairs are a caller's "own"?** Taken as their company's. Every estimator at the shop and every adjuster at the insurer can work on a repair, so it isn't stranded when one of them leaves.
-- **Is money tied to hours and parts by a rate?** Taken as no. The three are stated and limited separately, so a shop can bill all of a line's money with only some of its hours.
+- **Is money tied to hours and parts by a rate?** Taken as no. The three are stated and limited separately, so a shop can bill all of a line's money with only some of its hours, or credit back every hour and part and keep all of the money.
 - **Can an adjuster raise a decision later?** Taken as no. A line is decided once, and its approval can then only fall. To ask again, the shop files another supplement.
 - **Is the original estimate invoiced here?** Taken as no. Its total is kept for reference, and gives no room to any line.
+- **How much may one shop store?** Taken as whatever the quotas allow, which is far more than memory holds. With a 1 GB limit, one shop filled it in a minute, with 2.5 million lines, and another shop's write got 507. Nothing can be removed, so only more memory makes room. The alternatives are a limit on a shop's lines in all, or keeping the tables on disk.
+- **May a quota refuse a reversal that the line's history allows?** Taken as yes. After a line's 100th credit the rest can't be given back, and after its 100th withdrawal the shop can still bill what the adjuster wants to withdraw. The alternative is to always allow a reversal that takes all that's left.
 
 ## Rules that must always hold
 1. A line is never billed, after credits, for more hours, parts or money than is approved for it now, even when requests arrive together.
