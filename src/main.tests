@@ -85,8 +85,8 @@ fn Job.decide(self, line_id: Str, decision: Str) -> Reply {
   @adjuster.client.post("{@path}/lines/{line_id}/decision", decision)
 }
 
-fn Job.approved_line(self) -> Text {
-  line_id = @pending_line()
+fn Job.approved_line(self, wanted: Str = asked) -> Text {
+  line_id = @file([wanted]).text_at("lines.0.id")
   expect @decide(line_id, approve).status() == 201
   line_id
 }
@@ -628,6 +628,47 @@ test "credits that arrive together give back no more than their invoice" with sc
     statuses =
       simulate(only: [], () => tasks.map_index(2, _ => job.credit(line, invoice, half).status()))
     expect statuses.sorted() == [201, 409] and job.line(line).json_at("billed") == half
+  })
+}
+
+// Hours and money, with no parts.
+fn labor(hours: Int, money: Int) -> Text { amounts("{hours}.00", 0, "{money}.00") }
+
+fn is_conflict(reply: Reply, code: Str) -> Bool {
+  reply.status() == 409 and reply.text_at("error") == code
+}
+
+test "after 100 withdrawals, an adjuster can still withdraw all that's left" with scenarios {
+  with_server(() => {
+    job = new_job()
+    line = job.approved_line(labor(10, 1_000))
+    for _ in 0..100 { expect job.withdraw(line, labor(0, 1)).status() == 201 }
+    expect is_conflict(job.withdraw(line, labor(0, 1)), "conflict")
+
+    invoice = job.invoice("1", [(line, labor(4, 400))])
+    expect invoice.status() == 201
+    expect job.withdraw(line, labor(6, 500)).status() == 201
+    expect job.credit(line, invoice.text_at("id"), labor(1, 100)).status() == 201
+    expect job.withdraw(line, labor(1, 100)).status() == 201
+    expect job.line(line).json_at("approved") == labor(3, 300)
+    expect job.line(line).json_at("billed") == labor(3, 300)
+  })
+}
+
+test "after 100 credits, a shop can still give back the rest of each invoice" with scenarios {
+  with_server(() => {
+    job = new_job()
+    line = job.approved_line(labor(10, 1_000))
+    first = job.invoice("X", [(line, labor(5, 500))]).text_at("id")
+    second = job.invoice("Y", [(line, labor(2, 200))]).text_at("id")
+    for _ in 0..100 { expect job.credit(line, first, labor(0, 1)).status() == 201 }
+    expect is_conflict(job.credit(line, first, labor(5, 401)), "exceeds_invoice")
+    expect is_conflict(job.credit(line, first, labor(5, 399)), "conflict")
+
+    expect job.credit(line, first, labor(5, 400)).status() == 201
+    expect job.credit(line, second, labor(2, 200)).status() == 201
+    expect job.line(line).json_at("billed") == zero
+    expect job.invoice("Z", [(line, labor(1, 100))]).status() == 201
   })
 }
 
