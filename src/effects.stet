@@ -35,6 +35,16 @@ spec fn State.only_gained(self, was: State, key: (Text, Text), entry: Entry) -> 
     and identical(self, State { ..was, lines: @lines })
 }
 
+// One line has gained a closing reversal, and no other line or repair has changed.
+spec fn State.only_closed(self, was: State, key: (Text, Text)) -> Bool {
+  was.lines.row(key) is some(earlier)
+    and @lines.row(key)?.history.last() is some(entry)
+    and ledger.closes(entry, earlier.history)
+    and @gained(was, key, entry)
+    and @lines.differs_only_at(was.lines, key)
+    and identical(@repairs, was.repairs)
+}
+
 // Each of these ids is a new, undecided line that asks for what's at its position in `asked`. All
 // other lines are as they were.
 spec fn State.only_added_lines(

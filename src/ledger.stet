@@ -176,6 +176,22 @@ pub spec fn Line.has_room_for(self, more: Amounts) -> Bool {
   }
 }
 
+// A closing reversal takes all that's left, in every measure: a withdrawal of all that's available,
+// or a credit of all that its invoice still bills.
+pub spec fn closes(entry: Entry, earlier: [Entry]) -> Bool {
+  match entry.action {
+    :withdrawn => every measure: Measure {
+      invoiced_less_credited(earlier, amounts => amounts.units(measure))
+          + entry.amounts.units(measure)
+        == decided_less_withdrawn(earlier, amounts => amounts.units(measure))
+    }
+    :credited(id) => every measure: Measure {
+      entry.amounts.units(measure) == left_on_invoice(earlier, id, measure)
+    }
+    :approved | :reduced | :rejected | :invoiced(_) => false
+  }
+}
+
 // An approval gives what was requested, and a rejection nothing. A reduction lowers at least one
 // measure, and raises none.
 spec fn suits_verdict(decision: Entry, requested: Amounts) -> Bool {

@@ -166,6 +166,11 @@ fn has_new_invoices(
 
 // A request may break these, and then gets 409 with the message.
 fn guard_quotas(before: State, after: State, edit tx: Tx) {
+  // No quota refuses a closing reversal, whatever the line and its repair already hold.
+  claim every key: (Text, Text) {
+    if after.only_closed(before, key) { identical(tx.broken_rule, old tx.broken_rule) }
+  }
+
   State { repairs, lines, .. } = after
   repairs_fit = repairs.all_new_values(
     before.repairs,

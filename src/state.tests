@@ -1,5 +1,6 @@
 // These tests break each rule in `State.rules` on purpose. The routes never do, so nothing else
 // would notice if a rule were weakened or removed.
+import ./amounts { Cash }
 
 fn sample() -> State {
   var state = State {}
@@ -238,4 +239,91 @@ test "each kind of entry has its own quota" {
   expect is_allowed("eve", state => {
     for i in 1..count { state.bill_hood("part {i}", "eve") }
   }) == (count == 100)
+}
+
+// A plain model of one line's quotas. It only moves money, and keeps what's left in running totals.
+data QuotaModel { available: Int, billed: List<Int>, credits: Int, withdrawals: Int }
+
+type NearQuota = Int where 98 <= it <= 100
+type Move = invoice | credit(which: u8, takes_all: Bool) | withdraw(takes_all: Bool)
+type Moves = List<Move> where it.size <= 12
+
+fn dollars(count: Int) -> Amounts { Amounts { ..nothing, money: Cash(count) } }
+
+// Makes a change if the rules allow it, and returns whether they did.
+fn State.try_change(edit self, user_id: Str, make_edit: fn(edit State)) -> Bool {
+  var after = copy self, tx = saved_state.fake_tx(user_id, Moment.epoch())
+  make_edit(edit after)
+  saved_state.run_rules(self, after, edit tx)
+  if tx.broken_rule is none { self = after }
+  tx.broken_rule is none
+}
+
+fn QuotaModel.follow(edit self, edit state: State, move: Move) {
+  match move {
+    :invoice => if @available >= 2 {
+      is_accepted = state.try_change("eve", it => it.bill_door(@billed.size, 2))
+      expect is_accepted == (@billed.size < 100)
+      if is_accepted {
+        @billed.push(2)
+        @available -= 2
+      }
+    }
+    :credit(which, takes_all) => {
+      number = Int(which) % @billed.size
+      left = @billed[number]
+      if left == 0 { return }
+      taken = if takes_all { left } else { 1 }
+      is_accepted = state.try_change(
+        "eve",
+        it => it.append("door", :credited("door {number}"), dollars(taken), "eve"),
+      )
+      expect is_accepted == (taken == left or @credits < 100)
+      if is_accepted {
+        @billed[number] -= taken
+        @available += taken
+        @credits += 1
+      }
+    }
+    :withdraw(takes_all) => if @available > 0 {
+      taken = if takes_all { @available } else { 1 }
+      is_accepted =
+        state.try_change("al", it => it.append("door", :withdrawn, dollars(taken), "al"))
+      expect is_accepted == (taken == @available or @withdrawals < 100)
+      if is_accepted {
+        @available -= taken
+        @withdrawals += 1
+      }
+    }
+  }
+}
+
+fn State.bill_door(edit self, number: Int, count: Int) {
+  @put_invoice("door {number}", ["door"], "eve")
+  @append("door", :invoiced("door {number}"), dollars(count), "eve")
+}
+
+test "a quota refuses only its own kind of entry, and never a closing reversal" (
+  invoices: NearQuota,
+  credits: NearQuota,
+  withdrawals: NearQuota,
+  moves: Moves,
+) {
+  var state = sample()
+  state.append("door", :reduced, dollars(499), "al")
+  var billed = List.filled(invoices, 2)
+  billed[0] = 105
+  for number, count in billed { state.bill_door(number, count) }
+  for _ in 0..credits { state.append("door", :credited("door 0"), dollars(1), "eve") }
+  for _ in 0..withdrawals { state.append("door", :withdrawn, dollars(1), "al") }
+
+  billed[0] -= credits
+  var model = QuotaModel {
+    available: 499 - withdrawals - billed.sum(),
+    billed,
+    credits,
+    withdrawals,
+  }
+
+  for move in moves { model.follow(edit state, move) }
 }
