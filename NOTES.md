@@ -6,7 +6,6 @@
 - **Can an adjuster raise a decision later?** Taken as no. A line is decided once, and its approval can then only fall. To ask again, the shop files another supplement.
 - **Is the original estimate invoiced here?** Taken as no. Its total is kept for reference, and gives no room to any line.
 - **How much may one shop store?** Taken as whatever the quotas allow, which is far more than memory holds. With a 1 GB limit, one shop filled it in a minute, with 2.5 million lines, and another shop's write got 507. Nothing can be removed, so only more memory makes room. The alternatives are a limit on a shop's lines in all, or keeping the tables on disk.
-- **May a quota refuse a reversal that the line's history allows?** Taken as yes. After a line's 100th credit the rest can't be given back, and after its 100th withdrawal the shop can still bill what the adjuster wants to withdraw. The alternative is to always allow a reversal that takes all that's left.
 
 ## Rules that must always hold
 1. A line is never billed, after credits, for more hours, parts or money than is approved for it now, even when requests arrive together.
@@ -18,6 +17,7 @@
 7. A request is saved whole or not at all, and what was acknowledged survives a crash.
 8. An invoice and its lines agree: it charges each line that it names, once, and no line is charged in any other way.
 9. A supplement and its lines are added together, so no line is left out of the list of supplements.
+10. A closing reversal that the line's history allows is never refused for a quota.
 
 ## Other rules
 - A revoked user's name stays on what they did. A lost token can't be replaced: the operator revokes that user and adds another.

@@ -64,7 +64,8 @@ Send a token as `Authorization: Bearer TOKEN`. A shop's users are its estimators
 - **Retries.** Send an `Idempotency-Key` header with a write, and a repeat within a day isn't done again. It gets the first reply, or 409 `already_done` if that wasn't kept, as for a new token. Another request under the same key gets 409 `key_reused`. Without a key, a repeated repair, supplement, withdrawal or credit counts twice.
 - **Lists** return `items`, oldest first, and `next`, which is passed as `?from=` for the next page. `?limit=` is 1 to 200.
 - **Sizes.** An amount is at most 10,000 hours, 100,000 parts and 100,000,000 in money. A name or a description has up to 200 bytes, a note 1,000, and a supplement or an invoice up to 100 lines.
-- **Quotas,** past which a write gets 409: 100,000 repairs for a shop, 1,000 lines for a repair, and 100 each of invoices, credits and withdrawals for a line. All data is held in memory, and these quotas don't stop one shop from filling it, after which writes get 507.
+- **A closing reversal** takes all that's left, in all three measures: a withdrawal of everything available on the line, or a credit of everything that its invoice still bills there.
+- **Quotas,** past which a write gets 409: 100,000 repairs for a shop, 1,000 lines for a repair, and 100 each of invoices, credits and withdrawals for a line. A closing reversal counts toward its own kind's 100, but is never refused by a quota. All data is held in memory, and these quotas don't stop one shop from filling it, after which writes get 507.
 
 ## What's proved, and what's only tested
 
@@ -79,6 +80,8 @@ The proofs start once a caller is signed in, and trust the server library's stor
 - No route edits or removes a repair, a supplement, an invoice or an entry in a line's history. Each new one has its caller as its author. Only the repair's insurer adds a decision or a withdrawal, and only its shop adds the rest.
 - An invoice is saved with a charge on each line that it names. A line is only charged by an invoice that's saved in the same change and names it, and only once by each.
 - A supplement is saved with each line that it names, and no line is added without one.
+
+**Proved of the quotas** (src/rules.stet): none of them refuses a closing reversal.
 
 **Proved of the six writes on a repair** (src/state.stet, and their handlers)
 - Each handler passes on the repair, line and body that it was sent, makes none of the other five changes, and replies only with the outcome of its write. The change saves just what was sent: the amounts go on the lines that were named, and every other line and row is left alone.

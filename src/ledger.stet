@@ -39,7 +39,27 @@ fn Entry.bills_on(self, invoice_id: Str, measure: Measure) -> Int {
   if @action is :invoiced(id) | :credited(id) and id == invoice_id { @bills(measure) } else { 0 }
 }
 
-// The bound keeps the sums from overflowing. The quotas in rules.stet stop a line well short of it.
+// Whether this is a reversal that takes all that the earlier entries left.
+pub fn Entry.is_closing(self, earlier: [Entry]) -> Bool {
+  claim result == closes(self, earlier)
+
+  proof all_totals_add_up(earlier)
+  match @action {
+    :withdrawn => Measure.all.all(measure => {
+      @amounts.units(measure)
+        == earlier.sum(entry => entry.approves(measure))
+          - earlier.sum(entry => entry.bills(measure))
+    })
+    :credited(id) => Measure.all.all(measure => {
+      @amounts.units(measure) == earlier.sum(entry => entry.bills_on(id, measure))
+    })
+    :approved | :reduced | :rejected | :invoiced(_) => false
+  }
+}
+
+// The bound keeps the sums from overflowing, and no line reaches it. The quotas in rules.stet allow
+// a decision and 300 more entries. Beyond those, each invoice can have one closing credit, and a
+// closing withdrawal can only be repeated once a credit has freed more. That makes 602 at most.
 pub type History = List<Entry> where it.size <= 1_000
 
 pub type Line {

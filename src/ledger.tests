@@ -106,6 +106,15 @@ test "a credit frees room, to bill again or to withdraw" {
   expect line_after(credited + [entry(:withdrawn, half)]).approved() == half
 }
 
+test "a reversal is closing only if it leaves nothing in any measure" {
+  earlier = [approval, entry(:invoiced("a"), half)]
+  action = each(Action.withdrawn, :credited("a"))
+  step = steps[each(0..3)]
+  nearly = Amounts.from_units(measure => half.units(measure) - step.units(measure))
+  expect entry(action, half).is_closing(earlier) and not entry(action, nearly).is_closing(earlier)
+  expect not entry(each(Action.invoiced("b"), :credited("b")), half).is_closing(earlier)
+}
+
 // A plain model, with running totals in place of a history. It has two invoices, and counts in
 // small whole numbers, so that random steps often reach a limit.
 type Few = Int where 0 <= it <= 3

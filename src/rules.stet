@@ -179,20 +179,29 @@ fn guard_quotas(before: State, after: State, edit tx: Tx) {
   )
   tx.guard_rule("quota of repairs", repairs_fit, message: "A shop can have 100,000 repairs.")
 
-  lines_fit = lines.all_changes(before.lines, (key, _, _) => lines.count_under(key.0) <= 1_000)
+  lines_fit = lines.all_changes(before.lines, (key, was, _) => {
+    was is not none or lines.count_under(key.0) <= 1_000
+  })
+
   tx.guard_rule("quota of lines", lines_fit, message: "A repair can have 1,000 lines.")
 
-  invoices_fit =
-    lines.all_changes(before.lines, (_, _, now) => has_few(now, action => action is :invoiced(_)))
+  invoices_fit = lines.all_changes(
+    before.lines,
+    (_, was, now) => fits_quota(was, now, action => action is :invoiced(_)),
+  )
   tx.guard_rule("quota of invoices", invoices_fit, message: "A line can be on 100 invoices.")
 
-  credits_fit =
-    lines.all_changes(before.lines, (_, _, now) => has_few(now, action => action is :credited(_)))
+  credits_fit = lines.all_changes(
+    before.lines,
+    (_, was, now) => fits_quota(was, now, action => action is :credited(_)),
+  )
   tx.guard_rule("quota of credits", credits_fit, message: "A line can have 100 credits.")
 
   // Each kind of entry has its own quota, so that a shop can't fill a line to block a withdrawal.
-  withdrawals_fit =
-    lines.all_changes(before.lines, (_, _, now) => has_few(now, action => action is :withdrawn))
+  withdrawals_fit = lines.all_changes(
+    before.lines,
+    (_, was, now) => fits_quota(was, now, action => action is :withdrawn),
+  )
   tx.guard_rule(
     "quota of withdrawals",
     withdrawals_fit,
@@ -200,7 +209,14 @@ fn guard_quotas(before: State, after: State, edit tx: Tx) {
   )
 }
 
-fn has_few(line: Line?, is_counted: fn(Action) -> Bool) -> Bool {
-  history = line?.history else return true
-  history.count(entry => is_counted(entry.action)) <= 100
+// Whether each new entry of this kind has fewer than 100 before it, or is a closing reversal. Older
+// entries aren't judged, since closing reversals can take a line past 100.
+fn fits_quota(was: Line?, now: Line?, is_counted: fn(Action) -> Bool) -> Bool {
+  history = now?.history else return true
+  kept = was?.history.size else 0
+  every i in kept..history.size {
+    not is_counted(history[i].action)
+      or history[..i].count(entry => is_counted(entry.action)) < 100
+      or history[i].is_closing(history[..i])
+  }
 }

@@ -80,8 +80,8 @@ fn Repair.approve(self, line_id: Str) {
   )
 }
 
-fn Repair.invoice(self, number: Str, line_ids: [Text]) -> Text {
-  charges = line_ids.map(line_id => Charge { line_id, amounts: each_of(1) })
+fn Repair.invoice(self, number: Str, line_ids: [Text], count: Int) -> Text {
+  charges = line_ids.map(line_id => Charge { line_id, amounts: each_of(count) })
   body = json.object().put("number", number).put("lines", charges).finish()
   @shop.post_json<Created>("/repairs/{@id}/invoices", body).id
 }
@@ -110,7 +110,11 @@ fn race(repair: Repair) -> Int {
   repair.approve(line_id)
   accepted = tasks.map_index(60, i => {
     {
-      if i % 2 == 0 { _ = repair.invoice("race {i}", [line_id]) } else { repair.withdraw(line_id) }
+      if i % 2 == 0 {
+        _ = repair.invoice("race {i}", [line_id], 1)
+      } else {
+        repair.withdraw(line_id)
+      }
     } catch failure {
       if failure.code != "409" { fail failure }
       return false
@@ -124,14 +128,17 @@ fn race(repair: Repair) -> Int {
   line.billed.parts
 }
 
-// Fills the repair with lines, a hundred lines with invoices, and one line with reversals too.
-// Returns that line's id.
+// Fills the repair with lines, and a hundred lines with invoices. One of them gets the longest
+// history that the quotas allow, and this returns its id.
 fn fill(repair: Repair) -> Text {
   for _ in 0..8 { _ = repair.file(1) }
-  line_ids = repair.file(200)
+  line_ids = repair.file(301)
   for line_id in line_ids { repair.approve(line_id) }
-  for number in 0..100 {
-    invoice_id = repair.invoice("{number}", line_ids)
+  invoice_ids = List.filled_by(100, number => repair.invoice("{number}", line_ids, 2))
+
+  // The last of these is closing, as are all later withdrawals and each invoice's second credit.
+  for _ in 0..101 { repair.withdraw(line_ids[0]) }
+  for invoice_id in invoice_ids + invoice_ids {
     repair.credit(line_ids[0], invoice_id)
     repair.withdraw(line_ids[0])
   }
@@ -159,7 +166,7 @@ fn main() {
   _ = exec.stop(server, :kill, 0s)
   server = start()
   line = repair.line(fullest)
-  if line.history.size != 301 or line.approved != each_of(100) or line.billed != each_of(0) {
+  if line.history.size != 602 or line.approved != each_of(0) or line.billed != each_of(0) {
     panic("the line's history is lost")
   }
 
