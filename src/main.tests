@@ -3,7 +3,10 @@ import json
 import tasks
 import server/access_test { Customer }
 import server/request_search
-import server/scenarios { Call, Reply, TestClient, anonymous, as_user, power_loss, start, wait }
+import server/scenarios {
+  Call, Reply, TestClient, anonymous, as_user, checkpoint, kill, move_clock, power_loss, start,
+  start_command, wait,
+}
 import server/two_worlds
 
 const operator_token = "the-operators-long-test-token"
@@ -902,6 +905,99 @@ test "each route keeps apart the insurers of one shop" with scenarios {
 test "no sequence of requests breaks a rule" (seed: request_search.Seed) with scenarios {
   set_time_limit(5m)
   request_search.run(with_server, seed, set_up_customer)
+}
+
+// ## The daily limit
+
+fn with_limit(limit: Int, scene: fn()) {
+  with_server(() => {
+    start(["SHOP_DAILY_LIMIT={limit}"])
+    scene()
+  })
+}
+
+// Asks to open another repair with the same insurer.
+fn Job.open_another(self, by: Person) -> Reply {
+  by.client.post("/repairs", repair_body(@adjuster.company_id, "van"))
+}
+
+fn is_over_limit(reply: Reply, limit: Int, left: Int) -> Bool {
+  is_conflict(reply, "daily_limit")
+    and reply.text_at("message")
+      == "A shop's daily limit of items is {limit}, and yours has {left} left today."
+}
+
+// Sets the clock to this long after the next midnight, UTC.
+fn move_to_midnight(offset: Duration) {
+  now = Moment.from_ms(checkpoint().at)
+  move_clock(now.round_down(24h) + 24h + offset - now)
+}
+
+test "a shop's estimators share one daily limit, which outlasts a kill and ends at midnight"
+    with scenarios {
+  with_limit(6, () => {
+    job = new_job()
+    three = List.filled(3, labor(2, 200))
+    filed = job.file(three)
+    expect is_over_limit(job.file(three), 6, left: 2)
+    expect job.estimator.client.get("{job.path}/supplements").int_at("items.size") == 1
+
+    lines = List.filled_by(3, i => filed.text_at("lines.{i}.id"))
+    for line in lines { expect job.decide(line, approve).status() == 201 }
+    charges = lines[..2].map(line => (line, labor(2, 200)))
+    invoice = job.keyed("once").invoice("1", charges)
+    repeat = job.keyed("once").invoice("1", charges)
+    expect invoice.status() == 201 and repeat.status() == 201 and repeat.body == invoice.body
+
+    expect is_over_limit(job.open_another(enroll(job.estimator.company_id, "second")), 6, left: 0)
+    expect job.open_another(found("shop", "bo")).status() == 201
+
+    // Other refusals come first, and neither a closing credit nor a withdrawal is an item.
+    expect is_conflict(job.invoice("2", [(lines[2], labor(3, 200))]), "exceeds_approval")
+    expect is_over_limit(job.credit(lines[0], invoice.text_at("id"), labor(1, 100)), 6, left: 0)
+    expect job.credit(lines[0], invoice.text_at("id"), labor(2, 200)).status() == 201
+    expect job.withdraw(lines[0], labor(1, 100)).status() == 201
+
+    kill()
+    start([])
+    expect is_over_limit(job.open_another(job.estimator), 6, left: 0)
+    move_to_midnight(-1s)
+    expect is_over_limit(job.open_another(job.estimator), 6, left: 0)
+    move_clock(1s)
+    expect job.open_another(job.estimator).status() == 201
+  })
+}
+
+test "repairs that arrive together don't pass the daily limit" with scenarios {
+  set_time_limit(5m)
+  with_limit(10, () => {
+    (job, shop) = (new_job(), found("shop", "bo"))
+    estimators = [shop, enroll(shop.company_id, "cy"), enroll(shop.company_id, "di")]
+    replies =
+      simulate(only: [], () => tasks.map_index(30, i => job.open_another(estimators[i % 3])))
+    expect replies.count(reply => reply.status() == 201) == 10
+    expect replies.count(reply => is_over_limit(reply, 10, left: 0)) == 20
+    expect shop.client.get("/repairs").int_at("items.size") == 10
+  })
+}
+
+test "the service doesn't start with a daily limit that isn't from 1 to 10,000,000" with scenarios {
+  scenarios.run(
+    main,
+    autostart: false,
+    settings: ["OPERATOR_TOKENS=operator:{operator_token}"],
+    () => {
+      for bad in ["0", "many", "-1", "1.5", "10000001", ""] {
+        process = start_command("SHOP_DAILY_LIMIT={bad}")
+        expect process.wait_for_exit(10s) == 2
+        expect process.stderr().contains("SHOP_DAILY_LIMIT")
+          and process.stderr().contains("10000000")
+      }
+
+      start(["SHOP_DAILY_LIMIT={each(1, 10_000_000)}"])
+      expect new_job().estimator.client.get("/repairs").int_at("items.size") == 1
+    },
+  )
 }
 
 // ## The server against a plain model
