@@ -1030,7 +1030,15 @@ data ModelLine {
 
 data ModelCharge { line: Int, charged: [Int; 3], billed: [Int; 3] }
 data ModelInvoice { id: Text, number: Int, charges: List<ModelCharge> }
-data Model { job: Job, lines: List<ModelLine>, invoices: List<ModelInvoice> = [] }
+
+data Model {
+  job: Job,
+  lines: List<ModelLine>,
+  invoices: List<ModelInvoice> = [],
+  limit: Int = 10_000,
+  day: Int = 0,
+  items_by_day: Map<Int, Int>,
+}
 
 fn counted(counts: [Int; 3]) -> Text { amounts("{counts[0]}.00", counts[1], "{counts[2]}.00") }
 fn plus(a: [Int; 3], b: [Int; 3]) -> [Int; 3] { [a[0] + b[0], a[1] + b[1], a[2] + b[2]] }
@@ -1044,6 +1052,20 @@ fn ModelLine.room(self) -> [Int; 3] { minus(@approved, @billed) }
 fn is_accepted(reply: Reply, is_well_formed: Bool, is_allowed: Bool) -> Bool {
   expect reply.status() == if not is_well_formed { 400 } else if is_allowed { 201 } else { 409 }
   is_well_formed and is_allowed
+}
+
+// The same for a request that adds items. The daily limit only refuses what's otherwise allowed.
+fn Model.adds(edit self, reply: Reply, is_well_formed: Bool, is_allowed: Bool, items: Int) -> Bool {
+  edit used = @items_by_day.get_or_insert(@day, 0)
+  if is_well_formed and is_allowed and items > 0 and used + items > @limit {
+    expect is_over_limit(reply, @limit, left: max(@limit - used, 0))
+    return false
+  }
+
+  expect not is_conflict(reply, "daily_limit")
+  if not is_accepted(reply, is_well_formed, is_allowed) { return false }
+  used += items
+  true
 }
 
 fn Model.decide(edit self, place: Int, decision: Str, body: Str, approved: [Int; 3]) {
@@ -1073,13 +1095,14 @@ fn Model.withdraw(edit self, place: Int, counts: [Int; 3]) {
 fn Model.invoice(edit self, number: Int, wanted: [(Int, [Int; 3])]) {
   charges = wanted.map(((line, charged)) => ModelCharge { line, charged, billed: charged })
   reply = @job.invoice("{number}", charges.map(it => (@lines[it.line].id, counted(it.charged))))
-  if is_accepted(
+  if @adds(
     reply,
     charges.all(
       it => it.charged != [0, 0, 0] and charges.count(other => other.line == it.line) == 1
     ),
     @invoices.all(it => it.number != number)
       and charges.all(it => fits(it.charged, @lines[it.line].room())),
+    charges.size,
   ) {
     for charge in charges {
       edit line = @lines[charge.line]
@@ -1091,15 +1114,20 @@ fn Model.invoice(edit self, number: Int, wanted: [(Int, [Int; 3])]) {
   }
 }
 
+fn Model.still_billed(self, place: Int, which: Int) -> [Int; 3] {
+  @invoices[which % @invoices.size].charges.first_where(it => it.line == place)?.billed
+    else [0, 0, 0]
+}
+
 fn Model.credit(edit self, place: Int, which: Int, counts: [Int; 3]) {
-  edit line = @lines[place]
-  edit invoice = @invoices[which % @invoices.size]
-  still_billed = invoice.charges.first_where(it => it.line == place)?.billed else [0, 0, 0]
-  reply = @job.credit(line.id, invoice.id, counted(counts))
-  if is_accepted(reply, counts != [0, 0, 0], fits(counts, still_billed)) {
+  still_billed = @still_billed(place, which)
+  reply = @job.credit(@lines[place].id, @invoices[which % @invoices.size].id, counted(counts))
+  items = if counts == still_billed { 0 } else { 1 }
+  if @adds(reply, counts != [0, 0, 0], fits(counts, still_billed), items) {
+    edit line = @lines[place]
     line.billed = minus(line.billed, counts)
     line.shown.push(("credited", counted(counts), @job.estimator.id))
-    for edit charge in invoice.charges {
+    for edit charge in @invoices[which % @invoices.size].charges {
       if charge.line == place { charge.billed = minus(charge.billed, counts) }
     }
   }
@@ -1154,27 +1182,74 @@ fn Model.compare(self) {
   }
 }
 
+fn new_model() -> Model {
+  job = new_job()
+  requests: List<[Int; 3]> = [[6, 5, 4], [3, 4, 5], [2, 1, 2]]
+  filed = job.file(requests.map(it => counted(it)))
+  lines =
+    List.filled_by(3, i => ModelLine { id: filed.text_at("lines.{i}.id"), requested: requests[i] })
+
+  // The repair and its three lines are the first day's first items.
+  var model = Model { job, lines, items_by_day: Map.of_pairs([(0, 4)]) }
+
+  // Two lines start out billed, so that the first steps already have something to reverse.
+  model.follow(:approve(0))
+  model.follow(:approve(1))
+  model.invoice(9, [(1, [1, 2, 2]), (0, [2, 2, 1])])
+  model
+}
+
 test "the server accepts the same steps as a plain model, and shows its totals" (steps: Steps)
     with scenarios {
   set_time_limit(5m)
   with_server(() => {
-    job = new_job()
-    requests: List<[Int; 3]> = [[6, 5, 4], [3, 4, 5], [2, 1, 2]]
-    filed = job.file(requests.map(it => counted(it)))
-    lines = List.filled_by(3, i => ModelLine {
-      id: filed.text_at("lines.{i}.id"),
-      requested: requests[i],
-    })
-
-    var model = Model { job, lines }
-
-    // Two lines start out billed, so that the first steps already have something to reverse.
-    model.follow(:approve(0))
-    model.follow(:approve(1))
-    model.invoice(9, [(1, [1, 2, 2]), (0, [2, 2, 1])])
+    var model = new_model()
     for step in steps {
       model.follow(step)
       model.compare()
     }
+  })
+}
+
+// The model starts with 6 items, so a limit may be above or below what the day already has.
+type SmallLimit = Int where 1 <= it <= 12
+
+type DailyStep =
+  | on_repair(Step)
+  | credit_all(line: Place, invoice: Place)
+  | open
+  | file(extra_lines: Count)
+  | change_limit(SmallLimit)
+  | change_day(is_forward: Bool)
+
+type DailySteps = List<DailyStep> where it.size <= 24
+
+fn Model.follow_daily(edit self, step: DailyStep) {
+  match step {
+    :on_repair(inner) => @follow(inner)
+    :credit_all(line, invoice) => @credit(line, invoice, @still_billed(line, invoice))
+    :open => _ = @adds(@job.open_another(@job.estimator), true, true, 1)
+    :file(extra) => _ = @adds(@job.file(List.filled(1 + extra, asked)), true, true, 1 + extra)
+    :change_limit(limit) => {
+      start(["SHOP_DAILY_LIMIT={limit}"])
+      @limit = limit
+    }
+    :change_day(is_forward) => {
+      move_clock(if is_forward { 24h } else { -24h })
+      @day += if is_forward { 1 } else { -1 }
+    }
+  }
+}
+
+test "the server counts a shop's items as a plain model does, whatever its limit and clock do" (
+  limit: SmallLimit,
+  steps: DailySteps,
+) with scenarios {
+  set_time_limit(5m)
+  with_server(() => {
+    var model = new_model()
+    model.follow_daily(:change_limit(limit))
+    for step in steps { model.follow_daily(step) }
+    model.compare()
   })
 }
