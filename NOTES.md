@@ -5,7 +5,8 @@
 - **Is money tied to hours and parts by a rate?** Taken as no. The three are stated and limited separately, so a shop can bill all of a line's money with only some of its hours, or credit back every hour and part and keep all of the money.
 - **Can an adjuster raise a decision later?** Taken as no. A line is decided once, and its approval can then only fall. To ask again, the shop files another supplement.
 - **Is the original estimate invoiced here?** Taken as no. Its total is kept for reference, and gives no room to any line.
-- **How much may one shop store?** Taken as whatever the quotas allow, which is far more than memory holds. With a 1 GB limit, one shop filled it in a minute, with 2.5 million lines, and another shop's write got 507. Nothing can be removed, so only more memory makes room. The alternatives are a limit on a shop's lines in all, or keeping the tables on disk.
+- **Should the replies that are kept for retries be limited too?** Taken as no, since a repeat has to get its first reply. A credit's reply holds its line's whole history, so one shop that sends keys can fill half of memory for a day, inside its daily limit. Other companies' writes still succeed, but a repeat of one whose reply is over 2,000 bytes then gets `already_done`. The alternative is a shorter reply to a reversal.
+- **Which comes first, a quota or the daily limit?** Taken as the daily limit, so a request that's over both gets `daily_limit`, and `conflict` once the shop has items left.
 
 ## Rules that must always hold
 1. A line is never billed, after credits, for more hours, parts or money than is approved for it now, even when requests arrive together.
@@ -17,7 +18,8 @@
 7. A request is saved whole or not at all, and what was acknowledged survives a crash.
 8. An invoice and its lines agree: it charges each line that it names, once, and no line is charged in any other way.
 9. A supplement and its lines are added together, so no line is left out of the list of supplements.
-10. A closing reversal that the line's history allows is never refused for a quota.
+10. A closing reversal that the line's history allows is never refused for a quota or the daily limit.
+11. No shop adds more items in a day than the limit, even when requests arrive together, and its count never affects another company.
 
 ## Other rules
 - A revoked user's name stays on what they did. A lost token can't be replaced: the operator revokes that user and adds another.
@@ -27,4 +29,6 @@
 - A reduction lowers at least one of hours, parts and money, and raises none. To approve nothing, reject the line.
 - A withdrawal may take all that isn't billed, and a credit all that its invoice still bills. Room that a credit frees can be billed again or withdrawn.
 - An invoice names a line only once. Its number is compared exactly, and can't be used again on that repair, even after a full credit.
+- A new daily limit applies to what a shop has already added that day. If that's more than the limit, it has 0 items left.
+- Each day keeps its count, so a clock that's set back past midnight gives no fresh allowance.
 - All money is in one currency, which the service doesn't name.

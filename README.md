@@ -9,6 +9,8 @@ An HTTP service where a body shop asks for additions to an estimate, the insurer
 
 It serves http://127.0.0.1:8080 and keeps its data in data/. `HOST`, `PORT` and `DATA` change those. `OPERATOR_TOKENS` is a list of `name:token` pairs, separated by commas. An operator enrolls companies and issues their users' tokens, and so has to be trusted by both sides.
 
+`SHOP_DAILY_LIMIT` is how many items each shop may add in a day, which is 10,000 unless it's set. The service doesn't start if it's anything but a whole number from 1 to 10,000,000, even if it's empty.
+
 This takes one line from request to reversal:
 
 ```sh
@@ -60,12 +62,21 @@ Send a token as `Authorization: Bearer TOKEN`. A shop's users are its estimators
 | `GET /healthz` | anyone | |
 
 - **Amounts** always have `hours`, `parts` and `money`, which can't all be zero. Parts are whole, and hours and money have up to two decimal places. Nothing is rounded: a finer number gets 400.
-- **Errors** look like `{"error": CODE, "message": …}`. Someone else's repair gets 404, and the wrong side of one's own gets 403. The refusals that get 409 are `already_decided`, `not_a_reduction`, `exceeds_approval`, `uncovers_billing`, `exceeds_invoice` and `duplicate_number`, and `conflict` for a quota. If an invoice's line is missing or lacks room, `field` names it.
+- **Errors** look like `{"error": CODE, "message": …}`. Someone else's repair gets 404, and the wrong side of one's own gets 403. The refusals that get 409 are `already_decided`, `not_a_reduction`, `exceeds_approval`, `uncovers_billing`, `exceeds_invoice`, `duplicate_number` and `daily_limit`, and `conflict` for a quota. If an invoice's line is missing or lacks room, `field` names it.
 - **Retries.** Send an `Idempotency-Key` header with a write, and a repeat within a day isn't done again. It gets the first reply, or 409 `already_done` if that wasn't kept, as for a new token. Another request under the same key gets 409 `key_reused`. Without a key, a repeated repair, supplement, withdrawal or credit counts twice.
 - **Lists** return `items`, oldest first, and `next`, which is passed as `?from=` for the next page. `?limit=` is 1 to 200.
 - **Sizes.** An amount is at most 10,000 hours, 100,000 parts and 100,000,000 in money. A name or a description has up to 200 bytes, a note 1,000, and a supplement or an invoice up to 100 lines.
 - **A closing reversal** takes all that's left, in all three measures: a withdrawal of everything available on the line, or a credit of everything that its invoice still bills there.
-- **Quotas,** past which a write gets 409: 100,000 repairs for a shop, 1,000 lines for a repair, and 100 each of invoices, credits and withdrawals for a line. A closing reversal counts toward its own kind's 100, but is never refused by a quota. All data is held in memory, and these quotas don't stop one shop from filling it, after which writes get 507.
+- **Quotas,** past which a write gets 409: 100,000 repairs for a shop, 1,000 lines for a repair, and 100 each of invoices, credits and withdrawals for a line. A closing reversal counts toward its own kind's 100, but is never refused by a quota.
+- **The daily limit.** A shop's estimators together may add 10,000 items in a UTC day. Each repair, supplement line, invoice line and credit is one item, except a closing credit. A request that would pass the limit gets 409 `daily_limit`, which says how many are left, unless it's refused for access, bad input, a duplicate number or a line's history. A refused request or a repeat under its key counts nothing, and a restart keeps the count.
+
+## Memory
+
+All data is held in memory and nothing is removed. Once that's three quarters full, writes get 507. The daily limit slows a flood, but doesn't cap what's stored, so watch the memory.
+
+At the default limit, one shop can take about 30 MB a day for good, if every text is as long as it may be. With short notes it's about 5 MB. Both grow in step with the limit.
+
+The reply to a write with an `Idempotency-Key` is also held, for a day. For supplements that's up to about 30 MB more. But a credit's reply has its line's whole history, and a day of invoices that were each credited in full, with the longest notes, took 1 GB. Replies of over 2,000 bytes aren't kept once memory is half full, so those alone don't lead to 507.
 
 ## What's proved, and what's only tested
 
@@ -80,12 +91,13 @@ The proofs start once a caller is signed in, and trust the server library's stor
 - No route edits or removes a repair, a supplement, an invoice or an entry in a line's history. Each new one has its caller as its author. Only the repair's insurer adds a decision or a withdrawal, and only its shop adds the rest.
 - An invoice is saved with a charge on each line that it names. A line is only charged by an invoice that's saved in the same change and names it, and only once by each.
 - A supplement is saved with each line that it names, and no line is added without one.
+- A shop's count for a day only rises, and only by a change that its own user makes on that day.
 
 **Proved of the quotas** (src/rules.stet): none of them refuses a closing reversal.
 
 **Proved of the six writes on a repair** (src/state.stet, and their handlers)
-- Each handler passes on the repair, line and body that it was sent, makes none of the other five changes, and replies only with the outcome of its write. The change saves just what was sent: the amounts go on the lines that were named, and every other line and row is left alone.
-- A change is accepted exactly when its caller is on the right side and each line that it names exists and allows it. An invoice also needs a number that its repair hasn't used, and a new repair needs an enrolled insurer.
+- Each handler passes on the repair, line and body that it was sent, makes none of the other five changes, and replies only with the outcome of its write. The change saves just what was sent: the amounts go on the lines that were named, the shop's count rises by the items that were added, and every other line and row is left alone.
+- A change is accepted exactly when its caller is on the right side and each line that it names exists and allows it. An invoice also needs a number that its repair hasn't used, and a new repair needs an enrolled insurer. One that adds items needs that many left of its own shop's daily limit, and a decision, a withdrawal or a closing credit needs none.
 - This starts after the request is parsed, and stops before the reply is built. The sizes and quotas come on top of it, and it's only tested that a handler adds no refusal of its own.
 
 **Proved of who sees what** (src/access.stet)
@@ -94,12 +106,13 @@ The proofs start once a caller is signed in, and trust the server library's stor
 - Revoking a user removes their token, and a token finds only a user who still has it (src/state.stet).
 - This stops at the rows that a handler is given. Cutting them into pages and building the reply are only tested.
 
-**Checked at every change, and tested:** only an operator adds companies or users, a user keeps their name and company, and the quotas hold.
+**Checked at every change, and tested:** only an operator adds companies or users, a user keeps their name and company, the quotas hold, every item that's saved is counted, and no count rises past the daily limit.
 
 **Only tested**
 - That sign-in gives each token its own user and role, and never takes an operator for a user.
 - That the operator's routes enroll and revoke the company or user that they name.
 - That requests are parsed exactly, and that replies show the right statuses, totals, rows and authors. The server is compared with a plain model for that. Which error code a refusal gets is tested by examples.
+- That `SHOP_DAILY_LIMIT` is read rightly and reaches each write, and what a `daily_limit` refusal says.
 - That each list's pages have every row once, oldest first.
 - That no reply gives away another's repair, even to a shop with the same insurer or to another insurer of the same shop. How long a reply takes isn't compared.
 - That a revoked token is refused at sign-in, and can't finish a write or a listing of insurers that's already under way.

@@ -106,3 +106,18 @@ spec fn State.only_charged(
         or identical(@lines.row(key), was.lines.row(key))
     }
 }
+
+// The caller's company can add this many more items today. No other company's count has a say.
+spec fn State.has_allowance(self, tx: Tx, items: Int, limit: DailyLimit) -> Bool {
+  @users.row(tx.user_id) is some(user)
+    and (@daily_items.row((user.company_id, time.date(tx.now))) else 0) + items <= limit.items
+}
+
+// Today's count for the caller's company has risen by this much, and no other has changed.
+spec fn State.counted(self, was: State, tx: Tx, items: Int) -> Bool {
+  user = was.users.row(tx.user_id) else return false
+  key = (user.company_id, time.date(tx.now))
+  @daily_items.row(key) is some(count)
+    and count == (was.daily_items.row(key) else 0) + items
+    and @daily_items.differs_only_at(was.daily_items, key)
+}

@@ -5,7 +5,7 @@ import server/saved_state { Database }
 import server/verbs { Verbs }
 import ./amounts { Amounts }
 import ./paging { Listing, listing, Wanted }
-import ./state { Access, database, Invoice, NewInvoice, State }
+import ./state { Access, daily_limit, database, Invoice, NewInvoice, State }
 import ./views { author_of, Named }
 
 pub fn add_routes(edit router: http.Router<Text>) {
@@ -41,7 +41,7 @@ fn view(state: State, access: Access, id: Str, invoice: Invoice) -> InvoiceView 
 }
 
 fn issue(caller: SignedIn<Text>, request: Request, repair_id: Str, new: NewInvoice) -> Response {
-  claim before State.issue_invoice(_, _, repair, sent) { repair == repair_id and sent == new }
+  claim before State.issue_invoice(_, _, repair, sent, _) { repair == repair_id and sent == new }
   claim if succeeds { Database.write returned result }
 
   database.write(request, caller, (state, tx) => {
@@ -49,7 +49,7 @@ fn issue(caller: SignedIn<Text>, request: Request, repair_id: Str, new: NewInvoi
       State.issue_invoice.calls.size == 1 and State.issue_invoice never failed
     }
 
-    id = state.issue_invoice(edit tx, repair_id, new)
+    id = state.issue_invoice(edit tx, repair_id, new, daily_limit())
     access = state.access(caller, repair_id)
     Created(view(state, access, id, state.invoice(access, id))).respond()
   })

@@ -6,7 +6,7 @@ import server/saved_state { Database }
 import server/verbs { Verbs }
 import ./amounts { Amounts }
 import ./ledger { Entry }
-import ./state { database, NewCredit, NewDecision, NewWithdrawal, State }
+import ./state { daily_limit, database, NewCredit, NewDecision, NewWithdrawal, State }
 import ./views { action_name, author_of, line_view, LineView, Named }
 
 pub fn add_routes(edit router: http.Router<Text>) {
@@ -100,7 +100,7 @@ fn credit(
   line_id: Str,
   new: NewCredit,
 ) -> Response {
-  claim before State.credit(_, _, repair, line, sent) {
+  claim before State.credit(_, _, repair, line, sent, _) {
     (repair, line, sent) == (repair_id, line_id, new)
   }
 
@@ -109,7 +109,7 @@ fn credit(
   database.write(request, caller, (state, tx) => {
     claim if succeeds { State.credit.calls.size == 1 and State.credit never failed }
 
-    state.credit(tx, repair_id, line_id, new)
+    state.credit(tx, repair_id, line_id, new, daily_limit())
     Created(view(state, caller, repair_id, line_id)).respond()
   })
 }

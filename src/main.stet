@@ -14,7 +14,7 @@ import ./companies
 import ./invoices
 import ./lines
 import ./repairs
-import ./state { database, operator_role, State }
+import ./state { DailyLimit, database, operator_role, State }
 import ./supplements
 
 // Only its own handler makes each change, so none can be slipped in beside another.
@@ -46,11 +46,21 @@ fn sign_in(operators: config.Tokens, request: http.SignInRequest) -> auth.SignIn
   })
 }
 
+fn read_daily_limit() -> DailyLimit {
+  // `settings.int` would take an empty value for one that isn't set.
+  if Env.get("SHOP_DAILY_LIMIT") == "" {
+    fail settings.invalid("SHOP_DAILY_LIMIT", "is empty, and has to be from 1 to 10000000")
+  }
+
+  DailyLimit { items: settings.int("SHOP_DAILY_LIMIT", 1, 10_000_000) else 10_000 }
+}
+
 fn main() {
   system.private_file_modes()  // so that this machine's other users can't read what it saves
   host = settings.host("HOST") else "127.0.0.1"
   port = settings.port("PORT") else 8080
   operators = config.tokens_from_env("OPERATOR_TOKENS")
+  daily_limit = read_daily_limit()
   http_config = http.Config {
     max_body: 262_144,
     staff_role: operator_role,
@@ -59,7 +69,7 @@ fn main() {
 
   // Check the settings first, since opening the data may upgrade it, and that can't be undone.
   http_config.validate(host)
-  with saved_state.Store = database.open() {
+  with settings.Given = settings.give(daily_limit), saved_state.Store = database.open() {
     cores.each(config.core_count(port), _ => {
       http.serve(
         host,

@@ -11,9 +11,9 @@ import server/two_worlds
 
 const operator_token = "the-operators-long-test-token"
 
-fn with_server(scene: fn()) {
-  scenarios.run(main, settings: ["OPERATOR_TOKENS=operator:{operator_token}"], scene)
-}
+const operators = "OPERATOR_TOKENS=operator:{operator_token}"
+
+fn with_server(scene: fn()) { scenarios.run(main, settings: [operators], scene) }
 
 fn operator() -> TestClient {
   as_user("operator").with_header("authorization", "Bearer {operator_token}")
@@ -688,7 +688,7 @@ fn Job.keyed(self, key: Str) -> Job {
 test "whatever fails, a request is saved whole or not at all, and a retry doesn't repeat it"
     with scenarios {
   set_time_limit(5m)
-  with_server(() => {
+  with_limit(9, () => {
     job = new_job()
     (door, hood, roof) = (job.approved_line(), job.approved_line(), job.approved_line())
     first = job.invoice("1", [(roof, asked)]).text_at("id")
@@ -707,6 +707,9 @@ test "whatever fails, a request is saved whole or not at all, and a retry doesn'
     for line in [door, hood, roof] { expect job.line(line).json_at("billed") == half }
     expect job.line(hood).json_at("approved") == half
     expect job.estimator.client.get("{job.path}/invoices").int_at("items.size") == 2
+
+    // The repair, its three lines, three invoice lines and the credit were each counted once.
+    expect is_over_limit(job.file([asked, asked]), 9, left: 1)
   })
 }
 
@@ -910,10 +913,7 @@ test "no sequence of requests breaks a rule" (seed: request_search.Seed) with sc
 // ## The daily limit
 
 fn with_limit(limit: Int, scene: fn()) {
-  with_server(() => {
-    start(["SHOP_DAILY_LIMIT={limit}"])
-    scene()
-  })
+  scenarios.run(main, settings: [operators, "SHOP_DAILY_LIMIT={limit}"], scene)
 }
 
 // Asks to open another repair with the same insurer.
@@ -968,6 +968,64 @@ test "a shop's estimators share one daily limit, which outlasts a kill and ends 
   })
 }
 
+test "the daily limit is 10,000 unless it's set" with scenarios {
+  set_time_limit(5m)
+  with_server(() => {
+    job = new_job()
+    for _ in 0..9 {
+      full = open_job(job.estimator, job.adjuster, "van")
+      for _ in 0..10 { expect full.file(List.filled(100, asked)).status() == 201 }
+    }
+
+    for _ in 0..9 { expect job.file(List.filled(100, asked)).status() == 201 }
+    expect is_over_limit(job.file(List.filled(91, asked)), 10_000, left: 90)
+    expect job.file(List.filled(90, asked)).status() == 201
+  })
+}
+
+test "at the daily limit, access, bad input, a number and a history are still judged first"
+    with scenarios {
+  with_limit(3, () => {
+    job = new_job()
+    line = job.approved_line()
+    invoice = job.invoice("1", [(line, half)]).text_at("id")
+    expect is_over_limit(job.invoice("2", [(line, half)]), 3, left: 0)
+
+    expect job.open_another(job.adjuster).status() == 403
+    expect Job { ..job, path: new_job("bo").path }.file([asked]).status() == 404
+    expect job.invoice("2", [("no such line", half)]).status() == 404
+    expect job.credit("unknown", invoice, half).status() == 404
+    expect job.file([zero]).status() == 400
+    expect job.estimator.client.post("/repairs", repair_body("nobody", "van")).status() == 400
+    expect is_conflict(job.invoice("1", [(line, half)]), "duplicate_number")
+    expect is_conflict(job.credit(line, invoice, asked), "exceeds_invoice")
+  })
+}
+
+test "a closing credit is accepted from a shop that's over a lowered daily limit" with scenarios {
+  with_server(() => {
+    job = new_job()
+    line = job.approved_line()
+    invoice = job.invoice("1", [(line, asked)]).text_at("id")
+    start(["SHOP_DAILY_LIMIT=1"])
+    expect is_over_limit(job.credit(line, invoice, half), 1, left: 0)
+    expect job.credit(line, invoice, asked).status() == 201
+  })
+}
+
+test "what's repeated or refused by a quota doesn't count toward the daily limit" with scenarios {
+  with_limit(1_003, () => {
+    job = new_job()
+    for _ in 0..10 { expect job.file(List.filled(100, asked)).status() == 201 }
+    expect is_conflict(job.file([asked]), "conflict")
+    for _ in 0..3 {
+      expect job.open_another(job.keyed("once").estimator).status() == 201
+    }
+
+    expect is_over_limit(job.file([asked, asked]), 1_003, left: 1)
+  })
+}
+
 test "repairs that arrive together don't pass the daily limit" with scenarios {
   set_time_limit(5m)
   with_limit(10, () => {
@@ -982,22 +1040,16 @@ test "repairs that arrive together don't pass the daily limit" with scenarios {
 }
 
 test "the service doesn't start with a daily limit that isn't from 1 to 10,000,000" with scenarios {
-  scenarios.run(
-    main,
-    autostart: false,
-    settings: ["OPERATOR_TOKENS=operator:{operator_token}"],
-    () => {
-      for bad in ["0", "many", "-1", "1.5", "10000001", ""] {
-        process = start_command("SHOP_DAILY_LIMIT={bad}")
-        expect process.wait_for_exit(10s) == 2
-        expect process.stderr().contains("SHOP_DAILY_LIMIT")
-          and process.stderr().contains("10000000")
-      }
+  scenarios.run(main, autostart: false, settings: [operators], () => {
+    for bad in ["0", "many", "-1", "1.5", "10000001", ""] {
+      process = start_command("SHOP_DAILY_LIMIT={bad}")
+      expect process.wait_for_exit(10s) == 2
+      expect process.stderr().contains("SHOP_DAILY_LIMIT") and process.stderr().contains("10000000")
+    }
 
-      start(["SHOP_DAILY_LIMIT={each(1, 10_000_000)}"])
-      expect new_job().estimator.client.get("/repairs").int_at("items.size") == 1
-    },
-  )
+    start(["SHOP_DAILY_LIMIT={each(1, 10_000_000)}"])
+    expect new_job().estimator.client.get("/repairs").int_at("items.size") == 1
+  })
 }
 
 // ## The server against a plain model

@@ -5,7 +5,7 @@ import server/saved_state { Database }
 import server/verbs { Verbs }
 import ./amounts { Money }
 import ./paging { Listing, listing, Wanted }
-import ./state { database, NewRepair, Repair, State }
+import ./state { daily_limit, database, NewRepair, Repair, State }
 import ./views { author_of, Named }
 
 pub fn add_routes(edit router: http.Router<Text>) {
@@ -54,7 +54,7 @@ fn list_insurers(caller: SignedIn<Text>, request: Request, wanted: Wanted) -> Li
 }
 
 fn open(caller: SignedIn<Text>, request: Request, new: NewRepair) -> Response {
-  claim before State.open_repair(_, _, sent) { sent == new }
+  claim before State.open_repair(_, _, sent, _) { sent == new }
   claim if succeeds { Database.write returned result }
 
   database.write(request, caller, (state, tx) => {
@@ -62,7 +62,7 @@ fn open(caller: SignedIn<Text>, request: Request, new: NewRepair) -> Response {
       State.open_repair.calls.size == 1 and State.open_repair never failed
     }
 
-    id = state.open_repair(edit tx, new)
+    id = state.open_repair(edit tx, new, daily_limit())
     Created(view(state, id, state.repair(state.access(caller, id)))).respond()
   })
 }

@@ -11,7 +11,7 @@ pub State is saved_state.Stored {
 
   fn rules(before: State, after: State, edit tx: Tx) {
     // A new table won't compile until it's listed here.
-    State { companies, users, repairs, supplements, lines, invoices } = after
+    State { companies, users, repairs, supplements, lines, invoices, daily_items } = after
     is_operator = tx.role == operator_role
 
     companies_are_fixed =
@@ -104,6 +104,22 @@ pub State is saved_state.Stored {
     kept_charges =
       tx.keeps_rule("a line is charged once, by a new invoice that names it", charges_have_invoices)
     proved require kept_charges
+
+    counts_only_rise = daily_items.all_changes(before.daily_items, (key, was, now) => {
+      key == before.count_key(tx) and now is some(count) and count > (was else 0)
+    })
+
+    kept_counts =
+      tx.keeps_rule("a count only rises, by its own shop on its own day", counts_only_rise)
+    proved require kept_counts
+
+    limit = daily_limit()
+    counts_fit =
+      daily_items.all_new_values(before.daily_items, count => count, count => count <= limit.items)
+    tx.guard_rule("no count passes the daily limit", counts_fit)
+
+    counted = daily_items.total_change(before.daily_items, count => count)
+    tx.guard_rule("each item is counted", counted == i128(items_added(before, after)))
 
     guard_quotas(before, after, edit tx)
   }

@@ -1,10 +1,12 @@
 // The stored data, and the changes that can be made to it. access.stet says who may see and do
-// what, rules.stet has the rules that every change has to follow, and effects.stet has the terms in
-// which each change claims what it does.
-part access, effects, rules
+// what, daily.stet how much a shop may add in a day, rules.stet has the rules that every change has
+// to follow, and effects.stet has the terms in which each change claims what it does.
+part access, daily, effects, rules
 
 import error
 import json { Json }
+import settings
+import time { Date }
 import server/http { SignedIn }
 import server/saved_state { Tx }
 import server/store
@@ -74,6 +76,7 @@ pub type State {
   supplements: store.Table<(Text, Text), Supplement> = store.Table(),
   lines: store.Table<(Text, Text), Line> = store.Table(),
   invoices: store.Table<(Text, Text), Invoice, store.InMemory, InvoiceIndexes> = store.Table(),
+  daily_items: store.Table<(Text, Date), Size> = store.Table(),  // By a shop's id and the day.
 }
 
 pub State is store.Tables
@@ -123,12 +126,13 @@ pub data NewRepair is Json {
 }
 
 // Returns the new repair's id.
-pub fn State.open_repair(edit self, edit tx: Tx, new: NewRepair) -> Text {
+pub fn State.open_repair(edit self, edit tx: Tx, new: NewRepair, limit: DailyLimit) -> Text {
   spec shop = (old @users).row(old tx.user_id)?.company_id
   claim succeeds
     == (shop is some(id)
       and (old @companies).row(id)?.side == :shop
-      and (old @companies).row(new.insurer_id)?.side == :insurer)
+      and (old @companies).row(new.insurer_id)?.side == :insurer
+      and (old self).has_allowance(old tx, 1, limit))
   claim if succeeds {
     @repairs.row(result) is some(repair)
       and shop == repair.shop_id
@@ -140,7 +144,8 @@ pub fn State.open_repair(edit self, edit tx: Tx, new: NewRepair) -> Text {
 
   claim if succeeds {
     @repairs.differs_only_at(old @repairs, result)
-      and identical(self, State { ..old self, repairs: @repairs })
+      and @counted(old self, old tx, 1)
+      and identical(self, State { ..old self, repairs: @repairs, daily_items: @daily_items })
   }
 
   shop_id = @shop_of(tx.user_id)
@@ -159,6 +164,7 @@ pub fn State.open_repair(edit self, edit tx: Tx, new: NewRepair) -> Text {
     opened: stamp(tx),
   })
 
+  @count_items(tx, 1, limit)
   id
 }
 
@@ -169,8 +175,16 @@ pub type NewLines = List<NewLine> where 1 <= it.size <= 100, "must have 1 to 100
 pub data NewSupplement is Json { note: Note = "", lines: NewLines }
 
 // Returns the new supplement's id.
-pub fn State.file_supplement(edit self, edit tx: Tx, repair_id: Str, new: NewSupplement) -> Text {
-  claim succeeds == ((old self).side_in(old tx.user_id, repair_id) == :shop)
+pub fn State.file_supplement(
+  edit self,
+  edit tx: Tx,
+  repair_id: Str,
+  new: NewSupplement,
+  limit: DailyLimit,
+) -> Text {
+  claim succeeds
+    == ((old self).side_in(old tx.user_id, repair_id) == :shop
+      and (old self).has_allowance(old tx, new.lines.size, limit))
   claim if succeeds {
     @supplements.row((repair_id, result)) is some(supplement)
       and supplement.note == new.note
@@ -180,7 +194,13 @@ pub fn State.file_supplement(edit self, edit tx: Tx, repair_id: Str, new: NewSup
 
   claim if succeeds {
     @supplements.differs_only_at(old @supplements, (repair_id, result))
-      and identical(self, State { ..old self, supplements: @supplements, lines: @lines })
+      and @counted(old self, old tx, new.lines.size)
+      and identical(self, State {
+        ..old self,
+        supplements: @supplements,
+        lines: @lines,
+        daily_items: @daily_items,
+      })
   }
 
   claim if (old self).side_in(old tx.user_id, repair_id) is none {
@@ -200,6 +220,7 @@ pub fn State.file_supplement(edit self, edit tx: Tx, repair_id: Str, new: NewSup
 
   id = tx.new_id()
   @supplements.insert((repair_id, id), Supplement { note: new.note, line_ids, filed: stamp(tx) })
+  @count_items(tx, new.lines.size, limit)
   id
 }
 
@@ -295,11 +316,18 @@ pub type Charges = List<Charge>
 pub data NewInvoice is Json { number: Label, lines: Charges }
 
 // Returns the new invoice's id. If one line refuses its charge, the whole change fails.
-pub fn State.issue_invoice(edit self, edit tx: Tx, repair_id: Str, new: NewInvoice) -> Text {
+pub fn State.issue_invoice(
+  edit self,
+  edit tx: Tx,
+  repair_id: Str,
+  new: NewInvoice,
+  limit: DailyLimit,
+) -> Text {
   claim succeeds
     == ((old self).side_in(old tx.user_id, repair_id) == :shop
       and not (old self).has_number(repair_id, new.number)
-      and every charge in new.lines { (old self).has_room(repair_id, charge) })
+      and every charge in new.lines { (old self).has_room(repair_id, charge) }
+      and (old self).has_allowance(old tx, new.lines.size, limit))
   claim if succeeds {
     @invoices.row((repair_id, result)) is some(invoice)
       and invoice.number == new.number
@@ -312,7 +340,13 @@ pub fn State.issue_invoice(edit self, edit tx: Tx, repair_id: Str, new: NewInvoi
 
   claim if succeeds {
     @invoices.differs_only_at(old @invoices, (repair_id, result))
-      and identical(self, State { ..old self, invoices: @invoices, lines: @lines })
+      and @counted(old self, old tx, new.lines.size)
+      and identical(self, State {
+        ..old self,
+        invoices: @invoices,
+        lines: @lines,
+        daily_items: @daily_items,
+      })
   }
 
   claim if (old self).side_in(old tx.user_id, repair_id) is none {
@@ -334,6 +368,7 @@ pub fn State.issue_invoice(edit self, edit tx: Tx, repair_id: Str, new: NewInvoi
 
   @charge_lines(tx, repair_id, id, new.lines)
   @invoices.insert((repair_id, id), invoice)
+  @count_items(tx, new.lines.size, limit)
   id
 }
 
@@ -371,12 +406,27 @@ fn State.charge_lines(edit self, tx: Tx, repair_id: Str, invoice_id: Text, charg
 
 pub data NewCredit is Json { invoice_id: Text, amounts: SomeAmounts, note: Note = "" }
 
-pub fn State.credit(edit self, tx: Tx, repair_id: Str, line_id: Str, new: NewCredit) {
+pub fn State.credit(
+  edit self,
+  tx: Tx,
+  repair_id: Str,
+  line_id: Str,
+  new: NewCredit,
+  limit: DailyLimit,
+) {
   spec key = (repair_id, line_id)
   spec wanted = signed_entry(tx, :credited(new.invoice_id), new.amounts, new.note)
+  spec is_free = (old @lines).row(key) is some(line) and ledger.closes(wanted, line.history)
   claim succeeds
-    == ((old self).side_in(tx.user_id, repair_id) == :shop and (old self).allows(key, wanted))
-  claim if succeeds { @only_gained(old self, key, wanted) }
+    == ((old self).side_in(tx.user_id, repair_id) == :shop
+      and (old self).allows(key, wanted)
+      and (is_free or (old self).has_allowance(tx, 1, limit)))
+  claim if succeeds and is_free { @only_gained(old self, key, wanted) }
+  claim if succeeds and not is_free {
+    @only_gained(State { ..old self, daily_items: @daily_items }, key, wanted)
+      and @counted(old self, tx, 1)
+  }
+
   claim if (old self).side_in(tx.user_id, repair_id) is none {
     fails refusal and is_plain_404(refusal)
   }
@@ -385,10 +435,9 @@ pub fn State.credit(edit self, tx: Tx, repair_id: Str, line_id: Str, new: NewCre
 
   // An invoice that isn't in this line's history bills nothing on it, so the line refuses that too.
   action = Action.credited(new.invoice_id)
-  @record(repair_id, line_id, Entry {
-    action,
-    amounts: new.amounts,
-    note: new.note,
-    stamp: stamp(tx),
-  })
+  entry = Entry { action, amounts: new.amounts, note: new.note, stamp: stamp(tx) }
+  is_closing =
+    error.found(@lines.read((repair_id, line_id), line => entry.is_closing(line.history)))
+  @record(repair_id, line_id, entry)
+  if not is_closing { @count_items(tx, 1, limit) }
 }

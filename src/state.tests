@@ -2,6 +2,10 @@
 // would notice if a rule were weakened or removed.
 import ./amounts { Cash }
 
+const test_limit = 200_000
+
+with settings.Given<DailyLimit> = settings.give(DailyLimit { items: test_limit })
+
 fn sample() -> State {
   var state = State {}
   state.companies.put("dents", Company { name: "Dents", side: :shop })
@@ -53,14 +57,30 @@ fn new_line() -> Line { Line("door", asked) }
 
 const history_rule: Text = "a line's history only grows, by its author's own side"
 
+fn tx_for(user_id: Str) -> Tx {
+  role = if user_id == "operator" { operator_role } else { 0 }
+  saved_state.fake_tx(user_id, Moment.epoch(), role: role)
+}
+
+fn first_broken(before: State, after: State, user_id: Str) -> Text? {
+  var tx = tx_for(user_id)
+  saved_state.run_rules(before, after, edit tx)
+  tx.broken_rule.map(name => "{name}")
+}
+
+// Returns the state after this edit, with its items counted as a route would count them.
+fn State.edited(self, user_id: Str, make_edit: fn(edit State)) -> State {
+  var after = copy self
+  make_edit(edit after)
+  items = items_added(self, after)
+  if items > 0 and @users.has(user_id) { after.count_items(tx_for(user_id), items, daily_limit()) }
+  after
+}
+
 // Returns the first rule that this user would break by making this edit to the sample.
 fn broken_rule(user_id: Str, make_edit: fn(edit State)) -> Text? {
   before = sample()
-  role = if user_id == "operator" { operator_role } else { 0 }
-  var after = copy before, tx = saved_state.fake_tx(user_id, Moment.epoch(), role: role)
-  make_edit(edit after)
-  saved_state.run_rules(before, after, edit tx)
-  tx.broken_rule.map(name => "{name}")
+  first_broken(before, before.edited(user_id, make_edit), user_id)
 }
 
 fn is_allowed(user_id: Str, make_edit: fn(edit State)) -> Bool {
@@ -241,6 +261,44 @@ test "each kind of entry has its own quota" {
   }) == (count == 100)
 }
 
+const today = time.date(Moment.epoch())
+
+test "each item is counted" {
+  before = sample()
+  var after = copy before
+  after.repairs.put("new", repair("dents", "mutual", "eve"))
+  after.file_line("new", "eve")
+  after.bill_hood("new", "eve")
+  after.append("hood", :credited("bill"), little, "eve")
+  after.append("hood", :credited("new"), little, "eve")  // This one is closing.
+
+  count = each(0, 3, 4, 5)
+  if count > 0 { after.daily_items.put(("dents", today), count) }
+  expect first_broken(before, after, "eve")
+    == if count == 4 { none } else { some("each item is counted") }
+}
+
+test "a count only rises, by its own shop on its own day, and no further than the daily limit" {
+  rises: Text = "a count only rises, by its own shop on its own day"
+  var before = sample()
+  before.daily_items.put(("dents", today), test_limit - 1)
+  var after = copy before
+  after.repairs.put("new", repair("dents", "mutual", "eve"))
+
+  (key, count, broken): ((Text, Date), Size, Text?) = each(
+    (("dents", today), test_limit, none),
+    (("dents", today), test_limit + 1, "no count passes the daily limit"),
+    (("dents", today), 1, rises),
+    (("rival", today), 1, rises),
+    (("dents", time.date(Moment.epoch() + 24h)), 1, rises),
+  )
+  after.daily_items.put(key, count)
+  expect first_broken(before, after, "eve") == broken
+
+  after.daily_items.remove(("dents", today))
+  expect first_broken(before, after, "eve") == rises
+}
+
 // A plain model of one line's quotas. It only moves money, and keeps what's left in running totals.
 data QuotaModel { available: Int, billed: List<Int>, credits: Int, withdrawals: Int }
 
@@ -252,11 +310,10 @@ fn dollars(count: Int) -> Amounts { Amounts { ..nothing, money: Cash(count) } }
 
 // Makes a change if the rules allow it, and returns whether they did.
 fn State.try_change(edit self, user_id: Str, make_edit: fn(edit State)) -> Bool {
-  var after = copy self, tx = saved_state.fake_tx(user_id, Moment.epoch())
-  make_edit(edit after)
-  saved_state.run_rules(self, after, edit tx)
-  if tx.broken_rule is none { self = after }
-  tx.broken_rule is none
+  after = @edited(user_id, make_edit)
+  if first_broken(self, after, user_id) is not none { return false }
+  self = after
+  true
 }
 
 fn QuotaModel.follow(edit self, edit state: State, move: Move) {

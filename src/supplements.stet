@@ -4,7 +4,7 @@ import server/http { Created, Reply, Request, Response, SignedIn }
 import server/saved_state { Database }
 import server/verbs { Verbs }
 import ./paging { Listing, listing, Wanted }
-import ./state { Access, database, NewSupplement, State, Supplement }
+import ./state { Access, daily_limit, database, NewSupplement, State, Supplement }
 import ./views { author_of, line_view, LineView, Named }
 
 pub fn add_routes(edit router: http.Router<Text>) {
@@ -34,7 +34,7 @@ fn view(state: State, access: Access, id: Str, supplement: Supplement) -> Supple
 }
 
 fn file(caller: SignedIn<Text>, request: Request, repair_id: Str, new: NewSupplement) -> Response {
-  claim before State.file_supplement(_, _, repair, sent) { repair == repair_id and sent == new }
+  claim before State.file_supplement(_, _, repair, sent, _) { repair == repair_id and sent == new }
   claim if succeeds { Database.write returned result }
 
   database.write(request, caller, (state, tx) => {
@@ -42,7 +42,7 @@ fn file(caller: SignedIn<Text>, request: Request, repair_id: Str, new: NewSupple
       State.file_supplement.calls.size == 1 and State.file_supplement never failed
     }
 
-    id = state.file_supplement(edit tx, repair_id, new)
+    id = state.file_supplement(edit tx, repair_id, new, daily_limit())
     access = state.access(caller, repair_id)
     Created(view(state, access, id, state.supplement(access, id))).respond()
   })

@@ -28,7 +28,10 @@ fn start() -> exec.Child {
     output: :pipe,
     error: :inherit,
     overrides: exec.any_environment(),
-    settings: [exec.EnvVar { name: "OPERATOR_TOKENS", value: "operator:{operator_token}" }],
+    settings: [
+      exec.EnvVar { name: "OPERATOR_TOKENS", value: "operator:{operator_token}" },
+      exec.EnvVar { name: "SHOP_DAILY_LIMIT", value: "20000" },
+    ],
   }
 
   :started(server) = exec.start(program, options) else panic("the server didn't start")

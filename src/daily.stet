@@ -1,0 +1,56 @@
+// How much a shop may add in a day. Each repair, supplement line, invoice line and credit is one
+// item, except a closing credit.
+part of state
+
+pub data DailyLimit { items: Int }
+
+// Returns the limit that the operator set for all shops.
+pub fn daily_limit() -> DailyLimit { settings.Given<DailyLimit>.get().value }
+
+// Returns the key under which this change's items are counted, which is its author's company and
+// the date in UTC. Each day keeps its own row, so a clock that's set back gives no fresh allowance.
+fn State.count_key(self, tx: Tx) -> (Text, Date)? {
+  ((try @users.get(tx.user_id)).company_id, time.date(tx.now))
+}
+
+// Counts these items, or fails if they'd pass the limit. A change calls this last, so that its
+// other refusals come first.
+fn State.count_items(edit self, tx: Tx, items: Size, limit: DailyLimit) {
+  proved require items > 0 and @users.row(tx.user_id) is not none
+  claim succeeds == (old self).has_allowance(tx, items, limit)
+  claim if succeeds { @counted(old self, tx, items) }
+  claim identical(self, State { ..old self, daily_items: @daily_items })
+
+  key = @count_key(tx) else panic("only a user adds items")
+  used = @daily_items.get(key) else 0
+
+  // The operator may have lowered the limit to less than the shop has already used.
+  left = max(limit.items - used, 0)
+  if items > left {
+    fail error.conflict(
+      "A shop's daily limit of items is {limit.items}, and yours has {left} left today.",
+      code: "daily_limit",
+    )
+  }
+
+  @daily_items.put(key, used + items)
+}
+
+// Returns how many items a change added, going by the rows themselves.
+fn items_added(before: State, after: State) -> Int {
+  var items =
+    after.repairs.size() - before.repairs.size() + after.lines.size() - before.lines.size()
+  _ = after.lines.all_changes(before.lines, (_, was, now) => {
+    history = now?.history else return true
+    kept = was?.history.size else 0
+    for i in kept..history.size {
+      is_item =
+        history[i].action is :invoiced(_) | :credited(_) and not history[i].is_closing(history[..i])
+      if is_item { items += 1 }
+    }
+
+    true
+  })
+
+  items
+}
