@@ -910,6 +910,59 @@ test "no sequence of requests breaks a rule" (seed: request_search.Seed) with sc
   request_search.run(with_server, seed, set_up_customer)
 }
 
+// ## Invoice numbers
+
+test "a retyped invoice number is refused, and only case and outer spaces are ignored"
+    with scenarios {
+  with_server(() => {
+    job = new_job()
+    charges = [(job.approved_line(), labor(0, 1))]
+    expect job.invoice("A-1", charges).status() == 201
+    for number in ["a-1", "A-1 ", " a-1"] {
+      expect is_conflict(job.invoice(number, charges), "duplicate_number")
+    }
+
+    // These are in JSON, so the last two have a tab and a no-break space.
+    for number in ["A1", "A- 1", "É-1", "é-1", `A-1\t`, `\u00a0A-1`] {
+      expect job.invoice(number, charges).status() == 201
+    }
+
+    van = open_job(job.estimator, job.adjuster, "van")
+    issued = van.invoice(" a-1", [(van.approved_line(), half)])
+    expect issued.status() == 201 and issued.text_at("number") == " a-1"
+  })
+}
+
+// A build that compared numbers exactly wrote this, and the journal's padding was then cut off. Its
+// first company is a shop with one repair, whose line is billed 2 hours and 200.00 by each invoice.
+const old_data: [(Str, [u8])] = embed "../test/old_data/"
+
+test "old data with a retyped invoice number opens, and both invoices can be credited"
+    with scenarios {
+  paths = old_data.map(((name, _)) => "data/{name}")
+  files = List.filled_by(paths.size, i => (paths[i][..], old_data[i].1))
+  scenarios.run(main, settings: [operators], files: files, () => {
+    companies = operator().get("/companies")
+    estimator = enroll(companies.text_at("items.0.id"), "eve")
+    job = Job {
+      estimator,
+      adjuster: enroll(companies.text_at("items.1.id"), "al"),
+      path: "/repairs/{estimator.client.get("/repairs").text_at("items.0.id")}",
+    }
+
+    listed = estimator.client.get("{job.path}/invoices")
+    line = listed.text_at("items.0.lines.0.line_id")
+    for i, number in ["A-1", "a-1"] {
+      id = listed.text_at("items.{i}.id")
+      expect estimator.client.get("{job.path}/invoices/{id}").text_at("number") == number
+      expect job.credit(line, id, labor(1, 100)).status() == 201
+    }
+
+    expect is_conflict(job.invoice("A-1 ", [(line, labor(1, 100))]), "duplicate_number")
+    expect job.invoice("A-2", [(line, labor(1, 100))]).status() == 201
+  })
+}
+
 // ## The daily limit
 
 fn with_limit(limit: Int, scene: fn()) {
