@@ -74,8 +74,13 @@ spec fn State.left_alone_but(self, was: State, repair_id: Str, line_ids: [Text])
 
 spec fn State.has_number(self, repair_id: Str, number: Str) -> Bool {
   any id: Text {
-    @invoices.row((repair_id, id)) is some(invoice) and invoice.number == number
+    @invoices.row((repair_id, id)) is some(invoice) and is_same_number(invoice.number, number)
   }
+}
+
+// They match once spaces at either end are dropped, and A to Z are read as a to z.
+spec fn is_same_number(first: Str, second: Str) -> Bool {
+  first.trim_chars(" ").equals_no_case_ascii(second.trim_chars(" "))
 }
 
 spec fn State.has_room(self, repair_id: Str, charge: Charge) -> Bool {
