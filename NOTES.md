@@ -20,6 +20,7 @@
 9. A supplement and its lines are added together, so no line is left out of the list of supplements.
 10. A closing reversal that the line's history allows is never refused for a quota or the daily limit.
 11. No shop adds more items in a day than the limit, even when requests arrive together, and its count never affects another company.
+12. No new invoice repeats a number on its repair.
 
 ## Other rules
 - A revoked user's name stays on what they did. A lost token can't be replaced: the operator revokes that user and adds another.
@@ -28,7 +29,7 @@
 - A shop may open a repair with any enrolled insurer, who doesn't have to accept it first.
 - A reduction lowers at least one of hours, parts and money, and raises none. To approve nothing, reject the line.
 - A withdrawal may take all that isn't billed, and a credit all that its invoice still bills. Room that a credit frees can be billed again or withdrawn.
-- An invoice names a line only once. Its number is compared exactly, and can't be used again on that repair, even after a full credit.
+- An invoice names a line only once. Its number can't be used again on that repair, even after a full credit.
 - A new daily limit applies to what a shop has already added that day. If that's more than the limit, it has 0 items left.
 - Each day keeps its count, so a clock that's set back past midnight gives no fresh allowance.
 - All money is in one currency, which the service doesn't name.

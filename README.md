@@ -62,6 +62,7 @@ Send a token as `Authorization: Bearer TOKEN`. A shop's users are its estimators
 | `GET /healthz` | anyone | |
 
 - **Amounts** always have `hours`, `parts` and `money`, which can't all be zero. Parts are whole, and hours and money have up to two decimal places. Nothing is rounded: a finer number gets 400.
+- **Invoice numbers** on a repair are the same if they match once spaces at either end are dropped and A to Z are read as a to z. Nothing else is ignored, and a number is shown as it was sent. Older data may hold such a pair, and both can be read and credited.
 - **Errors** look like `{"error": CODE, "message": …}`. Someone else's repair gets 404, and the wrong side of one's own gets 403. The refusals that get 409 are `already_decided`, `not_a_reduction`, `exceeds_approval`, `uncovers_billing`, `exceeds_invoice`, `duplicate_number` and `daily_limit`, and `conflict` for a quota. If an invoice's line is missing or lacks room, `field` names it.
 - **Retries.** Send an `Idempotency-Key` header with a write, and a repeat within a day isn't done again. It gets the first reply, or 409 `already_done` if that wasn't kept, as for a new token. Another request under the same key gets 409 `key_reused`. Without a key, a repeated repair, supplement, withdrawal or credit counts twice.
 - **Lists** return `items`, oldest first, and `next`, which is passed as `?from=` for the next page. `?limit=` is 1 to 200.
@@ -90,6 +91,7 @@ The proofs start once a caller is signed in, and trust the server library's stor
 **Proved of every route, and also checked at every change** (src/rules.stet)
 - No route edits or removes a repair, a supplement, an invoice or an entry in a line's history. Each new one has its caller as its author. Only the repair's insurer adds a decision or a withdrawal, and only its shop adds the rest.
 - An invoice is saved with a charge on each line that it names. A line is only charged by an invoice that's saved in the same change and names it, and only once by each.
+- A new invoice has a number that no other on its repair has, whatever its case or outer spaces.
 - A supplement is saved with each line that it names, and no line is added without one.
 - A shop's count for a day only rises, and only by a change that its own user makes on that day.
 
@@ -113,6 +115,7 @@ The proofs start once a caller is signed in, and trust the server library's stor
 - That the operator's routes enroll and revoke the company or user that they name.
 - That requests are parsed exactly, and that replies show the right statuses, totals, rows and authors. The server is compared with a plain model for that. Which error code a refusal gets is tested by examples.
 - That `SHOP_DAILY_LIMIT` is read rightly and reaches each write, and what a `daily_limit` refusal says.
+- That older data opens, even with a repeated invoice number.
 - That each list's pages have every row once, oldest first.
 - That no reply gives away another's repair, even to a shop with the same insurer or to another insurer of the same shop. How long a reply takes isn't compared.
 - That a revoked token is refused at sign-in, and can't finish a write or a listing of insurers that's already under way.

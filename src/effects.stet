@@ -80,7 +80,14 @@ spec fn State.has_number(self, repair_id: Str, number: Str) -> Bool {
 
 // They match once spaces at either end are dropped, and A to Z are read as a to z.
 spec fn is_same_number(first: Str, second: Str) -> Bool {
+  opaque
   first.trim_chars(" ").equals_no_case_ascii(second.trim_chars(" "))
+}
+
+// The index gives two numbers one key exactly when they're the same.
+proof fn same_numbers_share_a_key(repair_id: Str, first: Str, second: Str) {
+  claim is_same_number(first, second)
+    == (number_key(repair_id, first) == number_key(repair_id, second))
 }
 
 spec fn State.has_room(self, repair_id: Str, charge: Charge) -> Bool {

@@ -933,6 +933,17 @@ test "a retyped invoice number is refused, and only case and outer spaces are ig
   })
 }
 
+test "of several spellings of a number that arrive together, one is accepted" with scenarios {
+  with_server(() => {
+    job = new_job()
+    charges = [(job.approved_line(), labor(0, 1))]
+    numbers = ["A-1", "a-1", "A-1 "]
+    replies = simulate(only: [], () => tasks.map_index(3, i => job.invoice(numbers[i], charges)))
+    expect replies.count(reply => reply.status() == 201) == 1
+    expect replies.count(reply => is_conflict(reply, "duplicate_number")) == 2
+  })
+}
+
 // A build that compared numbers exactly wrote this, and the journal's padding was then cut off. Its
 // first company is a shop with one repair, whose line is billed 2 hours and 200.00 by each invoice.
 const old_data: [(Str, [u8])] = embed "../test/old_data/"

@@ -72,6 +72,14 @@ pub State is saved_state.Stored {
       tx.keeps_rule("only the shop issues an invoice, and none changes", invoices_are_fixed)
     proved require kept_invoices
 
+    numbers_are_new = invoices.all_changes(before.invoices, (key, _, now) => {
+      invoice = now else return true
+      invoices.count_by(it => it.number, number_key(key.0, invoice.number)) == 1
+    })
+
+    kept_numbers = tx.keeps_rule("a new invoice repeats no number on its repair", numbers_are_new)
+    proved require kept_numbers
+
     supplements_are_whole = supplements.all_changes(before.supplements, (key, _, now) => {
       supplement = now else return true
       supplement.line_ids.all(id => lines.has((key.0, id)) and not before.lines.has((key.0, id)))

@@ -63,8 +63,14 @@ pub data InvoiceIndexes { number: store.Index<(Text, Text)> }
 
 pub InvoiceIndexes is store.Indexes<(Text, Text), Invoice> {
   fn add_keys(edit self, key: (Text, Text), invoice: Invoice) {
-    @number.add_unique((key.0, invoice.number))
+    // Old data may have two with one key, so a rule keeps the new ones unique, and not this index.
+    @number.add(number_key(key.0, invoice.number))
   }
+}
+
+// Numbers that differ only in ASCII case, or in spaces at either end, have the same key.
+fn number_key(repair_id: Str, number: Str) -> (Text, Text) {
+  (repair_id, number.trim_chars(" ").lower_ascii())
 }
 
 // A route can only change a row through this module, and only see a repair through access.stet.
@@ -362,7 +368,7 @@ pub fn State.issue_invoice(
     issued: stamp(tx),
   }
 
-  if @invoices.find(it => it.number, (repair_id, new.number)) is not none {
+  if @is_number_used(repair_id, new.number) {
     fail error.conflict("The repair has an invoice with that number.", code: "duplicate_number")
   }
 
@@ -370,6 +376,23 @@ pub fn State.issue_invoice(
   @invoices.insert((repair_id, id), invoice)
   @count_items(tx, new.lines.size, limit)
   id
+}
+
+fn State.is_number_used(self, repair_id: Str, number: Str) -> Bool {
+  claim result == @has_number(repair_id, number)
+
+  prove every other: Text {
+    is_same_number(other, number) == (number_key(repair_id, other) == number_key(repair_id, number))
+  } by {
+    same_numbers_share_a_key(repair_id, other, number)
+  }
+
+  keys = @invoices.all_with_key(it => it.number, number_key(repair_id, number)).keys()
+  prove every key in keys {
+    @invoices.row((repair_id, key.1)) is some(invoice) and is_same_number(invoice.number, number)
+  }
+
+  not keys.is_empty()
 }
 
 // Charges each line in turn, and fails at the first that refuses. The store then undoes the others.

@@ -210,6 +210,15 @@ test "only the shop issues an invoice, and none changes" {
   expect not is_allowed(who, state => state.invoices.remove(("sedan", "bill")))
 }
 
+test "a new invoice repeats no number on its repair" {
+  rule = "a new invoice repeats no number on its repair"
+  expect broken_rule("eve", state => state.bill_hood(each("1", " 1 "), "eve")) == rule
+  expect broken_rule("eve", state => {
+    state.bill_hood("new", "eve")
+    state.bill_hood("NEW", "eve")
+  }) == rule
+}
+
 test "an invoice is in the history of each of its lines" {
   rule = "an invoice is in the history of each of its lines"
 
