@@ -1,10 +1,6 @@
 # Notes
 
 ## Open questions about the spec
-- **Whose repairs are a caller's "own"?** Taken as their company's. Every estimator at the shop and every adjuster at the insurer can work on a repair, so it isn't stranded when one of them leaves.
-- **Is money tied to hours and parts by a rate?** Taken as no. The three are stated and limited separately, so a shop can bill all of a line's money with only some of its hours, or credit back every hour and part and keep all of the money.
-- **Can an adjuster raise a decision later?** Taken as no. A line is decided once, and its approval can then only fall. To ask again, the shop files another supplement.
-- **Is the original estimate invoiced here?** Taken as no. Its total is kept for reference, and gives no room to any line.
 - **Should the replies that are kept for retries be limited too?** Taken as no, since a repeat has to get its first reply. A credit's reply holds its line's whole history, so one shop that sends keys can fill half of memory for a day, inside its daily limit. Other companies' writes still succeed, but a repeat of one whose reply is over 2,000 bytes then gets `already_done`. The alternative is a shorter reply to a reversal.
 - **Which comes first, a quota or the daily limit?** Taken as the daily limit, so a request that's over both gets `daily_limit`, and `conflict` once the shop has items left.
 
@@ -23,6 +19,10 @@
 12. No new invoice repeats a number on its repair.
 
 ## Other rules
+- A caller's own repairs are their company's, so every estimator at the shop and every adjuster at the insurer can work on one.
+- No rate ties money to hours or parts. The three are stated and limited separately.
+- A line is decided once, and its approval can then only fall. To ask again, the shop files another supplement.
+- The original estimate isn't invoiced here. Its total is kept for reference, and gives no room to any line.
 - A revoked user's name stays on what they did. A lost token can't be replaced: the operator revokes that user and adds another.
 - A request that's under way when its token is revoked saves and shows nothing, unless its change or read had already begun. It gets 401 `token_revoked`, or 503 if its body took seconds to arrive, and a retry gets 401.
 - Two repairs may have the same claim number, since one claim can cover several vehicles.

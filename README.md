@@ -115,6 +115,7 @@ The proofs start once a caller is signed in, and trust the server library's stor
 - That the operator's routes enroll and revoke the company or user that they name.
 - That requests are parsed exactly, and that replies show the right statuses, totals, rows and authors. The server is compared with a plain model for that. Which error code a refusal gets is tested by examples.
 - That `SHOP_DAILY_LIMIT` is read rightly and reaches each write, and what a `daily_limit` refusal says.
+- That there's room for the longest history that the quotas and closing reversals allow, which has 602 entries.
 - That older data opens, even with a repeated invoice number.
 - That each list's pages have every row once, oldest first.
 - That no reply gives away another's repair, even to a shop with the same insurer or to another insurer of the same shop. How long a reply takes isn't compared.
