@@ -1103,6 +1103,24 @@ test "repairs that arrive together don't pass the daily limit" with scenarios {
   })
 }
 
+test "when each kind of item races for the last of the daily limit, exactly one gets it"
+    with scenarios {
+  with_limit(4, () => {
+    job = new_job()
+    line = job.approved_line()
+    invoice = job.invoice("1", [(line, half)]).text_at("id")
+    replies = simulate(only: [], () => tasks.map_index(4, i => match i {
+      0 => job.open_another(job.estimator)
+      1 => job.file([asked])
+      2 => job.invoice("2", [(line, half)])
+      else => job.credit(line, invoice, labor(0, 1))
+    }))
+
+    expect replies.count(reply => reply.status() == 201) == 1
+    expect replies.count(reply => is_over_limit(reply, 4, left: 0)) == 3
+  })
+}
+
 test "the service doesn't start with a daily limit that isn't from 1 to 10,000,000" with scenarios {
   scenarios.run(main, autostart: false, settings: [operators], () => {
     for bad in ["0", "many", "-1", "1.5", "10000001", ""] {
