@@ -7,11 +7,13 @@ spec fn signed_entry(tx: Tx, action: Action, amounts: Amounts, note: Note) -> En
 }
 
 spec fn decision_entry(tx: Tx, new: NewDecision, requested: Amounts) -> Entry {
-  match new.verdict {
+  entry = match new.verdict {
     :approve => signed_entry(tx, :approved, requested, new.note)
     :reduce => signed_entry(tx, :reduced, new.amounts else nothing, new.note)
     :reject => signed_entry(tx, :rejected, nothing, new.note)
   }
+
+  Entry { ..entry, revision: new.revision }
 }
 
 // There's such a line, and its own history allows this entry.
@@ -24,7 +26,7 @@ spec fn State.gained(self, was: State, key: (Text, Text), entry: Entry) -> Bool 
   was.lines.row(key) is some(earlier)
     and @lines.row(key) is some(line)
     and line.description == earlier.description
-    and line.requested == earlier.requested
+    and line.first_requested == earlier.first_requested
     and line.history == earlier.history + [entry]
 }
 
@@ -59,7 +61,7 @@ spec fn State.only_added_lines(
       was.lines.row((repair_id, line_ids[i])) is none
         and @lines.row((repair_id, line_ids[i])) is some(line)
         and line.description == asked[i].description
-        and line.requested == asked[i].amounts
+        and line.first_requested == asked[i].amounts
         and line.history.is_empty()
     }
     and every i in 0..line_ids.size, j in 0..i { line_ids[i] != line_ids[j] }

@@ -11,18 +11,39 @@ pub type Action =
   | withdrawn
   | invoiced(invoice_id: Text)
   | credited(invoice_id: Text)
+  | revised
 
-pub fn Action.is_decision(self) -> Bool { self is :approved | :reduced | :rejected }
+// Whether this ends a request's wait.
+pub fn Action.is_answer(self) -> Bool { self is :approved | :reduced | :rejected }
 
-pub data Entry { action: Action, amounts: Amounts, note: Note, stamp: Stamp }
+// Whether this makes a request, or answers one.
+pub fn Action.names_request(self) -> Bool { self is :revised or @is_answer() }
 
-// How far an entry moves what's approved.
+// A request's number. A line's first request is revision 0.
+pub type Revision = Int where it >= 0
+
+// `revision` is the request that the entry makes or answers, and is unused in other entries.
+pub data Entry {
+  action: Action,
+  amounts: Amounts,
+  note: Note,
+  stamp: Stamp,
+  revision: Revision = 0,
+}
+
+// How far an entry moves what's approved, starting from nothing if it's an approval or a reduction.
 fn Entry.approves(self, measure: Measure) -> Int {
   match @action {
     :approved | :reduced => @amounts.units(measure)
     :withdrawn => -@amounts.units(measure)
-    :rejected | :invoiced(_) | :credited(_) => 0
+    :rejected | :invoiced(_) | :credited(_) | :revised => 0
   }
+}
+
+// Returns the entries that make up the current approval, since each approval or reduction replaces
+// all that was approved or withdrawn before it.
+fn standing(history: [Entry]) -> [Entry] {
+  history[history.find_last_where(entry => entry.action is :approved | :reduced) else 0..]
 }
 
 // How far an entry moves what's billed.
@@ -30,7 +51,7 @@ fn Entry.bills(self, measure: Measure) -> Int {
   match @action {
     :invoiced(_) => @amounts.units(measure)
     :credited(_) => -@amounts.units(measure)
-    :approved | :reduced | :rejected | :withdrawn => 0
+    :approved | :reduced | :rejected | :withdrawn | :revised => 0
   }
 }
 
@@ -47,32 +68,32 @@ pub fn Entry.is_closing(self, earlier: [Entry]) -> Bool {
   match @action {
     :withdrawn => Measure.all.all(measure => {
       @amounts.units(measure)
-        == earlier.sum(entry => entry.approves(measure))
+        == standing(earlier).sum(entry => entry.approves(measure))
           - earlier.sum(entry => entry.bills(measure))
     })
     :credited(id) => Measure.all.all(measure => {
       @amounts.units(measure) == earlier.sum(entry => entry.bills_on(id, measure))
     })
-    :approved | :reduced | :rejected | :invoiced(_) => false
+    :approved | :reduced | :rejected | :invoiced(_) | :revised => false
   }
 }
 
 // The bound keeps the sums from overflowing, and no line reaches it. The quotas in rules.stet allow
-// a decision and 300 more entries. Beyond those, each invoice can have one closing credit, and a
-// closing withdrawal can only be repeated once a credit has freed more. That makes 602 at most.
+// 20 revisions, 21 answers and 300 more entries. Beyond those, each invoice can have one closing
+// credit, and a closing withdrawal needs a decision or a credit to have freed more since the last.
+// That makes 662 at most.
 pub type History = List<Entry> where it.size <= 1_000
 
 pub type Line {
   pub readonly description: Label,
-  pub readonly requested: Amounts,
+  pub readonly first_requested: Amounts,
   pub readonly history: History,
 }
-  // No more is billed than is approved, and no more is approved than was asked for.
+  // No more is billed than is approved.
   claim every measure in Measure.all {
     0
       <= @history.sum(entry => entry.bills(measure))
-      <= @history.sum(entry => entry.approves(measure))
-      <= @requested.units(measure)
+      <= standing(@history).sum(entry => entry.approves(measure))
   }
   // No invoice is credited for more than it charged.
   claim every credit in @history {
@@ -82,19 +103,52 @@ pub type Line {
       }
     }
   }
-  // A history starts with the line's decision, and has no other.
-  claim every i, entry in @history { entry.action.is_decision() == (i == 0) }
+  // Each answer is to the request that was pending then, and gives no more than that asked for.
+  claim every i, entry in @history {
+    if entry.action.is_answer() {
+      answer_in(@history[..i]) is none
+        and entry.revision == revision_in(@history[..i])
+        and entry.amounts.fits_in(requested_in(@history[..i], @first_requested))
+    }
+  }
+  // Revisions are numbered from 1, so no two requests share a number.
+  claim every i, entry in @history {
+    if entry.action is :revised { entry.revision == revision_in(@history[..i]) + 1 }
+  }
 
-pub Line is store.Row
+pub Line is store.Row { first_requested as "requested" }
 pub Line is Equal
 
 pub fn Line.new(description: Label, requested: Amounts) -> Line {
-  Line { description, requested, history: [] }
+  Line { description, first_requested: requested, history: [] }
 }
+
+fn revision_in(history: [Entry]) -> Revision { history.count(entry => entry.action is :revised) }
+
+fn requested_in(history: [Entry], first_requested: Amounts) -> Amounts {
+  history.last_where(entry => entry.action is :revised)?.amounts else first_requested
+}
+
+fn answer_in(history: [Entry]) -> read Entry? {
+  latest = try history.last_where(entry => entry.action.names_request())
+  if latest.action is :revised { none } else { latest }
+}
+
+// The latest request's number.
+pub fn Line.revision(self) -> Revision { revision_in(@history) }
+
+// What the latest request asks for.
+pub fn Line.requested(self) -> Amounts { requested_in(@history, @first_requested) }
+
+// The answer to the latest request, or none while that's pending.
+pub fn Line.answer(self) -> read Entry? { answer_in(@history) }
+
+pub fn Line.is_pending(self) -> Bool { @answer() is none }
 
 // What's approved now.
 pub fn Line.approved(self) -> Amounts {
-  Amounts.from_units(measure => @history.sum(entry => entry.approves(measure)))
+  entries = standing(@history)
+  Amounts.from_units(measure => entries.sum(entry => entry.approves(measure)))
 }
 
 // What's billed now, after credits.
@@ -119,6 +173,7 @@ pub fn Line.billed_by(self, invoice_id: Str) -> Amounts {
 }
 
 pub type Refusal =
+  | stale_revision
   | already_decided
   | wrong_amounts
   | exceeds_approval
@@ -129,9 +184,12 @@ pub type Refusal =
 fn Line.refusal(self, entry: Entry) -> Refusal? {
   amounts = entry.amounts
   match entry.action {
-    :approved => @decision_refusal(amounts == @requested)
-    :reduced => @decision_refusal(amounts.fits_in(@requested) and amounts != @requested)
-    :rejected => @decision_refusal(amounts == nothing)
+    :approved => @answer_refusal(entry, amounts == @requested()) else @cover_refusal(amounts)
+    :reduced => @answer_refusal(entry, amounts.fits_in(@requested()) and amounts != @requested())
+      else @cover_refusal(amounts)
+    :rejected => @answer_refusal(entry, amounts == nothing)
+    :revised if entry.revision != @revision() + 1 => :stale_revision
+    :revised => @cover_refusal(amounts)
     :withdrawn if not amounts.fits_in(@approved()) => :exceeds_approval
     :withdrawn => if amounts.fits_in(@available()) { none } else { :uncovers_billing }
     :invoiced(_) => if amounts.fits_in(@available()) { none } else { :exceeds_approval }
@@ -139,8 +197,14 @@ fn Line.refusal(self, entry: Entry) -> Refusal? {
   }
 }
 
-fn Line.decision_refusal(self, has_right_amounts: Bool) -> Refusal? {
-  if not @history.is_empty() {
+fn Line.cover_refusal(self, amounts: Amounts) -> Refusal? {
+  if @billed().fits_in(amounts) { none } else { :uncovers_billing }
+}
+
+fn Line.answer_refusal(self, answer: Entry, has_right_amounts: Bool) -> Refusal? {
+  if answer.revision != @revision() {
+    :stale_revision
+  } else if not @is_pending() {
     :already_decided
   } else if has_right_amounts {
     none
@@ -151,15 +215,12 @@ fn Line.decision_refusal(self, has_right_amounts: Bool) -> Refusal? {
 
 // This is the only way that a line changes.
 pub fn Line.record(edit self, entry: Entry) {
-  // An empty invoice or reversal would fit an undecided line, and take its decision's place.
-  proved require if @history.is_empty() { entry.action.is_decision() or entry.amounts != nothing }
-
-  claim @description == old @description and @requested == old @requested
+  claim @description == old @description and @first_requested == old @first_requested
   claim @history == if succeeds { old @history + [entry] } else { old @history }
   claim succeeds == (old self).allows(entry)
 
-  // After a decision, what's approved is just its amounts.
-  claim if entry.action.is_decision() and succeeds {
+  // After an approval or a reduction, what's approved is just its amounts.
+  claim if entry.action is :approved | :reduced and succeeds {
     every measure: Measure {
       decided_less_withdrawn(@history, amounts => amounts.units(measure))
         == entry.amounts.units(measure)
@@ -177,13 +238,50 @@ pub fn Line.record(edit self, entry: Entry) {
 // Which entries a line accepts, in the spec's terms. It shares no arithmetic with `refusal`.
 pub spec fn Line.allows(self, entry: Entry) -> Bool {
   match entry.action {
-    :approved | :reduced | :rejected => @history.is_empty() and suits_verdict(entry, @requested)
+    :approved | :reduced => @is_answered_by(entry) and @is_covered_by(entry.amounts)
+    :rejected => @is_answered_by(entry)
+    :revised => entry.revision == latest_revision(@history) + 1 and @is_covered_by(entry.amounts)
     :invoiced(_) | :withdrawn => @has_room_for(entry.amounts)
 
     // Its invoice has to still bill that much.
     :credited(id) => every measure: Measure {
       entry.amounts.units(measure) <= left_on_invoice(@history, id, measure)
     }
+  }
+}
+
+// The answer names the latest request, which is pending, and its amounts suit that request.
+spec fn Line.is_answered_by(self, answer: Entry) -> Bool {
+  answer.revision == latest_revision(@history)
+    and is_unanswered(@history)
+    and suits_verdict(answer, latest_request(@history, @first_requested))
+}
+
+pub spec fn latest_revision(history: [Entry]) -> Int {
+  last = history.last() else return 0
+  latest_revision(history[..history.size - 1]) + if last.action is :revised { 1 } else { 0 }
+}
+
+pub spec fn latest_request(history: [Entry], first: Amounts) -> Amounts {
+  last = history.last() else return first
+  if last.action is :revised { return last.amounts }
+  latest_request(history[..history.size - 1], first)
+}
+
+// A line is pending when it's filed or revised, and until it's answered.
+pub spec fn is_unanswered(history: [Entry]) -> Bool {
+  last = history.last() else return true
+  match last.action {
+    :revised => true
+    :approved | :reduced | :rejected => false
+    :withdrawn | :invoiced(_) | :credited(_) => is_unanswered(history[..history.size - 1])
+  }
+}
+
+// All that's billed would be covered if just this much were approved.
+spec fn Line.is_covered_by(self, approval: Amounts) -> Bool {
+  every measure: Measure {
+    invoiced_less_credited(@history, amounts => amounts.units(measure)) <= approval.units(measure)
   }
 }
 
@@ -208,7 +306,7 @@ pub spec fn closes(entry: Entry, earlier: [Entry]) -> Bool {
     :credited(id) => every measure: Measure {
       entry.amounts.units(measure) == left_on_invoice(earlier, id, measure)
     }
-    :approved | :reduced | :rejected | :invoiced(_) => false
+    :approved | :reduced | :rejected | :invoiced(_) | :revised => false
   }
 }
 
@@ -223,7 +321,7 @@ spec fn suits_verdict(decision: Entry, requested: Amounts) -> Bool {
       and money <= requested.money
       and (hours < requested.hours or parts < requested.parts or money < requested.money)
     :rejected => hours == 0 and parts == 0 and money == 0
-    :withdrawn | :invoiced(_) | :credited(_) => false
+    :withdrawn | :invoiced(_) | :credited(_) | :revised => false
   }
 }
 
@@ -296,16 +394,19 @@ spec fn invoiced_less_credited(history: [Entry], size: fn(Amounts) -> Int) -> In
     - history.sum(entry => if entry.action is :credited(_) { size(entry.amounts) } else { 0 })
 }
 
+// What the latest approval or reduction gave, less what has been withdrawn since.
 spec fn decided_less_withdrawn(history: [Entry], size: fn(Amounts) -> Int) -> Int {
-  history.sum(entry => if entry.action is :approved | :reduced { size(entry.amounts) } else { 0 })
-    - history.sum(entry => if entry.action is :withdrawn { size(entry.amounts) } else { 0 })
+  last = history.last() else return 0
+  if last.action is :approved | :reduced { return size(last.amounts) }
+  decided_less_withdrawn(history[..history.size - 1], size)
+    - if last.action is :withdrawn { size(last.amounts) } else { 0 }
 }
 
 proof fn all_totals_add_up(history: [Entry]) {
   claim every measure: Measure {
     history.sum(entry => entry.bills(measure))
         == invoiced_less_credited(history, amounts => amounts.units(measure))
-      and history.sum(entry => entry.approves(measure))
+      and standing(history).sum(entry => entry.approves(measure))
         == decided_less_withdrawn(history, amounts => amounts.units(measure))
   }
 
@@ -317,7 +418,8 @@ proof fn all_totals_add_up(history: [Entry]) {
 proof fn adds_up(history: [Entry], measure: Measure, size: fn(Amounts) -> Int) {
   require every entry in history { size(entry.amounts) == entry.amounts.units(measure) }
   claim history.sum(entry => entry.bills(measure)) == invoiced_less_credited(history, size)
-  claim history.sum(entry => entry.approves(measure)) == decided_less_withdrawn(history, size)
+  claim standing(history).sum(entry => entry.approves(measure))
+    == decided_less_withdrawn(history, size)
 
   if not history.is_empty() { adds_up(history[..history.size - 1], measure, size) }
 }

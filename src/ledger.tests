@@ -2,8 +2,14 @@ import ./amounts { Cash, Time }
 
 const asked = Amounts { hours: 4, parts: 2, money: 500 }
 
-fn entry(action: Action, amounts: Amounts) -> Entry {
-  Entry { action, amounts, note: "", stamp: Stamp { author_id: "someone", at: Moment.epoch() } }
+fn entry(action: Action, amounts: Amounts, revision: Revision = 0) -> Entry {
+  Entry {
+    action,
+    amounts,
+    note: "",
+    stamp: Stamp { author_id: "someone", at: Moment.epoch() },
+    revision,
+  }
 }
 
 // Returns the line that these entries leave, or fails as the first that's refused does.
@@ -23,7 +29,7 @@ test "a decision sets what's approved" {
   expect line_after([entry(:rejected, nothing)]).approved() == nothing
 }
 
-test "a line is decided once" {
+test "a request is decided once" {
   decisions = [approval, entry(:reduced, Amounts { ..asked, parts: 1 }), entry(:rejected, nothing)]
   expect line_after([decisions[each(0..3)], decisions[each(0..3)]]) fails :already_decided
 }
@@ -113,6 +119,50 @@ test "a reversal is closing only if it leaves nothing in any measure" {
   nearly = Amounts.from_units(measure => half.units(measure) - step.units(measure))
   expect entry(action, half).is_closing(earlier) and not entry(action, nearly).is_closing(earlier)
   expect not entry(each(Action.invoiced("b"), :credited("b")), half).is_closing(earlier)
+}
+
+const more = Amounts { hours: 5, parts: 3, money: 600 }
+
+test "a revision takes the next number and is pending, and leaves the approval alone" {
+  earlier: List<Entry> = each([], [approval], [entry(:rejected, nothing)])
+  line = line_after(earlier + [entry(:revised, half, 1), entry(:revised, more, 2)])
+  expect line.revision() == 2 and line.is_pending()
+  expect line.requested() == more and line.first_requested == asked
+  expect line.approved() == line_after(earlier).approved()
+  expect line_after(earlier + [entry(:revised, half, each(0, 2))]) fails :stale_revision
+}
+
+test "an approval or a reduction replaces all that was approved or withdrawn, and a rejection doesn't" {
+  revised = [approval, entry(:withdrawn, half), entry(:revised, more, 1)]
+  expect line_after(revised + [entry(:approved, more, 1)]).approved() == more
+  expect line_after(revised + [entry(:reduced, asked, 1)]).approved() == asked
+  expect line_after(revised + [entry(:reduced, steps[0], 1)]).approved() == steps[0]
+  expect line_after(revised + [entry(:rejected, nothing, 1)]).approved() == half
+
+  // A closing withdrawal takes what the new approval left.
+  expect entry(:withdrawn, more).is_closing(revised + [entry(:approved, more, 1)])
+}
+
+test "a revision and a new approval have to cover what's billed, to the step" {
+  step = steps[each(0..3)]
+  short = Amounts.from_units(measure => half.units(measure) - step.units(measure))
+  invoice = entry(:invoiced("a"), half)
+  expect line_after([approval, invoice, entry(:revised, short, 1)]) fails :uncovers_billing
+  expect line_after([approval, invoice, entry(:revised, half, 1)]).requested() == half
+
+  billed_later = [approval, entry(:revised, short, 1), invoice]
+  expect line_after(billed_later + [entry(:approved, short, 1)]) fails :uncovers_billing
+  expect line_after(billed_later + [entry(:rejected, nothing, 1)]).approved() == asked
+}
+
+test "a decision's refusals come in order" {
+  pending = [approval, entry(:invoiced("a"), half), entry(:revised, more, 1)]
+  decided = pending[..] + [entry(:rejected, nothing, 1)]
+  lopsided = Amounts { ..nothing, money: 700 }  // It neither reduces nor covers.
+  expect line_after(decided + [entry(:reduced, lopsided, each(0, 2))]) fails :stale_revision
+  expect line_after(decided + [entry(:reduced, lopsided, 1)]) fails :already_decided
+  expect line_after(pending + [entry(:reduced, lopsided, 1)]) fails :wrong_amounts
+  expect line_after(pending + [entry(:reduced, steps[0], 1)]) fails :uncovers_billing
 }
 
 // A plain model, with running totals in place of a history. It has two invoices, and counts in

@@ -18,6 +18,7 @@ pub fn add_routes(edit router: http.Router<Text>) {
 
 data EntryView is Json {
   action: Text,
+  revision: Int?,
   invoice_id: Text?,
   amounts: Amounts,
   note: Text,
@@ -28,6 +29,7 @@ data EntryView is Json {
 fn entry_view(state: State, entry: Entry) -> EntryView {
   EntryView {
     action: action_name(entry.action),
+    revision: if entry.action.names_request() { entry.revision } else { none },
     invoice_id: if entry.action is :invoiced(id) | :credited(id) { id } else { none },
     amounts: entry.amounts,
     note: entry.note,

@@ -1134,6 +1134,29 @@ test "the service doesn't start with a daily limit that isn't from 1 to 10,000,0
   })
 }
 
+// ## Revisions
+
+// Returns the same decision or cancellation, naming this request.
+fn naming(revision: Int, body: Str) -> Text {
+  "\{\"revision\":{revision}," + body.trim_prefix("\{")
+}
+
+test "a decision names its request by a whole number from 0" with scenarios {
+  with_server(() => {
+    job = new_job()
+    line = job.pending_line()
+    expect job.decide(line, naming(-1, approve)).status() == 400
+    expect job.decide(line, `{"verdict":"approve","revision":0.5}`).status() == 400
+    for other in [1, Int.max_value()] {
+      expect is_conflict(job.decide(line, naming(other, approve)), "stale_revision")
+    }
+
+    decided = job.decide(line, naming(0, approve))
+    expect decided.int_at("revision") == 0 and decided.int_at("history.0.revision") == 0
+    expect decided.json_at("first_requested") == asked
+  })
+}
+
 // ## The server against a plain model
 
 // The model keeps running totals in place of a history, and shares no code with the server. It

@@ -143,7 +143,7 @@ fn is_fair_change(was: Line?, now: Line?, side: Side?, tx: Tx) -> Bool {
   earlier = was else return side == :shop and line.history.is_empty()
   kept = earlier.history.size
   line.description == earlier.description
-    and line.requested == earlier.requested
+    and line.first_requested == earlier.first_requested
     and kept <= line.history.size
     and every i, entry in line.history {
       if i < kept {

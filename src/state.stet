@@ -12,7 +12,7 @@ import server/saved_state { Tx }
 import server/store
 import ./amounts { Amounts, Money, nothing, SomeAmounts }
 import ./fields { Label, Note, Stamp }
-import ./ledger { Action, Entry, Line }
+import ./ledger { Action, Entry, Line, Revision }
 
 // The operator runs the service and enrolls its users. They have no part in any repair.
 pub const operator_role = 1
@@ -234,7 +234,6 @@ pub fn State.file_supplement(
 
 // Adds an entry to a line's history, or fails with the line's refusal.
 fn State.record(edit self, repair_id: Str, line_id: Str, entry: Entry) {
-  proved require entry.action.is_decision() or entry.amounts != nothing
   claim succeeds == (old self).allows((repair_id, line_id), entry)
   claim if succeeds { @only_gained(old self, (repair_id, line_id), entry) }
 
@@ -247,6 +246,8 @@ fn State.record(edit self, repair_id: Str, line_id: Str, entry: Entry) {
 
 fn refused(reason: ledger.Refusal) -> error.Error {
   match reason {
+    :stale_revision =>
+      error.conflict("That isn't the line's latest request.", code: "stale_revision")
     :already_decided => error.conflict("The line has been decided.", code: "already_decided")
     :wrong_amounts =>
       error.conflict("A reduction has to be less than was requested.", code: "not_a_reduction")
@@ -263,7 +264,12 @@ fn refused(reason: ledger.Refusal) -> error.Error {
 
 pub type Verdict = approve | reduce | reject
 
-pub data NewDecision is Json { verdict: Verdict, amounts: SomeAmounts?, note: Note = "" }
+pub data NewDecision is Json {
+  verdict: Verdict,
+  amounts: SomeAmounts?,
+  note: Note = "",
+  revision: Revision = 0,
+}
   where (verdict == :reduce) == (amounts is not none),
     "must have amounts to reduce, and otherwise none"
 
@@ -271,7 +277,7 @@ pub fn State.decide(edit self, tx: Tx, repair_id: Str, line_id: Str, new: NewDec
   claim match (old @lines).row((repair_id, line_id)) {
     none => fails
     some(line) => {
-      entry = decision_entry(tx, new, line.requested)
+      entry = decision_entry(tx, new, ledger.latest_request(line.history, line.first_requested))
       succeeds == ((old self).side_in(tx.user_id, repair_id) == :insurer and line.allows(entry))
         and if succeeds { @only_gained(old self, (repair_id, line_id), entry) }
     }
@@ -283,14 +289,15 @@ pub fn State.decide(edit self, tx: Tx, repair_id: Str, line_id: Str, new: NewDec
 
   @permit(tx, repair_id, :insurer)
 
-  requested = error.found(@lines.read((repair_id, line_id), line => line.requested))
+  requested = error.found(@lines.read((repair_id, line_id), line => line.requested()))
   (action, amounts): (Action, Amounts) = match new.verdict {
     :approve => (:approved, requested)
     :reduce => (:reduced, new.amounts else panic("a reduction has amounts"))
     :reject => (:rejected, nothing)
   }
 
-  @record(repair_id, line_id, Entry { action, amounts, note: new.note, stamp: stamp(tx) })
+  entry = Entry { action, amounts, note: new.note, stamp: stamp(tx), revision: new.revision }
+  @record(repair_id, line_id, entry)
 }
 
 pub data NewWithdrawal is Json { amounts: SomeAmounts, note: Note = "" }

@@ -12,11 +12,14 @@ pub fn author_of(state: State, stamp: Stamp) -> Named {
   Named { id: stamp.author_id, name: user.name }
 }
 
-// `decision` is "pending", or the action of the line's first entry.
+// `revision`, `decision` and `requested` describe the latest request. `decision` is "pending", or
+// the action that answered it.
 pub data LineView is Json {
   id: Text,
   description: Text,
+  revision: Int,
   decision: Text,
+  first_requested: Amounts,
   requested: Amounts,
   approved: Amounts,
   billed: Amounts,
@@ -27,8 +30,10 @@ pub fn line_view(id: Str, line: Line) -> LineView {
   LineView {
     id,
     description: line.description,
-    decision: line.history.first().map(entry => action_name(entry.action)) else "pending",
-    requested: line.requested,
+    revision: line.revision(),
+    decision: line.answer().map(entry => action_name(entry.action)) else "pending",
+    first_requested: line.first_requested,
+    requested: line.requested(),
     approved: line.approved(),
     billed: line.billed(),
     available: line.available(),
@@ -42,4 +47,5 @@ pub table action_name(action: Action) -> Str {
   :withdrawn   => "withdrawn"
   :invoiced(_) => "invoiced"
   :credited(_) => "credited"
+  :revised     => "revised"
 }
