@@ -1,5 +1,5 @@
-// How much a shop may add in a day. Each repair, supplement line, invoice line and credit is one
-// item, except a closing credit.
+// How much a shop may add in a day. Each repair, supplement line, revision, invoice line and credit
+// is one item, except a closing credit.
 part of state
 
 pub data DailyLimit { items: Int }
@@ -44,8 +44,8 @@ fn items_added(before: State, after: State) -> Int {
     history = now?.history else return true
     kept = was?.history.size else 0
     for i in kept..history.size {
-      is_item =
-        history[i].action is :invoiced(_) | :credited(_) and not history[i].is_closing(history[..i])
+      is_item = history[i].action is :revised | :invoiced(_) | :credited(_)
+        and not history[i].is_closing(history[..i])
       if is_item { items += 1 }
     }
 

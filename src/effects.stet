@@ -16,6 +16,10 @@ spec fn decision_entry(tx: Tx, new: NewDecision, requested: Amounts) -> Entry {
   Entry { ..entry, revision: new.revision }
 }
 
+spec fn revision_entry(tx: Tx, new: NewRevision, line: Line) -> Entry {
+  Entry { ..signed_entry(tx, :revised, new.amounts, new.note), revision: line.revision() + 1 }
+}
+
 // There's such a line, and its own history allows this entry.
 spec fn State.allows(self, key: (Text, Text), entry: Entry) -> Bool {
   @lines.row(key) is some(line) and line.allows(entry)

@@ -6,12 +6,13 @@ import server/saved_state { Database }
 import server/verbs { Verbs }
 import ./amounts { Amounts }
 import ./ledger { Entry }
-import ./state { daily_limit, database, NewCredit, NewDecision, NewWithdrawal, State }
+import ./state { daily_limit, database, NewCredit, NewDecision, NewRevision, NewWithdrawal, State }
 import ./views { action_name, author_of, line_view, LineView, Named }
 
 pub fn add_routes(edit router: http.Router<Text>) {
   router.read("GET /repairs/:repair_id/lines/:line_id", show)
   router.write("POST /repairs/:repair_id/lines/:line_id/decision", decide)
+  router.write("POST /repairs/:repair_id/lines/:line_id/revisions", revise)
   router.write("POST /repairs/:repair_id/lines/:line_id/withdrawals", withdraw)
   router.write("POST /repairs/:repair_id/lines/:line_id/credits", credit)
 }
@@ -68,6 +69,27 @@ fn decide(
     claim if succeeds { State.decide.calls.size == 1 and State.decide never failed }
 
     state.decide(tx, repair_id, line_id, new)
+    Created(view(state, caller, repair_id, line_id)).respond()
+  })
+}
+
+fn revise(
+  caller: SignedIn<Text>,
+  request: Request,
+  repair_id: Str,
+  line_id: Str,
+  new: NewRevision,
+) -> Response {
+  claim before State.revise(_, _, repair, line, sent, _) {
+    (repair, line, sent) == (repair_id, line_id, new)
+  }
+
+  claim if succeeds { Database.write returned result }
+
+  database.write(request, caller, (state, tx) => {
+    claim if succeeds { State.revise.calls.size == 1 and State.revise never failed }
+
+    state.revise(tx, repair_id, line_id, new, daily_limit())
     Created(view(state, caller, repair_id, line_id)).respond()
   })
 }

@@ -827,6 +827,8 @@ fn Job.use_every_route(self, name: Str) {
   invoice = @invoice("{name} 1", [(line, amounts("1", 1, "100"))]).text_at("id")
   _ = @credit(line, invoice, amounts("0", 0, "1"))
   _ = @withdraw(line, amounts("1", 0, "100"))
+  _ = @revise(line, asked)
+  _ = @decide(line, naming(1, approve))
 }
 
 fn leaver(company_id: Str, name: Str) -> (TestClient, Call) {
@@ -892,6 +894,7 @@ fn set_up_insurer(name: Str) -> Customer {
       "POST /repairs/:repair_id/supplements",
       "POST /repairs/:repair_id/invoices",
       "POST /repairs/:repair_id/lines/:line_id/credits",
+      "POST /repairs/:repair_id/lines/:line_id/revisions",
     ],
     leavers: [leaver(job.adjuster.company_id, name)],
   }
@@ -1154,6 +1157,166 @@ test "a decision names its request by a whole number from 0" with scenarios {
     decided = job.decide(line, naming(0, approve))
     expect decided.int_at("revision") == 0 and decided.int_at("history.0.revision") == 0
     expect decided.json_at("first_requested") == asked
+  })
+}
+
+fn Job.revise(self, line_id: Str, wanted: Str) -> Reply {
+  body = `{"note":"the rail is bent too","amounts":` + wanted + "}"
+  @estimator.client.post("{@path}/lines/{line_id}/revisions", body)
+}
+
+// Expects a 201 that shows the line at this revision, with this decision and approval.
+fn expect_line(reply: Reply, revision: Int, decision: Str, approved: Str) {
+  expect reply.status() == 201 and reply.int_at("revision") == revision
+  expect reply.text_at("decision") == decision and reply.json_at("approved") == approved
+}
+
+test "a shop answers a reduction with a revision, and can bill only the difference" with scenarios {
+  with_server(() => {
+    job = new_job()
+    (full, less) = (counted([4, 1, 500]), counted([3, 1, 420]))
+    line = job.file([full]).text_at("lines.0.id")
+    expect job.decide(line, reduce(less)).status() == 201
+    expect job.invoice("1", [(line, less)]).status() == 201
+
+    expect_line(job.revise(line, full), 1, "pending", less)
+    expect is_conflict(job.invoice("2", [(line, labor(1, 80))]), "exceeds_approval")
+    approved = job.decide(line, naming(1, approve))
+    expect_line(approved, 1, "approved", full)
+    expect approved.json_at("available") == labor(1, 80)
+    expect job.invoice("2", [(line, labor(1, 80))]).status() == 201
+    expect is_conflict(job.invoice("3", [(line, amounts("0", 0, "0.01"))]), "exceeds_approval")
+
+    seen = job.line(line)
+    expect seen.int_at("history.size") == 5
+    for i, (action, author) in [
+      ("reduced", job.adjuster),
+      ("invoiced", job.estimator),
+      ("revised", job.estimator),
+      ("approved", job.adjuster),
+      ("invoiced", job.estimator),
+    ] {
+      expect seen.text_at("history.{i}.action") == action
+      expect seen.text_at("history.{i}.author.id") == author.id
+      expect seen.json_at("history.{i}").contains(`"revision"`) == (action != "invoiced")
+    }
+
+    expect [0, 2, 3].map(i => seen.int_at("history.{i}.revision")) == [0, 1, 1]
+    expect seen.json_at("history.2.amounts") == full
+    expect seen.text_at("history.2.note") == "the rail is bent too"
+  })
+}
+
+test "a revision replaces a pending request, and only the latest can be decided" with scenarios {
+  with_server(() => {
+    job = new_job()
+    line = job.file([counted([1, 1, 450])]).text_at("lines.0.id")
+    expect_line(job.revise(line, counted([1, 1, 4_500])), 1, "pending", zero)
+    expect is_conflict(job.decide(line, approve), "stale_revision")
+    expect is_conflict(job.decide(line, naming(2, approve)), "stale_revision")
+    expect job.decide(line, naming(-1, approve)).status() == 400
+
+    expect_line(job.revise(line, counted([1, 1, 475])), 2, "pending", zero)
+    expect is_conflict(job.decide(line, naming(2, reduce(counted([1, 1, 500])))), "not_a_reduction")
+    reduced = job.decide(line, naming(2, reduce(counted([1, 1, 460]))))
+    expect_line(reduced, 2, "reduced", counted([1, 1, 460]))
+    expect reduced.json_at("first_requested") == counted([1, 1, 450])
+    expect reduced.json_at("requested") == counted([1, 1, 475])
+    expect is_conflict(job.decide(line, naming(2, approve)), "already_decided")
+    expect is_conflict(job.decide(line, naming(1, approve)), "stale_revision")
+  })
+}
+
+test "billing goes on while a revision waits, and its approval has to cover that" with scenarios {
+  with_server(() => {
+    job = new_job()
+    line = job.approved_line(labor(10, 1_000))
+    invoice = job.invoice("1", [(line, labor(4, 400))]).text_at("id")
+    expect is_conflict(job.revise(line, labor(3, 1_200)), "uncovers_billing")
+    expect_line(job.revise(line, labor(5, 1_200)), 1, "pending", labor(10, 1_000))
+    expect job.invoice("2", [(line, labor(2, 200))]).status() == 201
+    expect is_conflict(job.decide(line, naming(1, approve)), "uncovers_billing")
+    expect job.line(line).text_at("decision") == "pending"
+
+    expect job.credit(line, invoice, labor(1, 100)).status() == 201
+    expect_line(job.withdraw(line, labor(0, 300)), 1, "pending", labor(10, 700))
+    approved = job.decide(line, naming(1, approve))
+    expect_line(approved, 1, "approved", labor(5, 1_200))
+    expect approved.json_at("billed") == labor(5, 500)
+    expect approved.json_at("available") == labor(0, 700)
+    expect_line(job.withdraw(line, labor(0, 700)), 1, "approved", labor(5, 500))
+  })
+}
+
+test "rejecting a revision leaves the approval as it stands" with scenarios {
+  with_server(() => {
+    job = new_job()
+    line = job.approved_line(labor(4, 400))
+    expect job.revise(line, labor(2, 600)).status() == 201
+    rejected = job.decide(line, naming(1, reject))
+    expect_line(rejected, 1, "rejected", labor(4, 400))
+    expect rejected.json_at("requested") == labor(2, 600)
+    expect job.invoice("1", [(line, labor(4, 400))]).status() == 201
+  })
+}
+
+test "a revision needs the repair's shop, a note and amounts, and a retry doesn't repeat it"
+    with scenarios {
+  with_server(() => {
+    job = new_job()
+    line = job.pending_line()
+    expect Job { ..job, estimator: job.adjuster }.revise(line, half).status() == 403
+    expect Job { ..job, estimator: found("shop", "bo") }.revise(line, half).status() == 404
+    expect job.revise("unknown", half).status() == 404 and job.revise(line, zero).status() == 400
+
+    path = "{job.path}/lines/{line}/revisions"
+    expect job.estimator.client.post(path, `{"amounts":` + half + "}").status() == 400
+    for note in ["", ` \t\u00a0`, "a".repeat(1_001)] {
+      expect job.estimator.client.post(path, "\{\"note\":\"{note}\",\"amounts\":{half}}").status()
+        == 400
+    }
+
+    first = job.keyed("once").revise(line, half)
+    repeat = job.keyed("once").revise(line, half)
+    expect first.status() == 201 and repeat.status() == 201 and repeat.body == first.body
+    expect job.line(line).int_at("revision") == 1
+  })
+}
+
+test "an approval that races with a revision never approves the new amounts" with scenarios {
+  with_server(() => {
+    job = new_job()
+    line = job.file([labor(1, 100)]).text_at("lines.0.id")
+    replies = simulate(only: [], () => tasks.map_index(2, i => {
+      if i == 0 { job.decide(line, naming(0, approve)) } else { job.revise(line, labor(9, 900)) }
+    }))
+
+    is_approved = replies[0].status() == 201
+    expect replies[1].status() == 201 and (is_approved or is_conflict(replies[0], "stale_revision"))
+    seen = job.line(line)
+    expect seen.json_at("approved") == if is_approved { labor(1, 100) } else { zero }
+    expect seen.int_at("revision") == 1 and seen.text_at("decision") == "pending"
+  })
+}
+
+test "when an invoice races with the approval of a lower revision, exactly one gets through"
+    with scenarios {
+  with_server(() => {
+    job = new_job()
+    line = job.approved_line()
+    expect job.revise(line, half).status() == 201
+    statuses = simulate(only: [], () => tasks.map_index(2, i => {
+      if i == 0 {
+        job.invoice("1", [(line, asked)]).status()
+      } else {
+        job.decide(line, naming(1, approve)).status()
+      }
+    }))
+
+    expect statuses.sorted() == [201, 409]
+    (approved, billed) = if statuses[0] == 201 { (asked, asked) } else { (half, zero) }
+    expect job.line(line).json_at("approved") == approved
+    expect job.line(line).json_at("billed") == billed
   })
 }
 

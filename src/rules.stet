@@ -211,20 +211,26 @@ fn guard_quotas(before: State, after: State, edit tx: Tx) {
 
   invoices_fit = lines.all_changes(
     before.lines,
-    (_, was, now) => fits_quota(was, now, action => action is :invoiced(_)),
+    (_, was, now) => fits_quota(was, now, 100, action => action is :invoiced(_)),
   )
   tx.guard_rule("quota of invoices", invoices_fit, message: "A line can be on 100 invoices.")
 
   credits_fit = lines.all_changes(
     before.lines,
-    (_, was, now) => fits_quota(was, now, action => action is :credited(_)),
+    (_, was, now) => fits_quota(was, now, 100, action => action is :credited(_)),
   )
   tx.guard_rule("quota of credits", credits_fit, message: "A line can have 100 credits.")
+
+  revisions_fit = lines.all_changes(
+    before.lines,
+    (_, was, now) => fits_quota(was, now, 20, action => action is :revised),
+  )
+  tx.guard_rule("quota of revisions", revisions_fit, message: "A line can have 20 revisions.")
 
   // Each kind of entry has its own quota, so that a shop can't fill a line to block a withdrawal.
   withdrawals_fit = lines.all_changes(
     before.lines,
-    (_, was, now) => fits_quota(was, now, action => action is :withdrawn),
+    (_, was, now) => fits_quota(was, now, 100, action => action is :withdrawn),
   )
   tx.guard_rule(
     "quota of withdrawals",
@@ -233,14 +239,14 @@ fn guard_quotas(before: State, after: State, edit tx: Tx) {
   )
 }
 
-// Whether each new entry of this kind has fewer than 100 before it, or is a closing reversal. Older
-// entries aren't judged, since closing reversals can take a line past 100.
-fn fits_quota(was: Line?, now: Line?, is_counted: fn(Action) -> Bool) -> Bool {
+// Whether each new entry of this kind has fewer than `quota` before it, or is a closing reversal.
+// Older entries aren't judged, since closing reversals can take a line past its quota.
+fn fits_quota(was: Line?, now: Line?, quota: Int, is_counted: fn(Action) -> Bool) -> Bool {
   history = now?.history else return true
   kept = was?.history.size else 0
   every i in kept..history.size {
     not is_counted(history[i].action)
-      or history[..i].count(entry => is_counted(entry.action)) < 100
+      or history[..i].count(entry => is_counted(entry.action)) < quota
       or history[i].is_closing(history[..i])
   }
 }

@@ -11,7 +11,7 @@ import server/http { SignedIn }
 import server/saved_state { Tx }
 import server/store
 import ./amounts { Amounts, Money, nothing, SomeAmounts }
-import ./fields { Label, Note, Stamp }
+import ./fields { Label, Note, Reason, Stamp }
 import ./ledger { Action, Entry, Line, Revision }
 
 // The operator runs the service and enrolls its users. They have no part in any repair.
@@ -298,6 +298,52 @@ pub fn State.decide(edit self, tx: Tx, repair_id: Str, line_id: Str, new: NewDec
 
   entry = Entry { action, amounts, note: new.note, stamp: stamp(tx), revision: new.revision }
   @record(repair_id, line_id, entry)
+}
+
+// `amounts` is the line's whole new request.
+pub data NewRevision is Json { amounts: SomeAmounts, note: Reason }
+
+pub fn State.revise(
+  edit self,
+  tx: Tx,
+  repair_id: Str,
+  line_id: Str,
+  new: NewRevision,
+  limit: DailyLimit,
+) {
+  spec key = (repair_id, line_id)
+  claim match (old @lines).row(key) {
+    none => fails
+    some(line) => {
+      entry = revision_entry(tx, new, line)
+      succeeds
+          == ((old self).side_in(tx.user_id, repair_id) == :shop
+            and line.allows(entry)
+            and (old self).has_allowance(tx, 1, limit))
+        and if succeeds {
+          @only_gained(State { ..old self, daily_items: @daily_items }, key, entry)
+        }
+    }
+  }
+
+  claim if succeeds { @counted(old self, tx, 1) }
+  claim if (old self).side_in(tx.user_id, repair_id) is none {
+    fails refusal and is_plain_404(refusal)
+  }
+
+  @permit(tx, repair_id, :shop)
+
+  revision = error.found(@lines.read((repair_id, line_id), line => line.revision())) + 1
+  entry = Entry {
+    action: :revised,
+    amounts: new.amounts,
+    note: new.note,
+    stamp: stamp(tx),
+    revision,
+  }
+
+  @record(repair_id, line_id, entry)
+  @count_items(tx, 1, limit)
 }
 
 pub data NewWithdrawal is Json { amounts: SomeAmounts, note: Note = "" }

@@ -178,6 +178,28 @@ test "only the insurer decides a line, and in their own name" {
   })
 }
 
+fn State.append_revision(edit self, line_id: Str, author_id: Str) {
+  revision = (@lines.get(("sedan", line_id))?.revision() else 0) + 1
+  @record("sedan", line_id, Entry {
+    action: :revised,
+    amounts: asked,
+    note: "",
+    stamp: by(author_id),
+    revision,
+  })
+}
+
+test "only the shop revises a line, in its own name, and at most 20 times" {
+  who = each("eve", "al", "rob", "operator")
+  expect is_allowed(who, state => state.append_revision("hood", who)) == (who == "eve")
+  expect not is_allowed(who, state => state.append_revision("hood", "other"))
+
+  count = each(20, 21)
+  expect is_allowed("eve", state => {
+    for _ in 0..count { state.append_revision("hood", "eve") }
+  }) == (count == 20)
+}
+
 test "a past decision is never erased or replaced" {
   expect not is_allowed("al", state => state.lines.put(("sedan", "hood"), new_line()))
   expect not is_allowed("al", state => {
@@ -280,11 +302,12 @@ test "each item is counted" {
   after.bill_hood("new", "eve")
   after.append("hood", :credited("bill"), little, "eve")
   after.append("hood", :credited("new"), little, "eve")  // This one is closing.
+  after.append_revision("hood", "eve")
 
-  count = each(0, 3, 4, 5)
+  count = each(0, 4, 5, 6)
   if count > 0 { after.daily_items.put(("dents", today), count) }
   expect first_broken(before, after, "eve")
-    == if count == 4 { none } else { some("each item is counted") }
+    == if count == 5 { none } else { some("each item is counted") }
 }
 
 test "a count only rises, by its own shop on its own day, and no further than the daily limit" {
