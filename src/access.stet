@@ -3,8 +3,8 @@ part of state
 
 // Which side may add each kind of entry to a line's history.
 table side_for(action: Action) -> Side {
-  :approved or :reduced or :rejected or :withdrawn => :insurer
-  :invoiced(_) or :credited(_) or :revised         => :shop
+  :approved or :reduced or :rejected or :withdrawn       => :insurer
+  :invoiced(_) or :credited(_) or :revised or :cancelled => :shop
 }
 
 // Returns the side that a user is on in a repair, or none if it isn't theirs or doesn't exist.

@@ -41,11 +41,13 @@ spec fn State.only_gained(self, was: State, key: (Text, Text), entry: Entry) -> 
     and identical(self, State { ..was, lines: @lines })
 }
 
-// One line has gained a closing reversal, and no other line or repair has changed.
+// One line has gained a decision, a cancellation or a closing reversal, and no other line or repair
+// has changed.
 spec fn State.only_closed(self, was: State, key: (Text, Text)) -> Bool {
   was.lines.row(key) is some(earlier)
     and @lines.row(key)?.history.last() is some(entry)
-    and ledger.closes(entry, earlier.history)
+    and (entry.action is :approved | :reduced | :rejected | :cancelled
+      or ledger.closes(entry, earlier.history))
     and @gained(was, key, entry)
     and @lines.differs_only_at(was.lines, key)
     and identical(@repairs, was.repairs)

@@ -12,9 +12,10 @@ pub type Action =
   | invoiced(invoice_id: Text)
   | credited(invoice_id: Text)
   | revised
+  | cancelled
 
-// Whether this ends a request's wait.
-pub fn Action.is_answer(self) -> Bool { self is :approved | :reduced | :rejected }
+// Whether this ends a request's wait, as a decision or a cancellation does.
+pub fn Action.is_answer(self) -> Bool { self is :approved | :reduced | :rejected | :cancelled }
 
 // Whether this makes a request, or answers one.
 pub fn Action.names_request(self) -> Bool { self is :revised or @is_answer() }
@@ -36,7 +37,7 @@ fn Entry.approves(self, measure: Measure) -> Int {
   match @action {
     :approved | :reduced => @amounts.units(measure)
     :withdrawn => -@amounts.units(measure)
-    :rejected | :invoiced(_) | :credited(_) | :revised => 0
+    :rejected | :invoiced(_) | :credited(_) | :revised | :cancelled => 0
   }
 }
 
@@ -51,7 +52,7 @@ fn Entry.bills(self, measure: Measure) -> Int {
   match @action {
     :invoiced(_) => @amounts.units(measure)
     :credited(_) => -@amounts.units(measure)
-    :approved | :reduced | :rejected | :withdrawn | :revised => 0
+    :approved | :reduced | :rejected | :withdrawn | :revised | :cancelled => 0
   }
 }
 
@@ -74,7 +75,7 @@ pub fn Entry.is_closing(self, earlier: [Entry]) -> Bool {
     :credited(id) => Measure.all.all(measure => {
       @amounts.units(measure) == earlier.sum(entry => entry.bills_on(id, measure))
     })
-    :approved | :reduced | :rejected | :invoiced(_) | :revised => false
+    :approved | :reduced | :rejected | :invoiced(_) | :revised | :cancelled => false
   }
 }
 
@@ -187,7 +188,7 @@ fn Line.refusal(self, entry: Entry) -> Refusal? {
     :approved => @answer_refusal(entry, amounts == @requested()) else @cover_refusal(amounts)
     :reduced => @answer_refusal(entry, amounts.fits_in(@requested()) and amounts != @requested())
       else @cover_refusal(amounts)
-    :rejected => @answer_refusal(entry, amounts == nothing)
+    :rejected | :cancelled => @answer_refusal(entry, amounts == nothing)
     :revised if entry.revision != @revision() + 1 => :stale_revision
     :revised => @cover_refusal(amounts)
     :withdrawn if not amounts.fits_in(@approved()) => :exceeds_approval
@@ -239,7 +240,7 @@ pub fn Line.record(edit self, entry: Entry) {
 pub spec fn Line.allows(self, entry: Entry) -> Bool {
   match entry.action {
     :approved | :reduced => @is_answered_by(entry) and @is_covered_by(entry.amounts)
-    :rejected => @is_answered_by(entry)
+    :rejected | :cancelled => @is_answered_by(entry)
     :revised => entry.revision == latest_revision(@history) + 1 and @is_covered_by(entry.amounts)
     :invoiced(_) | :withdrawn => @has_room_for(entry.amounts)
 
@@ -273,7 +274,7 @@ pub spec fn is_unanswered(history: [Entry]) -> Bool {
   last = history.last() else return true
   match last.action {
     :revised => true
-    :approved | :reduced | :rejected => false
+    :approved | :reduced | :rejected | :cancelled => false
     :withdrawn | :invoiced(_) | :credited(_) => is_unanswered(history[..history.size - 1])
   }
 }
@@ -306,12 +307,12 @@ pub spec fn closes(entry: Entry, earlier: [Entry]) -> Bool {
     :credited(id) => every measure: Measure {
       entry.amounts.units(measure) == left_on_invoice(earlier, id, measure)
     }
-    :approved | :reduced | :rejected | :invoiced(_) | :revised => false
+    :approved | :reduced | :rejected | :invoiced(_) | :revised | :cancelled => false
   }
 }
 
-// An approval gives what was requested, and a rejection nothing. A reduction lowers at least one
-// measure, and raises none.
+// An approval gives what was requested, and a rejection or a cancellation nothing. A reduction
+// lowers at least one measure, and raises none.
 spec fn suits_verdict(decision: Entry, requested: Amounts) -> Bool {
   Amounts { hours, parts, money } = decision.amounts
   match decision.action {
@@ -320,7 +321,7 @@ spec fn suits_verdict(decision: Entry, requested: Amounts) -> Bool {
       and parts <= requested.parts
       and money <= requested.money
       and (hours < requested.hours or parts < requested.parts or money < requested.money)
-    :rejected => hours == 0 and parts == 0 and money == 0
+    :rejected | :cancelled => hours == 0 and parts == 0 and money == 0
     :withdrawn | :invoiced(_) | :credited(_) | :revised => false
   }
 }

@@ -6,13 +6,16 @@ import server/saved_state { Database }
 import server/verbs { Verbs }
 import ./amounts { Amounts }
 import ./ledger { Entry }
-import ./state { daily_limit, database, NewCredit, NewDecision, NewRevision, NewWithdrawal, State }
+import ./state {
+  daily_limit, database, NewCancellation, NewCredit, NewDecision, NewRevision, NewWithdrawal, State,
+}
 import ./views { action_name, author_of, line_view, LineView, Named }
 
 pub fn add_routes(edit router: http.Router<Text>) {
   router.read("GET /repairs/:repair_id/lines/:line_id", show)
   router.write("POST /repairs/:repair_id/lines/:line_id/decision", decide)
   router.write("POST /repairs/:repair_id/lines/:line_id/revisions", revise)
+  router.write("POST /repairs/:repair_id/lines/:line_id/cancellation", cancel)
   router.write("POST /repairs/:repair_id/lines/:line_id/withdrawals", withdraw)
   router.write("POST /repairs/:repair_id/lines/:line_id/credits", credit)
 }
@@ -90,6 +93,35 @@ fn revise(
     claim if succeeds { State.revise.calls.size == 1 and State.revise never failed }
 
     state.revise(tx, repair_id, line_id, new, daily_limit())
+    Created(view(state, caller, repair_id, line_id)).respond()
+  })
+}
+
+fn cancel(
+  caller: SignedIn<Text>,
+  request: Request,
+  repair_id: Str,
+  line_id: Str,
+  body: http.Body,
+  fields: http.Later<NewCancellation>,
+) -> Response {
+  claim before State.cancel(_, _, repair, line, sent) {
+    (repair, line) == (repair_id, line_id)
+      and if body.bytes.is_empty() {
+        sent == NewCancellation {}
+      } else {
+        http.Later<NewCancellation>.read returned sent
+      }
+  }
+
+  claim if succeeds { Database.write returned result }
+
+  // Every field is optional, so the body is too.
+  new = if body.bytes.is_empty() { NewCancellation {} } else { fields.read() }
+  database.write(request, caller, (state, tx) => {
+    claim if succeeds { State.cancel.calls.size == 1 and State.cancel never failed }
+
+    state.cancel(tx, repair_id, line_id, new)
     Created(view(state, caller, repair_id, line_id)).respond()
   })
 }

@@ -829,6 +829,8 @@ fn Job.use_every_route(self, name: Str) {
   _ = @withdraw(line, amounts("1", 0, "100"))
   _ = @revise(line, asked)
   _ = @decide(line, naming(1, approve))
+  _ = @revise(line, asked)
+  _ = @cancel(line, naming(2, cancellation))
 }
 
 fn leaver(company_id: Str, name: Str) -> (TestClient, Call) {
@@ -895,6 +897,7 @@ fn set_up_insurer(name: Str) -> Customer {
       "POST /repairs/:repair_id/invoices",
       "POST /repairs/:repair_id/lines/:line_id/credits",
       "POST /repairs/:repair_id/lines/:line_id/revisions",
+      "POST /repairs/:repair_id/lines/:line_id/cancellation",
     ],
     leavers: [leaver(job.adjuster.company_id, name)],
   }
@@ -1066,6 +1069,7 @@ test "at the daily limit, access, bad input, a number and a history are still ju
     expect job.estimator.client.post("/repairs", repair_body("nobody", "van")).status() == 400
     expect is_conflict(job.invoice("1", [(line, half)]), "duplicate_number")
     expect is_conflict(job.credit(line, invoice, asked), "exceeds_invoice")
+    expect is_conflict(job.revise(line, labor(1, 100)), "uncovers_billing")
   })
 }
 
@@ -1317,6 +1321,95 @@ test "when an invoice races with the approval of a lower revision, exactly one g
     (approved, billed) = if statuses[0] == 201 { (asked, asked) } else { (half, zero) }
     expect job.line(line).json_at("approved") == approved
     expect job.line(line).json_at("billed") == billed
+  })
+}
+
+const cancellation = `{"note":"filed by mistake"}`
+
+fn Job.cancel(self, line_id: Str, body: Str = cancellation) -> Reply {
+  @estimator.client.post("{@path}/lines/{line_id}/cancellation", body)
+}
+
+test "a cancelled request can't be decided, and the line can be revised again" with scenarios {
+  with_server(() => {
+    job = new_job()
+    line = job.file([labor(1, 90)]).text_at("lines.0.id")
+    cancelled = job.cancel(line)
+    expect_line(cancelled, 0, "cancelled", zero)
+    expect cancelled.text_at("history.0.action") == "cancelled"
+    expect cancelled.json_at("history.0.amounts") == zero
+    expect cancelled.int_at("history.0.revision") == 0
+    expect cancelled.text_at("history.0.note") == "filed by mistake"
+    expect cancelled.text_at("history.0.author.id") == job.estimator.id
+    expect is_conflict(job.decide(line, approve), "already_decided")
+    expect is_conflict(job.cancel(line), "already_decided")
+
+    expect job.revise(line, labor(1, 90)).status() == 201
+    expect_line(job.decide(line, naming(1, approve)), 1, "approved", labor(1, 90))
+    expect is_conflict(job.cancel(line, naming(1, cancellation)), "already_decided")
+  })
+}
+
+test "cancelling leaves the approval, and brings back no earlier request" with scenarios {
+  with_server(() => {
+    job = new_job()
+    line = job.approved_line()
+    for wanted in [labor(9, 900), half] { expect job.revise(line, wanted).status() == 201 }
+    expect is_conflict(job.cancel(line), "stale_revision")
+    expect is_conflict(job.cancel(line, naming(1, cancellation)), "stale_revision")
+
+    cancelled = job.cancel(line, naming(2, cancellation))
+    expect_line(cancelled, 2, "cancelled", asked)
+    expect cancelled.json_at("requested") == half
+    expect is_conflict(job.decide(line, naming(1, approve)), "stale_revision")
+  })
+}
+
+test "a cancellation needs the repair's shop and no note, and a retry gets its first reply"
+    with scenarios {
+  with_server(() => {
+    job = new_job()
+    line = job.pending_line()
+    expect Job { ..job, estimator: job.adjuster }.cancel(line).status() == 403
+    expect Job { ..job, estimator: found("shop", "bo") }.cancel(line).status() == 404
+    expect job.cancel("unknown").status() == 404
+    expect job.cancel(line, naming(-1, cancellation)).status() == 400
+
+    body = each(`{}`, "")
+    first = job.keyed("once").cancel(line, body)
+    repeat = job.keyed("once").cancel(line, body)
+    expect first.status() == 201 and repeat.status() == 201 and repeat.body == first.body
+  })
+}
+
+test "when a cancellation races with an approval, exactly one answers the request" with scenarios {
+  with_server(() => {
+    job = new_job()
+    line = job.pending_line()
+    replies = simulate(only: [], () => tasks.map_index(2, i => {
+      if i == 0 { job.decide(line, approve) } else { job.cancel(line) }
+    }))
+
+    is_approved = replies[0].status() == 201
+    expect replies.count(reply => reply.status() == 201) == 1
+    expect replies.count(reply => is_conflict(reply, "already_decided")) == 1
+    expect job.line(line).json_at("approved") == if is_approved { asked } else { zero }
+  })
+}
+
+test "the daily limit and a quota stop a revision, but not a decision or a cancellation"
+    with scenarios {
+  with_limit(23, () => {
+    job = new_job()
+    (first, second) = (job.pending_line(), job.pending_line())
+    for _ in 0..20 { expect job.revise(first, half).status() == 201 }
+    for line in [first, second] { expect is_over_limit(job.revise(line, half), 23, left: 0) }
+    expect job.cancel(second).status() == 201
+    expect job.decide(first, naming(20, approve)).status() == 201
+
+    move_to_midnight(0s)
+    expect is_conflict(job.revise(first, half), "conflict")
+    expect job.revise(second, half).status() == 201
   })
 }
 

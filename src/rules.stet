@@ -190,7 +190,8 @@ fn has_new_invoices(
 
 // A request may break these, and then gets 409 with the message.
 fn guard_quotas(before: State, after: State, edit tx: Tx) {
-  // No quota refuses a closing reversal, whatever the line and its repair already hold.
+  // No quota refuses a decision, a cancellation or a closing reversal, whatever the line and its
+  // repair already hold.
   claim every key: (Text, Text) {
     if after.only_closed(before, key) { identical(tx.broken_rule, old tx.broken_rule) }
   }

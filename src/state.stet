@@ -248,7 +248,8 @@ fn refused(reason: ledger.Refusal) -> error.Error {
   match reason {
     :stale_revision =>
       error.conflict("That isn't the line's latest request.", code: "stale_revision")
-    :already_decided => error.conflict("The line has been decided.", code: "already_decided")
+    :already_decided =>
+      error.conflict("That request has been decided or cancelled.", code: "already_decided")
     :wrong_amounts =>
       error.conflict("A reduction has to be less than was requested.", code: "not_a_reduction")
     :exceeds_approval =>
@@ -344,6 +345,25 @@ pub fn State.revise(
 
   @record(repair_id, line_id, entry)
   @count_items(tx, 1, limit)
+}
+
+pub data NewCancellation is Json { note: Note = "", revision: Revision = 0 }
+
+pub fn State.cancel(edit self, tx: Tx, repair_id: Str, line_id: Str, new: NewCancellation) {
+  spec key = (repair_id, line_id)
+  spec wanted = Entry { ..signed_entry(tx, :cancelled, nothing, new.note), revision: new.revision }
+  claim succeeds
+    == ((old self).side_in(tx.user_id, repair_id) == :shop and (old self).allows(key, wanted))
+  claim if succeeds { @only_gained(old self, key, wanted) }
+  claim if (old self).side_in(tx.user_id, repair_id) is none {
+    fails refusal and is_plain_404(refusal)
+  }
+
+  @permit(tx, repair_id, :shop)
+
+  NewCancellation { note, revision } = new
+  entry = Entry { action: :cancelled, amounts: nothing, note, stamp: stamp(tx), revision }
+  @record(repair_id, line_id, entry)
 }
 
 pub data NewWithdrawal is Json { amounts: SomeAmounts, note: Note = "" }

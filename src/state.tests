@@ -200,6 +200,11 @@ test "only the shop revises a line, in its own name, and at most 20 times" {
   }) == (count == 20)
 }
 
+test "only the shop cancels a request" {
+  who = each("eve", "al", "rob", "operator")
+  expect is_allowed(who, state => state.append("door", :cancelled, nothing, who)) == (who == "eve")
+}
+
 test "a past decision is never erased or replaced" {
   expect not is_allowed("al", state => state.lines.put(("sedan", "hood"), new_line()))
   expect not is_allowed("al", state => {

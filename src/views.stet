@@ -48,4 +48,5 @@ pub table action_name(action: Action) -> Str {
   :invoiced(_) => "invoiced"
   :credited(_) => "credited"
   :revised     => "revised"
+  :cancelled   => "cancelled"
 }
