@@ -115,6 +115,20 @@ pub fn State.own_repairs(
   @repairs.all_with_key(it => it.company, user.company_id)
 }
 
+// Returns the caller's pending lines, with the oldest request first.
+pub fn State.own_waiting(
+  self,
+  caller: SignedIn<Text>,
+) -> store.Iter<(Text, Text), Waiting, store.InMemory, store.ByIndex<(Text, Text)>> {
+  from self
+  claim succeeds == (@users.row(caller.id) is not none and not @is_revoked(caller.id))
+  claim if succeeds { not result.has_started }
+
+  @check_reader(caller)
+  user = @users.get(caller.id) else fail error.forbidden("The operator has no repairs.")
+  @waiting.all_by(it => it.queue).under(user.company_id)
+}
+
 pub fn State.supplement(self, access: Access, id: Str) -> Supplement {
   claim @supplements.row((access.repair_id, id)) == if succeeds { some(result) } else { none }
 

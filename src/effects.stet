@@ -41,6 +41,33 @@ spec fn State.only_gained(self, was: State, key: (Text, Text), entry: Entry) -> 
     and identical(self, State { ..was, lines: @lines })
 }
 
+// The same, except that the line has left the waiting list.
+spec fn State.only_answered(self, was: State, key: (Text, Text), entry: Entry) -> Bool {
+  @only_gained(State { ..was, waiting: @waiting }, key, entry)
+    and @waiting.row(key) is none
+    and @waiting.differs_only_at(was.waiting, key)
+}
+
+// The line is on the waiting list of its repair's shop and insurer.
+spec fn State.is_waiting_since(self, key: (Text, Text), since: Moment) -> Bool {
+  @waiting.row(key) is some(waiting)
+    and @repairs.row(key.0) is some(repair)
+    and waiting.shop_id == repair.shop_id
+    and waiting.insurer_id == repair.insurer_id
+    and waiting.since == since
+}
+
+// These lines have joined the waiting list, and no other has joined it, left it or moved.
+spec fn State.only_listed(self, was: State, tx: Tx, repair_id: Str, line_ids: [Text]) -> Bool {
+  every key: (Text, Text) {
+    if key.0 == repair_id and line_ids.has(key.1) {
+      @is_waiting_since(key, tx.now)
+    } else {
+      identical(@waiting.row(key), was.waiting.row(key))
+    }
+  }
+}
+
 // One line has gained a decision, a cancellation or a closing reversal, and no other line or repair
 // has changed.
 spec fn State.only_closed(self, was: State, key: (Text, Text)) -> Bool {

@@ -92,7 +92,7 @@ fn revise(
   database.write(request, caller, (state, tx) => {
     claim if succeeds { State.revise.calls.size == 1 and State.revise never failed }
 
-    state.revise(tx, repair_id, line_id, new, daily_limit())
+    state.revise(edit tx, repair_id, line_id, new, daily_limit())
     Created(view(state, caller, repair_id, line_id)).respond()
   })
 }

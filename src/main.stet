@@ -13,6 +13,7 @@ import server/saved_state
 import ./companies
 import ./invoices
 import ./lines
+import ./pending
 import ./repairs
 import ./state { DailyLimit, database, operator_role, State }
 import ./supplements
@@ -32,6 +33,7 @@ fn add_routes(edit router: http.Router<Text>) {
   repairs.add_routes(edit router)
   supplements.add_routes(edit router)
   lines.add_routes(edit router)
+  pending.add_routes(edit router)
   invoices.add_routes(edit router)
   router.health("/healthz", () => true)
 }

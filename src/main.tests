@@ -443,6 +443,7 @@ test "a token that's revoked between sign-in and the read is shown nothing" with
     line = filed.text_at("lines.0.id")
     expect job.decide(line, approve).status() == 201
     invoice = job.invoice("1", [(line, half)])
+    _ = job.pending_line()
     path = each(
       "{job.path}/lines/{line}",
       "{job.path}/supplements",
@@ -451,6 +452,7 @@ test "a token that's revoked between sign-in and the read is shown nothing" with
       "{job.path}/invoices/{invoice.text_at("id")}",
       job.path,
       "/repairs",
+      "/pending",
       "/insurers",
     )
 
@@ -767,13 +769,15 @@ test "another shop or insurer can't tell that a repair exists" with scenarios {
   })
 }
 
-// Takes a line through every kind of entry. Every repair here has an invoice with the same number.
+// Bills a line, reverses that and leaves it pending. Every repair here has an invoice with the same
+// number.
 fn Job.work(self) -> Reply {
   line = @approved_line()
   invoice = @invoice("1", [(line, half)]).text_at("id")
   expect @withdraw(line, half).status() == 201
   credited = @credit(line, invoice, half)
   expect credited.status() == 201
+  expect @revise(line, asked).status() == 201
   credited
 }
 
@@ -800,7 +804,9 @@ test "a shop with the same insurer, or an insurer of the same shop, can't tell t
     )
 
     _ = open_job(estimator, adjuster, "coupe").work()
-    worlds.also_get(["/repairs?limit=1", "/repairs?limit=2"])
+    worlds.also_get([
+      "/repairs?limit=1", "/repairs?limit=2", "/pending?limit=1", "/pending?limit=2",
+    ])
   })
 }
 
@@ -820,7 +826,10 @@ fn set_up_customer(name: Str) -> Customer {
 const operator_routes: List<Text> = ["/companies/*", "/users/*"]
 
 fn Job.use_every_route(self, name: Str) {
-  _ = @pending_line()
+  _ = @estimator.client.post(
+    "{@path}/supplements",
+    supplement_body([asked]).replace("radiator", name),
+  )
   _ = @decide(@pending_line(), reduce(amounts("3", 1, "300")))
   _ = @decide(@pending_line(), reject)
   line = @approved_line()
@@ -1411,6 +1420,117 @@ test "the daily limit and a quota stop a revision, but not a decision or a cance
     expect is_conflict(job.revise(first, half), "conflict")
     expect job.revise(second, half).status() == 201
   })
+}
+
+// ## The waiting list
+
+fn line_ids(page: Reply) -> List<Text> {
+  List.filled_by(page.int_at("items.size"), i => page.text_at("items.{i}.line.id"))
+}
+
+fn Person.waiting(self) -> List<Text> { line_ids(@client.get("/pending")) }
+
+test "each side's waiting list has its own pending lines, with the oldest request first"
+    with scenarios {
+  with_server(() => {
+    job = new_job()
+    (t, j) = (found("shop", "t"), found("insurer", "j"))
+    filed = job.file([asked, asked, asked])
+    [a, b, c] = List.filled_by(3, i => filed.text_at("lines.{i}.id")) else panic("three lines")
+    d = open_job(t, job.adjuster, "van").pending_line()
+    e = open_job(job.estimator, j, "truck").pending_line()
+    expect job.revise(a, half).status() == 201
+    expect job.adjuster.waiting() == [b, c, d, a] and job.estimator.waiting() == [b, c, e, a]
+    expect t.waiting() == [d] and j.waiting() == [e]
+    expect operator().get("/pending").status() == 403
+    expect anonymous().get("/pending").status() == 401
+
+    first = job.adjuster.client.get("/pending?limit=2")
+    expect line_ids(first) == [b, c]
+    for line in [b, c] { expect job.decide(line, approve).status() == 201 }
+    rest = job.adjuster.client.get("/pending?limit=2&from={first.text_at("next")}")
+    expect line_ids(rest) == [d, a] and rest.json_at("next") == "null"
+
+    // Another company's cursor shows none of its lines.
+    expect line_ids(j.client.get("/pending?from={first.text_at("next")}")) == [e]
+
+    kill()
+    start([])
+    expect job.adjuster.waiting() == [d, a]
+  })
+}
+
+test "a waiting line is shown as in its supplement, with the time of its latest request"
+    with scenarios {
+  with_server(() => {
+    job = new_job()
+    filed = job.file([asked])
+    wait(1h)
+    listed = job.adjuster.client.get("/pending")
+    expect "/repairs/{listed.text_at("items.0.repair_id")}" == job.path
+    expect listed.text_at("items.0.claim_number") == "CL-1"
+    expect listed.text_at("items.0.since") == filed.text_at("at")
+    expect listed.json_at("items.0.line") == filed.json_at("lines.0")
+
+    revised = job.revise(filed.text_at("lines.0.id"), half)
+    expect job.adjuster.client.get("/pending").text_at("items.0.since")
+      == revised.text_at("history.0.at")
+  })
+}
+
+test "the waiting list keeps the order of the requests when the clock is set back" with scenarios {
+  with_server(() => {
+    job = new_job()
+    filed = job.file(List.filled(100, asked))
+    lines = List.filled_by(100, i => filed.text_at("lines.{i}.id"))
+    move_clock(-1h)
+    expect job.revise(lines[0], half).status() == 201
+    later = job.pending_line()
+    expect line_ids(job.adjuster.client.get("/pending?limit=200")) == lines[1..] + [lines[0], later]
+  })
+}
+
+test "answering or revising a line between pages never skips or repeats another" with scenarios {
+  (changed, how) = (each(0..4), each("approve", "cancel", "revise"))
+  with_server(() => {
+    job = new_job()
+    lines = List.filled_by(4, _ => job.pending_line())
+    first = job.adjuster.client.get("/pending?limit=2")
+    line = lines[changed]
+    reply = match how {
+      "approve" => job.decide(line, approve)
+      "cancel" => job.cancel(line)
+      else => job.revise(line, half)
+    }
+
+    expect reply.status() == 201
+    var expected = lines[2..].filter(other => other != line)
+    if how == "revise" { expected.push(line) }
+    expect line_ids(job.adjuster.client.get("/pending?from={first.text_at("next")}")) == expected
+  })
+}
+
+test "whatever fails, a line and the waiting list change together, and just once" with scenarios {
+  set_time_limit(5m)
+  with_server(() => {
+    job = new_job()
+    lines = [job.approved_line(), job.pending_line(), job.pending_line()]
+    _ = simulate(() => tasks.map_index(3, i => send_request_step(job, i, lines[i])))
+    pending = lines.filter(line => job.line(line).text_at("decision") == "pending")
+    expect job.adjuster.waiting().sorted() == pending
+
+    for i, line in lines { expect send_request_step(job, i, line).status() == 201 }
+    expect job.adjuster.waiting() == [lines[0]] and job.line(lines[0]).int_at("revision") == 1
+  })
+}
+
+fn send_request_step(job: Job, which: Int, line_id: Str) -> Reply {
+  keyed = job.keyed("key-{which}")
+  match which {
+    0 => keyed.revise(line_id, half)
+    1 => keyed.decide(line_id, approve)
+    else => keyed.cancel(line_id)
+  }
 }
 
 // ## The server against a plain model

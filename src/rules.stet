@@ -11,7 +11,7 @@ pub State is saved_state.Stored {
 
   fn rules(before: State, after: State, edit tx: Tx) {
     // A new table won't compile until it's listed here.
-    State { companies, users, repairs, supplements, lines, invoices, daily_items } = after
+    State { companies, users, repairs, supplements, lines, waiting, invoices, daily_items } = after
     is_operator = tx.role == operator_role
 
     companies_are_fixed =
@@ -128,6 +128,10 @@ pub State is saved_state.Stored {
 
     counted = daily_items.total_change(before.daily_items, count => count)
     tx.guard_rule("each item is counted", counted == i128(items_added(before, after)))
+
+    pending_is_listed = lines.all_changes(before.lines, (key, _, _) => after.is_listed_rightly(key))
+      and waiting.all_changes(before.waiting, (key, _, _) => after.is_listed_rightly(key))
+    tx.guard_rule("the waiting list has just the pending lines", pending_is_listed)
 
     guard_quotas(before, after, edit tx)
   }

@@ -1,7 +1,8 @@
 // The stored data, and the changes that can be made to it. access.stet says who may see and do
-// what, daily.stet how much a shop may add in a day, rules.stet has the rules that every change has
-// to follow, and effects.stet has the terms in which each change claims what it does.
-part access, daily, effects, rules
+// what, daily.stet how much a shop may add in a day, and waiting.stet which lines are pending.
+// rules.stet has the rules that every change has to follow, and effects.stet has the terms in which
+// each change claims what it does.
+part access, daily, effects, rules, waiting
 
 import error
 import json { Json }
@@ -81,6 +82,7 @@ pub type State {
   repairs: store.Table<Text, Repair, store.InMemory, RepairIndexes> = store.Table(),
   supplements: store.Table<(Text, Text), Supplement> = store.Table(),
   lines: store.Table<(Text, Text), Line> = store.Table(),
+  waiting: store.Table<(Text, Text), Waiting, store.InMemory, WaitingIndexes> = store.Table(),
   invoices: store.Table<(Text, Text), Invoice, store.InMemory, InvoiceIndexes> = store.Table(),
   daily_items: store.Table<(Text, Date), Size> = store.Table(),  // By a shop's id and the day.
 }
@@ -196,6 +198,7 @@ pub fn State.file_supplement(
       and supplement.note == new.note
       and supplement.line_ids.size == new.lines.size
       and @only_added_lines(old self, repair_id, supplement.line_ids, new.lines)
+      and @only_listed(old self, old tx, repair_id, supplement.line_ids)
   }
 
   claim if succeeds {
@@ -205,6 +208,7 @@ pub fn State.file_supplement(
         ..old self,
         supplements: @supplements,
         lines: @lines,
+        waiting: @waiting,
         daily_items: @daily_items,
       })
   }
@@ -218,9 +222,11 @@ pub fn State.file_supplement(
   var line_ids = List<Text>()
   for done, line in new.lines {
     invariant line_ids.size == done and @only_added_lines(old self, repair_id, line_ids, new.lines)
+    invariant @only_listed(old self, old tx, repair_id, line_ids)
 
     line_id = tx.new_id()
     @lines.insert((repair_id, line_id), Line(line.description, line.amounts))
+    @put_waiting((repair_id, line_id), place: line_id, since: tx.now)
     line_ids.push(line_id)
   }
 
@@ -280,7 +286,7 @@ pub fn State.decide(edit self, tx: Tx, repair_id: Str, line_id: Str, new: NewDec
     some(line) => {
       entry = decision_entry(tx, new, ledger.latest_request(line.history, line.first_requested))
       succeeds == ((old self).side_in(tx.user_id, repair_id) == :insurer and line.allows(entry))
-        and if succeeds { @only_gained(old self, (repair_id, line_id), entry) }
+        and if succeeds { @only_answered(old self, (repair_id, line_id), entry) }
     }
   }
 
@@ -299,6 +305,7 @@ pub fn State.decide(edit self, tx: Tx, repair_id: Str, line_id: Str, new: NewDec
 
   entry = Entry { action, amounts, note: new.note, stamp: stamp(tx), revision: new.revision }
   @record(repair_id, line_id, entry)
+  @waiting.remove((repair_id, line_id))
 }
 
 // `amounts` is the line's whole new request.
@@ -306,7 +313,7 @@ pub data NewRevision is Json { amounts: SomeAmounts, note: Reason }
 
 pub fn State.revise(
   edit self,
-  tx: Tx,
+  edit tx: Tx,
   repair_id: Str,
   line_id: Str,
   new: NewRevision,
@@ -316,19 +323,28 @@ pub fn State.revise(
   claim match (old @lines).row(key) {
     none => fails
     some(line) => {
-      entry = revision_entry(tx, new, line)
+      entry = revision_entry(old tx, new, line)
       succeeds
-          == ((old self).side_in(tx.user_id, repair_id) == :shop
+          == ((old self).side_in(old tx.user_id, repair_id) == :shop
             and line.allows(entry)
-            and (old self).has_allowance(tx, 1, limit))
+            and (old self).has_allowance(old tx, 1, limit))
         and if succeeds {
-          @only_gained(State { ..old self, daily_items: @daily_items }, key, entry)
+          @only_gained(
+            State { ..old self, waiting: @waiting, daily_items: @daily_items },
+            key,
+            entry,
+          )
         }
     }
   }
 
-  claim if succeeds { @counted(old self, tx, 1) }
-  claim if (old self).side_in(tx.user_id, repair_id) is none {
+  claim if succeeds {
+    @counted(old self, old tx, 1)
+      and @is_waiting_since(key, old tx.now)
+      and @waiting.differs_only_at(old @waiting, key)
+  }
+
+  claim if (old self).side_in(old tx.user_id, repair_id) is none {
     fails refusal and is_plain_404(refusal)
   }
 
@@ -344,6 +360,7 @@ pub fn State.revise(
   }
 
   @record(repair_id, line_id, entry)
+  @put_waiting((repair_id, line_id), place: tx.new_id(), since: tx.now)
   @count_items(tx, 1, limit)
 }
 
@@ -354,7 +371,7 @@ pub fn State.cancel(edit self, tx: Tx, repair_id: Str, line_id: Str, new: NewCan
   spec wanted = Entry { ..signed_entry(tx, :cancelled, nothing, new.note), revision: new.revision }
   claim succeeds
     == ((old self).side_in(tx.user_id, repair_id) == :shop and (old self).allows(key, wanted))
-  claim if succeeds { @only_gained(old self, key, wanted) }
+  claim if succeeds { @only_answered(old self, key, wanted) }
   claim if (old self).side_in(tx.user_id, repair_id) is none {
     fails refusal and is_plain_404(refusal)
   }
@@ -364,6 +381,7 @@ pub fn State.cancel(edit self, tx: Tx, repair_id: Str, line_id: Str, new: NewCan
   NewCancellation { note, revision } = new
   entry = Entry { action: :cancelled, amounts: nothing, note, stamp: stamp(tx), revision }
   @record(repair_id, line_id, entry)
+  @waiting.remove((repair_id, line_id))
 }
 
 pub data NewWithdrawal is Json { amounts: SomeAmounts, note: Note = "" }

@@ -16,8 +16,8 @@ fn sample() -> State {
   state.users.put("al", user("mutual", "al"))
   state.repairs.put("sedan", repair("dents", "mutual", "eve"))
   state.supplements.put(("sedan", "first"), supplement("eve"))
-  state.lines.put(("sedan", "door"), new_line())
-  state.lines.put(("sedan", "hood"), new_line())
+  state.put_pending("door")
+  state.put_pending("hood")
   state.append("hood", :approved, asked, "al")
   state.invoices.put(("sedan", "bill"), Invoice {
     number: "1",
@@ -54,6 +54,11 @@ const asked = Amounts { hours: 4, parts: 2, money: 500 }
 const little = Amounts { ..nothing, money: 0.01 }
 
 fn new_line() -> Line { Line("door", asked) }
+
+fn State.put_pending(edit self, line_id: Str) {
+  @lines.put(("sedan", line_id), new_line())
+  @put_waiting(("sedan", line_id), line_id, Moment.epoch())
+}
 
 const history_rule: Text = "a line's history only grows, by its author's own side"
 
@@ -131,7 +136,7 @@ fn State.put_supplement(edit self, line_ids: List<Text>, author_id: Str) {
 }
 
 fn State.file_line(edit self, line_id: Str, author_id: Str) {
-  @lines.put(("sedan", line_id), new_line())
+  @put_pending(line_id)
   @put_supplement([line_id], author_id)
 }
 
@@ -150,7 +155,7 @@ test "only a repair's shop files a supplement, and none changes" {
 
   expect not is_allowed(who, state => state.supplements.remove(("sedan", "first")))
   expect not is_allowed(who, state => state.lines.put(("sedan", "door"), Line("roof", asked)))
-  expect not is_allowed(who, state => state.lines.remove(("sedan", "door")))
+  expect broken_rule(who, state => state.lines.remove(("sedan", "door"))) == history_rule
 }
 
 test "a supplement and its lines are added together" {
@@ -164,6 +169,7 @@ test "a supplement and its lines are added together" {
 
 fn State.append(edit self, line_id: Str, action: Action, amounts: Amounts, author_id: Str) {
   @record("sedan", line_id, Entry { action, amounts, note: "", stamp: by(author_id) })
+  if action.is_answer() { @waiting.remove(("sedan", line_id)) }
 }
 
 test "only the insurer decides a line, and in their own name" {
@@ -187,6 +193,8 @@ fn State.append_revision(edit self, line_id: Str, author_id: Str) {
     stamp: by(author_id),
     revision,
   })
+
+  @put_waiting(("sedan", line_id), line_id, Moment.epoch())
 }
 
 test "only the shop revises a line, in its own name, and at most 20 times" {
@@ -205,8 +213,33 @@ test "only the shop cancels a request" {
   expect is_allowed(who, state => state.append("door", :cancelled, nothing, who)) == (who == "eve")
 }
 
+test "the waiting list has just the pending lines, each for its own repair's two sides" {
+  rule = "the waiting list has just the pending lines"
+  door: (Text, Text) = ("sedan", "door")
+  expect broken_rule("eve", state => state.waiting.remove(door)) == rule
+  expect broken_rule("eve", state => {
+    state.put_waiting(("sedan", each("hood", "no such line")), "1", Moment.epoch())
+  }) == rule
+
+  expect broken_rule("eve", state => _ = state.waiting.update(door, it => it.shop_id = "rival"))
+    == rule
+  expect broken_rule("eve", state => _ = state.waiting.update(door, it => it.insurer_id = "rival"))
+    == rule
+
+  // Here a line changes, and the list doesn't follow.
+  expect broken_rule("al", state => {
+    state.append("door", :approved, asked, "al")
+    state.put_waiting(door, "door", Moment.epoch())
+  }) == rule
+
+  expect broken_rule("eve", state => {
+    state.append_revision("hood", "eve")
+    state.waiting.remove(("sedan", "hood"))
+  }) == rule
+}
+
 test "a past decision is never erased or replaced" {
-  expect not is_allowed("al", state => state.lines.put(("sedan", "hood"), new_line()))
+  expect not is_allowed("al", state => state.put_pending("hood"))
   expect not is_allowed("al", state => {
     state.lines.put(("sedan", "hood"), new_line())
     state.append("hood", :rejected, nothing, "al")
