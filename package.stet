@@ -7,4 +7,6 @@ limits src/main.stet
   // `including` lets an operator link a subfolder to another disk, which they name in MORE_DATA.
   may edit ($DATA or data) including $MORE_DATA
   nobody may use saved_state.Tx.skip_proof
-  nobody may use saved_state.Database.change
+  // Only to list older data's pending lines, at the start.
+  only src/state may use saved_state.Database.change
+  only src/main may use src/state.list_older_lines

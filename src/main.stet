@@ -28,6 +28,9 @@ claim never uses State.withdraw except [lines.withdraw]
 claim never uses State.issue_invoice except [invoices.issue]
 claim never uses State.credit except [lines.credit]
 
+// Every other change is a route's write, which is made for its caller.
+claim never uses saved_state.Database.change except [state.list_older_lines]
+
 fn add_routes(edit router: http.Router<Text>) {
   companies.add_routes(edit router)
   repairs.add_routes(edit router)
@@ -74,6 +77,7 @@ fn main() {
   // Check the settings first, since opening the data may upgrade it, and that can't be undone.
   http_config.validate(host)
   with settings.Given = settings.give(daily_limit), saved_state.Store = database.open() {
+    state.list_older_lines()
     cores.each(config.core_count(port), _ => {
       http.serve(
         host,

@@ -828,7 +828,7 @@ const operator_routes: List<Text> = ["/companies/*", "/users/*"]
 fn Job.use_every_route(self, name: Str) {
   _ = @estimator.client.post(
     "{@path}/supplements",
-    supplement_body([asked]).replace("radiator", name),
+    supplement_body([asked, half]).replace("radiator", name),
   )
   _ = @decide(@pending_line(), reduce(amounts("3", 1, "300")))
   _ = @decide(@pending_line(), reject)
@@ -959,23 +959,32 @@ test "of several spellings of a number that arrive together, one is accepted" wi
   })
 }
 
+fn with_data(saved: [(Str, [u8])], autostart: Bool = true, scene: fn()) {
+  paths = saved.map(((name, _)) => "data/{name}")
+  files = List.filled_by(paths.size, i => (paths[i][..], saved[i].1))
+  scenarios.run(main, autostart: autostart, settings: [operators], files: files, scene)
+}
+
+// Returns the first repair of the shop at this position among the companies, whose insurer is next.
+fn saved_job(position: Int) -> Job {
+  companies = operator().get("/companies")
+  estimator = enroll(companies.text_at("items.{position}.id"), "eve {position}")
+  Job {
+    estimator,
+    adjuster: enroll(companies.text_at("items.{position + 1}.id"), "al {position}"),
+    path: "/repairs/{estimator.client.get("/repairs").text_at("items.0.id")}",
+  }
+}
+
 // A build that compared numbers exactly wrote this, and the journal's padding was then cut off. Its
 // first company is a shop with one repair, whose line is billed 2 hours and 200.00 by each invoice.
 const old_data: [(Str, [u8])] = embed "../test/old_data/"
 
 test "old data with a retyped invoice number opens, and both invoices can be credited"
     with scenarios {
-  paths = old_data.map(((name, _)) => "data/{name}")
-  files = List.filled_by(paths.size, i => (paths[i][..], old_data[i].1))
-  scenarios.run(main, settings: [operators], files: files, () => {
-    companies = operator().get("/companies")
-    estimator = enroll(companies.text_at("items.0.id"), "eve")
-    job = Job {
-      estimator,
-      adjuster: enroll(companies.text_at("items.1.id"), "al"),
-      path: "/repairs/{estimator.client.get("/repairs").text_at("items.0.id")}",
-    }
-
+  with_data(old_data, () => {
+    job = saved_job(0)
+    estimator = job.estimator
     listed = estimator.client.get("{job.path}/invoices")
     line = listed.text_at("items.0.lines.0.line_id")
     for i, number in ["A-1", "a-1"] {
@@ -1531,6 +1540,54 @@ fn send_request_step(job: Job, which: Int, line_id: Str) -> Reply {
     1 => keyed.decide(line_id, approve)
     else => keyed.cancel(line_id)
   }
+}
+
+// The last build without revisions wrote this, and the journal's padding was then cut off. Its
+// first shop has a pending line, and one that asked for 4/0/400, was reduced to 3/0/300 and had
+// 1/0/100 withdrawn. Its second shop filed a and b on its second repair, c on its first, and d on
+// its second.
+const unrevised_data: [(Str, [u8])] = embed "../test/unrevised_data/"
+
+test "older data opens at revision 0, and its pending lines are listed" with scenarios {
+  with_data(unrevised_data, () => {
+    job = saved_job(0)
+    filed = job.estimator.client.get("{job.path}/supplements")
+    (first, second) = (filed.text_at("items.0.lines.0.id"), filed.text_at("items.0.lines.1.id"))
+    expect job.line(first).int_at("revision") == 0 and job.line(second).int_at("revision") == 0
+    expect job.line(second).json_at("approved") == labor(2, 200)
+    expect job.line(second).json_at("first_requested") == labor(4, 400)
+    expect job.line(second).int_at("history.0.revision") == 0
+
+    expect job.adjuster.waiting() == [first] and job.estimator.waiting() == [first]
+    expect job.adjuster.client.get("/pending").text_at("items.0.since")
+      == filed.text_at("items.0.at")
+
+    // Another start neither moves a revised line nor lists a decided one.
+    expect job.revise(second, labor(4, 400)).status() == 201
+    start([])
+    expect job.adjuster.waiting() == [first, second]
+    expect job.decide(first, approve).status() == 201
+    expect_line(job.decide(second, naming(1, approve)), 1, "approved", labor(4, 400))
+    start([])
+    expect job.adjuster.waiting() == []
+  })
+}
+
+test "older lines are listed in the order they were filed, whatever fails at the first start"
+    with scenarios {
+  set_time_limit(5m)
+  with_data(unrevised_data, autostart: false, () => {
+    simulate(() => start([]))
+
+    // `simulate` only brings back a server that was running before it.
+    start([])
+    job = saved_job(2)
+    later = job.pending_line()
+    listed = job.adjuster.client.get("/pending")
+    expect listed.int_at("items.size") == 5 and listed.text_at("items.4.line.id") == later
+    expect List.filled_by(4, i => listed.text_at("items.{i}.line.description"))
+      == ["a", "b", "c", "d"]
+  })
 }
 
 // ## The server against a plain model

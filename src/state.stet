@@ -9,6 +9,7 @@ import json { Json }
 import settings
 import time { Date }
 import server/http { SignedIn }
+import server/rules
 import server/saved_state { Tx }
 import server/store
 import ./amounts { Amounts, Money, nothing, SomeAmounts }

@@ -30,3 +30,36 @@ fn State.is_listed_rightly(self, key: (Text, Text)) -> Bool {
     and waiting.shop_id == repair.shop_id
     and waiting.insurer_id == repair.insurer_id
 }
+
+// ## Older data
+
+// A pending line that was saved before there was a waiting list, and when its supplement was filed.
+data Unlisted { key: (Text, Text), filed: Moment }
+
+fn State.unlisted(self) -> List<Unlisted> {
+  var found = List<Unlisted>()
+  for row in @supplements.all() {
+    ((repair_id, _), supplement) = (row.key(), row.value())
+    for line_id in supplement.line_ids {
+      key = (repair_id, line_id)
+      if @lines.read(key, line => line.history.is_empty()) == true and not @waiting.has(key) {
+        found.push(Unlisted { key, filed: supplement.filed.at })
+      }
+    }
+  }
+
+  found
+}
+
+// Adds older data's pending lines to the waiting list. This runs at each start, before any request,
+// so it finishes the job after a crash, and writes nothing once that's done.
+pub fn list_older_lines() {
+  for batch in database.state().unlisted().chunks(1_000) {
+    database.change(rules.no_caller(), (state, tx) => {
+      tx.allow_when_full()
+      for line in batch {
+        state.put_waiting(line.key, place: line.key.1, since: line.filed)
+      }
+    })
+  }
+}

@@ -1,0 +1,2 @@
+
+3250633413 6829 21 2 2502
