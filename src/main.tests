@@ -1598,10 +1598,15 @@ type Count = Int where 0 <= it <= 2
 data Counts { hours: Count, parts: Count, money: Count }
 type Place = Int where 0 <= it <= 2  // One of three lines, or of the first three invoices.
 
+// Which request an answer names. `unsaid` leaves the field out.
+type Naming = latest | unsaid | previous | next
+
 type Step =
-  | approve(Place)
-  | reduce(Place, Counts)
-  | reject(Place)
+  | approve(Place, Naming)
+  | reduce(Place, Counts, Naming)
+  | reject(Place, Naming)
+  | revise(Place, Counts)
+  | cancel(Place, Naming)
   | withdraw(Place, Counts)
   | invoice(number: Place, line: Place, Counts, second: (Place, Counts)?)
   | credit(line: Place, invoice: Place, Counts)
@@ -1611,7 +1616,9 @@ type Steps = List<Step> where it.size <= 24
 
 data ModelLine {
   id: Text,
+  first_requested: [Int; 3],
   requested: [Int; 3],
+  revision: Int = 0,
   decision: Text = "pending",
   approved: [Int; 3] = [0, 0, 0],
   billed: [Int; 3] = [0, 0, 0],
@@ -1624,6 +1631,7 @@ data ModelInvoice { id: Text, number: Int, charges: List<ModelCharge> }
 data Model {
   job: Job,
   lines: List<ModelLine>,
+  waiting: List<Text>,  // The ids of the pending lines, with the oldest request first.
   invoices: List<ModelInvoice> = [],
   limit: Int = 10_000,
   day: Int = 0,
@@ -1658,18 +1666,64 @@ fn Model.adds(edit self, reply: Reply, is_well_formed: Bool, is_allowed: Bool, i
   true
 }
 
-fn Model.decide(edit self, place: Int, decision: Str, body: Str, approved: [Int; 3]) {
+// Sends a decision or a cancellation, whose history entry would have these amounts.
+fn Model.answer(edit self, place: Int, named: Naming, decision: Str, body: Str, given: [Int; 3]) {
   edit line = @lines[place]
+  revision = match named {
+    :latest => line.revision
+    :unsaid => 0
+    :previous => line.revision - 1
+    :next => line.revision + 1
+  }
+
+  sent: Text = if named == :unsaid { body } else { naming(revision, body) }
+  reply = if decision == "cancelled" {
+    @job.cancel(line.id, sent)
+  } else {
+    @job.decide(line.id, sent)
+  }
+
   is_reduction = decision == "reduced"
-  is_less = fits(approved, line.requested) and approved != line.requested
-  if is_accepted(
-    @job.decide(line.id, body),
-    not is_reduction or approved != [0, 0, 0],
-    line.decision == "pending" and (is_less or not is_reduction),
-  ) {
+  approved = if is_reduction or decision == "approved" { given } else { line.approved }
+  refusal: Str? = if revision != line.revision {
+    "stale_revision"
+  } else if line.decision != "pending" {
+    "already_decided"
+  } else if is_reduction and (not fits(given, line.requested) or given == line.requested) {
+    "not_a_reduction"
+  } else if not fits(line.billed, approved) {
+    "uncovers_billing"
+  } else {
+    none
+  }
+
+  is_well_formed = revision >= 0 and (not is_reduction or given != [0, 0, 0])
+  if is_well_formed and refusal is some(code) { expect is_conflict(reply, code) }
+  if is_accepted(reply, is_well_formed, refusal is none) {
     line.decision = decision
     line.approved = approved
-    line.shown.push((decision, counted(approved), @job.adjuster.id))
+    author = if decision == "cancelled" { @job.estimator } else { @job.adjuster }
+    line.shown.push((decision, counted(given), author.id))
+    @waiting.retain(id => id != line.id)
+  }
+}
+
+fn Model.revise(edit self, place: Int, wanted: [Int; 3]) {
+  reply = @job.revise(@lines[place].id, counted(wanted))
+  is_allowed = fits(@lines[place].billed, wanted)
+
+  // The daily limit comes before the quota, and then the quota's refusal counts nothing.
+  if wanted != [0, 0, 0] and is_allowed and @lines[place].revision == 20 {
+    is_spent = (@items_by_day.get(@day) else 0) >= @limit
+    expect is_conflict(reply, if is_spent { "daily_limit" } else { "conflict" })
+  } else if @adds(reply, wanted != [0, 0, 0], is_allowed, 1) {
+    edit line = @lines[place]
+    line.revision += 1
+    line.requested = wanted
+    line.decision = "pending"
+    line.shown.push(("revised", counted(wanted), @job.estimator.id))
+    @waiting.retain(id => id != line.id)
+    @waiting.push(line.id)
   }
 }
 
@@ -1725,9 +1779,13 @@ fn Model.credit(edit self, place: Int, which: Int, counts: [Int; 3]) {
 
 fn Model.follow(edit self, step: Step) {
   match step {
-    :approve(line) => @decide(line, "approved", approve, @lines[line].requested)
-    :reduce(line, to) => @decide(line, "reduced", reduce(counted(to.all())), to.all())
-    :reject(line) => @decide(line, "rejected", reject, [0, 0, 0])
+    :approve(line, named) => @answer(line, named, "approved", approve, @lines[line].requested)
+    :reduce(line, to, named) => @answer(line, named, "reduced", reduce(counted(to.all())), to.all())
+    :reject(line, named) => @answer(line, named, "rejected", reject, [0, 0, 0])
+    :cancel(line, named) => @answer(line, named, "cancelled", cancellation, [0, 0, 0])
+
+    // A revision asks for twice its counts, so that it often covers what's billed.
+    :revise(line, counts) => @revise(line, plus(counts.all(), counts.all()))
     :withdraw(line, counts) => @withdraw(line, counts.all())
     :invoice(number, line, counts, none) => @invoice(number, [(line, counts.all())])
     :invoice(number, line, counts, some((other, more))) =>
@@ -1740,13 +1798,15 @@ fn Model.follow(edit self, step: Step) {
   }
 }
 
-// Expects every line and invoice to be shown as the model has it.
+// Expects every line, every invoice and the waiting list to be shown as the model has it.
 fn Model.compare(self) {
   supplements = @job.adjuster.client.get("{@job.path}/supplements")
   for i, line in @lines {
     seen = @job.line(line.id)
     for (reply, at) in [(seen, ""), (supplements, "items.0.lines.{i}.")] {
       expect reply.text_at("{at}id") == line.id and reply.text_at("{at}decision") == line.decision
+      expect reply.int_at("{at}revision") == line.revision
+      expect reply.json_at("{at}first_requested") == counted(line.first_requested)
       expect ["requested", "approved", "billed", "available"].map(name => reply.json_at(at + name))
         == [line.requested, line.approved, line.billed, line.room()].map(it => counted(it))
     }
@@ -1755,6 +1815,10 @@ fn Model.compare(self) {
       at = "history.{n}"
       (seen.text_at("{at}.action"), seen.json_at("{at}.amounts"), seen.text_at("{at}.author.id"))
     })
+  }
+
+  for person in [@job.estimator, @job.adjuster] {
+    expect line_ids(person.client.get("/pending?limit=200")) == @waiting
   }
 
   listed = @job.adjuster.client.get("{@job.path}/invoices")
@@ -1776,15 +1840,23 @@ fn new_model() -> Model {
   job = new_job()
   requests: List<[Int; 3]> = [[6, 5, 4], [3, 4, 5], [2, 1, 2]]
   filed = job.file(requests.map(it => counted(it)))
-  lines =
-    List.filled_by(3, i => ModelLine { id: filed.text_at("lines.{i}.id"), requested: requests[i] })
+  lines = List.filled_by(3, i => ModelLine {
+    id: filed.text_at("lines.{i}.id"),
+    first_requested: requests[i],
+    requested: requests[i],
+  })
 
   // The repair and its three lines are the first day's first items.
-  var model = Model { job, lines, items_by_day: Map.of_pairs([(0, 4)]) }
+  var model = Model {
+    job,
+    lines,
+    waiting: lines.map(line => line.id),
+    items_by_day: Map.of_pairs([(0, 4)]),
+  }
 
   // Two lines start out billed, so that the first steps already have something to reverse.
-  model.follow(:approve(0))
-  model.follow(:approve(1))
+  model.follow(:approve(0, :unsaid))
+  model.follow(:approve(1, :latest))
   model.invoice(9, [(1, [1, 2, 2]), (0, [2, 2, 1])])
   model
 }
@@ -1819,7 +1891,12 @@ fn Model.follow_daily(edit self, step: DailyStep) {
     :on_repair(inner) => @follow(inner)
     :credit_all(line, invoice) => @credit(line, invoice, @still_billed(line, invoice))
     :open => _ = @adds(@job.open_another(@job.estimator), true, true, 1)
-    :file(extra) => _ = @adds(@job.file(List.filled(1 + extra, asked)), true, true, 1 + extra)
+    :file(extra) => {
+      filed = @job.file(List.filled(1 + extra, asked))
+      if @adds(filed, true, true, 1 + extra) {
+        for i in 0..=extra { @waiting.push(filed.text_at("lines.{i}.id")) }
+      }
+    }
     :change_limit(limit) => {
       start(["SHOP_DAILY_LIMIT={limit}"])
       @limit = limit
