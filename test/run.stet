@@ -11,7 +11,9 @@ data Enrolled is Json { token: Text }
 data Supplement is Json { lines: List<Created> }
 data Amounts is Json { hours: Decimal2, parts: Int, money: Decimal2 }
 data Line is Json { approved: Amounts, billed: Amounts, history: List<json.RawJson> }
-data Page is Json { items: List<Created>, next: Text? }
+data Page<T> { items: List<T>, next: Text? }
+Page<T: Json> is Json
+data Pending is Json { line: Created }
 data NewLine is Json { description: Text, amounts: Amounts }
 data Charge is Json { line_id: Text, amounts: Amounts }
 
@@ -76,11 +78,14 @@ fn Repair.file(self, count: Int) -> List<Text> {
   @shop.post_json<Supplement>("/repairs/{@id}/supplements", body).lines.map(line => line.id)
 }
 
-fn Repair.approve(self, line_id: Str) {
-  _ = @insurer.post_json<Created>(
-    "/repairs/{@id}/lines/{line_id}/decision",
-    `{"verdict":"approve"}`,
-  )
+fn Repair.approve(self, line_id: Str, revision: Int = 0) {
+  body = json.object().put("verdict", "approve").put("revision", revision).finish()
+  _ = @insurer.post_json<Created>("/repairs/{@id}/lines/{line_id}/decision", body)
+}
+
+fn Repair.revise(self, line_id: Str) {
+  body = json.object().put("amounts", each_of(1)).put("note", longest_note).finish()
+  _ = @shop.post_json<Created>("/repairs/{@id}/lines/{line_id}/revisions", body)
 }
 
 fn Repair.invoice(self, number: Str, line_ids: [Text], count: Int) -> Text {
@@ -146,16 +151,22 @@ fn fill(repair: Repair) -> Text {
     repair.withdraw(line_ids[0])
   }
 
+  for revision in 1..=20 {
+    repair.revise(line_ids[0])
+    repair.approve(line_ids[0], revision)
+    repair.withdraw(line_ids[0])
+  }
+
   line_ids[0]
 }
 
-// Returns the ids on all of a list's pages. Its rows are so large that a page may end early.
-fn Repair.listed(self, list: Str) -> List<Text> {
-  var ids = List<Text>(), from = ""
+// Returns the items on all of a list's pages. Its rows are so large that a page may end early.
+fn Repair.listed<T: Json + Copy + Owned>(self, path: Url) -> List<T> {
+  var items = List<T>(), from = ""
   loop {
-    page = @shop.get_json<Page>("/repairs/{@id}/{list}?limit=200&from={from}")
-    ids.append(page.items.map(item => item.id))
-    from = page.next else return ids
+    page = @shop.get_json<Page<T>>("{path}?limit=200&from={from}")
+    items.extend(page.items)
+    from = page.next else return items
   }
 }
 
@@ -169,12 +180,15 @@ fn main() {
   _ = exec.stop(server, :kill, 0s)
   server = start()
   line = repair.line(fullest)
-  if line.history.size != 602 or line.approved != each_of(0) or line.billed != each_of(0) {
+  if line.history.size != 662 or line.approved != each_of(0) or line.billed != each_of(0) {
     panic("the line's history is lost")
   }
 
-  for (list, count) in [("supplements", 10), ("invoices", raced + 100)] {
-    ids = repair.listed(list)
+  for (ids, count) in [
+    (repair.listed<Created>("/repairs/{repair.id}/supplements").map(item => item.id), 10),
+    (repair.listed<Created>("/repairs/{repair.id}/invoices").map(item => item.id), raced + 100),
+    (repair.listed<Pending>("/pending").map(item => item.line.id), 899),
+  ] {
     if ids.size != count or Set.of(ids).size != count { panic("a row is lost or listed twice") }
   }
 
