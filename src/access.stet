@@ -123,6 +123,11 @@ pub fn State.own_waiting(
   from self
   claim succeeds == (@users.row(caller.id) is not none and not @is_revoked(caller.id))
   claim if succeeds { not result.has_started }
+  claim if succeeds and @lists_just_pending() and result.keys() returns keys {
+    every key: (Text, Text) {
+      keys.has(key) == (@is_pending(key) and @side_in(caller.id, key.0) is not none)
+    }
+  }
 
   @check_reader(caller)
   user = @users.get(caller.id) else fail error.forbidden("The operator has no repairs.")

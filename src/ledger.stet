@@ -124,13 +124,21 @@ pub fn Line.new(description: Label, requested: Amounts) -> Line {
   Line { description, first_requested: requested, history: [] }
 }
 
-fn revision_in(history: [Entry]) -> Revision { history.count(entry => entry.action is :revised) }
+fn revision_in(history: [Entry]) -> Revision {
+  claim result == latest_revision(history)
+
+  history.count(entry => entry.action is :revised)
+}
 
 fn requested_in(history: [Entry], first_requested: Amounts) -> Amounts {
+  claim result == latest_request(history, first_requested)
+
   history.last_where(entry => entry.action is :revised)?.amounts else first_requested
 }
 
 fn answer_in(history: [Entry]) -> read Entry? {
+  claim (result is none) == is_unanswered(history)
+
   latest = try history.last_where(entry => entry.action.names_request())
   if latest.action is :revised { none } else { latest }
 }
@@ -154,6 +162,9 @@ pub fn Line.approved(self) -> Amounts {
 
 // What's billed now, after credits.
 pub fn Line.billed(self) -> Amounts {
+  claim never panics
+
+  proof totals_fit_in_amounts(@history)
   Amounts.from_units(measure => @history.sum(entry => entry.bills(measure)))
 }
 
@@ -344,6 +355,21 @@ pub proof fn billing_is_covered(line: Line) {
   }
 }
 
+// Wherever an approval has risen, that entry is a decision which names the request that was pending
+// then, and it gives no more than that request asked for. rules.stet says who may add a decision.
+pub proof fn approval_rises_only_by_a_decision(line: Line, at: Size, measure: Measure) {
+  require at < line.history.size
+
+  spec earlier = line.history[..at]
+  spec approval = decided_less_withdrawn(line.history[..at + 1], amounts => amounts.units(measure))
+  claim if approval > decided_less_withdrawn(earlier, amounts => amounts.units(measure)) {
+    line.history[at].action is :approved | :reduced
+      and line.history[at].revision == latest_revision(earlier)
+      and is_unanswered(earlier)
+      and approval <= latest_request(earlier, line.first_requested).units(measure)
+  }
+}
+
 // The totals by which `record` decides are the ones that the spec means.
 pub proof fn totals_are_right(line: Line, invoice_id: Str, measure: Measure) {
   claim line.approved().units(measure)
@@ -356,6 +382,14 @@ pub proof fn totals_are_right(line: Line, invoice_id: Str, measure: Measure) {
 
   adds_up(line.history, measure, amounts => amounts.units(measure))
   invoice_adds_up(line.history, invoice_id, measure)
+}
+
+// An approval is never more than one entry gave, so it fits in an Amounts, as does what's billed.
+proof fn totals_fit_in_amounts(history: [Entry]) {
+  claim every measure: Measure {
+    standing(history).sum(entry => entry.approves(measure))
+      <= Amounts { hours: 10_000, parts: 100_000, money: 100_000_000 }.units(measure)
+  }
 }
 
 pub proof fn no_invoice_is_over_credited(line: Line, invoice_id: Str, measure: Measure) {

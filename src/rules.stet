@@ -133,6 +133,12 @@ pub State is saved_state.Stored {
       and waiting.all_changes(before.waiting, (key, _, _) => after.is_listed_rightly(key))
     tx.guard_rule("the waiting list has just the pending lines", pending_is_listed)
 
+    if not tx.skips_proof {
+      proved require if before.lists_just_pending() {
+        pending_is_listed and after.lists_just_pending()
+      }
+    }
+
     guard_quotas(before, after, edit tx)
   }
 }

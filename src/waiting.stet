@@ -31,10 +31,30 @@ fn State.is_listed_rightly(self, key: (Text, Text)) -> Bool {
     and waiting.insurer_id == repair.insurer_id
 }
 
+// The same for every line, in the terms of the spec.
+spec fn State.lists_just_pending(self) -> Bool {
+  every key: (Text, Text) {
+    match @waiting.row(key) {
+      none => not @is_pending(key)
+      some(waiting) => @is_pending(key) and @is_waiting_since(key, waiting.since)
+    }
+  }
+}
+
+spec fn State.is_pending(self, key: (Text, Text)) -> Bool {
+  @lines.row(key) is some(line) and ledger.is_unanswered(line.history)
+}
+
+pub proof fn new_state_lists_just_pending() { claim State {}.lists_just_pending() }
+
 // ## Older data
 
 // A pending line that was saved before there was a waiting list, and when its supplement was filed.
 data Unlisted { key: (Text, Text), filed: Moment }
+
+fn State.is_unlisted(self, key: (Text, Text)) -> Bool {
+  @lines.read(key, line => line.history.is_empty()) == true and not @waiting.has(key)
+}
 
 fn State.unlisted(self) -> List<Unlisted> {
   var found = List<Unlisted>()
@@ -42,9 +62,7 @@ fn State.unlisted(self) -> List<Unlisted> {
     ((repair_id, _), supplement) = (row.key(), row.value())
     for line_id in supplement.line_ids {
       key = (repair_id, line_id)
-      if @lines.read(key, line => line.history.is_empty()) == true and not @waiting.has(key) {
-        found.push(Unlisted { key, filed: supplement.filed.at })
-      }
+      if @is_unlisted(key) { found.push(Unlisted { key, filed: supplement.filed.at }) }
     }
   }
 
@@ -58,7 +76,9 @@ pub fn list_older_lines() {
     database.change(rules.no_caller(), (state, tx) => {
       tx.allow_when_full()
       for line in batch {
-        state.put_waiting(line.key, place: line.key.1, since: line.filed)
+        if state.is_unlisted(line.key) {
+          state.put_waiting(line.key, place: line.key.1, since: line.filed)
+        }
       }
     })
   }
