@@ -500,8 +500,6 @@ fn State.charge_lines(edit self, tx: Tx, repair_id: Str, invoice_id: Text, charg
   prove every i in 0..charges.size, j in 0..i { charges[i].line_id != charges[j].line_id }
   for position, charge in charges {
     invariant @only_charged(old self, tx, repair_id, invoice_id, charges, position)
-    invariant identical(self, State { ..old self, lines: @lines })
-      and @lines.has_same_origin(old @lines)
 
     // It only gets this far if all of the earlier charges fitted.
     invariant every i in 0..position { (old self).has_room(repair_id, charges[i]) }
