@@ -11,7 +11,7 @@ It serves http://127.0.0.1:8080 and keeps its data in data/. `HOST`, `PORT` and 
 
 `SHOP_DAILY_LIMIT` is how many items each shop may add in a day, which is 10,000 unless it's set. The service doesn't start if it's anything but a whole number from 1 to 10,000,000, even if it's empty.
 
-This takes one line from request to reversal:
+This takes one line from request to reversal, and then revises it:
 
 ```sh
 post() { curl -s "127.0.0.1:8080$2" -H "Authorization: Bearer $1" --json "$3"; }
@@ -36,6 +36,11 @@ hour='"amounts": {"hours": 1, "parts": 0, "money": 80}'
 post $al $repair/lines/$line/withdrawals "{$hour}"    # refused: uncovers_billing
 post $eve $repair/lines/$line/credits '{"invoice_id": "'$invoice'", '"$hour}"
 post $al $repair/lines/$line/withdrawals "{$hour}"    # accepted now
+
+post $eve $repair/lines/$line/revisions '{"note": "The bracket is cracked too",
+  "amounts": {"hours": 4, "parts": 2, "money": 560}}'
+curl -s 127.0.0.1:8080/pending -H "Authorization: Bearer $al"
+post $al $repair/lines/$line/decision '{"verdict": "approve", "revision": 1}'
 ```
 
 ## Routes
@@ -52,9 +57,12 @@ Send a token as `Authorization: Bearer TOKEN`. A shop's users are its estimators
 | `POST /repairs` | shop | `insurer_id`, `claim_number`, `vehicle`, `original_estimate` |
 | `GET /repairs`, `GET …` | both sides | |
 | `POST …/supplements` | shop | `note?`, and `lines` of `description` and `amounts` |
-| `GET …/supplements`, `GET …/supplements/:id` | both sides | Each line's `decision`, and what's `requested`, `approved`, `billed` and `available` now |
+| `GET …/supplements`, `GET …/supplements/:id` | both sides | Each line's latest `revision`, with its `decision` and what it `requested`, the amounts `first_requested`, and what's `approved`, `billed` and `available` now |
 | `GET …/lines/:id` | both sides | The same, and its `history`, with each entry's author and time |
-| `POST …/lines/:id/decision` | insurer | `verdict` (`approve`, `reduce` or `reject`), `note?`, and for `reduce` the `amounts` to approve |
+| `POST …/lines/:id/decision` | insurer | `verdict` (`approve`, `reduce` or `reject`), `revision?`, `note?`, and for `reduce` the `amounts` to approve |
+| `POST …/lines/:id/revisions` | shop | The `amounts` of the line's whole new request, and a `note` that isn't blank |
+| `POST …/lines/:id/cancellation` | shop | `revision?`, `note?`. The body may be left out |
+| `GET /pending` | both sides | The caller's pending lines, each with `repair_id`, `claim_number`, `since` and `line` |
 | `POST …/lines/:id/withdrawals` | insurer | The `amounts` to take away, `note?` |
 | `POST …/invoices` | shop | `number`, and `lines` of `line_id` and `amounts` |
 | `GET …/invoices`, `GET …/invoices/:id` | both sides | Each line's `amounts`, and what's still `billed` after credits |
@@ -62,30 +70,37 @@ Send a token as `Authorization: Bearer TOKEN`. A shop's users are its estimators
 | `GET /healthz` | anyone | |
 
 - **Amounts** always have `hours`, `parts` and `money`, which can't all be zero. Parts are whole, and hours and money have up to two decimal places. Nothing is rounded: a finer number gets 400.
+- **Revisions.** A line's first request is revision 0. Any line can be revised, to amounts that cover what's billed. The revision takes the next number and replaces any request that was pending. Until it's decided, the approval stands, and can be invoiced or withdrawn. The history shows `revised` and `cancelled` entries, and those and decisions have their `revision`.
+- **Deciding and cancelling.** Each request is decided or cancelled once, and is named by `revision`, which is 0 if it's left out. `approve` and `reduce` replace the line's approval, whatever was approved or withdrawn before. `reject` and a cancellation leave it as it is. The refusals come in this order: `stale_revision`, `already_decided`, `not_a_reduction`, `uncovers_billing`.
+- **The waiting list** has the oldest request first, so a revised line moves to the back, and may be seen again on a later page. `since` is when its latest request was made.
 - **Invoice numbers** on a repair are the same if they match once spaces at either end are dropped and A to Z are read as a to z. Nothing else is ignored, and a number is shown as it was sent. Older data may hold such a pair, and both can be read and credited.
-- **Errors** look like `{"error": CODE, "message": …}`. Someone else's repair gets 404, and the wrong side of one's own gets 403. The refusals that get 409 are `already_decided`, `not_a_reduction`, `exceeds_approval`, `uncovers_billing`, `exceeds_invoice`, `duplicate_number` and `daily_limit`, and `conflict` for a quota. If an invoice's line is missing or lacks room, `field` names it.
-- **Retries.** Send an `Idempotency-Key` header with a write, and a repeat within a day isn't done again. It gets the first reply, or 409 `already_done` if that wasn't kept, as for a new token. Another request under the same key gets 409 `key_reused`. Without a key, a repeated repair, supplement, withdrawal or credit counts twice.
+- **Errors** look like `{"error": CODE, "message": …}`. Someone else's repair gets 404, and the wrong side of one's own gets 403. The refusals that get 409 are `stale_revision`, `already_decided`, `not_a_reduction`, `exceeds_approval`, `uncovers_billing`, `exceeds_invoice`, `duplicate_number` and `daily_limit`, and `conflict` for a quota. If an invoice's line is missing or lacks room, `field` names it.
+- **Retries.** Send an `Idempotency-Key` header with a write, and a repeat within a day isn't done again. It gets the first reply, or 409 `already_done` if that wasn't kept, as for a new token. Another request under the same key gets 409 `key_reused`. Without a key, a repeated repair, supplement, revision, withdrawal or credit counts twice.
 - **Lists** return `items`, oldest first, and `next`, which is passed as `?from=` for the next page. `?limit=` is 1 to 200.
 - **Sizes.** An amount is at most 10,000 hours, 100,000 parts and 100,000,000 in money. A name or a description has up to 200 bytes, a note 1,000, and a supplement or an invoice up to 100 lines.
 - **A closing reversal** takes all that's left, in all three measures: a withdrawal of everything available on the line, or a credit of everything that its invoice still bills there.
-- **Quotas,** past which a write gets 409: 100,000 repairs for a shop, 1,000 lines for a repair, and 100 each of invoices, credits and withdrawals for a line. A closing reversal counts toward its own kind's 100, but is never refused by a quota.
-- **The daily limit.** A shop's estimators together may add 10,000 items in a UTC day. Each repair, supplement line, invoice line and credit is one item, except a closing credit. A request that would pass the limit gets 409 `daily_limit`, which says how many are left, unless it's refused for access, bad input, a duplicate number or a line's history. A refused request or a repeat under its key counts nothing, and a restart keeps the count.
+- **Quotas,** past which a write gets 409: 100,000 repairs for a shop, 1,000 lines for a repair, and for a line, 20 revisions and 100 each of invoices, credits and withdrawals. A closing reversal counts toward its own kind's 100, but is never refused by a quota. Nor is a decision or a cancellation.
+- **The daily limit.** A shop's estimators together may add 10,000 items in a UTC day. Each repair, supplement line, revision, invoice line and credit is one item, except a closing credit. A request that would pass the limit gets 409 `daily_limit`, which says how many are left, unless it's refused for access, bad input, a duplicate number or a line's history. A refused request or a repeat under its key counts nothing, and a restart keeps the count.
 
 ## Memory
 
 All data is held in memory and nothing is removed. Once that's three quarters full, writes get 507. The daily limit slows a flood, but doesn't cap what's stored, so watch the memory.
 
-At the default limit, one shop can take about 30 MB a day for good, if every text is as long as it may be. With short notes it's about 5 MB. Both grow in step with the limit.
+At the default limit, one shop can take about 30 MB a day for good, if every text is as long as it may be. With short notes it's about 5 MB. Both grow in step with the limit. Each line takes about 450 bytes more while it's pending.
 
-The reply to a write with an `Idempotency-Key` is also held, for a day. For supplements that's up to about 30 MB more. But a credit's reply has its line's whole history, and a day of invoices that were each credited in full, with the longest notes, took 1 GB. Replies of over 2,000 bytes aren't kept once memory is half full, so those alone don't lead to 507.
+The first start on data from before the waiting list adds its pending lines to that list, which took 3 seconds for 500,000. If there isn't memory for them, the service doesn't start: raise `STET_MEMORY`, and it carries on where it stopped. The previous release won't open the data once a line is listed, so take a backup first.
+
+The reply to a write with an `Idempotency-Key` is also held, for a day. For supplements that's up to about 30 MB more. But the reply to a credit, a revision or a cancellation has its line's whole history, and a day of invoices that were each credited in full, with the longest notes, took 1 GB. Replies of over 2,000 bytes aren't kept once memory is half full, so those alone don't lead to 507.
 
 ## What's proved, and what's only tested
 
 The proofs start once a caller is signed in, and trust the server library's store, which applies changes one at a time and undoes one that fails. They're about calls that don't panic.
 
 **Proved of every line** (src/ledger.stet)
-- The hours, parts and money invoiced, less credits, never exceed what was approved for that same line, less withdrawals. Nor is more approved than was requested, or an invoice credited for more than it charged to the line.
-- A history starts with the line's only decision. That's accepted exactly when it approves what was requested, reduces at least one measure and raises none, or rejects with nothing approved.
+- The hours, parts and money invoiced, less credits, never exceed what that same line's latest approval or reduction gave, less the withdrawals since. So no revision, decision or cancellation leaves billed work uncovered. Nor is an invoice credited for more than it charged to the line.
+- An approval rises only by a decision that names the request which was pending then, and to no more than that request asked for. No two requests have the same number.
+- A decision or a cancellation is accepted exactly when it names the latest request, that's pending, and any new approval covers what's billed. An approval has to give what was requested, and a reduction has to lower at least one measure and raise none.
+- A revision is accepted exactly when it has the next number and covers what's billed.
 - A line accepts an invoice or a withdrawal exactly when its billing stays covered, and a credit exactly when that invoice still bills as much.
 
 **Proved of every route, and also checked at every change** (src/rules.stet)
@@ -95,11 +110,13 @@ The proofs start once a caller is signed in, and trust the server library's stor
 - A supplement is saved with each line that it names, and no line is added without one.
 - A shop's count for a day only rises, and only by a change that its own user makes on that day.
 
-**Proved of the quotas** (src/rules.stet): none of them refuses a closing reversal.
+**Proved of the waiting list** (src/waiting.stet, src/access.stet): a new service's list has exactly the pending lines, and every change keeps it so, which is also checked for each line that changes. A caller's list is drawn from exactly those on their own repairs. That older data's lines are all added at the first start is only tested.
 
-**Proved of the six writes on a repair** (src/state.stet, and their handlers)
-- Each handler passes on the repair, line and body that it was sent, makes none of the other five changes, and replies only with the outcome of its write. The change saves just what was sent: the amounts go on the lines that were named, the shop's count rises by the items that were added, and every other line and row is left alone.
-- A change is accepted exactly when its caller is on the right side and each line that it names exists and allows it. An invoice also needs a number that its repair hasn't used, and a new repair needs an enrolled insurer. One that adds items needs that many left of its own shop's daily limit, and a decision, a withdrawal or a closing credit needs none.
+**Proved of the quotas** (src/rules.stet): none of them refuses a decision, a cancellation or a closing reversal.
+
+**Proved of the eight writes on a repair** (src/state.stet, and their handlers)
+- Each handler passes on the repair, line and body that it was sent, makes none of the other seven changes, and replies only with the outcome of its write. The change saves just what was sent: the amounts go on the lines that were named, the shop's count rises by the items that were added, a line that's filed or revised is listed as waiting since then, one that's decided or cancelled leaves the list, and every other line and row is left alone.
+- A change is accepted exactly when its caller is on the right side and each line that it names exists and allows it. An invoice also needs a number that its repair hasn't used, and a new repair needs an enrolled insurer. One that adds items needs that many left of its own shop's daily limit, and a decision, a cancellation, a withdrawal or a closing credit needs none.
 - This starts after the request is parsed, and stops before the reply is built. The sizes and quotas come on top of it, and it's only tested that a handler adds no refusal of its own.
 
 **Proved of who sees what** (src/access.stet)
@@ -115,9 +132,9 @@ The proofs start once a caller is signed in, and trust the server library's stor
 - That the operator's routes enroll and revoke the company or user that they name.
 - That requests are parsed exactly, and that replies show the right statuses, totals, rows and authors. The server is compared with a plain model for that. Which error code a refusal gets is tested by examples.
 - That `SHOP_DAILY_LIMIT` is read rightly and reaches each write, and what a `daily_limit` refusal says.
-- That there's room for the longest history that the quotas and closing reversals allow, which has 602 entries.
-- That older data opens, even with a repeated invoice number.
-- That each list's pages have every row once, oldest first.
+- That there's room for the longest history that the quotas and closing reversals allow, which has 662 entries.
+- That older data opens, even with a repeated invoice number, and that its pending lines are listed in order, even if the first start crashes.
+- That each list's pages have every row once, oldest first, and that deciding or revising a line between pages of the waiting list skips or repeats no other.
 - That no reply gives away another's repair, even to a shop with the same insurer or to another insurer of the same shop. How long a reply takes isn't compared.
 - That a revoked token is refused at sign-in, and can't finish a write or a listing of insurers that's already under way.
 - That requests which arrive together get the right answers, that a retry isn't done twice, and that a crash or a disk fault neither splits a write nor loses one that was acknowledged.
