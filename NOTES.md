@@ -1,7 +1,7 @@
 # Notes
 
 ## Open questions about the spec
-- **Should a withdrawal make a pending revision stale?** Taken as no, since approving gives the requested amounts "whatever was approved or withdrawn before". So an adjuster who approves a revision also undoes a colleague's withdrawal that came a moment earlier. Both stay in the history.
+- **Should a supplement's approval be able to name revisions?** The ticket has it approve every pending line, but it names no revision. So a shop could revise 100.00 to 900.00 just before it arrives, and have that approved unseen, against rule 13. The rule is kept: if a pending revision would raise its line's approval in any measure, the whole request gets 409 `stale_revision`, and `field` names that line. The adjuster decides it by its own route, and sends the request again. A list of revisions in the body would save that step.
 
 ## Rules that must always hold
 1. A line is never billed, after credits, for more hours, parts or money than is approved for it now, even when requests arrive together.
@@ -13,17 +13,21 @@
 7. A request is saved whole or not at all, and what was acknowledged survives a crash.
 8. An invoice and its lines agree: it charges each line that it names, once, and no line is charged in any other way.
 9. A supplement and its lines are added together, so no line is left out of the list of supplements.
-10. A decision, a cancellation or a closing reversal that the line's history allows is never refused for a quota or the daily limit.
+10. A decision, a supplement's approval, a cancellation or a closing reversal that the line's history allows is never refused for a quota or the daily limit.
 11. No shop adds more items in a day than the limit, even when requests arrive together, and its count never affects another company.
 12. No new invoice repeats a number on its repair.
 13. An approval rises only by an adjuster's decision on the very request that they named, even when a revision arrives at the same moment.
 14. No revision, decision or cancellation leaves billed work uncovered.
 15. The waiting list has exactly the caller's own pending lines.
+16. The approvals of one request are saved together or not at all, even in a crash.
+17. A supplement's approval never changes a line that's already decided or cancelled, or a line of another supplement.
 
 ## Other rules
 - A caller's own repairs are their company's, so every estimator at the shop and every adjuster at the insurer can work on one.
 - No rate ties money to hours or parts. The three are stated and limited separately.
 - Each request is decided or cancelled once. To ask again, the shop revises the line. Nothing stops it from filing the same work as a new line.
+- A supplement's approval counts as naming the requests that the supplement was filed with. It also approves a pending revision that asks for no more than is approved now, in every measure. One that doesn't cover what's billed gets `uncovers_billing`, even if it also raises a measure.
+- A withdrawal has no effect on a pending request, so a decision that approves a revision also undoes a withdrawal that came a moment earlier.
 - A revision may repeat the amounts of the request before it, and can't change the line's description.
 - A line's 20 revisions include those that were replaced, rejected or cancelled. Cancelling gives back no item of the daily limit.
 - The waiting list is in the order that requests were saved, even if two have the same time or the clock was set back between them.
