@@ -22,6 +22,7 @@ import ./supplements
 claim never uses State.open_repair except [repairs.open]
 claim never uses State.file_supplement except [supplements.file]
 claim never uses State.decide except [lines.decide]
+claim never uses State.approve_rest except [supplements.approve_rest]
 claim never uses State.revise except [lines.revise]
 claim never uses State.cancel except [lines.cancel]
 claim never uses State.withdraw except [lines.withdraw]

@@ -826,10 +826,14 @@ fn set_up_customer(name: Str) -> Customer {
 const operator_routes: List<Text> = ["/companies/*", "/users/*"]
 
 fn Job.use_every_route(self, name: Str) {
-  _ = @estimator.client.post(
-    "{@path}/supplements",
-    supplement_body([asked, half]).replace("radiator", name),
-  )
+  // The access test may approve one of these, and needs the name to stay on the waiting list.
+  for _ in 0..2 {
+    _ = @estimator.client.post(
+      "{@path}/supplements",
+      supplement_body([asked, half]).replace("radiator", name),
+    )
+  }
+
   _ = @decide(@pending_line(), reduce(amounts("3", 1, "300")))
   _ = @decide(@pending_line(), reject)
   line = @approved_line()
@@ -840,6 +844,7 @@ fn Job.use_every_route(self, name: Str) {
   _ = @decide(line, naming(1, approve))
   _ = @revise(line, asked)
   _ = @cancel(line, naming(2, cancellation))
+  _ = @approve_rest(@file([asked, half]).text_at("id"))
 }
 
 fn leaver(company_id: Str, name: Str) -> (TestClient, Call) {
@@ -878,6 +883,7 @@ fn set_up_shop(name: Str) -> Customer {
     people: [job.estimator.client],
     staff: [adjuster.client, operator()],
     staff_only: operator_routes + [
+      "POST /repairs/:repair_id/supplements/:supplement_id/approval",
       "POST /repairs/:repair_id/lines/:line_id/decision",
       "POST /repairs/:repair_id/lines/:line_id/withdrawals",
     ],
@@ -1587,6 +1593,176 @@ test "older lines are listed in the order they were filed, whatever fails at the
     expect listed.int_at("items.size") == 5 and listed.text_at("items.4.line.id") == later
     expect List.filled_by(4, i => listed.text_at("items.{i}.line.description"))
       == ["a", "b", "c", "d"]
+  })
+}
+
+// ## Approving the rest of a supplement
+
+// Files a supplement, and returns its id and those of its lines.
+fn Job.pending_supplement(self, lines: [Text]) -> (Text, List<Text>) {
+  filed = @file(lines)
+  (filed.text_at("id"), List.filled_by(lines.size, i => filed.text_at("lines.{i}.id")))
+}
+
+fn Job.approve_rest(self, supplement_id: Str, body: Str = `{"note":"Seen at the shop"}`) -> Reply {
+  @adjuster.client.post("{@path}/supplements/{supplement_id}/approval", body)
+}
+
+fn is_refused_at(reply: Reply, code: Str, position: Int) -> Bool {
+  is_conflict(reply, code) and reply.text_at("field") == "lines[{position}]"
+}
+
+test "a supplement's approval gives each line what it asked for, and no more" with scenarios {
+  with_server(() => {
+    job = new_job()
+    wanted = [amounts("4.00", 1, "500.00"), labor(2, 160), amounts("0.00", 3, "45.50")]
+    (id, lines) = job.pending_supplement(wanted)
+    reply = job.approve_rest(id)
+    expect reply.status() == 201
+    expect reply.body == job.adjuster.client.get("{job.path}/supplements/{id}").body
+    for i, line in lines {
+      expect reply.text_at("lines.{i}.decision") == "approved"
+      expect reply.json_at("lines.{i}.approved") == wanted[i]
+      expect reply.json_at("lines.{i}.available") == wanted[i]
+      seen = job.line(line)
+      expect seen.int_at("history.size") == 1 and seen.text_at("history.0.action") == "approved"
+      expect seen.text_at("history.0.note") == "Seen at the shop"
+      expect seen.text_at("history.0.author.id") == job.adjuster.id
+    }
+
+    expect job.adjuster.waiting() == [] and job.estimator.waiting() == []
+    expect job.invoice("1", List.filled_by(3, i => (lines[i], wanted[i]))).status() == 201
+    expect is_conflict(job.invoice("2", [(lines[0], amounts("0", 0, "0.01"))]), "exceeds_approval")
+  })
+}
+
+test "a supplement's approval leaves its decided and cancelled lines alone" with scenarios {
+  with_server(() => {
+    job = new_job()
+    (id, lines) = job.pending_supplement(List.filled(5, labor(4, 400)))
+    _ = job.decide(lines[0], reduce(labor(3, 300)))
+    _ = job.decide(lines[1], reject)
+    _ = job.cancel(lines[2])
+    _ = job.decide(lines[3], approve)
+    _ = job.withdraw(lines[3], labor(1, 100))
+    before = lines[..4].map(line => job.line(line).body)
+
+    reply = job.approve_rest(id, "")
+    expect reply.status() == 201
+    expect List.filled_by(5, i => reply.text_at("lines.{i}.decision"))
+      == ["reduced", "rejected", "cancelled", "approved", "approved"]
+    expect List.filled_by(5, i => reply.json_at("lines.{i}.approved"))
+      == [labor(3, 300), zero, zero, labor(3, 300), labor(4, 400)]
+    expect lines[..4].map(line => job.line(line).body) == before
+    expect job.line(lines[4]).int_at("history.size") == 1
+    expect is_conflict(job.approve_rest(id, ""), "already_decided")
+  })
+}
+
+test "a supplement's approval reaches no other supplement, and no other repair" with scenarios {
+  with_server(() => {
+    job = new_job()
+    (first, _) = job.pending_supplement([asked, half])
+    (second, others) = job.pending_supplement([asked])
+    expect job.approve_rest(first).status() == 201
+    expect job.adjuster.waiting() == others
+
+    expect open_job(job.estimator, job.adjuster, "van").approve_rest(second).status() == 404
+    expect job.line(others[0]).text_at("decision") == "pending"
+  })
+}
+
+test "a supplement's approval needs the repair's adjuster, and takes only a note" with scenarios {
+  with_server(() => {
+    job = new_job()
+    (id, lines) = job.pending_supplement([asked, half])
+    expect Job { ..job, adjuster: job.estimator }.approve_rest(id).status() == 403
+    expect Job { ..job, adjuster: found("insurer", "bo") }.approve_rest(id).status() == 404
+    expect anonymous().post("{job.path}/supplements/{id}/approval", "").status() == 401
+    expect job.approve_rest(id, `{"note":"` + "a".repeat(1_001) + `"}`).status() == 400
+    expect job.approve_rest(id, `{"amounts":` + half + "}").status() == 400
+    for line in lines { expect job.line(line).text_at("decision") == "pending" }
+
+    expect job.approve_rest(id, `{"note":"` + "a".repeat(1_000) + `"}`).status() == 201
+  })
+}
+
+test "a retry of a supplement's approval gets its first reply" with scenarios {
+  with_server(() => {
+    job = new_job()
+    (id, lines) = job.pending_supplement([asked, half])
+    body = each(`{"note":"fine"}`, "")
+    first = job.keyed("once").approve_rest(id, body)
+    repeat = job.keyed("once").approve_rest(id, body)
+    expect first.status() == 201 and repeat.status() == 201 and repeat.body == first.body
+    for line in lines { expect job.line(line).int_at("history.size") == 1 }
+  })
+}
+
+test "a supplement's approval needs no item of the daily limit, and outlasts a kill"
+    with scenarios {
+  with_limit(101, () => {
+    job = new_job()
+    (id, _) = job.pending_supplement(List.filled(100, asked))
+    expect is_over_limit(job.file([asked]), 101, left: 0)
+    expect job.approve_rest(id).status() == 201
+
+    kill()
+    start([])
+    seen = job.adjuster.client.get("{job.path}/supplements/{id}")
+    for i in 0..100 { expect seen.text_at("lines.{i}.decision") == "approved" }
+    expect job.adjuster.waiting() == []
+  })
+}
+
+test "a supplement's approval is refused whole if a revision would raise any measure"
+    with scenarios {
+  with_server(() => {
+    job = new_job()
+    (id, lines) = job.pending_supplement(List.filled(4, asked))
+    _ = job.decide(lines[0], reject)
+    _ = job.decide(lines[2], reduce(half))
+    more = each(amounts("2.01", 1, "250"), amounts("1", 2, "100"), amounts("2", 1, "250.01"))
+    for line in lines[2..] { expect job.revise(line, more).status() == 201 }
+    before = lines.map(line => job.line(line).body)
+    expect is_refused_at(job.approve_rest(id), "stale_revision", 2)
+    expect lines.map(line => job.line(line).body) == before and job.adjuster.waiting() == lines[1..]
+
+    // The last line asks for less than it first did, but has nothing approved yet.
+    expect job.decide(lines[2], naming(1, approve)).status() == 201
+    expect is_refused_at(job.approve_rest(id), "stale_revision", 3)
+    expect job.decide(lines[3], naming(1, approve)).status() == 201
+    expect job.approve_rest(id).status() == 201 and job.adjuster.waiting() == []
+  })
+}
+
+test "a supplement's approval takes a revision that raises nothing, even a line's last"
+    with scenarios {
+  with_server(() => {
+    job = new_job()
+    (id, lines) = job.pending_supplement([asked])
+    _ = job.decide(lines[0], approve)
+    wanted = each(asked, half)
+    for _ in 0..20 { expect job.revise(lines[0], wanted).status() == 201 }
+    expect job.approve_rest(id).json_at("lines.0.approved") == wanted
+    expect job.line(lines[0]).int_at("history.21.revision") == 20
+  })
+}
+
+test "a supplement's approval is refused whole if it would uncover billed work" with scenarios {
+  with_server(() => {
+    job = new_job()
+    (id, lines) = job.pending_supplement([asked, asked, asked])
+    wanted = each(half, labor(1, 900))
+    for line in lines[1..] {
+      _ = job.decide(line, approve)
+      _ = job.revise(line, wanted)
+    }
+
+    expect job.invoice("1", [(lines[1], asked), (lines[2], asked)]).status() == 201
+    before = lines.map(line => job.line(line).body)
+    expect is_refused_at(job.approve_rest(id), "uncovers_billing", 1)
+    expect lines.map(line => job.line(line).body) == before and job.adjuster.waiting() == lines
   })
 }
 

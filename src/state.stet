@@ -309,6 +309,47 @@ pub fn State.decide(edit self, tx: Tx, repair_id: Str, line_id: Str, new: NewDec
   @waiting.remove((repair_id, line_id))
 }
 
+pub data NewApproval is Json { note: Note = "" }
+
+// Approves each of a supplement's pending lines. If one refuses, the whole change fails.
+pub fn State.approve_rest(edit self, tx: Tx, repair_id: Str, supplement_id: Str, new: NewApproval) {
+  @permit(tx, repair_id, :insurer)
+
+  line_ids = error.found(@supplements.get((repair_id, supplement_id))).line_ids
+  var has_approved = false
+  for position, line_id in line_ids {
+    if @lines.read((repair_id, line_id), line => line.is_pending()) != true { continue }
+    @approve_unnamed(tx, repair_id, line_id, new.note) catch failure {
+      fail error.with_field(failure, "lines[{position}]")
+    }
+
+    has_approved = true
+  }
+
+  if not has_approved {
+    fail error.conflict("The supplement has no pending line.", code: "already_decided")
+  }
+}
+
+// Approves a line's latest request, for an adjuster who named only its supplement. A revision may
+// have arrived since they looked, so that's refused if it would raise the approval.
+fn State.approve_unnamed(edit self, tx: Tx, repair_id: Str, line_id: Str, note: Note) {
+  (revision, requested, approved) = error.found(
+    @lines.read((repair_id, line_id), line => (line.revision(), line.requested(), line.approved()))
+  )
+  entry = Entry { action: :approved, amounts: requested, note, stamp: stamp(tx), revision }
+  @record(repair_id, line_id, entry)
+  @waiting.remove((repair_id, line_id))
+
+  // This is last, so that the line's own refusal comes first.
+  if revision > 0 and not requested.fits_in(approved) {
+    fail error.conflict(
+      "That line was revised to more than is approved, so it needs a decision of its own.",
+      code: "stale_revision",
+    )
+  }
+}
+
 // `amounts` is the line's whole new request.
 pub data NewRevision is Json { amounts: SomeAmounts, note: Reason }
 

@@ -1,16 +1,17 @@
-// The routes by which a shop asks for additions to an estimate.
+// The routes by which a shop asks for additions to an estimate, and its insurer approves them.
 import json { Json }
 import server/http { Created, Reply, Request, Response, SignedIn }
 import server/saved_state { Database }
 import server/verbs { Verbs }
 import ./paging { Listing, listing, Wanted }
-import ./state { Access, daily_limit, database, NewSupplement, State, Supplement }
+import ./state { Access, daily_limit, database, NewApproval, NewSupplement, State, Supplement }
 import ./views { author_of, line_view, LineView, Named }
 
 pub fn add_routes(edit router: http.Router<Text>) {
   router.write("POST /repairs/:repair_id/supplements", file)
   router.read("GET /repairs/:repair_id/supplements", list)
   router.read("GET /repairs/:repair_id/supplements/:supplement_id", show)
+  router.write("POST /repairs/:repair_id/supplements/:supplement_id/approval", approve_rest)
 }
 
 data SupplementView is Json {
@@ -45,6 +46,37 @@ fn file(caller: SignedIn<Text>, request: Request, repair_id: Str, new: NewSupple
     id = state.file_supplement(edit tx, repair_id, new, daily_limit())
     access = state.access(caller, repair_id)
     Created(view(state, access, id, state.supplement(access, id))).respond()
+  })
+}
+
+fn approve_rest(
+  caller: SignedIn<Text>,
+  request: Request,
+  repair_id: Str,
+  supplement_id: Str,
+  body: http.Body,
+  fields: http.Later<NewApproval>,
+) -> Response {
+  claim before State.approve_rest(_, _, repair, supplement, sent) {
+    (repair, supplement) == (repair_id, supplement_id)
+      and if body.bytes.is_empty() {
+        sent == NewApproval {}
+      } else {
+        http.Later<NewApproval>.read returned sent
+      }
+  }
+
+  claim if succeeds { Database.write returned result }
+
+  new = if body.bytes.is_empty() { NewApproval {} } else { fields.read() }
+  database.write(request, caller, (state, tx) => {
+    claim if succeeds {
+      State.approve_rest.calls.size == 1 and State.approve_rest never failed
+    }
+
+    state.approve_rest(tx, repair_id, supplement_id, new)
+    access = state.access(caller, repair_id)
+    Created(view(state, access, supplement_id, state.supplement(access, supplement_id))).respond()
   })
 }
 
