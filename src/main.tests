@@ -1766,6 +1766,63 @@ test "a supplement's approval is refused whole if it would uncover billed work" 
   })
 }
 
+test "when a cancellation races with a supplement's approval, each line is answered once"
+    with scenarios {
+  with_server(() => {
+    job = new_job()
+    (id, lines) = job.pending_supplement([labor(1, 100), labor(1, 100)])
+    replies = simulate(only: [], () => tasks.map_index(2, i => {
+      if i == 0 { job.approve_rest(id) } else { job.cancel(lines[1]) }
+    }))
+
+    expect replies[0].status() == 201 and job.line(lines[0]).text_at("decision") == "approved"
+    second = job.line(lines[1])
+    if replies[1].status() == 201 {
+      expect second.text_at("decision") == "cancelled" and second.json_at("approved") == zero
+    } else {
+      expect is_conflict(replies[1], "already_decided") and second.text_at("decision") == "approved"
+    }
+
+    for line in lines { expect job.line(line).int_at("history.size") == 1 }
+  })
+}
+
+test "a supplement's approval that races with a revision never approves the new amounts"
+    with scenarios {
+  with_server(() => {
+    job = new_job()
+    (id, lines) = job.pending_supplement([labor(1, 100), labor(1, 100)])
+    replies = simulate(only: [], () => tasks.map_index(2, i => {
+      if i == 0 { job.approve_rest(id) } else { job.revise(lines[1], labor(9, 900)) }
+    }))
+
+    is_approved = replies[0].status() == 201
+    expect is_approved or is_refused_at(replies[0], "stale_revision", 1)
+    expect replies[1].status() == 201 and job.line(lines[1]).text_at("decision") == "pending"
+    for line in lines {
+      expect job.line(line).json_at("approved") == if is_approved { labor(1, 100) } else { zero }
+    }
+  })
+}
+
+test "whatever fails, a supplement's approvals are saved together, and just once" with scenarios {
+  set_time_limit(5m)
+  with_server(() => {
+    job = new_job()
+    (id, lines) = job.pending_supplement([asked, half, asked])
+    reply = simulate(() => job.keyed("once").approve_rest(id))
+    entries = lines.map(line => job.line(line).int_at("history.size"))
+    if entries == [0, 0, 0] {
+      expect reply.end is not :status(201) and job.adjuster.waiting() == lines
+    } else {
+      expect entries == [1, 1, 1] and job.adjuster.waiting() == []
+    }
+
+    expect job.keyed("once").approve_rest(id).status() == 201
+    for line in lines { expect job.line(line).int_at("history.size") == 1 }
+  })
+}
+
 // ## The server against a plain model
 
 // The model keeps running totals in place of a history, and shares no code with the server. It
