@@ -1836,6 +1836,7 @@ type Naming = latest | unsaid | previous | next
 
 type Step =
   | approve(Place, Naming)
+  | approve_rest
   | reduce(Place, Counts, Naming)
   | reject(Place, Naming)
   | revise(Place, Counts)
@@ -1863,6 +1864,7 @@ data ModelInvoice { id: Text, number: Int, charges: List<ModelCharge> }
 
 data Model {
   job: Job,
+  supplement_id: Text,
   lines: List<ModelLine>,
   waiting: List<Text>,  // The ids of the pending lines, with the oldest request first.
   invoices: List<ModelInvoice> = [],
@@ -1941,6 +1943,29 @@ fn Model.answer(edit self, place: Int, named: Naming, decision: Str, body: Str, 
   }
 }
 
+fn Model.approve_rest(edit self) {
+  reply = @job.approve_rest(@supplement_id)
+  for place, line in @lines {
+    if line.decision != "pending" { continue }
+    is_covered = fits(line.billed, line.requested)
+    if not is_covered or (line.revision > 0 and not fits(line.requested, line.approved)) {
+      code = if is_covered { "stale_revision" } else { "uncovers_billing" }
+      expect is_refused_at(reply, code, place)
+      return
+    }
+  }
+
+  has_pending = @lines.any(line => line.decision == "pending")
+  expect if has_pending { reply.status() == 201 } else { is_conflict(reply, "already_decided") }
+  for edit line in @lines {
+    if line.decision != "pending" { continue }
+    line.decision = "approved"
+    line.approved = line.requested
+    line.shown.push(("approved", counted(line.requested), @job.adjuster.id))
+    @waiting.retain(id => id != line.id)
+  }
+}
+
 fn Model.revise(edit self, place: Int, wanted: [Int; 3]) {
   reply = @job.revise(@lines[place].id, counted(wanted))
   is_allowed = fits(@lines[place].billed, wanted)
@@ -2013,6 +2038,7 @@ fn Model.credit(edit self, place: Int, which: Int, counts: [Int; 3]) {
 fn Model.follow(edit self, step: Step) {
   match step {
     :approve(line, named) => @answer(line, named, "approved", approve, @lines[line].requested)
+    :approve_rest => @approve_rest()
     :reduce(line, to, named) => @answer(line, named, "reduced", reduce(counted(to.all())), to.all())
     :reject(line, named) => @answer(line, named, "rejected", reject, [0, 0, 0])
     :cancel(line, named) => @answer(line, named, "cancelled", cancellation, [0, 0, 0])
@@ -2082,6 +2108,7 @@ fn new_model() -> Model {
   // The repair and its three lines are the first day's first items.
   var model = Model {
     job,
+    supplement_id: filed.text_at("id"),
     lines,
     waiting: lines.map(line => line.id),
     items_by_day: Map.of_pairs([(0, 4)]),
