@@ -83,6 +83,11 @@ fn Repair.approve(self, line_id: Str, revision: Int = 0) {
   _ = @insurer.post_json<Created>("/repairs/{@id}/lines/{line_id}/decision", body)
 }
 
+fn Repair.approve_rest(self, supplement_id: Str) {
+  body = json.object().put("note", longest_note).finish()
+  _ = @insurer.post_json<Created>("/repairs/{@id}/supplements/{supplement_id}/approval", body)
+}
+
 fn Repair.revise(self, line_id: Str) {
   body = json.object().put("amounts", each_of(1)).put("note", longest_note).finish()
   _ = @shop.post_json<Created>("/repairs/{@id}/lines/{line_id}/revisions", body)
@@ -176,6 +181,9 @@ fn main() {
   raced = race(repair)
   fullest = fill(repair)
 
+  // This takes a whole supplement's 100 lines from the 899 that are pending.
+  repair.approve_rest(repair.listed<Created>("/repairs/{repair.id}/supplements")[1].id)
+
   // It's all really on the disk.
   _ = exec.stop(server, :kill, 0s)
   server = start()
@@ -187,7 +195,7 @@ fn main() {
   for (ids, count) in [
     (repair.listed<Created>("/repairs/{repair.id}/supplements").map(item => item.id), 10),
     (repair.listed<Created>("/repairs/{repair.id}/invoices").map(item => item.id), raced + 100),
-    (repair.listed<Pending>("/pending").map(item => item.line.id), 899),
+    (repair.listed<Pending>("/pending").map(item => item.line.id), 799),
   ] {
     if ids.size != count or Set.of(ids).size != count { panic("a row is lost or listed twice") }
   }
