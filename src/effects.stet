@@ -20,6 +20,11 @@ spec fn revision_entry(tx: Tx, new: NewRevision, line: Line) -> Entry {
   Entry { ..signed_entry(tx, :revised, new.amounts, new.note), revision: line.revision() + 1 }
 }
 
+spec fn approval_entry(tx: Tx, note: Note, line: Line) -> Entry {
+  requested = ledger.latest_request(line.history, line.first_requested)
+  Entry { ..signed_entry(tx, :approved, requested, note), revision: line.revision() }
+}
+
 // There's such a line, and its own history allows this entry.
 spec fn State.allows(self, key: (Text, Text), entry: Entry) -> Bool {
   @lines.row(key) is some(line) and line.allows(entry)
@@ -46,6 +51,51 @@ spec fn State.only_answered(self, was: State, key: (Text, Text), entry: Entry) -
   @only_gained(State { ..was, waiting: @waiting }, key, entry)
     and @waiting.row(key) is none
     and @waiting.differs_only_at(was.waiting, key)
+}
+
+// The line allows its latest request to be approved, and that's either the one that its supplement
+// was filed with, or raises nothing.
+spec fn State.allows_unnamed(self, tx: Tx, key: (Text, Text), note: Note) -> Bool {
+  line = @lines.row(key) else return false
+  entry = approval_entry(tx, note, line)
+  line.allows(entry) and (entry.revision == 0 or not line.is_raised_by(entry.amounts))
+}
+
+// Each of the first `count` lines that was pending has gained its approval, and left the waiting
+// list. Nothing else has changed.
+spec fn State.only_approved(
+  self,
+  was: State,
+  tx: Tx,
+  repair_id: Str,
+  line_ids: [Text],
+  count: Int,
+  note: Note,
+) -> Bool {
+  count <= line_ids.size
+    and identical(self, State { ..was, lines: @lines, waiting: @waiting })
+    and every key: (Text, Text) {
+      if key.0 == repair_id and was.is_pending(key) and any i in 0..count { line_ids[i] == key.1 } {
+        was.lines.row(key) is some(line)
+          and @gained(was, key, approval_entry(tx, note, line))
+          and @waiting.row(key) is none
+      } else {
+        identical(@lines.row(key), was.lines.row(key))
+          and identical(@waiting.row(key), was.waiting.row(key))
+      }
+    }
+}
+
+// No line that was ever revised has more approved than it had, in any measure.
+spec fn State.only_raised_unrevised(self, was: State) -> Bool {
+  every key: (Text, Text), measure: Measure {
+    if was.lines.row(key) is some(earlier)
+        and @lines.row(key) is some(line)
+        and ledger.latest_revision(earlier.history) > 0 {
+      ledger.decided_less_withdrawn(line.history, amounts => amounts.units(measure))
+        <= ledger.decided_less_withdrawn(earlier.history, amounts => amounts.units(measure))
+    }
+  }
 }
 
 // The line is on the waiting list of its repair's shop and insurer.
@@ -78,6 +128,16 @@ spec fn State.only_closed(self, was: State, key: (Text, Text)) -> Bool {
     and @gained(was, key, entry)
     and @lines.differs_only_at(was.lines, key)
     and identical(@repairs, was.repairs)
+}
+
+// Any number of lines have each gained an approval, and no other line or repair has changed.
+spec fn State.only_gained_approvals(self, was: State) -> Bool {
+  identical(@repairs, was.repairs) and every key: (Text, Text) {
+    identical(@lines.row(key), was.lines.row(key))
+      or (@lines.row(key)?.history.last() is some(entry)
+        and entry.action is :approved
+        and @gained(was, key, entry))
+  }
 }
 
 // Each of these ids is a new, undecided line that asks for what's at its position in `asked`. All

@@ -160,6 +160,15 @@ pub fn Line.approved(self) -> Amounts {
   Amounts.from_units(measure => entries.sum(entry => entry.approves(measure)))
 }
 
+// Whether the latest request is a revision that asks for more than is approved now.
+pub fn Line.is_revised_upward(self) -> Bool {
+  claim result
+    == (latest_revision(@history) > 0 and @is_raised_by(latest_request(@history, @first_requested)))
+
+  proof all_totals_add_up(@history)
+  @revision() > 0 and not @requested().fits_in(@approved())
+}
+
 // What's billed now, after credits.
 pub fn Line.billed(self) -> Amounts {
   claim never panics
@@ -306,6 +315,13 @@ pub spec fn Line.has_room_for(self, more: Amounts) -> Bool {
   }
 }
 
+// This is more than is approved now, in at least one measure.
+pub spec fn Line.is_raised_by(self, approval: Amounts) -> Bool {
+  any measure: Measure {
+    approval.units(measure) > decided_less_withdrawn(@history, amounts => amounts.units(measure))
+  }
+}
+
 // A closing reversal takes all that's left, in every measure: a withdrawal of all that's available,
 // or a credit of all that its invoice still bills.
 pub spec fn closes(entry: Entry, earlier: [Entry]) -> Bool {
@@ -430,7 +446,7 @@ spec fn invoiced_less_credited(history: [Entry], size: fn(Amounts) -> Int) -> In
 }
 
 // What the latest approval or reduction gave, less what has been withdrawn since.
-spec fn decided_less_withdrawn(history: [Entry], size: fn(Amounts) -> Int) -> Int {
+pub spec fn decided_less_withdrawn(history: [Entry], size: fn(Amounts) -> Int) -> Int {
   last = history.last() else return 0
   if last.action is :approved | :reduced { return size(last.amounts) }
   decided_less_withdrawn(history[..history.size - 1], size)

@@ -206,6 +206,9 @@ fn guard_quotas(before: State, after: State, edit tx: Tx) {
     if after.only_closed(before, key) { identical(tx.broken_rule, old tx.broken_rule) }
   }
 
+  // Nor does one refuse a supplement's approval.
+  claim if after.only_gained_approvals(before) { identical(tx.broken_rule, old tx.broken_rule) }
+
   State { repairs, lines, .. } = after
   repairs_fit = repairs.all_new_values(
     before.repairs,

@@ -12,7 +12,7 @@ import server/http { SignedIn }
 import server/rules
 import server/saved_state { Tx }
 import server/store
-import ./amounts { Amounts, Money, nothing, SomeAmounts }
+import ./amounts { Amounts, Measure, Money, nothing, SomeAmounts }
 import ./fields { Label, Note, Reason, Stamp }
 import ./ledger { Action, Entry, Line, Revision }
 
@@ -313,11 +313,54 @@ pub data NewApproval is Json { note: Note = "" }
 
 // Approves each of a supplement's pending lines. If one refuses, the whole change fails.
 pub fn State.approve_rest(edit self, tx: Tx, repair_id: Str, supplement_id: Str, new: NewApproval) {
+  claim match (old @supplements).row((repair_id, supplement_id)) {
+    none => fails
+    some(supplement) => succeeds
+        == ((old self).side_in(tx.user_id, repair_id) == :insurer
+          and any id in supplement.line_ids { (old self).is_pending((repair_id, id)) }
+          and every id in supplement.line_ids {
+            if (old self).is_pending((repair_id, id)) {
+              (old self).allows_unnamed(tx, (repair_id, id), new.note)
+            }
+          })
+      and if succeeds {
+        @only_approved(
+          old self,
+          tx,
+          repair_id,
+          supplement.line_ids,
+          supplement.line_ids.size,
+          new.note,
+        )
+      }
+  }
+
+  // No answer is overridden, and no shop gets more by a revision that nobody named.
+  claim if succeeds {
+    every key: (Text, Text) {
+      (old self).is_pending(key) or identical(@lines.row(key), (old @lines).row(key))
+    }
+  }
+
+  claim if succeeds { @only_raised_unrevised(old self) }
+  claim if (old self).side_in(tx.user_id, repair_id) is none {
+    fails refusal and is_plain_404(refusal)
+  }
+
   @permit(tx, repair_id, :insurer)
 
   line_ids = error.found(@supplements.get((repair_id, supplement_id))).line_ids
   var has_approved = false
   for position, line_id in line_ids {
+    invariant @only_approved(old self, tx, repair_id, line_ids, position, new.note)
+    invariant has_approved
+      == any i in 0..position { (old self).is_pending((repair_id, line_ids[i])) }
+    invariant every i in 0..position {
+      if (old self).is_pending((repair_id, line_ids[i])) {
+        (old self).allows_unnamed(tx, (repair_id, line_ids[i]), new.note)
+      }
+    }
+
     if @lines.read((repair_id, line_id), line => line.is_pending()) != true { continue }
     @approve_unnamed(tx, repair_id, line_id, new.note) catch failure {
       fail error.with_field(failure, "lines[{position}]")
@@ -334,15 +377,25 @@ pub fn State.approve_rest(edit self, tx: Tx, repair_id: Str, supplement_id: Str,
 // Approves a line's latest request, for an adjuster who named only its supplement. A revision may
 // have arrived since they looked, so that's refused if it would raise the approval.
 fn State.approve_unnamed(edit self, tx: Tx, repair_id: Str, line_id: Str, note: Note) {
-  (revision, requested, approved) = error.found(
-    @lines.read((repair_id, line_id), line => (line.revision(), line.requested(), line.approved()))
+  spec key = (repair_id, line_id)
+  claim succeeds == (old self).allows_unnamed(tx, key, note)
+  claim if succeeds {
+    (old @lines).row(key) is some(line)
+      and @only_answered(old self, key, approval_entry(tx, note, line))
+  }
+
+  (revision, requested, is_raised) = error.found(
+    @lines.read(
+      (repair_id, line_id),
+      line => (line.revision(), line.requested(), line.is_revised_upward()),
+    )
   )
   entry = Entry { action: :approved, amounts: requested, note, stamp: stamp(tx), revision }
   @record(repair_id, line_id, entry)
   @waiting.remove((repair_id, line_id))
 
   // This is last, so that the line's own refusal comes first.
-  if revision > 0 and not requested.fits_in(approved) {
+  if is_raised {
     fail error.conflict(
       "That line was revised to more than is approved, so it needs a decision of its own.",
       code: "stale_revision",
