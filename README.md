@@ -60,6 +60,7 @@ Send a token as `Authorization: Bearer TOKEN`. A shop's users are its estimators
 | `GET …/supplements`, `GET …/supplements/:id` | both sides | Each line's latest `revision`, with its `decision` and what it `requested`, the amounts `first_requested`, and what's `approved`, `billed` and `available` now |
 | `GET …/lines/:id` | both sides | The same, and its `history`, with each entry's author and time |
 | `POST …/lines/:id/decision` | insurer | `verdict` (`approve`, `reduce` or `reject`), `revision?`, `note?`, and for `reduce` the `amounts` to approve |
+| `POST …/supplements/:id/approval` | insurer | `note?`. The body may be left out. Approves the supplement's pending lines, and shows the supplement |
 | `POST …/lines/:id/revisions` | shop | The `amounts` of the line's whole new request, and a `note` that isn't blank |
 | `POST …/lines/:id/cancellation` | shop | `revision?`, `note?`. The body may be left out |
 | `GET /pending` | both sides | The caller's pending lines, each with `repair_id`, `claim_number`, `since` and `line` |
@@ -72,6 +73,7 @@ Send a token as `Authorization: Bearer TOKEN`. A shop's users are its estimators
 - **Amounts** always have `hours`, `parts` and `money`, which can't all be zero. Parts are whole, and hours and money have up to two decimal places. Nothing is rounded: a finer number gets 400.
 - **Revisions.** A line's first request is revision 0. Any line can be revised, to amounts that cover what's billed. The revision takes the next number and replaces any request that was pending. Until it's decided, the approval stands, and can be invoiced or withdrawn. The history shows `revised` and `cancelled` entries, and those and decisions have their `revision`.
 - **Deciding and cancelling.** Each request is decided or cancelled once, and is named by `revision`, which is 0 if it's left out. `approve` and `reduce` replace the line's approval, whatever was approved or withdrawn before. `reject` and a cancellation leave it as it is. The refusals come in this order: `stale_revision`, `already_decided`, `not_a_reduction`, `uncovers_billing`.
+- **Approving the rest of a supplement** gives each of its pending lines an ordinary approval, with the note. With no pending line, it gets `already_decided`. If one line is refused, none is approved, and `field` names the first, counting from `lines[0]`. That's `uncovers_billing` if the line's request doesn't cover what's billed. Otherwise it's `stale_revision`, if the line was revised to more than is approved now, in any measure: only a decision that names such a revision can approve it. Decide that line, and send the request again.
 - **The waiting list** has the oldest request first, so a revised line moves to the back, and may be seen again on a later page. `since` is when its latest request was made.
 - **Invoice numbers** on a repair are the same if they match once spaces at either end are dropped and A to Z are read as a to z. Nothing else is ignored, and a number is shown as it was sent. Older data may hold such a pair, and both can be read and credited.
 - **Errors** look like `{"error": CODE, "message": …}`. Someone else's repair gets 404, and the wrong side of one's own gets 403. The refusals that get 409 are `stale_revision`, `already_decided`, `not_a_reduction`, `exceeds_approval`, `uncovers_billing`, `exceeds_invoice`, `duplicate_number` and `daily_limit`, and `conflict` for a quota. If an invoice's line is missing or lacks room, `field` names it.
@@ -79,14 +81,14 @@ Send a token as `Authorization: Bearer TOKEN`. A shop's users are its estimators
 - **Lists** return `items`, oldest first, and `next`, which is passed as `?from=` for the next page. `?limit=` is 1 to 200.
 - **Sizes.** An amount is at most 10,000 hours, 100,000 parts and 100,000,000 in money. A name or a description has up to 200 bytes, a note 1,000, and a supplement or an invoice up to 100 lines.
 - **A closing reversal** takes all that's left, in all three measures: a withdrawal of everything available on the line, or a credit of everything that its invoice still bills there.
-- **Quotas,** past which a write gets 409: 100,000 repairs for a shop, 1,000 lines for a repair, and for a line, 20 revisions and 100 each of invoices, credits and withdrawals. A closing reversal counts toward its own kind's 100, but is never refused by a quota. Nor is a decision or a cancellation.
+- **Quotas,** past which a write gets 409: 100,000 repairs for a shop, 1,000 lines for a repair, and for a line, 20 revisions and 100 each of invoices, credits and withdrawals. A closing reversal counts toward its own kind's 100, but is never refused by a quota. Nor is a decision, a supplement's approval or a cancellation.
 - **The daily limit.** A shop's estimators together may add 10,000 items in a UTC day. Each repair, supplement line, revision, invoice line and credit is one item, except a closing credit. A request that would pass the limit gets 409 `daily_limit`, which says how many are left, unless it's refused for access, bad input, a duplicate number or a line's history. A refused request or a repeat under its key counts nothing, and a restart keeps the count.
 
 ## Memory
 
 All data is held in memory and nothing is removed. Once that's three quarters full, writes get 507. The daily limit slows a flood, but doesn't cap what's stored, so watch the memory.
 
-At the default limit, one shop can take about 30 MB a day for good, if every text is as long as it may be. With short notes it's about 5 MB. Both grow in step with the limit. Each line takes about 450 bytes more while it's pending.
+At the default limit, one shop can take about 30 MB a day for good, if every text is as long as it may be. With short notes it's about 5 MB. Both grow in step with the limit. Each line takes about 450 bytes more while it's pending. The note of a supplement's approval is stored on each line that it approves.
 
 The first start on data from before the waiting list adds its pending lines to that list, which took 3 seconds for 500,000. If there isn't memory for them, the service doesn't start: raise `STET_MEMORY`, and it carries on where it stopped. The previous release won't open the data once a line is listed, so take a backup first.
 
@@ -112,11 +114,12 @@ The proofs start once a caller is signed in, and trust the server library's stor
 
 **Proved of the waiting list** (src/waiting.stet, src/access.stet): a new service's list has exactly the pending lines, and every change keeps it so, which is also checked for each line that changes. A caller's list is drawn from exactly those on their own repairs. That older data's lines are all added at the first start is only tested.
 
-**Proved of the quotas** (src/rules.stet): none of them refuses a decision, a cancellation or a closing reversal.
+**Proved of the quotas** (src/rules.stet): none of them refuses a decision, a supplement's approval, a cancellation or a closing reversal.
 
-**Proved of the eight writes on a repair** (src/state.stet, and their handlers)
-- Each handler passes on the repair, line and body that it was sent, makes none of the other seven changes, and replies only with the outcome of its write. The change saves just what was sent: the amounts go on the lines that were named, the shop's count rises by the items that were added, a line that's filed or revised is listed as waiting since then, one that's decided or cancelled leaves the list, and every other line and row is left alone.
+**Proved of the nine writes on a repair** (src/state.stet, and their handlers)
+- Each handler passes on the repair, supplement, line and body that it was sent, makes none of the other eight changes, and replies only with the outcome of its write. The change saves just what was sent: the amounts go on the lines that were named, the shop's count rises by the items that were added, a line that's filed or revised is listed as waiting since then, one that's decided or cancelled leaves the list, and every other line and row is left alone.
 - A change is accepted exactly when its caller is on the right side and each line that it names exists and allows it. An invoice also needs a number that its repair hasn't used, and a new repair needs an enrolled insurer. One that adds items needs that many left of its own shop's daily limit, and a decision, a cancellation, a withdrawal or a closing credit needs none.
+- A supplement's approval is accepted exactly when its caller is the repair's insurer, the supplement is on that repair and has a pending line, each such line allows its approval, and none is a revision that would raise it. It needs nothing of the daily limit. Each of those lines gains one approval of what it requested and leaves the waiting list, and no other line changes. It never raises the approval of a line that has been revised.
 - This starts after the request is parsed, and stops before the reply is built. The sizes and quotas come on top of it, and it's only tested that a handler adds no refusal of its own.
 
 **Proved of who sees what** (src/access.stet)
@@ -130,7 +133,7 @@ The proofs start once a caller is signed in, and trust the server library's stor
 **Only tested**
 - That sign-in gives each token its own user and role, and never takes an operator for a user.
 - That the operator's routes enroll and revoke the company or user that they name.
-- That requests are parsed exactly, and that replies show the right statuses, totals, rows and authors. The server is compared with a plain model for that. Which error code a refusal gets is tested by examples.
+- That requests are parsed exactly, and that replies show the right statuses, totals, rows and authors. The server is compared with a plain model for that. Which error code and `field` a refusal gets is tested by examples.
 - That `SHOP_DAILY_LIMIT` is read rightly and reaches each write, and what a `daily_limit` refusal says.
 - That there's room for the longest history that the quotas and closing reversals allow, which has 662 entries.
 - That older data opens, even with a repeated invoice number, and that its pending lines are listed in order, even if the first start crashes.
