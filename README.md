@@ -96,19 +96,21 @@ The reply to a write with an `Idempotency-Key` is also held, for a day. For supp
 
 ## What's proved, and what's only tested
 
-The proofs start once a caller is signed in, and trust the server library's store, which applies changes one at a time and undoes one that fails. They're about calls that don't panic.
+The proofs start once a caller is signed in and the request is parsed, and stop before the reply is built. They trust the server library's store, which applies changes one at a time and undoes one that fails. They're about calls that don't panic.
+
+"Accepted exactly when" below is about the repair's own rules. A request can still be refused for its size, a quota or a revoked token, or by the server's limits on memory, time and retry keys. That no handler or other check refuses a good request is only tested.
 
 **Proved of every line** (src/ledger.stet)
 - The hours, parts and money invoiced, less credits, never exceed what that same line's latest approval or reduction gave, less the withdrawals since. So no revision, decision or cancellation leaves billed work uncovered. Nor is an invoice credited for more than it charged to the line.
 - An approval rises only by a decision that names the request which was pending then, and to no more than that request asked for. No two requests have the same number.
-- A decision or a cancellation is accepted exactly when it names the latest request, that's pending, and any new approval covers what's billed. An approval has to give what was requested, and a reduction has to lower at least one measure and raise none.
+- A decision or a cancellation is accepted exactly when it names the latest request, that request is still pending, and any new approval covers what's billed. An approval has to give what was requested, and a reduction has to lower at least one measure and raise none.
 - A revision is accepted exactly when it has the next number and covers what's billed.
 - A line accepts an invoice or a withdrawal exactly when its billing stays covered, and a credit exactly when that invoice still bills as much.
 
 **Proved of every route, and also checked at every change** (src/rules.stet)
 - No route edits or removes a repair, a supplement, an invoice or an entry in a line's history. Each new one has its caller as its author. Only the repair's insurer adds a decision or a withdrawal, and only its shop adds the rest.
 - An invoice is saved with a charge on each line that it names. A line is only charged by an invoice that's saved in the same change and names it, and only once by each.
-- A new invoice has a number that no other on its repair has, whatever its case or outer spaces.
+- A new invoice has a number that no other on its repair has, ignoring outer spaces and the case of A to Z.
 - A supplement is saved with each line that it names, and no line is added without one.
 - A shop's count for a day only rises, and only by a change that its own user makes on that day.
 
@@ -117,16 +119,18 @@ The proofs start once a caller is signed in, and trust the server library's stor
 **Proved of the quotas** (src/rules.stet): none of them refuses a decision, a supplement's approval, a cancellation or a closing reversal.
 
 **Proved of the nine writes on a repair** (src/state.stet, and their handlers)
-- Each handler passes on the repair, supplement, line and body that it was sent, makes none of the other eight changes, and replies only with the outcome of its write. The change saves just what was sent: the amounts go on the lines that were named, the shop's count rises by the items that were added, a line that's filed or revised is listed as waiting since then, one that's decided or cancelled leaves the list, and every other line and row is left alone.
-- A change is accepted exactly when its caller is on the right side and each line that it names exists and allows it. An invoice also needs a number that its repair hasn't used, and a new repair needs an enrolled insurer. One that adds items needs that many left of its own shop's daily limit, and a decision, a cancellation, a withdrawal or a closing credit needs none.
-- A supplement's approval is accepted exactly when its caller is the repair's insurer, the supplement is on that repair and has a pending line, each such line allows its approval, and none is a revision that would raise it. It needs nothing of the daily limit. Each of those lines gains one approval of what it requested and leaves the waiting list, and no other line changes. It never raises the approval of a line that has been revised.
-- This starts after the request is parsed, and stops before the reply is built. The sizes and quotas come on top of it, and it's only tested that a handler adds no refusal of its own.
+- Each route makes only its own change, on the repair, supplement or line that was named, and saves just what was sent. No other line or row changes, apart from the shop's daily count and the waiting list.
+- The count rises by the items that were added. A line that's filed or revised is listed as waiting since then, and one that's decided or cancelled leaves the list.
+- A change is accepted exactly when its caller is on the right side, each line that it names exists and allows it, and its shop has enough of the daily limit left for any items that it adds. An invoice also needs a number that its repair hasn't used, and a new repair needs an enrolled insurer.
+- A decision, a supplement's approval, a cancellation, a withdrawal or a closing credit needs none of the daily limit.
+- A supplement's approval is accepted exactly when its caller is the repair's insurer, the supplement is on that repair, and it has pending lines which can all be approved. A line can't be if its request doesn't cover what's billed, or if it was revised to more than is approved now.
+- Each of those pending lines gains one approval of what it requested, with the caller's note, and no other line changes. So a supplement's approval never raises the approval of a line that has been revised, though it can lower it.
 
 **Proved of who sees what** (src/access.stet)
-- Permission to read a repair is given to the users of its shop and its insurer until they're revoked, and to nobody else. An outsider's read or change is refused with the same plain 404, whether or not the repair exists. A revoked user's refusal doesn't depend on the repair either.
+- Permission to read a repair is given to the users of its shop and its insurer until they're revoked, and to nobody else. An outsider's read or change is refused with the same plain 404, whether or not the repair exists. A revoked user's read gets the same 401, whatever the repair.
 - That permission reads the supplement, line or invoice that's asked for, and only from that repair. A list is drawn from all of that repair's rows and no others, and the list of repairs from just the caller's own.
 - Revoking a user removes their token, and a token finds only a user who still has it (src/state.stet).
-- This stops at the rows that a handler is given. Cutting them into pages and building the reply are only tested.
+- It's only tested that a route which reads asks for the repair and row that its path names, and cuts a list into the right pages.
 
 **Checked at every change, and tested:** only an operator adds companies or users, a user keeps their name and company, the quotas hold, every item that's saved is counted, and no count rises past the daily limit.
 
