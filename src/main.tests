@@ -1766,6 +1766,71 @@ test "a supplement's approval is refused whole if it would uncover billed work" 
   })
 }
 
+test "a supplement's approval leaves an earlier approval alone when its line is revised down"
+    with scenarios {
+  with_server(() => {
+    job = new_job()
+    (id, lines) = job.pending_supplement([counted([4, 1, 500]), labor(1, 100)])
+    expect job.decide(lines[0], approve).status() == 201
+    expect job.revise(lines[0], labor(1, 80)).status() == 201
+
+    reply = job.approve_rest(id)
+    expect reply.status() == 201 and reply.text_at("lines.1.decision") == "approved"
+    first = job.line(lines[0])
+    expect first.json_at("approved") == counted([4, 1, 500])
+    expect first.text_at("decision") == "pending" and first.int_at("history.size") == 2
+    expect job.adjuster.waiting() == [lines[0]] and job.estimator.waiting() == [lines[0]]
+
+    expect is_refused_at(job.approve_rest(id), "stale_revision", 0)
+    expect_line(job.decide(lines[0], naming(1, approve)), 1, "approved", labor(1, 80))
+    expect is_conflict(job.approve_rest(id), "already_decided")
+  })
+}
+
+test "revised lines don't block a supplement's approval, and keep their places on the waiting list"
+    with scenarios {
+  with_server(() => {
+    job = new_job()
+    (id, lines) = job.pending_supplement(List.filled(5, labor(4, 400)))
+    for (i, wanted) in [(3, labor(9, 900)), (1, labor(3, 300)), (2, labor(4, 400))] {
+      wait(1m)
+      expect job.revise(lines[i], wanted).status() == 201
+    }
+
+    before = job.adjuster.client.get("/pending")
+    reply = job.approve_rest(id)
+    expect reply.status() == 201
+    expect List.filled_by(5, i => reply.text_at("lines.{i}.decision"))
+      == ["approved", "pending", "pending", "pending", "approved"]
+    expect List.filled_by(5, i => reply.json_at("lines.{i}.approved"))
+      == [labor(4, 400), zero, zero, zero, labor(4, 400)]
+
+    after = job.adjuster.client.get("/pending")
+    expect line_ids(after) == [lines[3], lines[1], lines[2]]
+    for i in 0..3 {
+      expect after.json_at("items.{i}") == before.json_at("items.{i + 2}")
+    }
+
+    expect is_refused_at(job.approve_rest(id), "stale_revision", 1)
+  })
+}
+
+test "a revision that no longer covers what's billed doesn't block a supplement's approval"
+    with scenarios {
+  with_server(() => {
+    job = new_job()
+    (id, lines) = job.pending_supplement([labor(4, 400), labor(4, 400)])
+    expect job.decide(lines[0], approve).status() == 201
+    expect job.revise(lines[0], each(labor(1, 100), labor(1, 900))).status() == 201
+    expect job.invoice("1", [(lines[0], labor(2, 200))]).status() == 201
+
+    reply = job.approve_rest(id)
+    expect reply.status() == 201 and reply.text_at("lines.1.decision") == "approved"
+    expect reply.text_at("lines.0.decision") == "pending"
+    expect reply.json_at("lines.0.approved") == labor(4, 400)
+  })
+}
+
 test "when a cancellation races with a supplement's approval, each line is answered once"
     with scenarios {
   with_server(() => {
@@ -1792,16 +1857,17 @@ test "a supplement's approval that races with a revision never approves the new 
   with_server(() => {
     job = new_job()
     (id, lines) = job.pending_supplement([labor(1, 100), labor(1, 100)])
+    wanted = each(labor(1, 50), labor(9, 900))
     replies = simulate(only: [], () => tasks.map_index(2, i => {
-      if i == 0 { job.approve_rest(id) } else { job.revise(lines[1], labor(9, 900)) }
+      if i == 0 { job.approve_rest(id) } else { job.revise(lines[1], wanted) }
     }))
 
-    is_approved = replies[0].status() == 201
-    expect is_approved or is_refused_at(replies[0], "stale_revision", 1)
-    expect replies[1].status() == 201 and job.line(lines[1]).text_at("decision") == "pending"
-    for line in lines {
-      expect job.line(line).json_at("approved") == if is_approved { labor(1, 100) } else { zero }
-    }
+    expect replies.all(reply => reply.status() == 201)
+    expect job.line(lines[0]).json_at("approved") == labor(1, 100)
+    second = job.line(lines[1])
+    expect second.text_at("decision") == "pending" and second.int_at("revision") == 1
+    was_in_time = replies[0].text_at("lines.1.decision") == "approved"
+    expect second.json_at("approved") == if was_in_time { labor(1, 100) } else { zero }
   })
 }
 
