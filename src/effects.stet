@@ -86,14 +86,19 @@ spec fn State.only_approved(
     }
 }
 
-// No line that was ever revised has more approved than it had, in any measure.
-spec fn State.only_raised_unrevised(self, was: State) -> Bool {
-  every key: (Text, Text), measure: Measure {
-    if was.lines.row(key) is some(earlier)
-        and @lines.row(key) is some(line)
-        and ledger.latest_revision(earlier.history) > 0 {
-      ledger.decided_less_withdrawn(line.history, amounts => amounts.units(measure))
-        <= ledger.decided_less_withdrawn(earlier.history, amounts => amounts.units(measure))
+// The line is pending, and has never been revised.
+spec fn State.awaits_first_answer(self, key: (Text, Text)) -> Bool {
+  @lines.row(key) is some(line)
+    and ledger.is_unanswered(line.history)
+    and ledger.latest_revision(line.history) == 0
+}
+
+// Each line that has a revision in its history is as it was, and so is its row in the waiting list.
+spec fn State.left_revised_alone(self, was: State) -> Bool {
+  every key: (Text, Text) {
+    if was.lines.row(key) is some(line) and line.history.any(entry => entry.action is :revised) {
+      identical(@lines.row(key), was.lines.row(key))
+        and identical(@waiting.row(key), was.waiting.row(key))
     }
   }
 }

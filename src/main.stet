@@ -12,6 +12,7 @@ import server/http
 import server/saved_state
 import ./companies
 import ./invoices
+import ./ledger { Line }
 import ./lines
 import ./pending
 import ./repairs
@@ -28,6 +29,18 @@ claim never uses State.cancel except [lines.cancel]
 claim never uses State.withdraw except [lines.withdraw]
 claim never uses State.issue_invoice except [invoices.issue]
 claim never uses State.credit except [lines.credit]
+
+// No other code adds to a line's history, and each of these claims all that it adds. So a revised
+// request is decided only by a decision that names it.
+claim never uses Line.record except [
+  State.decide,
+  State.approve_rest,
+  State.revise,
+  State.cancel,
+  State.withdraw,
+  State.issue_invoice,
+  State.credit,
+]
 
 // Every other change is a route's write, which is made for its caller.
 claim never uses saved_state.Database.change except [state.list_older_lines]

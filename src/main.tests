@@ -2011,20 +2011,19 @@ fn Model.answer(edit self, place: Int, named: Naming, decision: Str, body: Str, 
 
 fn Model.approve_rest(edit self) {
   reply = @job.approve_rest(@supplement_id)
-  for place, line in @lines {
-    if line.decision != "pending" { continue }
-    is_covered = fits(line.billed, line.requested)
-    if not is_covered or (line.revision > 0 and not fits(line.requested, line.approved)) {
-      code = if is_covered { "stale_revision" } else { "uncovers_billing" }
-      expect is_refused_at(reply, code, place)
-      return
-    }
+  first_pending = @lines.find_where(line => line.decision == "pending") else {
+    expect is_conflict(reply, "already_decided")
+    return
   }
 
-  has_pending = @lines.any(line => line.decision == "pending")
-  expect if has_pending { reply.status() == 201 } else { is_conflict(reply, "already_decided") }
+  if @lines.all(line => line.decision != "pending" or line.revision > 0) {
+    expect is_refused_at(reply, "stale_revision", first_pending)
+    return
+  }
+
+  expect reply.status() == 201
   for edit line in @lines {
-    if line.decision != "pending" { continue }
+    if line.decision != "pending" or line.revision > 0 { continue }
     line.decision = "approved"
     line.approved = line.requested
     line.shown.push(("approved", counted(line.requested), @job.adjuster.id))
@@ -2161,7 +2160,7 @@ fn Model.compare(self) {
   }
 }
 
-fn new_model() -> Model {
+fn unanswered_model() -> Model {
   job = new_job()
   requests: List<[Int; 3]> = [[6, 5, 4], [3, 4, 5], [2, 1, 2]]
   filed = job.file(requests.map(it => counted(it)))
@@ -2172,15 +2171,18 @@ fn new_model() -> Model {
   })
 
   // The repair and its three lines are the first day's first items.
-  var model = Model {
+  Model {
     job,
     supplement_id: filed.text_at("id"),
     lines,
     waiting: lines.map(line => line.id),
     items_by_day: Map.of_pairs([(0, 4)]),
   }
+}
 
-  // Two lines start out billed, so that the first steps already have something to reverse.
+// Two lines start out billed, so that the first steps already have something to reverse.
+fn new_model() -> Model {
+  var model = unanswered_model()
   model.follow(:approve(0, :unsaid))
   model.follow(:approve(1, :latest))
   model.invoice(9, [(1, [1, 2, 2]), (0, [2, 2, 1])])
@@ -2194,6 +2196,35 @@ test "the server accepts the same steps as a plain model, and shows its totals" 
     var model = new_model()
     for step in steps {
       model.follow(step)
+      model.compare()
+    }
+  })
+}
+
+// What happens to one line before its supplement is approved.
+type Fate = filed | decided | cancelled | revised(Counts, was_approved: Bool, is_answered: Bool)
+
+test "whatever became of each line, a supplement's approval takes just those that wait as filed" (
+  fates: [Fate; 3],
+) with scenarios {
+  set_time_limit(5m)
+  with_server(() => {
+    var model = unanswered_model()
+    for place, fate in fates {
+      match fate {
+        :filed => {}
+        :decided => model.follow(:reject(place, :latest))
+        :cancelled => model.follow(:cancel(place, :latest))
+        :revised(counts, was_approved, is_answered) => {
+          if was_approved { model.follow(:approve(place, :latest)) }
+          model.follow(:revise(place, counts))
+          if is_answered { model.follow(:cancel(place, :latest)) }
+        }
+      }
+    }
+
+    for _ in 0..2 {
+      model.approve_rest()
       model.compare()
     }
   })

@@ -335,14 +335,23 @@ pub fn State.approve_rest(edit self, tx: Tx, repair_id: Str, supplement_id: Str,
       }
   }
 
-  // No answer is overridden, and no shop gets more by a revision that nobody named.
+  // No answer is overridden.
   claim if succeeds {
     every key: (Text, Text) {
       (old self).is_pending(key) or identical(@lines.row(key), (old @lines).row(key))
     }
   }
 
-  claim if succeeds { @only_raised_unrevised(old self) }
+  // The adjuster named no revision, so a revised line neither changes nor moves.
+  claim if succeeds { @left_revised_alone(old self) }
+
+  // Nor does any other line hold up one that's still waiting as it was filed.
+  claim if (old self).side_in(tx.user_id, repair_id) == :insurer
+      and (old @supplements).row((repair_id, supplement_id)) is some(supplement)
+      and any id in supplement.line_ids { (old self).awaits_first_answer((repair_id, id)) } {
+    succeeds
+  }
+
   claim if (old self).side_in(tx.user_id, repair_id) is none {
     fails refusal and is_plain_404(refusal)
   }
