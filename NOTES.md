@@ -1,7 +1,7 @@
 # Notes
 
 ## Open questions about the spec
-- **Should a supplement's approval be able to name revisions?** The ticket has it approve every pending line, but it names no revision. So a shop could revise 100.00 to 900.00 just before it arrives, and have that approved unseen, against rule 13. The rule is kept: if a pending revision would raise its line's approval in any measure, the whole request gets 409 `stale_revision`, and `field` names that line. The adjuster decides it by its own route, and sends the request again. A list of revisions in the body would save that step.
+None.
 
 ## Rules that must always hold
 1. A line is never billed, after credits, for more hours, parts or money than is approved for it now, even when requests arrive together.
@@ -21,12 +21,13 @@
 15. The waiting list has exactly the caller's own pending lines.
 16. The approvals of one request are saved together or not at all, even in a crash.
 17. A supplement's approval never changes a line that's already decided or cancelled, or a line of another supplement.
+18. A revised request is decided only by a decision that names it.
 
 ## Other rules
 - A caller's own repairs are their company's, so every estimator at the shop and every adjuster at the insurer can work on one.
 - No rate ties money to hours or parts. The three are stated and limited separately.
 - Each request is decided or cancelled once. To ask again, the shop revises the line. Nothing stops it from filing the same work as a new line.
-- A supplement's approval counts as naming the requests that the supplement was filed with. It also approves a pending revision that asks for no more than is approved now, in every measure. One that doesn't cover what's billed gets `uncovers_billing`, even if it also raises a measure.
+- A supplement's approval counts as naming the requests that the supplement was filed with, and no others, even if a revision repeats their amounts.
 - A withdrawal has no effect on a pending request, so a decision that approves a revision also undoes a withdrawal that came a moment earlier.
 - A revision may repeat the amounts of the request before it, and can't change the line's description.
 - A line's 20 revisions include those that were replaced, rejected or cancelled. Cancelling gives back no item of the daily limit.

@@ -60,7 +60,7 @@ Send a token as `Authorization: Bearer TOKEN`. A shop's users are its estimators
 | `GET …/supplements`, `GET …/supplements/:id` | both sides | Each line's latest `revision`, with its `decision` and what it `requested`, the amounts `first_requested`, and what's `approved`, `billed` and `available` now |
 | `GET …/lines/:id` | both sides | The same, and its `history`, with each entry's author and time |
 | `POST …/lines/:id/decision` | insurer | `verdict` (`approve`, `reduce` or `reject`), `revision?`, `note?`, and for `reduce` the `amounts` to approve |
-| `POST …/supplements/:id/approval` | insurer | `note?`. The body may be left out. Approves the supplement's pending lines, and shows the supplement |
+| `POST …/supplements/:id/approval` | insurer | `note?`. The body may be left out. Approves the supplement's pending lines that were never revised, and shows the supplement |
 | `POST …/lines/:id/revisions` | shop | The `amounts` of the line's whole new request, and a `note` that isn't blank |
 | `POST …/lines/:id/cancellation` | shop | `revision?`, `note?`. The body may be left out |
 | `GET /pending` | both sides | The caller's pending lines, each with `repair_id`, `claim_number`, `since` and `line` |
@@ -73,7 +73,7 @@ Send a token as `Authorization: Bearer TOKEN`. A shop's users are its estimators
 - **Amounts** always have `hours`, `parts` and `money`, which can't all be zero. Parts are whole, and hours and money have up to two decimal places. Nothing is rounded: a finer number gets 400.
 - **Revisions.** A line's first request is revision 0. Any line can be revised, to amounts that cover what's billed. The revision takes the next number and replaces any request that was pending. Until it's decided, the approval stands, and can be invoiced or withdrawn. The history shows `revised` and `cancelled` entries, and those and decisions have their `revision`.
 - **Deciding and cancelling.** Each request is decided or cancelled once, and is named by `revision`, which is 0 if it's left out. `approve` and `reduce` replace the line's approval, whatever was approved or withdrawn before. `reject` and a cancellation leave it as it is. The refusals come in this order: `stale_revision`, `already_decided`, `not_a_reduction`, `uncovers_billing`.
-- **Approving the rest of a supplement** gives each of its pending lines an ordinary approval, with the note. With no pending line, it gets `already_decided`. If one line is refused, none is approved, and `field` names the first, counting from `lines[0]`. That's `uncovers_billing` if the line's request doesn't cover what's billed. Otherwise it's `stale_revision`, if the line was revised to more than is approved now, in any measure: only a decision that names such a revision can approve it. Decide that line, and send the request again.
+- **Approving the rest of a supplement** gives an ordinary approval, with the note, to each of its pending lines that has never been revised. A revised line is left as it is, whatever it asks for, and keeps its place on the waiting list until a decision or a cancellation names its revision. If all the pending lines were revised, the request gets `stale_revision`, and `field` names the first in the supplement, counting from `lines[0]`. With no pending line, it gets `already_decided`.
 - **The waiting list** has the oldest request first, so a revised line moves to the back, and may be seen again on a later page. `since` is when its latest request was made.
 - **Invoice numbers** on a repair are the same if they match once spaces at either end are dropped and A to Z are read as a to z. Nothing else is ignored, and a number is shown as it was sent. Older data may hold such a pair, and both can be read and credited.
 - **Errors** look like `{"error": CODE, "message": …}`. Someone else's repair gets 404, and the wrong side of one's own gets 403. The refusals that get 409 are `stale_revision`, `already_decided`, `not_a_reduction`, `exceeds_approval`, `uncovers_billing`, `exceeds_invoice`, `duplicate_number` and `daily_limit`, and `conflict` for a quota. If an invoice's line is missing or lacks room, `field` names it.
@@ -123,8 +123,8 @@ The proofs start once a caller is signed in and the request is parsed, and stop 
 - The count rises by the items that were added. A line that's filed or revised is listed as waiting since then, and one that's decided or cancelled leaves the list.
 - A change is accepted exactly when its caller is on the right side, each line that it names exists and allows it, and its shop has enough of the daily limit left for any items that it adds. An invoice also needs a number that its repair hasn't used, and a new repair needs an enrolled insurer.
 - A decision, a supplement's approval, a cancellation, a withdrawal or a closing credit needs none of the daily limit.
-- A supplement's approval is accepted exactly when its caller is the repair's insurer, the supplement is on that repair, and it has pending lines which can all be approved. A line can't be if its request doesn't cover what's billed, or if it was revised to more than is approved now.
-- Each of those pending lines gains one approval of what it requested, with the caller's note, and no other line changes. So a supplement's approval never raises the approval of a line that has been revised, though it can lower it.
+- A supplement's approval is accepted exactly when its caller is the repair's insurer, the supplement is on that repair, and it has a pending line that has never been revised. Each such line gains one approval of what it was filed with, with the caller's note. No other line changes, or moves on the waiting list.
+- No other code adds to a line's history, so a revised request is decided only by a decision that names it.
 
 **Proved of who sees what** (src/access.stet)
 - Permission to read a repair is given to the users of its shop and its insurer until they're revoked, and to nobody else. An outsider's read or change is refused with the same plain 404, whether or not the repair exists. A revoked user's read gets the same 401, whatever the repair.

@@ -20,11 +20,6 @@ spec fn revision_entry(tx: Tx, new: NewRevision, line: Line) -> Entry {
   Entry { ..signed_entry(tx, :revised, new.amounts, new.note), revision: line.revision() + 1 }
 }
 
-spec fn approval_entry(tx: Tx, note: Note, line: Line) -> Entry {
-  requested = ledger.latest_request(line.history, line.first_requested)
-  Entry { ..signed_entry(tx, :approved, requested, note), revision: line.revision() }
-}
-
 // There's such a line, and its own history allows this entry.
 spec fn State.allows(self, key: (Text, Text), entry: Entry) -> Bool {
   @lines.row(key) is some(line) and line.allows(entry)
@@ -53,16 +48,15 @@ spec fn State.only_answered(self, was: State, key: (Text, Text), entry: Entry) -
     and @waiting.differs_only_at(was.waiting, key)
 }
 
-// The line allows its latest request to be approved, and that's either the one that its supplement
-// was filed with, or raises nothing.
-spec fn State.allows_unnamed(self, tx: Tx, key: (Text, Text), note: Note) -> Bool {
-  line = @lines.row(key) else return false
-  entry = approval_entry(tx, note, line)
-  line.allows(entry) and (entry.revision == 0 or not line.is_raised_by(entry.amounts))
+// The line is pending, and has never been revised.
+spec fn State.awaits_first_answer(self, key: (Text, Text)) -> Bool {
+  @lines.row(key) is some(line)
+    and ledger.is_unanswered(line.history)
+    and ledger.latest_revision(line.history) == 0
 }
 
-// Each of the first `count` lines that was pending has gained its approval, and left the waiting
-// list. Nothing else has changed.
+// Each of the first `count` lines that awaited its first answer has gained an approval of what it
+// was filed with, and left the waiting list. Nothing else has changed.
 spec fn State.only_approved(
   self,
   was: State,
@@ -75,22 +69,17 @@ spec fn State.only_approved(
   count <= line_ids.size
     and identical(self, State { ..was, lines: @lines, waiting: @waiting })
     and every key: (Text, Text) {
-      if key.0 == repair_id and was.is_pending(key) and any i in 0..count { line_ids[i] == key.1 } {
+      if key.0 == repair_id
+          and was.awaits_first_answer(key)
+          and any i in 0..count { line_ids[i] == key.1 } {
         was.lines.row(key) is some(line)
-          and @gained(was, key, approval_entry(tx, note, line))
+          and @gained(was, key, signed_entry(tx, :approved, line.first_requested, note))
           and @waiting.row(key) is none
       } else {
         identical(@lines.row(key), was.lines.row(key))
           and identical(@waiting.row(key), was.waiting.row(key))
       }
     }
-}
-
-// The line is pending, and has never been revised.
-spec fn State.awaits_first_answer(self, key: (Text, Text)) -> Bool {
-  @lines.row(key) is some(line)
-    and ledger.is_unanswered(line.history)
-    and ledger.latest_revision(line.history) == 0
 }
 
 // Each line that has a revision in its history is as it was, and so is its row in the waiting list.

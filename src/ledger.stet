@@ -154,19 +154,26 @@ pub fn Line.answer(self) -> read Entry? { answer_in(@history) }
 
 pub fn Line.is_pending(self) -> Bool { @answer() is none }
 
+// What the line was filed with, or none once that request has been answered or revised.
+pub fn Line.pending_as_filed(self) -> Amounts? {
+  claim (result is not none) == (is_unanswered(@history) and latest_revision(@history) == 0)
+
+  // Nothing can be billed yet, so the line always allows this request's approval.
+  claim if result is some(amounts) {
+    amounts == @first_requested
+      and amounts == latest_request(@history, @first_requested)
+      and @is_covered_by(amounts)
+  }
+
+  proof all_totals_add_up(@history)
+  proof starts_unapproved(@history, @first_requested)
+  if @is_pending() and @revision() == 0 { @first_requested } else { none }
+}
+
 // What's approved now.
 pub fn Line.approved(self) -> Amounts {
   entries = standing(@history)
   Amounts.from_units(measure => entries.sum(entry => entry.approves(measure)))
-}
-
-// Whether the latest request is a revision that asks for more than is approved now.
-pub fn Line.is_revised_upward(self) -> Bool {
-  claim result
-    == (latest_revision(@history) > 0 and @is_raised_by(latest_request(@history, @first_requested)))
-
-  proof all_totals_add_up(@history)
-  @revision() > 0 and not @requested().fits_in(@approved())
 }
 
 // What's billed now, after credits.
@@ -315,13 +322,6 @@ pub spec fn Line.has_room_for(self, more: Amounts) -> Bool {
   }
 }
 
-// This is more than is approved now, in at least one measure.
-pub spec fn Line.is_raised_by(self, approval: Amounts) -> Bool {
-  any measure: Measure {
-    approval.units(measure) > decided_less_withdrawn(@history, amounts => amounts.units(measure))
-  }
-}
-
 // A closing reversal takes all that's left, in every measure: a withdrawal of all that's available,
 // or a credit of all that its invoice still bills.
 pub spec fn closes(entry: Entry, earlier: [Entry]) -> Bool {
@@ -398,6 +398,18 @@ pub proof fn totals_are_right(line: Line, invoice_id: Str, measure: Measure) {
 
   adds_up(line.history, measure, amounts => amounts.units(measure))
   invoice_adds_up(line.history, invoice_id, measure)
+}
+
+// Until a line is first answered or revised, its request stands and nothing is approved.
+proof fn starts_unapproved(history: [Entry], first: Amounts) {
+  claim latest_revision(history) >= 0
+  claim if is_unanswered(history) and latest_revision(history) == 0 {
+    latest_request(history, first) == first and every measure: Measure {
+      decided_less_withdrawn(history, amounts => amounts.units(measure)) <= 0
+    }
+  }
+
+  if not history.is_empty() { starts_unapproved(history[..history.size - 1], first) }
 }
 
 // An approval is never more than one entry gave, so it fits in an Amounts, as does what's billed.

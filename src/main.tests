@@ -1715,54 +1715,32 @@ test "a supplement's approval needs no item of the daily limit, and outlasts a k
   })
 }
 
-test "a supplement's approval is refused whole if a revision would raise any measure"
+test "a supplement's approval takes no revision, whatever it asks for, even a line's last"
     with scenarios {
   with_server(() => {
     job = new_job()
     (id, lines) = job.pending_supplement(List.filled(4, asked))
     _ = job.decide(lines[0], reject)
     _ = job.decide(lines[2], reduce(half))
-    more = each(amounts("2.01", 1, "250"), amounts("1", 2, "100"), amounts("2", 1, "250.01"))
-    for line in lines[2..] { expect job.revise(line, more).status() == 201 }
-    before = lines.map(line => job.line(line).body)
+    wanted = each(
+      amounts("2.01", 1, "250"),
+      amounts("1", 2, "100"),
+      amounts("2", 1, "250.01"),
+      half,
+      labor(1, 100),
+    )
+    for _ in 0..20 { expect job.revise(lines[2], wanted).status() == 201 }
+    expect job.revise(lines[3], wanted).status() == 201
+    before = lines[2..].map(line => job.line(line).body)
+    expect job.approve_rest(id).json_at("lines.1.approved") == asked
     expect is_refused_at(job.approve_rest(id), "stale_revision", 2)
-    expect lines.map(line => job.line(line).body) == before and job.adjuster.waiting() == lines[1..]
+    expect lines[2..].map(line => job.line(line).body) == before
+    expect job.adjuster.waiting() == lines[2..]
 
-    // The last line asks for less than it first did, but has nothing approved yet.
-    expect job.decide(lines[2], naming(1, approve)).status() == 201
+    expect job.decide(lines[2], naming(20, approve)).status() == 201
     expect is_refused_at(job.approve_rest(id), "stale_revision", 3)
-    expect job.decide(lines[3], naming(1, approve)).status() == 201
-    expect job.approve_rest(id).status() == 201 and job.adjuster.waiting() == []
-  })
-}
-
-test "a supplement's approval takes a revision that raises nothing, even a line's last"
-    with scenarios {
-  with_server(() => {
-    job = new_job()
-    (id, lines) = job.pending_supplement([asked])
-    _ = job.decide(lines[0], approve)
-    wanted = each(asked, half)
-    for _ in 0..20 { expect job.revise(lines[0], wanted).status() == 201 }
-    expect job.approve_rest(id).json_at("lines.0.approved") == wanted
-    expect job.line(lines[0]).int_at("history.21.revision") == 20
-  })
-}
-
-test "a supplement's approval is refused whole if it would uncover billed work" with scenarios {
-  with_server(() => {
-    job = new_job()
-    (id, lines) = job.pending_supplement([asked, asked, asked])
-    wanted = each(half, labor(1, 900))
-    for line in lines[1..] {
-      _ = job.decide(line, approve)
-      _ = job.revise(line, wanted)
-    }
-
-    expect job.invoice("1", [(lines[1], asked), (lines[2], asked)]).status() == 201
-    before = lines.map(line => job.line(line).body)
-    expect is_refused_at(job.approve_rest(id), "uncovers_billing", 1)
-    expect lines.map(line => job.line(line).body) == before and job.adjuster.waiting() == lines
+    expect job.cancel(lines[3], naming(1, cancellation)).status() == 201
+    expect is_conflict(job.approve_rest(id), "already_decided")
   })
 }
 

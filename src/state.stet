@@ -311,18 +311,13 @@ pub fn State.decide(edit self, tx: Tx, repair_id: Str, line_id: Str, new: NewDec
 
 pub data NewApproval is Json { note: Note = "" }
 
-// Approves each of a supplement's pending lines. If one refuses, the whole change fails.
+// Approves each of a supplement's pending lines that has never been revised.
 pub fn State.approve_rest(edit self, tx: Tx, repair_id: Str, supplement_id: Str, new: NewApproval) {
   claim match (old @supplements).row((repair_id, supplement_id)) {
     none => fails
     some(supplement) => succeeds
         == ((old self).side_in(tx.user_id, repair_id) == :insurer
-          and any id in supplement.line_ids { (old self).is_pending((repair_id, id)) }
-          and every id in supplement.line_ids {
-            if (old self).is_pending((repair_id, id)) {
-              (old self).allows_unnamed(tx, (repair_id, id), new.note)
-            }
-          })
+          and any id in supplement.line_ids { (old self).awaits_first_answer((repair_id, id)) })
       and if succeeds {
         @only_approved(
           old self,
@@ -344,14 +339,6 @@ pub fn State.approve_rest(edit self, tx: Tx, repair_id: Str, supplement_id: Str,
 
   // The adjuster named no revision, so a revised line neither changes nor moves.
   claim if succeeds { @left_revised_alone(old self) }
-
-  // Nor does any other line hold up one that's still waiting as it was filed.
-  claim if (old self).side_in(tx.user_id, repair_id) == :insurer
-      and (old @supplements).row((repair_id, supplement_id)) is some(supplement)
-      and any id in supplement.line_ids { (old self).awaits_first_answer((repair_id, id)) } {
-    succeeds
-  }
-
   claim if (old self).side_in(tx.user_id, repair_id) is none {
     fails refusal and is_plain_404(refusal)
   }
@@ -360,56 +347,43 @@ pub fn State.approve_rest(edit self, tx: Tx, repair_id: Str, supplement_id: Str,
 
   line_ids = error.found(@supplements.get((repair_id, supplement_id))).line_ids
   var has_approved = false
-  for position, line_id in line_ids {
-    invariant @only_approved(old self, tx, repair_id, line_ids, position, new.note)
+  for done, line_id in line_ids {
+    invariant @only_approved(old self, tx, repair_id, line_ids, done, new.note)
     invariant has_approved
-      == any i in 0..position { (old self).is_pending((repair_id, line_ids[i])) }
-    invariant every i in 0..position {
-      if (old self).is_pending((repair_id, line_ids[i])) {
-        (old self).allows_unnamed(tx, (repair_id, line_ids[i]), new.note)
-      }
-    }
+      == any i in 0..done { (old self).awaits_first_answer((repair_id, line_ids[i])) }
 
-    if @lines.read((repair_id, line_id), line => line.is_pending()) != true { continue }
-    @approve_unnamed(tx, repair_id, line_id, new.note) catch failure {
-      fail error.with_field(failure, "lines[{position}]")
-    }
-
-    has_approved = true
+    if @approve_as_filed(tx, repair_id, line_id, new.note) { has_approved = true }
   }
 
-  if not has_approved {
-    fail error.conflict("The supplement has no pending line.", code: "already_decided")
-  }
+  if has_approved { return }
+
+  // Any line that's pending has been revised.
+  position = line_ids.find_where(id => @lines.read((repair_id, id), it => it.is_pending()) == true)
+    else fail error.conflict("The supplement has no pending line.", code: "already_decided")
+  refusal = error.conflict(
+    "That line was revised, so it needs a decision of its own.",
+    code: "stale_revision",
+  )
+  fail error.with_field(refusal, "lines[{position}]")
 }
 
-// Approves a line's latest request, for an adjuster who named only its supplement. A revision may
-// have arrived since they looked, so that's refused if it would raise the approval.
-fn State.approve_unnamed(edit self, tx: Tx, repair_id: Str, line_id: Str, note: Note) {
+// Approves the request that a line was filed with, if that's still pending, and returns whether it
+// did. An adjuster who names a supplement has named no other.
+fn State.approve_as_filed(edit self, tx: Tx, repair_id: Str, line_id: Str, note: Note) -> Bool {
   spec key = (repair_id, line_id)
-  claim succeeds == (old self).allows_unnamed(tx, key, note)
-  claim if succeeds {
+  claim succeeds and result == (old self).awaits_first_answer(key)
+  claim if succeeds and result {
     (old @lines).row(key) is some(line)
-      and @only_answered(old self, key, approval_entry(tx, note, line))
+      and @only_answered(old self, key, signed_entry(tx, :approved, line.first_requested, note))
+  } else {
+    identical(self, old self)
   }
 
-  (revision, requested, is_raised) = error.found(
-    @lines.read(
-      (repair_id, line_id),
-      line => (line.revision(), line.requested(), line.is_revised_upward()),
-    )
-  )
-  entry = Entry { action: :approved, amounts: requested, note, stamp: stamp(tx), revision }
-  @record(repair_id, line_id, entry)
+  some(some(amounts)) =
+    @lines.read((repair_id, line_id), line => line.pending_as_filed()) else return false
+  @record(repair_id, line_id, Entry { action: :approved, amounts, note, stamp: stamp(tx) })
   @waiting.remove((repair_id, line_id))
-
-  // This is last, so that the line's own refusal comes first.
-  if is_raised {
-    fail error.conflict(
-      "That line was revised to more than is approved, so it needs a decision of its own.",
-      code: "stale_revision",
-    )
-  }
+  true
 }
 
 // `amounts` is the line's whole new request.
