@@ -1015,10 +1015,10 @@ fn Job.open_another(self, by: Person) -> Reply {
   by.client.post("/repairs", repair_body(@adjuster.company_id, "van"))
 }
 
-fn is_over_limit(reply: Reply, limit: Int, left: Int) -> Bool {
+fn is_over_limit(reply: Reply, limit: Int, left: Int, whose: Str = "A shop's") -> Bool {
   is_conflict(reply, "daily_limit")
     and reply.text_at("message")
-      == "A shop's daily limit of items is {limit}, and yours has {left} left today."
+      == "{whose} daily limit of items is {limit}, and yours has {left} left today."
 }
 
 // Sets the clock to this long after the next midnight, UTC.
@@ -1153,15 +1153,92 @@ test "when each kind of item races for the last of the daily limit, exactly one 
 }
 
 test "the service doesn't start with a daily limit that isn't from 1 to 10,000,000" with scenarios {
+  name = each("SHOP_DAILY_LIMIT", "INSURER_DAILY_LIMIT")
   scenarios.run(main, autostart: false, settings: [operators], () => {
     for bad in ["0", "many", "-1", "1.5", "10000001", ""] {
-      process = start_command("SHOP_DAILY_LIMIT={bad}")
+      process = start_command("{name}={bad}")
       expect process.wait_for_exit(10s) == 2
-      expect process.stderr().contains("SHOP_DAILY_LIMIT") and process.stderr().contains("10000000")
+      expect process.stderr().contains(name) and process.stderr().contains("10000000")
     }
 
-    start(["SHOP_DAILY_LIMIT={each(1, 10_000_000)}"])
+    start(["{name}={each(1, 10_000_000)}"])
     expect new_job().estimator.client.get("/repairs").int_at("items.size") == 1
+  })
+}
+
+fn with_limits(shop: Int, insurer: Int, scene: fn()) {
+  settings = [Text(operators), "SHOP_DAILY_LIMIT={shop}", "INSURER_DAILY_LIMIT={insurer}"]
+  scenarios.run(main, settings: settings, scene)
+}
+
+fn is_insurer_spent(reply: Reply, limit: Int) -> Bool {
+  is_over_limit(reply, limit, left: 0, whose: "An insurer's")
+}
+
+// Returns the same job, with a new adjuster of the same insurer.
+fn Job.with_colleague(self, name: Str = "colleague") -> Job {
+  Job { ..self, adjuster: enroll(@adjuster.company_id, name) }
+}
+
+test "an insurer's adjusters share one daily limit, which outlasts a kill and ends at midnight"
+    with scenarios {
+  with_limits(shop: 10_000, insurer: 2, () => {
+    job = new_job()
+    (line, some_of_it) = (job.approved_line(labor(10, 1_000)), labor(1, 100))
+    expect job.invoice("1", [(line, labor(4, 400))]).status() == 201
+    first = job.keyed("once").withdraw(line, some_of_it)
+    repeat = job.keyed("once").withdraw(line, some_of_it)
+    expect first.status() == 201 and repeat.status() == 201 and repeat.body == first.body
+    expect job.with_colleague().withdraw(line, some_of_it).status() == 201
+    expect is_insurer_spent(job.withdraw(line, some_of_it), 2)
+    expect job.keyed("once").withdraw(line, some_of_it).body == first.body
+
+    // Other refusals come first.
+    expect is_conflict(job.withdraw(line, labor(5, 500)), "uncovers_billing")
+    expect is_conflict(job.withdraw(line, labor(9, 900)), "exceeds_approval")
+    expect job.withdraw(line, zero).status() == 400
+    expect job.withdraw("unknown", some_of_it).status() == 404
+
+    // Nothing else is stopped, and nor is anybody else.
+    (id, later) = job.pending_supplement(List.filled(3, asked))
+    expect job.decide(later[0], reject).status() == 201 and job.approve_rest(id).status() == 201
+    other = open_job(job.estimator, found("insurer", "bo"), "van")
+    expect other.withdraw(other.approved_line(), some_of_it).status() == 201
+
+    kill()
+    start([])
+    expect is_insurer_spent(job.withdraw(line, some_of_it), 2)
+    expect job.withdraw(line, labor(4, 400)).status() == 201
+    move_to_midnight(-1s)
+    expect is_insurer_spent(job.withdraw(later[1], some_of_it), 2)
+    move_clock(1s)
+    expect job.withdraw(later[1], some_of_it).status() == 201
+  })
+}
+
+test "withdrawals that arrive together don't pass the daily limit" with scenarios {
+  set_time_limit(5m)
+  with_limits(shop: 2, insurer: 10, () => {
+    job = new_job()
+    line = job.approved_line(labor(10, 1_000))
+    jobs = [job, job.with_colleague("bo"), job.with_colleague("cy")]
+    replies =
+      simulate(only: [], () => tasks.map_index(30, i => jobs[i % 3].withdraw(line, labor(0, 1))))
+    expect replies.count(reply => reply.status() == 201) == 10
+    expect replies.count(reply => is_insurer_spent(reply, 10)) == 20
+    expect job.line(line).json_at("approved") == labor(10, 990)
+  })
+}
+
+test "an insurer's daily limit comes before the quota, whose refusal counts nothing"
+    with scenarios {
+  with_limits(shop: 3, insurer: 101, () => {
+    job = new_job()
+    (full, other) = (job.approved_line(), job.approved_line())
+    for _ in 0..100 { expect job.withdraw(full, labor(0, 1)).status() == 201 }
+    expect is_conflict(job.withdraw(full, labor(0, 1)), "conflict")
+    expect job.withdraw(other, labor(0, 1)).status() == 201
+    expect is_insurer_spent(job.withdraw(full, labor(0, 1)), 101)
   })
 }
 
