@@ -36,7 +36,9 @@ fn State.count_items(edit self, tx: Tx, items: Size, limit: DailyLimit) {
   @daily_items.put(key, used + items)
 }
 
-// Returns how many items a change added, going by the rows themselves.
+// Returns how many items a change added, going by the rows themselves. Every kind of entry is one,
+// except those that can't be repeated at will: an answer needs a request, and a closing reversal
+// needs a decision, an invoice or a credit.
 fn items_added(before: State, after: State) -> Int {
   var items =
     after.repairs.size() - before.repairs.size() + after.lines.size() - before.lines.size()
@@ -44,9 +46,8 @@ fn items_added(before: State, after: State) -> Int {
     history = now?.history else return true
     kept = was?.history.size else 0
     for i in kept..history.size {
-      is_item = history[i].action is :revised | :invoiced(_) | :credited(_)
-        and not history[i].is_closing(history[..i])
-      if is_item { items += 1 }
+      is_free = history[i].action.is_answer() or history[i].is_closing(history[..i])
+      if not is_free { items += 1 }
     }
 
     true

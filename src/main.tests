@@ -1992,6 +1992,8 @@ data Model {
   limit: Int = 10_000,
   day: Int = 0,
   items_by_day: Map<Int, Int>,
+  insurer_limit: Int = 10_000,
+  withdrawals_by_day: Map<Int, Int> = Map(),
 }
 
 fn counted(counts: [Int; 3]) -> Text { amounts("{counts[0]}.00", counts[1], "{counts[2]}.00") }
@@ -2108,7 +2110,17 @@ fn Model.revise(edit self, place: Int, wanted: [Int; 3]) {
 fn Model.withdraw(edit self, place: Int, counts: [Int; 3]) {
   edit line = @lines[place]
   reply = @job.withdraw(line.id, counted(counts))
-  if is_accepted(reply, counts != [0, 0, 0], fits(counts, line.room())) {
+  (is_well_formed, is_allowed) = (counts != [0, 0, 0], fits(counts, line.room()))
+  is_item = counts != line.room()
+  edit used = @withdrawals_by_day.get_or_insert(@day, 0)
+  if is_well_formed and is_allowed and is_item and used >= @insurer_limit {
+    expect is_insurer_spent(reply, @insurer_limit)
+    return
+  }
+
+  expect not is_conflict(reply, "daily_limit")
+  if is_accepted(reply, is_well_formed, is_allowed) {
+    if is_item { used += 1 }
     line.approved = minus(line.approved, counts)
     line.shown.push(("withdrawn", counted(counts), @job.adjuster.id))
   }
@@ -2287,13 +2299,16 @@ test "whatever became of each line, a supplement's approval takes just those tha
 
 // The model starts with 6 items, so a limit may be above or below what the day already has.
 type SmallLimit = Int where 1 <= it <= 12
+type InsurerLimit = Int where 1 <= it <= 3
 
 type DailyStep =
   | on_repair(Step)
   | credit_all(line: Place, invoice: Place)
+  | withdraw_a_little(Place)
+  | withdraw_all(Place)
   | open
   | file(extra_lines: Count)
-  | change_limit(SmallLimit)
+  | change_limits(SmallLimit, InsurerLimit)
   | change_day(is_forward: Bool)
 
 type DailySteps = List<DailyStep> where it.size <= 24
@@ -2302,6 +2317,8 @@ fn Model.follow_daily(edit self, step: DailyStep) {
   match step {
     :on_repair(inner) => @follow(inner)
     :credit_all(line, invoice) => @credit(line, invoice, @still_billed(line, invoice))
+    :withdraw_a_little(line) => @withdraw(line, [0, 0, 1])
+    :withdraw_all(line) => @withdraw(line, @lines[line].room())
     :open => _ = @adds(@job.open_another(@job.estimator), true, true, 1)
     :file(extra) => {
       filed = @job.file(List.filled(1 + extra, asked))
@@ -2309,9 +2326,10 @@ fn Model.follow_daily(edit self, step: DailyStep) {
         for i in 0..=extra { @waiting.push(filed.text_at("lines.{i}.id")) }
       }
     }
-    :change_limit(limit) => {
-      start(["SHOP_DAILY_LIMIT={limit}"])
-      @limit = limit
+    :change_limits(shop, insurer) => {
+      start(["SHOP_DAILY_LIMIT={shop}", "INSURER_DAILY_LIMIT={insurer}"])
+      @limit = shop
+      @insurer_limit = insurer
     }
     :change_day(is_forward) => {
       move_clock(if is_forward { 24h } else { -24h })
@@ -2320,15 +2338,19 @@ fn Model.follow_daily(edit self, step: DailyStep) {
   }
 }
 
-test "the server counts a shop's items as a plain model does, whatever its limit and clock do" (
+test "the server counts each side's items as a plain model does, whatever the limits and clock do" (
   limit: SmallLimit,
+  insurer_limit: InsurerLimit,
   steps: DailySteps,
 ) with scenarios {
   set_time_limit(5m)
   with_server(() => {
     var model = new_model()
-    model.follow_daily(:change_limit(limit))
+    model.follow_daily(:change_limits(limit, insurer_limit))
     for step in steps { model.follow_daily(step) }
+
+    // Few drawn runs reach the insurer's limit, so this tries to use up what's left of it.
+    for line in [0, 1, 0, 1] { model.follow_daily(:withdraw_a_little(line)) }
     model.compare()
   })
 }

@@ -348,6 +348,19 @@ test "each item is counted" {
     == if count == 5 { none } else { some("each item is counted") }
 }
 
+test "a withdrawal is counted unless it's closing, and a decision never is" {
+  before = sample()
+  var after = copy before
+  after.append("door", :approved, asked, "al")
+  after.append("hood", :withdrawn, little, "al")
+  after.append("door", :withdrawn, asked, "al")
+
+  count = each(0..=3)
+  if count > 0 { after.daily_items.put(("mutual", today), count) }
+  expect first_broken(before, after, "al")
+    == if count == 1 { none } else { some("each item is counted") }
+}
+
 test "a count only rises, by its own shop on its own day, and no further than the daily limit" {
   rises: Text = "a count only rises, by its own shop on its own day"
   var before = sample()
