@@ -14,7 +14,7 @@ None.
 8. An invoice and its lines agree: it charges each line that it names, once, and no line is charged in any other way.
 9. A supplement and its lines are added together, so no line is left out of the list of supplements.
 10. A decision, a supplement's approval, a cancellation or a closing reversal that the line's history allows is never refused for a quota or the daily limit.
-11. No shop adds more items in a day than the limit, even when requests arrive together, and its count never affects another company.
+11. No shop or insurer adds more items in a day than its limit, even when requests arrive together, and its count never affects another company.
 12. No new invoice repeats a number on its repair.
 13. An approval rises only by an adjuster's decision on the very request that they named, even when a revision arrives at the same moment.
 14. No revision, decision or cancellation leaves billed work uncovered.
@@ -40,8 +40,9 @@ None.
 - A reduction lowers at least one of hours, parts and money, and raises none. It can't be to nothing: reject the request, and withdraw any earlier approval.
 - A withdrawal may take all that isn't billed, and a credit all that its invoice still bills. Room that a credit frees can be billed again or withdrawn.
 - An invoice names a line only once. Its number can't be used again on that repair, even after a full credit.
-- A new daily limit applies to what a shop has already added that day. If that's more than the limit, it has 0 items left.
-- The daily limit comes before a quota, so a request that's over both gets `daily_limit`, and `conflict` once the shop has items left.
+- A new daily limit applies to what a company has already added that day. If that's more than the limit, it has 0 items left.
+- The daily limit comes before a quota, so a request that's over both gets `daily_limit`, and `conflict` once the company has items left.
+- A withdrawal that was saved before insurers had a daily limit isn't counted.
 - The replies that are kept for retries aren't limited.
 - Each day keeps its count, so a clock that's set back past midnight gives no fresh allowance.
 - All money is in one currency, which the service doesn't name.

@@ -9,7 +9,7 @@ An HTTP service where a body shop asks for additions to an estimate, the insurer
 
 It serves http://127.0.0.1:8080 and keeps its data in data/. `HOST`, `PORT` and `DATA` change those. `OPERATOR_TOKENS` is a list of `name:token` pairs, separated by commas. An operator enrolls companies and issues their users' tokens, and so has to be trusted by both sides.
 
-`SHOP_DAILY_LIMIT` is how many items each shop may add in a day, which is 10,000 unless it's set. The service doesn't start if it's anything but a whole number from 1 to 10,000,000, even if it's empty.
+`SHOP_DAILY_LIMIT` is how many items each shop may add in a day, and `INSURER_DAILY_LIMIT` how many each insurer may. Each is 10,000 unless it's set, and neither affects the other side. The service doesn't start if either is anything but a whole number from 1 to 10,000,000, even if it's empty.
 
 This takes one line from request to reversal, and then revises it:
 
@@ -82,7 +82,7 @@ Send a token as `Authorization: Bearer TOKEN`. A shop's users are its estimators
 - **Sizes.** An amount is at most 10,000 hours, 100,000 parts and 100,000,000 in money. A name or a description has up to 200 bytes, a note 1,000, and a supplement or an invoice up to 100 lines.
 - **A closing reversal** takes all that's left, in all three measures: a withdrawal of everything available on the line, or a credit of everything that its invoice still bills there.
 - **Quotas,** past which a write gets 409: 100,000 repairs for a shop, 1,000 lines for a repair, and for a line, 20 revisions and 100 each of invoices, credits and withdrawals. A closing reversal counts toward its own kind's 100, but is never refused by a quota. Nor is a decision, a supplement's approval or a cancellation.
-- **The daily limit.** A shop's estimators together may add 10,000 items in a UTC day. Each repair, supplement line, revision, invoice line and credit is one item, except a closing credit. A request that would pass the limit gets 409 `daily_limit`, which says how many are left, unless it's refused for access, bad input, a duplicate number or a line's history. A refused request or a repeat under its key counts nothing, and a restart keeps the count.
+- **The daily limit.** A shop's estimators together may add 10,000 items in a UTC day. Each repair, supplement line, revision, invoice line and credit is one item, except a closing credit. An insurer's adjusters together may also add 10,000. Each withdrawal is one item, except a closing one, and nothing else that an insurer does is counted. A request that would pass its company's limit gets 409 `daily_limit`, which says how many are left, unless it's refused for access, bad input, a duplicate number or a line's history. A refused request or a repeat under its key counts nothing, and a restart keeps the count.
 
 ## Memory
 
@@ -90,9 +90,11 @@ All data is held in memory and nothing is removed. Once that's three quarters fu
 
 At the default limit, one shop can take about 30 MB a day for good, if every text is as long as it may be. With short notes it's about 5 MB. Both grow in step with the limit. Each line takes about 450 bytes more while it's pending. The note of a supplement's approval is stored on each line that it approves.
 
+At its default limit, one insurer's withdrawals can take about 17 MB a day for good with the longest notes, and about 6 MB with short ones. That also grows in step with the limit. Its decisions and closing withdrawals aren't counted, and take up to about 1.7 KB each. But it can make only one of each for every request that its shops make, and one more closing withdrawal for every credit.
+
 The first start on data from before the waiting list adds its pending lines to that list, which took 3 seconds for 500,000. If there isn't memory for them, the service doesn't start: raise `STET_MEMORY`, and it carries on where it stopped. The previous release won't open the data once a line is listed, so take a backup first.
 
-The reply to a write with an `Idempotency-Key` is also held, for a day. For supplements that's up to about 30 MB more. But the reply to a credit, a revision or a cancellation has its line's whole history, and a day of invoices that were each credited in full, with the longest notes, took 1 GB. Replies of over 2,000 bytes aren't kept once memory is half full, so those alone don't lead to 507.
+The reply to a write with an `Idempotency-Key` is also held, for a day. For supplements that's up to about 30 MB more. But the reply to a decision, a withdrawal, a credit, a revision or a cancellation has its line's whole history. With the longest notes, a shop's day of invoices that were each credited in full took 1 GB, and an insurer's day of 100 withdrawals on each of 100 lines took 800 MB. Replies of over 2,000 bytes aren't kept once memory is half full, so those alone don't lead to 507.
 
 ## What's proved, and what's only tested
 
@@ -112,17 +114,17 @@ The proofs start once a caller is signed in and the request is parsed, and stop 
 - An invoice is saved with a charge on each line that it names. A line is only charged by an invoice that's saved in the same change and names it, and only once by each.
 - A new invoice has a number that no other on its repair has, ignoring outer spaces and the case of A to Z.
 - A supplement is saved with each line that it names, and no line is added without one.
-- A shop's count for a day only rises, and only by a change that its own user makes on that day.
+- A company's count for a day only rises, and only by a change that its own user makes on that day.
 
 **Proved of the waiting list** (src/waiting.stet, src/access.stet): a new service's list has exactly the pending lines, and every change keeps it so, which is also checked for each line that changes. A caller's list is drawn from exactly those on their own repairs. That older data's lines are all added at the first start is only tested.
 
 **Proved of the quotas** (src/rules.stet): none of them refuses a decision, a supplement's approval, a cancellation or a closing reversal.
 
 **Proved of the nine writes on a repair** (src/state.stet, and their handlers)
-- Each route makes only its own change, on the repair, supplement or line that was named, and saves just what was sent. No other line or row changes, apart from the shop's daily count and the waiting list.
+- Each route makes only its own change, on the repair, supplement or line that was named, and saves just what was sent. No other line or row changes, apart from the caller's company's daily count and the waiting list.
 - The count rises by the items that were added. A line that's filed or revised is listed as waiting since then, and one that's decided or cancelled leaves the list.
-- A change is accepted exactly when its caller is on the right side, each line that it names exists and allows it, and its shop has enough of the daily limit left for any items that it adds. An invoice also needs a number that its repair hasn't used, and a new repair needs an enrolled insurer.
-- A decision, a supplement's approval, a cancellation, a withdrawal or a closing credit needs none of the daily limit.
+- A change is accepted exactly when its caller is on the right side, each line that it names exists and allows it, and the caller's company has enough of its own side's daily limit left for any items that it adds. An invoice also needs a number that its repair hasn't used, and a new repair needs an enrolled insurer.
+- A decision, a supplement's approval, a cancellation or a closing reversal needs none of the daily limit.
 - A supplement's approval is accepted exactly when its caller is the repair's insurer, the supplement is on that repair, and it has a pending line that has never been revised. Each such line gains one approval of what it was filed with, with the caller's note. No other line changes, or moves on the waiting list.
 - No other code adds to a line's history, so a revised request is decided only by a decision that names it.
 
@@ -132,13 +134,13 @@ The proofs start once a caller is signed in and the request is parsed, and stop 
 - Revoking a user removes their token, and a token finds only a user who still has it (src/state.stet).
 - It's only tested that a route which reads asks for the repair and row that its path names, and cuts a list into the right pages.
 
-**Checked at every change, and tested:** only an operator adds companies or users, a user keeps their name and company, the quotas hold, every item that's saved is counted, and no count rises past the daily limit.
+**Checked at every change, and tested:** only an operator adds companies or users, a user keeps their name and company, the quotas hold, every item that's saved is counted, and no count rises past its side's daily limit.
 
 **Only tested**
 - That sign-in gives each token its own user and role, and never takes an operator for a user.
 - That the operator's routes enroll and revoke the company or user that they name.
 - That requests are parsed exactly, and that replies show the right statuses, totals, rows and authors. The server is compared with a plain model for that. Which error code and `field` a refusal gets is tested by examples.
-- That `SHOP_DAILY_LIMIT` is read rightly and reaches each write, and what a `daily_limit` refusal says.
+- That `SHOP_DAILY_LIMIT` and `INSURER_DAILY_LIMIT` are read rightly and reach each write, and what a `daily_limit` refusal says.
 - That there's room for the longest history that the quotas and closing reversals allow, which has 662 entries.
 - That a supplement of 100 lines, each with about that history, can be approved at once. It takes up to 2 seconds, while other writes wait. slow/longest_approval.py tries it, and is run by hand.
 - That older data opens, even with a repeated invoice number, and that its pending lines are listed in order, even if the first start crashes.

@@ -1,10 +1,18 @@
-// How much a shop may add in a day. Each repair, supplement line, revision, invoice line and credit
-// is one item, except a closing credit.
+// How much a company may add in a day. Each repair, supplement line, revision, invoice line, credit
+// and withdrawal is one item, except a closing credit or withdrawal.
 part of state
 
-pub data DailyLimit { items: Int }
+// How many items each shop, and each insurer, may add.
+pub data DailyLimit { shop: Int, insurer: Int }
 
-// Returns the limit that the operator set for all shops.
+fn DailyLimit.items(self, side: Side) -> Int {
+  match side {
+    :shop => @shop
+    :insurer => @insurer
+  }
+}
+
+// Returns the limit that the operator set.
 pub fn daily_limit() -> DailyLimit { settings.Given<DailyLimit>.get().value }
 
 // Returns the key under which this change's items are counted, which is its author's company and
@@ -22,13 +30,15 @@ fn State.count_items(edit self, tx: Tx, items: Size, limit: DailyLimit) {
   claim identical(self, State { ..old self, daily_items: @daily_items })
 
   key = @count_key(tx) else panic("only a user adds items")
+  side = @companies.get(key.0)?.side else panic("a user has a company")
   used = @daily_items.get(key) else 0
 
-  // The operator may have lowered the limit to less than the shop has already used.
-  left = max(limit.items - used, 0)
+  // The operator may have lowered the limit to less than the company has already used.
+  left = max(limit.items(side) - used, 0)
   if items > left {
+    whose: Literal = if side == :shop { "A shop's" } else { "An insurer's" }
     fail error.conflict(
-      "A shop's daily limit of items is {limit.items}, and yours has {left} left today.",
+      "{whose} daily limit of items is {limit.items(side)}, and yours has {left} left today.",
       code: "daily_limit",
     )
   }

@@ -48,6 +48,28 @@ spec fn State.only_answered(self, was: State, key: (Text, Text), entry: Entry) -
     and @waiting.differs_only_at(was.waiting, key)
 }
 
+// The line allows this withdrawal or credit, which is closing or else within the daily limit.
+spec fn State.allows_reversal(
+  self,
+  tx: Tx,
+  key: (Text, Text),
+  entry: Entry,
+  limit: DailyLimit,
+) -> Bool {
+  @lines.row(key) is some(line)
+    and line.allows(entry)
+    and (ledger.closes(entry, line.history) or @has_allowance(tx, 1, limit))
+}
+
+// The line has gained this reversal, and it was counted unless it's closing. Nothing else changed.
+spec fn State.only_reversed(self, was: State, tx: Tx, key: (Text, Text), entry: Entry) -> Bool {
+  if was.lines.row(key) is some(line) and ledger.closes(entry, line.history) {
+    @only_gained(was, key, entry)
+  } else {
+    @only_gained(State { ..was, daily_items: @daily_items }, key, entry) and @counted(was, tx, 1)
+  }
+}
+
 // The line is pending, and has never been revised.
 spec fn State.awaits_first_answer(self, key: (Text, Text)) -> Bool {
   @lines.row(key) is some(line)
@@ -208,10 +230,13 @@ spec fn State.only_charged(
     }
 }
 
-// The caller's company can add this many more items today. No other company's count has a say.
+// The caller's company can add this many more items today. No other company's count has a say, and
+// nor does the other side's limit.
 spec fn State.has_allowance(self, tx: Tx, items: Int, limit: DailyLimit) -> Bool {
   @users.row(tx.user_id) is some(user)
-    and (@daily_items.row((user.company_id, time.date(tx.now))) else 0) + items <= limit.items
+    and @companies.row(user.company_id) is some(company)
+    and (@daily_items.row((user.company_id, time.date(tx.now))) else 0) + items
+      <= if company.side == :insurer { limit.insurer } else { limit.shop }
 }
 
 // Today's count for the caller's company has risen by this much, and no other has changed.

@@ -133,7 +133,7 @@ fn withdraw(
   line_id: Str,
   new: NewWithdrawal,
 ) -> Response {
-  claim before State.withdraw(_, _, repair, line, sent) {
+  claim before State.withdraw(_, _, repair, line, sent, _) {
     (repair, line, sent) == (repair_id, line_id, new)
   }
 
@@ -144,7 +144,7 @@ fn withdraw(
       State.withdraw.calls.size == 1 and State.withdraw never failed
     }
 
-    state.withdraw(tx, repair_id, line_id, new)
+    state.withdraw(tx, repair_id, line_id, new, daily_limit())
     Created(view(state, caller, repair_id, line_id)).respond()
   })
 }

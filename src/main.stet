@@ -68,12 +68,16 @@ fn sign_in(operators: config.Tokens, request: http.SignInRequest) -> auth.SignIn
 }
 
 fn read_daily_limit() -> DailyLimit {
+  DailyLimit { shop: read_items("SHOP_DAILY_LIMIT"), insurer: read_items("INSURER_DAILY_LIMIT") }
+}
+
+fn read_items(name: Literal) -> Int {
   // `settings.int` would take an empty value for one that isn't set.
-  if Env.get("SHOP_DAILY_LIMIT") == "" {
-    fail settings.invalid("SHOP_DAILY_LIMIT", "is empty, and has to be from 1 to 10000000")
+  if Env.get(name) == "" {
+    fail settings.invalid(name, "is empty, and has to be from 1 to 10000000")
   }
 
-  DailyLimit { items: settings.int("SHOP_DAILY_LIMIT", 1, 10_000_000) else 10_000 }
+  settings.int(name, 1, 10_000_000) else 10_000
 }
 
 fn main() {

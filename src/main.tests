@@ -1216,6 +1216,19 @@ test "an insurer's adjusters share one daily limit, which outlasts a kill and en
   })
 }
 
+test "a closing withdrawal is accepted from an insurer that's over a lowered daily limit"
+    with scenarios {
+  with_server(() => {
+    job = new_job()
+    line = job.approved_line(labor(10, 1_000))
+    for _ in 0..2 { expect job.withdraw(line, labor(1, 100)).status() == 201 }
+    start(["INSURER_DAILY_LIMIT=1"])
+    expect is_insurer_spent(job.withdraw(line, labor(8, 799)), 1)
+    expect job.withdraw(line, labor(8, 800)).status() == 201
+    expect job.decide(job.pending_line(), approve).status() == 201
+  })
+}
+
 test "withdrawals that arrive together don't pass the daily limit" with scenarios {
   set_time_limit(5m)
   with_limits(shop: 2, insurer: 10, () => {
@@ -1227,6 +1240,18 @@ test "withdrawals that arrive together don't pass the daily limit" with scenario
     expect replies.count(reply => reply.status() == 201) == 10
     expect replies.count(reply => is_insurer_spent(reply, 10)) == 20
     expect job.line(line).json_at("approved") == labor(10, 990)
+  })
+}
+
+test "whatever fails, a withdrawal and its retry are counted once" with scenarios {
+  set_time_limit(5m)
+  with_limits(shop: 2, insurer: 2, () => {
+    job = new_job()
+    line = job.approved_line(labor(10, 1_000))
+    _ = simulate(() => job.keyed("once").withdraw(line, labor(1, 100)))
+    expect job.keyed("once").withdraw(line, labor(1, 100)).status() == 201
+    expect job.withdraw(line, labor(1, 100)).json_at("approved") == labor(8, 800)
+    expect is_insurer_spent(job.withdraw(line, labor(1, 100)), 2)
   })
 }
 

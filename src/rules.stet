@@ -118,12 +118,15 @@ pub State is saved_state.Stored {
     })
 
     kept_counts =
-      tx.keeps_rule("a count only rises, by its own shop on its own day", counts_only_rise)
+      tx.keeps_rule("a count only rises, by its own company on its own day", counts_only_rise)
     proved require kept_counts
 
     limit = daily_limit()
-    counts_fit =
-      daily_items.all_new_values(before.daily_items, count => count, count => count <= limit.items)
+    counts_fit = daily_items.all_changes(before.daily_items, (key, _, now) => {
+      count = now else return true
+      companies.get(key.0) is some(company) and count <= limit.items(company.side)
+    })
+
     tx.guard_rule("no count passes the daily limit", counts_fit)
 
     counted = daily_items.total_change(before.daily_items, count => count)

@@ -1,5 +1,5 @@
 // The stored data, and the changes that can be made to it. access.stet says who may see and do
-// what, daily.stet how much a shop may add in a day, and waiting.stet which lines are pending.
+// what, daily.stet how much a company may add in a day, and waiting.stet which lines are pending.
 // rules.stet has the rules that every change has to follow, and effects.stet has the terms in which
 // each change claims what it does.
 part access, daily, effects, rules, waiting
@@ -85,7 +85,7 @@ pub type State {
   lines: store.Table<(Text, Text), Line> = store.Table(),
   waiting: store.Table<(Text, Text), Waiting, store.InMemory, WaitingIndexes> = store.Table(),
   invoices: store.Table<(Text, Text), Invoice, store.InMemory, InvoiceIndexes> = store.Table(),
-  daily_items: store.Table<(Text, Date), Size> = store.Table(),  // By a shop's id and the day.
+  daily_items: store.Table<(Text, Date), Size> = store.Table(),  // By a company's id and the day.
 }
 
 pub State is store.Tables
@@ -464,12 +464,20 @@ pub fn State.cancel(edit self, tx: Tx, repair_id: Str, line_id: Str, new: NewCan
 
 pub data NewWithdrawal is Json { amounts: SomeAmounts, note: Note = "" }
 
-pub fn State.withdraw(edit self, tx: Tx, repair_id: Str, line_id: Str, new: NewWithdrawal) {
+pub fn State.withdraw(
+  edit self,
+  tx: Tx,
+  repair_id: Str,
+  line_id: Str,
+  new: NewWithdrawal,
+  limit: DailyLimit,
+) {
   spec key = (repair_id, line_id)
   spec wanted = signed_entry(tx, :withdrawn, new.amounts, new.note)
   claim succeeds
-    == ((old self).side_in(tx.user_id, repair_id) == :insurer and (old self).allows(key, wanted))
-  claim if succeeds { @only_gained(old self, key, wanted) }
+    == ((old self).side_in(tx.user_id, repair_id) == :insurer
+      and (old self).allows_reversal(tx, key, wanted, limit))
+  claim if succeeds { @only_reversed(old self, tx, key, wanted) }
   claim if (old self).side_in(tx.user_id, repair_id) is none {
     fails refusal and is_plain_404(refusal)
   }
@@ -477,7 +485,26 @@ pub fn State.withdraw(edit self, tx: Tx, repair_id: Str, line_id: Str, new: NewW
   @permit(tx, repair_id, :insurer)
 
   entry = Entry { action: :withdrawn, amounts: new.amounts, note: new.note, stamp: stamp(tx) }
+  @record_reversal(tx, repair_id, line_id, entry, limit)
+}
+
+// Adds a withdrawal or a credit to a line's history, and counts it unless it's closing.
+fn State.record_reversal(
+  edit self,
+  tx: Tx,
+  repair_id: Str,
+  line_id: Str,
+  entry: Entry,
+  limit: DailyLimit,
+) {
+  proved require @users.row(tx.user_id) is not none
+  claim succeeds == (old self).allows_reversal(tx, (repair_id, line_id), entry, limit)
+  claim if succeeds { @only_reversed(old self, tx, (repair_id, line_id), entry) }
+
+  is_closing =
+    error.found(@lines.read((repair_id, line_id), line => entry.is_closing(line.history)))
   @record(repair_id, line_id, entry)
+  if not is_closing { @count_items(tx, 1, limit) }
 }
 
 // ## Invoices
@@ -606,17 +633,10 @@ pub fn State.credit(
 ) {
   spec key = (repair_id, line_id)
   spec wanted = signed_entry(tx, :credited(new.invoice_id), new.amounts, new.note)
-  spec is_free = (old @lines).row(key) is some(line) and ledger.closes(wanted, line.history)
   claim succeeds
     == ((old self).side_in(tx.user_id, repair_id) == :shop
-      and (old self).allows(key, wanted)
-      and (is_free or (old self).has_allowance(tx, 1, limit)))
-  claim if succeeds and is_free { @only_gained(old self, key, wanted) }
-  claim if succeeds and not is_free {
-    @only_gained(State { ..old self, daily_items: @daily_items }, key, wanted)
-      and @counted(old self, tx, 1)
-  }
-
+      and (old self).allows_reversal(tx, key, wanted, limit))
+  claim if succeeds { @only_reversed(old self, tx, key, wanted) }
   claim if (old self).side_in(tx.user_id, repair_id) is none {
     fails refusal and is_plain_404(refusal)
   }
@@ -626,8 +646,5 @@ pub fn State.credit(
   // An invoice that isn't in this line's history bills nothing on it, so the line refuses that too.
   action = Action.credited(new.invoice_id)
   entry = Entry { action, amounts: new.amounts, note: new.note, stamp: stamp(tx) }
-  is_closing =
-    error.found(@lines.read((repair_id, line_id), line => entry.is_closing(line.history)))
-  @record(repair_id, line_id, entry)
-  if not is_closing { @count_items(tx, 1, limit) }
+  @record_reversal(tx, repair_id, line_id, entry, limit)
 }

@@ -3,8 +3,10 @@
 import ./amounts { Cash }
 
 const test_limit = 200_000
+const insurer_limit = 300
 
-with settings.Given<DailyLimit> = settings.give(DailyLimit { items: test_limit })
+with settings.Given<DailyLimit> =
+  settings.give(DailyLimit { shop: test_limit, insurer: insurer_limit })
 
 fn sample() -> State {
   var state = State {}
@@ -361,8 +363,8 @@ test "a withdrawal is counted unless it's closing, and a decision never is" {
     == if count == 1 { none } else { some("each item is counted") }
 }
 
-test "a count only rises, by its own shop on its own day, and no further than the daily limit" {
-  rises: Text = "a count only rises, by its own shop on its own day"
+test "a count only rises, by its own company on its own day, and no further than the daily limit" {
+  rises: Text = "a count only rises, by its own company on its own day"
   var before = sample()
   before.daily_items.put(("dents", today), test_limit - 1)
   var after = copy before
@@ -380,6 +382,17 @@ test "a count only rises, by its own shop on its own day, and no further than th
 
   after.daily_items.remove(("dents", today))
   expect first_broken(before, after, "eve") == rises
+}
+
+test "an insurer's count goes no further than its own side's limit" {
+  used = each(insurer_limit - 1, insurer_limit)
+  var before = sample()
+  before.daily_items.put(("mutual", today), used)
+  var after = copy before
+  after.append("hood", :withdrawn, little, "al")
+  after.daily_items.put(("mutual", today), used + 1)
+  expect first_broken(before, after, "al")
+    == if used < insurer_limit { none } else { some("no count passes the daily limit") }
 }
 
 // A plain model of one line's quotas. It only moves money, and keeps what's left in running totals.

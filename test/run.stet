@@ -141,6 +141,24 @@ fn race(repair: Repair) -> Int {
   line.billed.parts
 }
 
+// A new insurer sends 10,200 withdrawals, on 200 lines at once. Its daily limit isn't set, so just
+// 10,000 are saved, whatever the shops' limit is.
+fn flood() {
+  repair = open_repair()
+  line_ids = repair.file(100) + repair.file(100)
+  for line_id in line_ids { repair.approve(line_id) }
+  _ = tasks.map_index(line_ids.size, i => {
+    for _ in 0..51 {
+      repair.withdraw(line_ids[i]) catch failure {
+        if failure.code != "409" { fail failure }
+      }
+    }
+  })
+
+  withdrawn = line_ids.map(line_id => 100 - repair.line(line_id).approved.parts).sum()
+  if withdrawn != 10_000 { panic("an insurer's daily limit isn't 10,000") }
+}
+
 // Fills the repair with lines, and a hundred lines with invoices. One of them gets the longest
 // history that the quotas allow, and this returns its id.
 fn fill(repair: Repair) -> Text {
@@ -177,6 +195,7 @@ fn Repair.listed<T: Json + Copy + Owned>(self, path: Url) -> List<T> {
 
 fn main() {
   var server = start()
+  flood()
   repair = open_repair()
   raced = race(repair)
   fullest = fill(repair)
