@@ -33,7 +33,7 @@ None.
 - A line's 20 revisions include those that were replaced, rejected or cancelled. Cancelling gives back no item of the daily limit.
 - The waiting list is in the order that requests were saved, even if two have the same time or the clock was set back between them.
 - The original estimate isn't invoiced here. Its total is kept for reference, and gives no room to any line.
-- A revoked user's name stays on what they did. A lost token can't be replaced: the operator revokes that user and adds another.
+- A revoked user's name stays on what they did. To replace a lost token, the operator revokes that user and adds another.
 - A request that's under way when its token is revoked saves and shows nothing, unless its change or read had already begun. It gets 401 `token_revoked`, or 503 if its body took seconds to arrive, and a retry gets 401.
 - Two repairs may have the same claim number, since one claim can cover several vehicles.
 - A shop may open a repair with any enrolled insurer, who doesn't have to accept it first.
