@@ -677,6 +677,65 @@ test "after 100 credits, a shop can still give back the rest of each invoice" wi
   })
 }
 
+// Returns a line that's on 100 invoices, and has 10/0/900 available.
+fn Job.much_invoiced_line(self) -> Text {
+  line = @approved_line(labor(10, 1_000))
+  for number in 0..100 {
+    expect @invoice("{number}", [(line, labor(0, 1))]).status() == 201
+  }
+
+  line
+}
+
+test "after 100 invoices, a shop can still bill all that's left, just once" with scenarios {
+  with_server(() => {
+    job = new_job()
+    line = job.much_invoiced_line()
+    for less in [amounts("10", 0, "899.99"), labor(9, 900)] {
+      expect is_conflict(job.invoice("last", [(line, less)]), "conflict")
+    }
+
+    too_much = amounts("10", 0, "900.01")
+    expect is_conflict(job.invoice("last", [(line, too_much)]), "exceeds_approval")
+    last = job.invoice("last", [(line, labor(10, 900))])
+    expect last.status() == 201 and job.line(line).json_at("available") == zero
+
+    expect job.credit(line, last.text_at("id"), labor(10, 900)).status() == 201
+    expect is_conflict(job.invoice("again", [(line, labor(10, 900))]), "conflict")
+    expect job.withdraw(line, labor(10, 900)).status() == 201
+
+    // Nor does a new approval allow another.
+    expect job.revise(line, counted([1, 1, 200])).status() == 201
+    expect job.decide(line, naming(1, approve)).json_at("available") == counted([1, 1, 100])
+    expect is_conflict(job.invoice("again", [(line, counted([1, 1, 100]))]), "conflict")
+  })
+}
+
+test "each of an invoice's lines is judged by its own quota, and one refusal refuses them all"
+    with scenarios {
+  with_server(() => {
+    job = new_job()
+    (a, b) = (job.much_invoiced_line(), job.approved_line(labor(2, 200)))
+    for on_b in [labor(1, 100), labor(2, 200)] {
+      expect is_conflict(job.invoice("last", [(a, labor(5, 450)), (b, on_b)]), "conflict")
+    }
+
+    expect job.line(b).json_at("billed") == zero
+    expect job.invoice("last", [(a, labor(10, 900)), (b, labor(1, 100))]).status() == 201
+  })
+}
+
+test "a line's last invoice counts toward the daily limit" with scenarios {
+  with_limit(102, () => {
+    job = new_job()
+    charges = [(job.much_invoiced_line(), labor(10, 900))]
+    expect is_over_limit(job.invoice("last", charges), 102, left: 0)
+    start(["SHOP_DAILY_LIMIT=103"])
+    expect job.invoice("last", charges).status() == 201
+    expect is_over_limit(job.file([asked]), 103, left: 0)
+  })
+}
+
 // Returns the same job, with both sides sending this idempotency key.
 fn Job.keyed(self, key: Str) -> Job {
   var keyed = copy self
