@@ -322,15 +322,19 @@ pub spec fn Line.has_room_for(self, more: Amounts) -> Bool {
   }
 }
 
+// This is all that's approved and not billed, in every measure.
+pub spec fn is_all_available(taken: Amounts, history: [Entry]) -> Bool {
+  every measure: Measure {
+    invoiced_less_credited(history, amounts => amounts.units(measure)) + taken.units(measure)
+      == decided_less_withdrawn(history, amounts => amounts.units(measure))
+  }
+}
+
 // A closing reversal takes all that's left, in every measure: a withdrawal of all that's available,
 // or a credit of all that its invoice still bills.
 pub spec fn closes(entry: Entry, earlier: [Entry]) -> Bool {
   match entry.action {
-    :withdrawn => every measure: Measure {
-      invoiced_less_credited(earlier, amounts => amounts.units(measure))
-          + entry.amounts.units(measure)
-        == decided_less_withdrawn(earlier, amounts => amounts.units(measure))
-    }
+    :withdrawn => is_all_available(entry.amounts, earlier)
     :credited(id) => every measure: Measure {
       entry.amounts.units(measure) == left_on_invoice(earlier, id, measure)
     }

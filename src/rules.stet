@@ -212,6 +212,16 @@ fn guard_quotas(before: State, after: State, edit tx: Tx) {
   // Nor does one refuse a supplement's approval.
   claim if after.only_gained_approvals(before) { identical(tx.broken_rule, old tx.broken_rule) }
 
+  // However a line's first 100 invoices were split, the rest of its approval can still be billed.
+  claim if after.only_gained_due_charges(before) { identical(tx.broken_rule, old tx.broken_rule) }
+
+  // But any other charge is refused, so no line is ever on a 102nd invoice.
+  claim every key: (Text, Text) {
+    if after.gained_charge(before, key) and not after.is_charge_due(before, key) {
+      tx.broken_rule is not none
+    }
+  }
+
   State { repairs, lines, .. } = after
   repairs_fit = repairs.all_new_values(
     before.repairs,

@@ -399,7 +399,12 @@ test "an insurer's count goes no further than its own side's limit" {
 data QuotaModel { available: Int, billed: List<Int>, credits: Int, withdrawals: Int }
 
 type NearQuota = Int where 98 <= it <= 100
-type Move = invoice | credit(which: u8, takes_all: Bool) | withdraw(takes_all: Bool)
+
+type Move =
+  | invoice(takes_all: Bool)
+  | credit(which: u8, takes_all: Bool)
+  | withdraw(takes_all: Bool)
+
 type Moves = List<Move> where it.size <= 12
 
 fn dollars(count: Int) -> Amounts { Amounts { ..nothing, money: Cash(count) } }
@@ -414,12 +419,13 @@ fn State.try_change(edit self, user_id: Str, make_edit: fn(edit State)) -> Bool 
 
 fn QuotaModel.follow(edit self, edit state: State, move: Move) {
   match move {
-    :invoice => if @available >= 2 {
-      is_accepted = state.try_change("eve", it => it.bill_door(@billed.size, 2))
-      expect is_accepted == (@billed.size < 100)
+    :invoice(takes_all) => if @available >= 2 {
+      taken = if takes_all { @available } else { 2 }
+      is_accepted = state.try_change("eve", it => it.bill_door(@billed.size, taken))
+      expect is_accepted == (@billed.size < 100 or (@billed.size == 100 and taken == @available))
       if is_accepted {
-        @billed.push(2)
-        @available -= 2
+        @billed.push(taken)
+        @available -= taken
       }
     }
     :credit(which, takes_all) => {
@@ -456,7 +462,7 @@ fn State.bill_door(edit self, number: Int, count: Int) {
   @append("door", :invoiced("door {number}"), dollars(count), "eve")
 }
 
-test "a quota refuses only its own kind of entry, and never a closing reversal" (
+test "a quota refuses only its own kind of entry, and never a closing reversal or a last invoice" (
   invoices: NearQuota,
   credits: NearQuota,
   withdrawals: NearQuota,
