@@ -22,6 +22,7 @@ None.
 16. The approvals of one request are saved together or not at all, even in a crash.
 17. A supplement's approval never changes a line that's already decided or cancelled, or a line of another supplement.
 18. A revised request is decided only by a decision that names it.
+19. No line is on more than 101 invoices, and a closing reversal always has room in its history.
 
 ## Other rules
 - A caller's own repairs are their company's, so every estimator at the shop and every adjuster at the insurer can work on one.
@@ -40,6 +41,7 @@ None.
 - A reduction lowers at least one of hours, parts and money, and raises none. It can't be to nothing: reject the request, and withdraw any earlier approval.
 - A withdrawal may take all that isn't billed, and a credit all that its invoice still bills. Room that a credit frees can be billed again or withdrawn.
 - An invoice names a line only once. Its number can't be used again on that repair, even after a full credit.
+- An invoice that was credited in full still counts toward its lines' 100.
 - A new daily limit applies to what a company has already added that day. If that's more than the limit, it has 0 items left.
 - The daily limit comes before a quota, so a request that's over both gets `daily_limit`, and `conflict` once the company has items left.
 - A withdrawal that was saved before insurers had a daily limit isn't counted.

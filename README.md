@@ -84,6 +84,7 @@ Send a token as `Authorization: Bearer TOKEN`. A shop's users are its estimators
 - **Sizes.** An amount is at most 10,000 hours, 100,000 parts and 100,000,000 in money. A name or a description has up to 200 bytes, a note 1,000, and a supplement or an invoice up to 100 lines.
 - **A closing reversal** takes all that's left, in all three measures: a withdrawal of everything available on the line, or a credit of everything that its invoice still bills there.
 - **Quotas,** past which a write gets 409: 100,000 repairs for a shop, 1,000 lines for a repair, and for a line, 20 revisions and 100 each of invoices, credits and withdrawals. A closing reversal counts toward its own kind's 100, but is never refused by a quota. Nor is a decision, a supplement's approval or a cancellation.
+- **A line's last invoice.** A line that's on 100 invoices may be on one more, if that bills everything available on it, in all three measures. It can never be on a 102nd, even after a credit or a new approval. Each of an invoice's lines is judged by itself, and one refusal refuses the whole invoice. The last invoice counts toward the daily limit, and can be credited, like any other.
 - **The daily limit.** A shop's estimators together may add 10,000 items in a UTC day. Each repair, supplement line, revision, invoice line and credit is one item, except a closing credit. An insurer's adjusters together may also add 10,000. Each withdrawal is one item, except a closing one, and nothing else that an insurer does is counted. A request that would pass its company's limit gets 409 `daily_limit`, which says how many are left, unless it's refused for access, bad input, a duplicate number or a line's history. A refused request or a repeat under its key counts nothing, and a restart keeps the count.
 
 ## Memory
@@ -120,7 +121,7 @@ The proofs start once a caller is signed in and the request is parsed, and stop 
 
 **Proved of the waiting list** (src/waiting.stet, src/access.stet): a new service's list has exactly the pending lines, and every change keeps it so, which is also checked for each line that changes. A caller's list is drawn from exactly those on their own repairs. That older data's lines are all added at the first start is only tested.
 
-**Proved of the quotas** (src/rules.stet): none of them refuses a decision, a supplement's approval, a cancellation or a closing reversal.
+**Proved of the quotas** (src/rules.stet): none of them refuses a decision, a supplement's approval, a cancellation or a closing reversal. Nor does one refuse an invoice if each of its lines was on fewer than 100, or was on just 100 and is billed for all that's available. The check of a line's charge fails in every other case, as for a 102nd. That this then refuses the invoice is only tested.
 
 **Proved of the nine writes on a repair** (src/state.stet, and their handlers)
 - Each route makes only its own change, on the repair, supplement or line that was named, and saves just what was sent. No other line or row changes, apart from the caller's company's daily count and the waiting list.
@@ -143,7 +144,7 @@ The proofs start once a caller is signed in and the request is parsed, and stop 
 - That the operator's routes enroll and revoke the company or user that they name.
 - That requests are parsed exactly, and that replies show the right statuses, totals, rows and authors. The server is compared with a plain model for that. Which error code and `field` a refusal gets is tested by examples.
 - That `SHOP_DAILY_LIMIT` and `INSURER_DAILY_LIMIT` are read rightly and reach each write, and what a `daily_limit` refusal says.
-- That there's room for the longest history that the quotas and closing reversals allow, which has 662 entries.
+- That there's room for the longest history that the quotas and closing reversals allow, which has 664 entries.
 - That a supplement of 100 lines, each with about that history, can be approved at once. It takes up to 2 seconds, while other writes wait. slow/longest_approval.py tries it, and is run by hand.
 - That older data opens, even with a repeated invoice number, and that its pending lines are listed in order, even if the first start crashes.
 - That each list's pages have every row once, oldest first, and that deciding or revising a line between pages of the waiting list skips or repeats no other.

@@ -156,17 +156,9 @@ spec fn State.only_gained_approvals(self, was: State) -> Bool {
   }
 }
 
-// The line is as it was, with one more charge.
-spec fn State.gained_charge(self, was: State, key: (Text, Text)) -> Bool {
-  @lines.row(key)?.history.last() is some(entry)
-    and entry.action is :invoiced(_)
-    and @gained(was, key, entry)
-}
-
-// The line was on fewer than 100 invoices, or on just 100 and its new charge bills all the rest.
-spec fn State.is_charge_due(self, was: State, key: (Text, Text)) -> Bool {
-  earlier = was.lines.row(key)?.history else return false
-  charge = @lines.row(key)?.history.last() else return false
+// The line was on fewer than 100 invoices, or on just 100 and this charge bills all the rest.
+spec fn is_due(charge: Entry, earlier: [Entry]) -> Bool {
+  opaque
   invoices = earlier.count(entry => entry.action is :invoiced(_))
   invoices < 100 or (invoices == 100 and ledger.is_all_available(charge.amounts, earlier))
 }
@@ -175,7 +167,11 @@ spec fn State.is_charge_due(self, was: State, key: (Text, Text)) -> Bool {
 spec fn State.only_gained_due_charges(self, was: State) -> Bool {
   identical(@repairs, was.repairs) and every key: (Text, Text) {
     identical(@lines.row(key), was.lines.row(key))
-      or (@gained_charge(was, key) and @is_charge_due(was, key))
+      or (was.lines.row(key) is some(earlier)
+        and @lines.row(key)?.history.last() is some(entry)
+        and entry.action is :invoiced(_)
+        and is_due(entry, earlier.history)
+        and @gained(was, key, entry))
   }
 }
 

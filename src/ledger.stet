@@ -61,17 +61,25 @@ fn Entry.bills_on(self, invoice_id: Str, measure: Measure) -> Int {
   if @action is :invoiced(id) | :credited(id) and id == invoice_id { @bills(measure) } else { 0 }
 }
 
+// Whether this entry's amounts are all that the earlier entries left approved and not billed.
+pub fn Entry.takes_all_available(self, earlier: [Entry]) -> Bool {
+  claim result == is_all_available(@amounts, earlier)
+
+  proof all_totals_add_up(earlier)
+  Measure.all.all(measure => {
+    @amounts.units(measure)
+      == standing(earlier).sum(entry => entry.approves(measure))
+        - earlier.sum(entry => entry.bills(measure))
+  })
+}
+
 // Whether this is a reversal that takes all that the earlier entries left.
 pub fn Entry.is_closing(self, earlier: [Entry]) -> Bool {
   claim result == closes(self, earlier)
 
   proof all_totals_add_up(earlier)
   match @action {
-    :withdrawn => Measure.all.all(measure => {
-      @amounts.units(measure)
-        == standing(earlier).sum(entry => entry.approves(measure))
-          - earlier.sum(entry => entry.bills(measure))
-    })
+    :withdrawn => @takes_all_available(earlier)
     :credited(id) => Measure.all.all(measure => {
       @amounts.units(measure) == earlier.sum(entry => entry.bills_on(id, measure))
     })
@@ -80,9 +88,9 @@ pub fn Entry.is_closing(self, earlier: [Entry]) -> Bool {
 }
 
 // The bound keeps the sums from overflowing, and no line reaches it. The quotas in rules.stet allow
-// 20 revisions, 21 answers and 300 more entries. Beyond those, each invoice can have one closing
-// credit, and a closing withdrawal needs a decision or a credit to have freed more since the last.
-// That makes 662 at most.
+// 20 revisions, 21 answers and 300 more entries. Beyond those, each of 101 invoices can have one
+// closing credit. The last invoice and each closing withdrawal take all that's available, so each
+// needs a decision or a credit to have freed more since the one before. That makes 664 at most.
 pub type History = List<Entry> where it.size <= 1_000
 
 pub type Line {

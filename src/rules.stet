@@ -215,13 +215,6 @@ fn guard_quotas(before: State, after: State, edit tx: Tx) {
   // However a line's first 100 invoices were split, the rest of its approval can still be billed.
   claim if after.only_gained_due_charges(before) { identical(tx.broken_rule, old tx.broken_rule) }
 
-  // But any other charge is refused, so no line is ever on a 102nd invoice.
-  claim every key: (Text, Text) {
-    if after.gained_charge(before, key) and not after.is_charge_due(before, key) {
-      tx.broken_rule is not none
-    }
-  }
-
   State { repairs, lines, .. } = after
   repairs_fit = repairs.all_new_values(
     before.repairs,
@@ -236,11 +229,12 @@ fn guard_quotas(before: State, after: State, edit tx: Tx) {
 
   tx.guard_rule("quota of lines", lines_fit, message: "A repair can have 1,000 lines.")
 
-  invoices_fit = lines.all_changes(
-    before.lines,
-    (_, was, now) => fits_quota(was, now, 100, action => action is :invoiced(_)),
+  invoices_fit = lines.all_changes(before.lines, (_, was, now) => fits_invoice_quota(was, now))
+  tx.guard_rule(
+    "quota of invoices",
+    invoices_fit,
+    message: "A line can be on 100 invoices, and one more that bills all that's available.",
   )
-  tx.guard_rule("quota of invoices", invoices_fit, message: "A line can be on 100 invoices.")
 
   credits_fit = lines.all_changes(
     before.lines,
@@ -275,5 +269,26 @@ fn fits_quota(was: Line?, now: Line?, quota: Int, is_counted: fn(Action) -> Bool
     not is_counted(history[i].action)
       or history[..i].count(entry => is_counted(entry.action)) < quota
       or history[i].is_closing(history[..i])
+  }
+}
+
+// Whether each new charge is one of the line's first 100, or is the next and bills all the rest.
+fn fits_invoice_quota(was: Line?, now: Line?) -> Bool {
+  claim if was is some(earlier)
+      and now is some(line)
+      and line.history.last() is some(entry)
+      and line.history == earlier.history + [entry] {
+    result == (entry.action is not :invoiced(_) or is_due(entry, earlier.history))
+  }
+
+  history = now?.history else return true
+  kept = was?.history.size else 0
+  every i in kept..history.size {
+    if history[i].action is :invoiced(_) {
+      invoices = history[..i].count(entry => entry.action is :invoiced(_))
+      invoices < 100 or (invoices == 100 and history[i].takes_all_available(history[..i]))
+    } else {
+      true
+    }
   }
 }

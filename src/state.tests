@@ -252,9 +252,13 @@ fn State.put_invoice(edit self, id: Label, line_ids: List<Text>, author_id: Str)
   @invoices.put(("sedan", id), Invoice { number: id, line_ids, issued: by(author_id) })
 }
 
+fn State.bill(edit self, line_id: Text, invoice_id: Label, amounts: Amounts, author_id: Str) {
+  @put_invoice(invoice_id, [line_id], author_id)
+  @append(line_id, :invoiced(invoice_id), amounts, author_id)
+}
+
 fn State.bill_hood(edit self, invoice_id: Label, author_id: Str) {
-  @put_invoice(invoice_id, ["hood"], author_id)
-  @append("hood", :invoiced(invoice_id), little, author_id)
+  @bill("hood", invoice_id, little, author_id)
 }
 
 test "only the shop issues an invoice, and none changes" {
@@ -330,6 +334,24 @@ test "each kind of entry has its own quota" {
   expect is_allowed("eve", state => {
     for i in 1..count { state.bill_hood("part {i}", "eve") }
   }) == (count == 100)
+}
+
+test "a line's 101st invoice has to bill all that's available in each measure, and is its last" {
+  var state = sample()
+  state.append("door", :approved, asked, "al")
+  for number in 0..100 { state.bill_door(number, 1) }
+  rest = Amounts { ..asked, money: 400 }
+  for less in [
+    Amounts { ..rest, hours: 3.99 },
+    Amounts { ..rest, parts: 1 },
+    Amounts { ..rest, money: 399.99 },
+  ] {
+    expect not state.try_change("eve", it => it.bill("door", "last", less, "eve"))
+  }
+
+  expect state.try_change("eve", it => it.bill("door", "last", rest, "eve"))
+  expect state.try_change("eve", it => it.append("door", :credited("last"), rest, "eve"))
+  expect not state.try_change("eve", it => it.bill("door", "again", rest, "eve"))
 }
 
 const today = time.date(Moment.epoch())
@@ -458,8 +480,7 @@ fn QuotaModel.follow(edit self, edit state: State, move: Move) {
 }
 
 fn State.bill_door(edit self, number: Int, count: Int) {
-  @put_invoice("door {number}", ["door"], "eve")
-  @append("door", :invoiced("door {number}"), dollars(count), "eve")
+  @bill("door", "door {number}", dollars(count), "eve")
 }
 
 test "a quota refuses only its own kind of entry, and never a closing reversal or a last invoice" (

@@ -177,6 +177,12 @@ fn fill(repair: Repair) -> Text {
   for revision in 1..=20 {
     repair.revise(line_ids[0])
     repair.approve(line_ids[0], revision)
+
+    // The line's last invoice takes this approval, and its credit frees that to be withdrawn.
+    if revision == 20 {
+      repair.credit(line_ids[0], repair.invoice("last", line_ids[..1], 1))
+    }
+
     repair.withdraw(line_ids[0])
   }
 
@@ -207,13 +213,13 @@ fn main() {
   _ = exec.stop(server, :kill, 0s)
   server = start()
   line = repair.line(fullest)
-  if line.history.size != 662 or line.approved != each_of(0) or line.billed != each_of(0) {
+  if line.history.size != 664 or line.approved != each_of(0) or line.billed != each_of(0) {
     panic("the line's history is lost")
   }
 
   for (ids, count) in [
     (repair.listed<Created>("/repairs/{repair.id}/supplements").map(item => item.id), 10),
-    (repair.listed<Created>("/repairs/{repair.id}/invoices").map(item => item.id), raced + 100),
+    (repair.listed<Created>("/repairs/{repair.id}/invoices").map(item => item.id), raced + 101),
     (repair.listed<Pending>("/pending").map(item => item.line.id), 799),
   ] {
     if ids.size != count or Set.of(ids).size != count { panic("a row is lost or listed twice") }
