@@ -145,7 +145,7 @@ The proofs start once a caller is signed in and the request is parsed, and stop 
 - That requests are parsed exactly, and that replies show the right statuses, totals, rows and authors. The server is compared with a plain model for that. Which error code and `field` a refusal gets is tested by examples.
 - That `SHOP_DAILY_LIMIT` and `INSURER_DAILY_LIMIT` are read rightly and reach each write, and what a `daily_limit` refusal says.
 - That there's room for the longest history that the quotas and closing reversals allow, which has 664 entries.
-- That a supplement of 100 lines, each with about that history, can be approved at once. It takes up to 2 seconds, while other writes wait. slow/longest_approval.py tries it, and is run by hand.
+- That a supplement whose other 99 lines each have about that history can be approved, and that one invoice can then bill the rest of all 100. That invoice takes about half a second, while other writes wait. slow/longest_histories.py tries both, and is run by hand.
 - That older data opens, even with a repeated invoice number, and that its pending lines are listed in order, even if the first start crashes.
 - That each list's pages have every row once, oldest first, and that deciding or revising a line between pages of the waiting list skips or repeats no other.
 - That no reply gives away another's repair, even to a shop with the same insurer or to another insurer of the same shop. How long a reply takes isn't compared.

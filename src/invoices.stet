@@ -9,7 +9,11 @@ import ./state { Access, daily_limit, database, Invoice, NewInvoice, State }
 import ./views { author_of, Named }
 
 pub fn add_routes(edit router: http.Router<Text>) {
-  router.write("POST /repairs/:repair_id/invoices", issue)
+  // A last invoice on 100 lines that each have the longest history is near the default CPU time.
+  router.with(http.Options { cpu: 5s }, group => {
+    group.write("POST /repairs/:repair_id/invoices", issue)
+  })
+
   router.read("GET /repairs/:repair_id/invoices", list)
   router.read("GET /repairs/:repair_id/invoices/:invoice_id", show)
 }

@@ -11,11 +11,7 @@ pub fn add_routes(edit router: http.Router<Text>) {
   router.write("POST /repairs/:repair_id/supplements", file)
   router.read("GET /repairs/:repair_id/supplements", list)
   router.read("GET /repairs/:repair_id/supplements/:supplement_id", show)
-
-  // Approving 100 lines that each have the longest history needs more than the default CPU time.
-  router.with(http.Options { cpu: 5s }, group => {
-    group.write("POST /repairs/:repair_id/supplements/:supplement_id/approval", approve_rest)
-  })
+  router.write("POST /repairs/:repair_id/supplements/:supplement_id/approval", approve_rest)
 }
 
 data SupplementView is Json {

@@ -1,9 +1,10 @@
 #!/usr/bin/env python3
-# Approves a supplement of 100 lines, each with about the longest history and notes that it can
-# have. That one change is near the store's limit on size. Filling the lines takes about 8 minutes,
-# so the gate doesn't run this. After `stet build`:
+# Gives 99 of a supplement's 100 lines about the longest history and notes that they can have. Then
+# it approves the rest of the supplement, and bills the rest of every line on one invoice, which is
+# near the store's limit on the size of a change. Filling the lines takes 4 to 8 minutes, so the
+# gate doesn't run this. After `stet build`:
 #
-#     PROGRAM=tmp/main PORT=8099 slow/longest_approval.py
+#     PROGRAM=tmp/main PORT=8099 slow/longest_histories.py
 import http.client
 import json
 import os
@@ -46,13 +47,14 @@ def check():
     )["id"]
     asked = {"description": "a" * 200, "amounts": shares(301)}
     supplement = create(shop, f"{repair}/supplements", lines=[asked] * 100)
-    approval = f"{repair}/supplements/{supplement['id']}/approval"
-    post(insurer, approval, note=NOTE)
+    filled = supplement["lines"][:99]
+    for line in filled:
+        post(insurer, f"{repair}/lines/{line['id']}/decision", verdict="approve", note=NOTE)
 
-    charges = [{"line_id": line["id"], "amounts": shares(2)} for line in supplement["lines"]]
+    charges = [{"line_id": line["id"], "amounts": shares(2)} for line in filled]
     invoices = [create(shop, f"{repair}/invoices", number=str(n), lines=charges) for n in range(100)]
     step = {"amounts": shares(1), "note": NOTE}
-    for line in supplement["lines"]:
+    for line in filled:
         path = f"{repair}/lines/{line['id']}"
         for _ in range(101):
             post(insurer, f"{path}/withdrawals", **step)
@@ -60,7 +62,7 @@ def check():
             post(shop, f"{path}/credits", invoice_id=invoice["id"], **step)
             post(insurer, f"{path}/withdrawals", **step)
 
-        # The last approval isn't withdrawn, so that the pending revision raises nothing.
+        # The last approval isn't withdrawn, so that it's left for the last invoice.
         for revision in range(1, 20):
             post(shop, f"{path}/revisions", **step)
             post(insurer, f"{path}/decision", verdict="approve", revision=revision, note=NOTE)
@@ -69,9 +71,15 @@ def check():
         post(shop, f"{path}/revisions", **step)
 
     started = time.monotonic()
-    lines = create(insurer, approval, note=NOTE)["lines"]
-    assert [(line["revision"], line["decision"]) for line in lines] == [(20, "approved")] * 100
-    print(f"approved in {time.monotonic() - started:.1f} s")
+    lines = create(insurer, f"{repair}/supplements/{supplement['id']}/approval", note=NOTE)["lines"]
+    states = [(line["revision"], line["decision"]) for line in lines]
+    assert states == [(20, "pending")] * 99 + [(0, "approved")]
+    print(f"approved in {time.monotonic() - started:.2f} s")
+
+    started = time.monotonic()
+    charges = [{"line_id": line["id"], "amounts": line["available"]} for line in lines]
+    post(shop, f"{repair}/invoices", number="last", lines=charges)
+    print(f"invoiced in {time.monotonic() - started:.2f} s")
 
 
 with tempfile.TemporaryDirectory() as data:
