@@ -1387,6 +1387,23 @@ test "withdrawals that arrive together don't pass the daily limit" with scenario
   })
 }
 
+test "when withdrawals race for an insurer's last item, one gets it, and a closing one needs none"
+    with scenarios {
+  with_limits(shop: 3, insurer: 1, () => {
+    job = new_job()
+    colleague = job.with_colleague()
+    (door, hood) = (job.approved_line(), job.approved_line())
+    replies = simulate(only: [], () => tasks.map_index(3, i => match i {
+      0 => job.withdraw(door, labor(0, 1))
+      1 => colleague.withdraw(door, labor(0, 1))
+      else => job.withdraw(hood, asked)
+    }))
+
+    expect replies[..2].count(reply => reply.status() == 201) == 1 and replies[2].status() == 201
+    expect replies[..2].count(reply => is_insurer_spent(reply, 1)) == 1
+  })
+}
+
 test "whatever fails, a withdrawal and its retry are counted once" with scenarios {
   set_time_limit(5m)
   with_limits(shop: 2, insurer: 2, () => {
