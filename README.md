@@ -77,9 +77,9 @@ Send a token as `Authorization: Bearer TOKEN`. A shop's users are its estimators
 - **The waiting list** has the oldest request first, so a revised line moves to the back, and may be seen again on a later page. `since` is when its latest request was made.
 - **Invoice numbers** on a repair are the same if they match once spaces at either end are dropped and A to Z are read as a to z. Nothing else is ignored, and a number is shown as it was sent. Older data may hold such a pair, and both can be read and credited.
 - **Errors** look like `{"error": CODE, "message": …}`. Someone else's repair gets 404, and the wrong side of one's own gets 403. The refusals that get 409 are `stale_revision`, `already_decided`, `not_a_reduction`, `exceeds_approval`, `uncovers_billing`, `exceeds_invoice`, `duplicate_number` and `daily_limit`, and `conflict` for a quota. If an invoice's line is missing or lacks room, `field` names it.
-- **Retries.** Send an `Idempotency-Key` header with a write, and a repeat by the same user within a day isn't done again. It gets the first reply, or 409 `already_done` if that wasn't kept, as for a new token. Another request of theirs under the same key gets 409 `key_reused`. Without a key, a repeated repair, supplement, revision, withdrawal or credit counts twice.
+- **Retries.** Send an `Idempotency-Key` header with a write, and a repeat by the same user within a day isn't done again. It gets the first reply, or 409 `already_done` if that wasn't kept, as when it showed a token. Another request of theirs under the same key gets 409 `key_reused`. Without a key, a repeated repair, supplement, revision, withdrawal or credit counts twice.
 - **A key belongs to the user who sent it.** If a colleague sends the same request under the same key, it's done again. That also applies when a lost token is replaced, since the new token is a new user's.
-- **To find out whether a request was saved,** its sender repeats it under its key, which saves it once either way. Anyone else should look before they resend it. `GET …/lines/:id` has each decision, withdrawal, credit, revision and cancellation in its `history`, with its author, time, amounts and note. `GET /repairs`, `GET …/supplements` and `GET …/invoices` show the rest, each with its author and time. A revoked user's entries stay there. A request that's still under way may be saved after you look, so wait for it to end, or have a lost token revoked first.
+- **To find out whether a request was saved,** its sender can repeat it under its key within a day, which saves it once either way. Otherwise, look before you resend it. `GET …/lines/:id` has each decision, withdrawal, credit, revision and cancellation in its `history`, with its author, time, amounts and note. `GET /repairs`, `GET …/supplements` and `GET …/invoices` show the rest, each with its author and time. A revoked user's entries stay there. A request that's still under way may be saved after you look, so wait for it to end, or have a lost token revoked first.
 - **Lists** return `items`, oldest first, and `next`, which is passed as `?from=` for the next page. `?limit=` is 1 to 200.
 - **Sizes.** An amount is at most 10,000 hours, 100,000 parts and 100,000,000 in money. A name or a description has up to 200 bytes, a note 1,000, and a supplement or an invoice up to 100 lines.
 - **A closing reversal** takes all that's left, in all three measures: a withdrawal of everything available on the line, or a credit of everything that its invoice still bills there.
