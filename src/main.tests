@@ -58,12 +58,14 @@ fn open_job(estimator: Person, adjuster: Person, vehicle: Str) -> Job {
   Job { estimator, adjuster, path: "/repairs/{opened.text_at("id")}" }
 }
 
-// Writes amounts as a reply does, if they're given with two decimal places.
-fn amounts(hours: Str, parts: Int, money: Str) -> Text {
+type Hundredths = Decimal(2)
+
+// Writes amounts as a reply does, so they can be sent, or compared with one that came back.
+fn amounts(hours: Hundredths, parts: Int, money: Hundredths) -> Text {
   "\{\"hours\":{hours},\"parts\":{parts},\"money\":{money}}"
 }
 
-const asked = amounts("4.00", 2, "500.00")
+const asked = amounts(4, 2, 500)
 
 fn supplement_body(lines: [Text]) -> Text {
   items = lines.map(line => `{"description":"radiator support","amounts":` + line + "}")
@@ -94,8 +96,8 @@ fn Job.approved_line(self, wanted: Str = asked) -> Text {
   line_id
 }
 
-const half = amounts("2.00", 1, "250.00")
-const zero = amounts("0.00", 0, "0.00")
+const half = amounts(2, 1, 250)
+const zero = amounts(0, 0, 0)
 
 // Each charge is a line's id and its amounts.
 fn invoice_body(number: Str, charges: [(Text, Text)]) -> Text {
@@ -299,10 +301,10 @@ test "an operator whose name is a user's id isn't that user" with scenarios {
 test "a shop files a supplement, which its insurer can read but can't file" with scenarios {
   with_server(() => {
     job = new_job()
-    filed = job.file([asked, amounts("0.5", 0, "31.1")])
+    filed = job.file([asked, `{"hours":0.5,"parts":0,"money":31.1}`])
     expect filed.status() == 201 and filed.text_at("author.id") == job.estimator.id
     expect filed.json_at("lines.0.requested") == asked
-    expect filed.json_at("lines.1.requested") == amounts("0.50", 0, "31.10")
+    expect filed.json_at("lines.1.requested") == amounts(0.50, 0, 31.10)
 
     supplements = "{job.path}/supplements"
     expect job.adjuster.client.get("{supplements}/{filed.text_at("id")}").body == filed.body
@@ -317,16 +319,16 @@ test "amounts that are empty, negative, too large or too fine are refused, not r
   with_server(() => {
     job = new_job()
     for bad in [
-      amounts("0", 0, "0"),
-      amounts("-1", 1, "1"),
-      amounts("1", -1, "1"),
-      amounts("1", 1, "-0.01"),
-      amounts("10000.01", 1, "1"),
-      amounts("1", 100_001, "1"),
-      amounts("1", 1, "100000000.01"),
-      amounts("1.005", 1, "1"),
-      amounts("1", 1, "0.999"),
-      amounts("1", 1, "1e400"),
+      `{"hours":0,"parts":0,"money":0}`,
+      amounts(-1, 1, 1),
+      amounts(1, -1, 1),
+      amounts(1, 1, -0.01),
+      amounts(10_000.01, 1, 1),
+      amounts(1, 100_001, 1),
+      amounts(1, 1, 100_000_000.01),
+      `{"hours":1.005,"parts":1,"money":1}`,
+      `{"hours":1,"parts":1,"money":0.999}`,
+      `{"hours":1,"parts":1,"money":1e400}`,
       `{"hours":1,"parts":1.5,"money":1}`,
       `{"hours":1,"parts":1}`,
     ] {
@@ -335,7 +337,7 @@ test "amounts that are empty, negative, too large or too fine are refused, not r
 
     expect job.file([]).status() == 400 and job.file(List.filled(101, asked)).status() == 400
     expect job.estimator.client.get("{job.path}/supplements").int_at("items.size") == 0
-    expect job.file([amounts("10000", 100_000, "100000000")]).status() == 201
+    expect job.file([`{"hours":10000,"parts":100000,"money":100000000}`]).status() == 201
   })
 }
 
@@ -351,7 +353,7 @@ test "an adjuster approves, reduces or rejects each line by itself" with scenari
   with_server(() => {
     job = new_job()
     filed = job.file(List.filled(4, asked))
-    less = amounts("3.00", 2, "420.00")
+    less = amounts(3, 2, 420)
     for i, decision in [Text(approve), reduce(less), Text(reject)] {
       expect job.decide(filed.text_at("lines.{i}.id"), decision).status() == 201
     }
@@ -382,8 +384,8 @@ test "a decision is refused from a shop or a stranger, or if it's unclear or com
 
     expect job.decide(line, `{"verdict":"reduce"}`).status() == 400
     expect job.decide(line, reduce(asked).replace("reduce", "approve")).status() == 400
-    expect job.decide(line, reduce(amounts("0", 0, "0"))).status() == 400
-    expect job.decide(line, reduce(amounts("5", 1, "1"))).text_at("error") == "not_a_reduction"
+    expect job.decide(line, reduce(zero)).status() == 400
+    expect job.decide(line, reduce(amounts(5, 1, 1))).text_at("error") == "not_a_reduction"
     expect job.line(line).text_at("decision") == "pending"
 
     expect job.decide(line, reject).status() == 201
@@ -518,8 +520,7 @@ test "a shop invoices in installments, up to what's approved" with scenarios {
 
     expect job.invoice("1", [(door, half)]).text_at("error") == "duplicate_number"
     expect job.invoice("2", [(door, half)]).status() == 201
-    expect job.invoice("3", [(door, amounts("0", 0, "0.01"))]).text_at("error")
-      == "exceeds_approval"
+    expect job.invoice("3", [(door, amounts(0, 0, 0.01))]).text_at("error") == "exceeds_approval"
     expect job.line(door).json_at("billed") == asked
     expect job.adjuster.client.get("{job.path}/invoices").int_at("items.size") == 2
   })
@@ -529,7 +530,7 @@ test "room on one line doesn't cover another, and a refused invoice bills no lin
   with_server(() => {
     job = new_job()
     (door, hood) = (job.approved_line(), job.approved_line())
-    for over in [amounts("4.01", 1, "1"), amounts("1", 3, "1"), amounts("1", 1, "500.01")] {
+    for over in [amounts(4.01, 1, 1), amounts(1, 3, 1), amounts(1, 1, 500.01)] {
       refused = job.invoice("1", [(door, half), (hood, over)])
       expect refused.status() == 409 and refused.text_at("field") == "lines[1]"
     }
@@ -566,7 +567,7 @@ test "an adjuster withdraws part of an approval, unless billed work would be unc
     job = new_job()
     (line, _roomy) = (job.approved_line(), job.approved_line())
     expect job.invoice("1", [(line, half)]).status() == 201
-    expect job.withdraw(line, amounts("0", 0, "250.01")).text_at("error") == "uncovers_billing"
+    expect job.withdraw(line, amounts(0, 0, 250.01)).text_at("error") == "uncovers_billing"
     expect job.withdraw(line, zero).status() == 400
     expect job.estimator.client.post("{job.path}/lines/{line}/withdrawals", withdrawal_body(half))
         .status()
@@ -579,7 +580,7 @@ test "an adjuster withdraws part of an approval, unless billed work would be unc
       and seen.text_at("history.0.author.name") == "ann adjuster"
     expect seen.text_at("history.2.action") == "withdrawn"
       and seen.text_at("history.2.author.name") == "senior"
-    expect job.invoice("2", [(line, amounts("0.01", 0, "0"))]).status() == 409
+    expect job.invoice("2", [(line, amounts(0.01, 0, 0))]).status() == 409
   })
 }
 
@@ -636,9 +637,6 @@ test "credits that arrive together give back no more than their invoice" with sc
   })
 }
 
-// Hours and money, with no parts.
-fn labor(hours: Int, money: Int) -> Text { amounts("{hours}.00", 0, "{money}.00") }
-
 fn is_conflict(reply: Reply, code: Str) -> Bool {
   reply.status() == 409 and reply.text_at("error") == code
 }
@@ -646,42 +644,45 @@ fn is_conflict(reply: Reply, code: Str) -> Bool {
 test "after 100 withdrawals, an adjuster can still withdraw all that's left" with scenarios {
   with_server(() => {
     job = new_job()
-    line = job.approved_line(labor(10, 1_000))
-    for _ in 0..100 { expect job.withdraw(line, labor(0, 1)).status() == 201 }
-    expect is_conflict(job.withdraw(line, labor(0, 1)), "conflict")
+    line = job.approved_line(amounts(10, 0, 1_000))
+    for _ in 0..100 { expect job.withdraw(line, amounts(0, 0, 1)).status() == 201 }
+    expect is_conflict(job.withdraw(line, amounts(0, 0, 1)), "conflict")
 
-    invoice = job.invoice("1", [(line, labor(4, 400))])
+    invoice = job.invoice("1", [(line, amounts(4, 0, 400))])
     expect invoice.status() == 201
-    expect job.withdraw(line, labor(6, 500)).status() == 201
-    expect job.credit(line, invoice.text_at("id"), labor(1, 100)).status() == 201
-    expect job.withdraw(line, labor(1, 100)).status() == 201
-    expect job.line(line).json_at("approved") == labor(3, 300)
-    expect job.line(line).json_at("billed") == labor(3, 300)
+    expect job.withdraw(line, amounts(6, 0, 500)).status() == 201
+    expect job.credit(line, invoice.text_at("id"), amounts(1, 0, 100)).status() == 201
+    expect job.withdraw(line, amounts(1, 0, 100)).status() == 201
+    expect job.line(line).json_at("approved") == amounts(3, 0, 300)
+    expect job.line(line).json_at("billed") == amounts(3, 0, 300)
   })
 }
 
 test "after 100 credits, a shop can still give back the rest of each invoice" with scenarios {
   with_server(() => {
     job = new_job()
-    line = job.approved_line(labor(10, 1_000))
-    first = job.invoice("X", [(line, labor(5, 500))]).text_at("id")
-    second = job.invoice("Y", [(line, labor(2, 200))]).text_at("id")
-    for _ in 0..100 { expect job.credit(line, first, labor(0, 1)).status() == 201 }
-    expect is_conflict(job.credit(line, first, labor(5, 401)), "exceeds_invoice")
-    expect is_conflict(job.credit(line, first, labor(5, 399)), "conflict")
+    line = job.approved_line(amounts(10, 0, 1_000))
+    first = job.invoice("X", [(line, amounts(5, 0, 500))]).text_at("id")
+    second = job.invoice("Y", [(line, amounts(2, 0, 200))]).text_at("id")
+    for _ in 0..100 {
+      expect job.credit(line, first, amounts(0, 0, 1)).status() == 201
+    }
 
-    expect job.credit(line, first, labor(5, 400)).status() == 201
-    expect job.credit(line, second, labor(2, 200)).status() == 201
+    expect is_conflict(job.credit(line, first, amounts(5, 0, 401)), "exceeds_invoice")
+    expect is_conflict(job.credit(line, first, amounts(5, 0, 399)), "conflict")
+
+    expect job.credit(line, first, amounts(5, 0, 400)).status() == 201
+    expect job.credit(line, second, amounts(2, 0, 200)).status() == 201
     expect job.line(line).json_at("billed") == zero
-    expect job.invoice("Z", [(line, labor(1, 100))]).status() == 201
+    expect job.invoice("Z", [(line, amounts(1, 0, 100))]).status() == 201
   })
 }
 
 // Returns a line that's on 100 invoices, and has 10/0/900 available.
 fn Job.much_invoiced_line(self) -> Text {
-  line = @approved_line(labor(10, 1_000))
+  line = @approved_line(amounts(10, 0, 1_000))
   for number in 0..100 {
-    expect @invoice("{number}", [(line, labor(0, 1))]).status() == 201
+    expect @invoice("{number}", [(line, amounts(0, 0, 1))]).status() == 201
   }
 
   line
@@ -691,23 +692,23 @@ test "after 100 invoices, a shop can still bill all that's left, just once" with
   with_server(() => {
     job = new_job()
     line = job.much_invoiced_line()
-    for less in [amounts("10", 0, "899.99"), labor(9, 900)] {
+    for less in [amounts(10, 0, 899.99), amounts(9, 0, 900)] {
       expect is_conflict(job.invoice("last", [(line, less)]), "conflict")
     }
 
-    too_much = amounts("10", 0, "900.01")
+    too_much = amounts(10, 0, 900.01)
     expect is_conflict(job.invoice("last", [(line, too_much)]), "exceeds_approval")
-    last = job.invoice("last", [(line, labor(10, 900))])
+    last = job.invoice("last", [(line, amounts(10, 0, 900))])
     expect last.status() == 201 and job.line(line).json_at("available") == zero
 
-    expect job.credit(line, last.text_at("id"), labor(10, 900)).status() == 201
-    expect is_conflict(job.invoice("again", [(line, labor(10, 900))]), "conflict")
-    expect job.withdraw(line, labor(10, 900)).status() == 201
+    expect job.credit(line, last.text_at("id"), amounts(10, 0, 900)).status() == 201
+    expect is_conflict(job.invoice("again", [(line, amounts(10, 0, 900))]), "conflict")
+    expect job.withdraw(line, amounts(10, 0, 900)).status() == 201
 
     // Nor does a new approval allow another.
-    expect job.revise(line, counted([1, 1, 200])).status() == 201
-    expect job.decide(line, naming(1, approve)).json_at("available") == counted([1, 1, 100])
-    expect is_conflict(job.invoice("again", [(line, counted([1, 1, 100]))]), "conflict")
+    expect job.revise(line, amounts(1, 1, 200)).status() == 201
+    expect job.decide(line, naming(1, approve)).json_at("available") == amounts(1, 1, 100)
+    expect is_conflict(job.invoice("again", [(line, amounts(1, 1, 100))]), "conflict")
   })
 }
 
@@ -715,20 +716,20 @@ test "each of an invoice's lines is judged by its own quota, and one refusal ref
     with scenarios {
   with_server(() => {
     job = new_job()
-    (a, b) = (job.much_invoiced_line(), job.approved_line(labor(2, 200)))
-    for on_b in [labor(1, 100), labor(2, 200)] {
-      expect is_conflict(job.invoice("last", [(a, labor(5, 450)), (b, on_b)]), "conflict")
+    (a, b) = (job.much_invoiced_line(), job.approved_line(amounts(2, 0, 200)))
+    for on_b in [amounts(1, 0, 100), amounts(2, 0, 200)] {
+      expect is_conflict(job.invoice("last", [(a, amounts(5, 0, 450)), (b, on_b)]), "conflict")
     }
 
     expect job.line(b).json_at("billed") == zero
-    expect job.invoice("last", [(a, labor(10, 900)), (b, labor(1, 100))]).status() == 201
+    expect job.invoice("last", [(a, amounts(10, 0, 900)), (b, amounts(1, 0, 100))]).status() == 201
   })
 }
 
 test "a line's last invoice counts toward the daily limit" with scenarios {
   with_limit(102, () => {
     job = new_job()
-    charges = [(job.much_invoiced_line(), labor(10, 900))]
+    charges = [(job.much_invoiced_line(), amounts(10, 0, 900))]
     expect is_over_limit(job.invoice("last", charges), 102, left: 0)
     start(["SHOP_DAILY_LIMIT=103"])
     expect job.invoice("last", charges).status() == 201
@@ -893,12 +894,12 @@ fn Job.use_every_route(self, name: Str) {
     )
   }
 
-  _ = @decide(@pending_line(), reduce(amounts("3", 1, "300")))
+  _ = @decide(@pending_line(), reduce(amounts(3, 1, 300)))
   _ = @decide(@pending_line(), reject)
   line = @approved_line()
-  invoice = @invoice("{name} 1", [(line, amounts("1", 1, "100"))]).text_at("id")
-  _ = @credit(line, invoice, amounts("0", 0, "1"))
-  _ = @withdraw(line, amounts("1", 0, "100"))
+  invoice = @invoice("{name} 1", [(line, amounts(1, 1, 100))]).text_at("id")
+  _ = @credit(line, invoice, amounts(0, 0, 1))
+  _ = @withdraw(line, amounts(1, 0, 100))
   _ = @revise(line, asked)
   _ = @decide(line, naming(1, approve))
   _ = @revise(line, asked)
@@ -996,19 +997,19 @@ test "a key belongs to the user who sent it, so a colleague's withdrawal under i
     with scenarios {
   with_server(() => {
     job = new_job()
-    line = job.approved_line(labor(10, 1_000))
+    line = job.approved_line(amounts(10, 0, 1_000))
     (mine, theirs) = (job.keyed("once"), job.with_colleague().keyed("once"))
-    first = mine.withdraw(line, labor(0, 100))
-    expect mine.withdraw(line, labor(0, 100)).body == first.body
-    expect job.line(line).json_at("approved") == labor(10, 900)
+    first = mine.withdraw(line, amounts(0, 0, 100))
+    expect mine.withdraw(line, amounts(0, 0, 100)).body == first.body
+    expect job.line(line).json_at("approved") == amounts(10, 0, 900)
 
-    second = theirs.withdraw(line, labor(0, 100))
-    expect_line(second, 0, "approved", labor(10, 800))
+    second = theirs.withdraw(line, amounts(0, 0, 100))
+    expect_line(second, 0, "approved", amounts(10, 0, 800))
     expect second.int_at("history.size") == 3
     for (i, sender, reply) in [(1, mine, first), (2, theirs, second)] {
       expect second.text_at("history.{i}.action") == "withdrawn"
       expect second.text_at("history.{i}.author.id") == sender.adjuster.id
-      repeat = sender.withdraw(line, labor(0, 100))
+      repeat = sender.withdraw(line, amounts(0, 0, 100))
       expect repeat.status() == 201 and repeat.body == reply.body
     }
 
@@ -1020,15 +1021,20 @@ test "a replaced token has none of the old one's keys, and the history shows wha
     with scenarios {
   with_server(() => {
     job = new_job()
-    line = job.approved_line(labor(10, 1_000))
-    expect job.keyed("once").withdraw(line, labor(0, 100)).status() == 201
+    line = job.approved_line(amounts(10, 0, 1_000))
+    expect job.keyed("once").withdraw(line, amounts(0, 0, 100)).status() == 201
     expect operator().delete("/users/{job.adjuster.id}/token").status() == 204
 
     replaced = job.with_colleague("ann adjuster")
     seen = replaced.adjuster.client.get("{job.path}/lines/{line}")
     expect seen.text_at("history.1.author.id") == job.adjuster.id
-    expect seen.json_at("history.1.amounts") == labor(0, 100)
-    expect_line(replaced.keyed("once").withdraw(line, labor(0, 100)), 0, "approved", labor(10, 800))
+    expect seen.json_at("history.1.amounts") == amounts(0, 0, 100)
+    expect_line(
+      replaced.keyed("once").withdraw(line, amounts(0, 0, 100)),
+      0,
+      "approved",
+      amounts(10, 0, 800),
+    )
   })
 }
 
@@ -1054,8 +1060,8 @@ test "whoever sends which write under which key, it's done once for each user an
         :open => keyed.open_another(keyed.estimator)
         :file => keyed.file([asked])
         :revise => keyed.revise(line, asked)
-        :withdraw => keyed.withdraw(line, labor(0, 1))
-        :credit => keyed.credit(line, invoice, labor(0, 1))
+        :withdraw => keyed.withdraw(line, amounts(0, 0, 1))
+        :credit => keyed.credit(line, invoice, amounts(0, 0, 1))
       }
 
       sender = if send.write == :withdraw { keyed.adjuster } else { keyed.estimator }
@@ -1081,7 +1087,7 @@ test "a retyped invoice number is refused, and only case and outer spaces are ig
     with scenarios {
   with_server(() => {
     job = new_job()
-    charges = [(job.approved_line(), labor(0, 1))]
+    charges = [(job.approved_line(), amounts(0, 0, 1))]
     expect job.invoice("A-1", charges).status() == 201
     for number in ["a-1", "A-1 ", " a-1"] {
       expect is_conflict(job.invoice(number, charges), "duplicate_number")
@@ -1101,7 +1107,7 @@ test "a retyped invoice number is refused, and only case and outer spaces are ig
 test "of several spellings of a number that arrive together, one is accepted" with scenarios {
   with_server(() => {
     job = new_job()
-    charges = [(job.approved_line(), labor(0, 1))]
+    charges = [(job.approved_line(), amounts(0, 0, 1))]
     numbers = ["A-1", "a-1", "A-1 "]
     replies = simulate(only: [], () => tasks.map_index(3, i => job.invoice(numbers[i], charges)))
     expect replies.count(reply => reply.status() == 201) == 1
@@ -1140,11 +1146,11 @@ test "old data with a retyped invoice number opens, and both invoices can be cre
     for i, number in ["A-1", "a-1"] {
       id = listed.text_at("items.{i}.id")
       expect estimator.client.get("{job.path}/invoices/{id}").text_at("number") == number
-      expect job.credit(line, id, labor(1, 100)).status() == 201
+      expect job.credit(line, id, amounts(1, 0, 100)).status() == 201
     }
 
-    expect is_conflict(job.invoice("A-1 ", [(line, labor(1, 100))]), "duplicate_number")
-    expect job.invoice("A-2", [(line, labor(1, 100))]).status() == 201
+    expect is_conflict(job.invoice("A-1 ", [(line, amounts(1, 0, 100))]), "duplicate_number")
+    expect job.invoice("A-2", [(line, amounts(1, 0, 100))]).status() == 201
   })
 }
 
@@ -1175,14 +1181,14 @@ test "a shop's estimators share one daily limit, which outlasts a kill and ends 
     with scenarios {
   with_limit(6, () => {
     job = new_job()
-    three = List.filled(3, labor(2, 200))
+    three = List.filled(3, amounts(2, 0, 200))
     filed = job.file(three)
     expect is_over_limit(job.file(three), 6, left: 2)
     expect job.estimator.client.get("{job.path}/supplements").int_at("items.size") == 1
 
     lines = List.filled_by(3, i => filed.text_at("lines.{i}.id"))
     for line in lines { expect job.decide(line, approve).status() == 201 }
-    charges = lines[..2].map(line => (line, labor(2, 200)))
+    charges = lines[..2].map(line => (line, amounts(2, 0, 200)))
     invoice = job.keyed("once").invoice("1", charges)
     repeat = job.keyed("once").invoice("1", charges)
     expect invoice.status() == 201 and repeat.status() == 201 and repeat.body == invoice.body
@@ -1191,10 +1197,14 @@ test "a shop's estimators share one daily limit, which outlasts a kill and ends 
     expect job.open_another(found("shop", "bo")).status() == 201
 
     // Other refusals come first, and neither a closing credit nor a withdrawal is an item.
-    expect is_conflict(job.invoice("2", [(lines[2], labor(3, 200))]), "exceeds_approval")
-    expect is_over_limit(job.credit(lines[0], invoice.text_at("id"), labor(1, 100)), 6, left: 0)
-    expect job.credit(lines[0], invoice.text_at("id"), labor(2, 200)).status() == 201
-    expect job.withdraw(lines[0], labor(1, 100)).status() == 201
+    expect is_conflict(job.invoice("2", [(lines[2], amounts(3, 0, 200))]), "exceeds_approval")
+    expect is_over_limit(
+      job.credit(lines[0], invoice.text_at("id"), amounts(1, 0, 100)),
+      6,
+      left: 0,
+    )
+    expect job.credit(lines[0], invoice.text_at("id"), amounts(2, 0, 200)).status() == 201
+    expect job.withdraw(lines[0], amounts(1, 0, 100)).status() == 201
 
     kill()
     start([])
@@ -1237,7 +1247,7 @@ test "at the daily limit, access, bad input, a number and a history are still ju
     expect job.estimator.client.post("/repairs", repair_body("nobody", "van")).status() == 400
     expect is_conflict(job.invoice("1", [(line, half)]), "duplicate_number")
     expect is_conflict(job.credit(line, invoice, asked), "exceeds_invoice")
-    expect is_conflict(job.revise(line, labor(1, 100)), "uncovers_billing")
+    expect is_conflict(job.revise(line, amounts(1, 0, 100)), "uncovers_billing")
   })
 }
 
@@ -1288,7 +1298,7 @@ test "when each kind of item races for the last of the daily limit, exactly one 
       0 => job.open_another(job.estimator)
       1 => job.file([asked])
       2 => job.invoice("2", [(line, half)])
-      else => job.credit(line, invoice, labor(0, 1))
+      else => job.credit(line, invoice, amounts(0, 0, 1))
     }))
 
     expect replies.count(reply => reply.status() == 201) == 1
@@ -1328,8 +1338,8 @@ test "an insurer's adjusters share one daily limit, which outlasts a kill and en
     with scenarios {
   with_limits(shop: 10_000, insurer: 2, () => {
     job = new_job()
-    (line, some_of_it) = (job.approved_line(labor(10, 1_000)), labor(1, 100))
-    expect job.invoice("1", [(line, labor(4, 400))]).status() == 201
+    (line, some_of_it) = (job.approved_line(amounts(10, 0, 1_000)), amounts(1, 0, 100))
+    expect job.invoice("1", [(line, amounts(4, 0, 400))]).status() == 201
     first = job.keyed("once").withdraw(line, some_of_it)
     repeat = job.keyed("once").withdraw(line, some_of_it)
     expect first.status() == 201 and repeat.status() == 201 and repeat.body == first.body
@@ -1338,8 +1348,8 @@ test "an insurer's adjusters share one daily limit, which outlasts a kill and en
     expect job.keyed("once").withdraw(line, some_of_it).body == first.body
 
     // Other refusals come first.
-    expect is_conflict(job.withdraw(line, labor(5, 500)), "uncovers_billing")
-    expect is_conflict(job.withdraw(line, labor(9, 900)), "exceeds_approval")
+    expect is_conflict(job.withdraw(line, amounts(5, 0, 500)), "uncovers_billing")
+    expect is_conflict(job.withdraw(line, amounts(9, 0, 900)), "exceeds_approval")
     expect job.withdraw(line, zero).status() == 400
     expect job.withdraw("unknown", some_of_it).status() == 404
 
@@ -1352,7 +1362,7 @@ test "an insurer's adjusters share one daily limit, which outlasts a kill and en
     kill()
     start([])
     expect is_insurer_spent(job.withdraw(line, some_of_it), 2)
-    expect job.withdraw(line, labor(4, 400)).status() == 201
+    expect job.withdraw(line, amounts(4, 0, 400)).status() == 201
     move_to_midnight(-1s)
     expect is_insurer_spent(job.withdraw(later[1], some_of_it), 2)
     move_clock(1s)
@@ -1364,11 +1374,14 @@ test "a closing withdrawal is accepted from an insurer that's over a lowered dai
     with scenarios {
   with_server(() => {
     job = new_job()
-    line = job.approved_line(labor(10, 1_000))
-    for _ in 0..2 { expect job.withdraw(line, labor(1, 100)).status() == 201 }
+    line = job.approved_line(amounts(10, 0, 1_000))
+    for _ in 0..2 {
+      expect job.withdraw(line, amounts(1, 0, 100)).status() == 201
+    }
+
     start(["INSURER_DAILY_LIMIT=1"])
-    expect is_insurer_spent(job.withdraw(line, labor(8, 799)), 1)
-    expect job.withdraw(line, labor(8, 800)).status() == 201
+    expect is_insurer_spent(job.withdraw(line, amounts(8, 0, 799)), 1)
+    expect job.withdraw(line, amounts(8, 0, 800)).status() == 201
     expect job.decide(job.pending_line(), approve).status() == 201
   })
 }
@@ -1377,13 +1390,15 @@ test "withdrawals that arrive together don't pass the daily limit" with scenario
   set_time_limit(5m)
   with_limits(shop: 2, insurer: 10, () => {
     job = new_job()
-    line = job.approved_line(labor(10, 1_000))
+    line = job.approved_line(amounts(10, 0, 1_000))
     jobs = [job, job.with_colleague("bo"), job.with_colleague("cy")]
-    replies =
-      simulate(only: [], () => tasks.map_index(30, i => jobs[i % 3].withdraw(line, labor(0, 1))))
+    replies = simulate(
+      only: [],
+      () => tasks.map_index(30, i => jobs[i % 3].withdraw(line, amounts(0, 0, 1))),
+    )
     expect replies.count(reply => reply.status() == 201) == 10
     expect replies.count(reply => is_insurer_spent(reply, 10)) == 20
-    expect job.line(line).json_at("approved") == labor(10, 990)
+    expect job.line(line).json_at("approved") == amounts(10, 0, 990)
   })
 }
 
@@ -1394,8 +1409,8 @@ test "when withdrawals race for an insurer's last item, one gets it, and a closi
     colleague = job.with_colleague()
     (door, hood) = (job.approved_line(), job.approved_line())
     replies = simulate(only: [], () => tasks.map_index(3, i => match i {
-      0 => job.withdraw(door, labor(0, 1))
-      1 => colleague.withdraw(door, labor(0, 1))
+      0 => job.withdraw(door, amounts(0, 0, 1))
+      1 => colleague.withdraw(door, amounts(0, 0, 1))
       else => job.withdraw(hood, asked)
     }))
 
@@ -1408,11 +1423,11 @@ test "whatever fails, a withdrawal and its retry are counted once" with scenario
   set_time_limit(5m)
   with_limits(shop: 2, insurer: 2, () => {
     job = new_job()
-    line = job.approved_line(labor(10, 1_000))
-    _ = simulate(() => job.keyed("once").withdraw(line, labor(1, 100)))
-    expect job.keyed("once").withdraw(line, labor(1, 100)).status() == 201
-    expect job.withdraw(line, labor(1, 100)).json_at("approved") == labor(8, 800)
-    expect is_insurer_spent(job.withdraw(line, labor(1, 100)), 2)
+    line = job.approved_line(amounts(10, 0, 1_000))
+    _ = simulate(() => job.keyed("once").withdraw(line, amounts(1, 0, 100)))
+    expect job.keyed("once").withdraw(line, amounts(1, 0, 100)).status() == 201
+    expect job.withdraw(line, amounts(1, 0, 100)).json_at("approved") == amounts(8, 0, 800)
+    expect is_insurer_spent(job.withdraw(line, amounts(1, 0, 100)), 2)
   })
 }
 
@@ -1421,10 +1436,10 @@ test "an insurer's daily limit comes before the quota, whose refusal counts noth
   with_limits(shop: 3, insurer: 101, () => {
     job = new_job()
     (full, other) = (job.approved_line(), job.approved_line())
-    for _ in 0..100 { expect job.withdraw(full, labor(0, 1)).status() == 201 }
-    expect is_conflict(job.withdraw(full, labor(0, 1)), "conflict")
-    expect job.withdraw(other, labor(0, 1)).status() == 201
-    expect is_insurer_spent(job.withdraw(full, labor(0, 1)), 101)
+    for _ in 0..100 { expect job.withdraw(full, amounts(0, 0, 1)).status() == 201 }
+    expect is_conflict(job.withdraw(full, amounts(0, 0, 1)), "conflict")
+    expect job.withdraw(other, amounts(0, 0, 1)).status() == 201
+    expect is_insurer_spent(job.withdraw(full, amounts(0, 0, 1)), 101)
   })
 }
 
@@ -1465,18 +1480,18 @@ fn expect_line(reply: Reply, revision: Int, decision: Str, approved: Str) {
 test "a shop answers a reduction with a revision, and can bill only the difference" with scenarios {
   with_server(() => {
     job = new_job()
-    (full, less) = (counted([4, 1, 500]), counted([3, 1, 420]))
+    (full, less) = (amounts(4, 1, 500), amounts(3, 1, 420))
     line = job.file([full]).text_at("lines.0.id")
     expect job.decide(line, reduce(less)).status() == 201
     expect job.invoice("1", [(line, less)]).status() == 201
 
     expect_line(job.revise(line, full), 1, "pending", less)
-    expect is_conflict(job.invoice("2", [(line, labor(1, 80))]), "exceeds_approval")
+    expect is_conflict(job.invoice("2", [(line, amounts(1, 0, 80))]), "exceeds_approval")
     approved = job.decide(line, naming(1, approve))
     expect_line(approved, 1, "approved", full)
-    expect approved.json_at("available") == labor(1, 80)
-    expect job.invoice("2", [(line, labor(1, 80))]).status() == 201
-    expect is_conflict(job.invoice("3", [(line, amounts("0", 0, "0.01"))]), "exceeds_approval")
+    expect approved.json_at("available") == amounts(1, 0, 80)
+    expect job.invoice("2", [(line, amounts(1, 0, 80))]).status() == 201
+    expect is_conflict(job.invoice("3", [(line, amounts(0, 0, 0.01))]), "exceeds_approval")
 
     seen = job.line(line)
     expect seen.int_at("history.size") == 5
@@ -1501,18 +1516,18 @@ test "a shop answers a reduction with a revision, and can bill only the differen
 test "a revision replaces a pending request, and only the latest can be decided" with scenarios {
   with_server(() => {
     job = new_job()
-    line = job.file([counted([1, 1, 450])]).text_at("lines.0.id")
-    expect_line(job.revise(line, counted([1, 1, 4_500])), 1, "pending", zero)
+    line = job.file([amounts(1, 1, 450)]).text_at("lines.0.id")
+    expect_line(job.revise(line, amounts(1, 1, 4_500)), 1, "pending", zero)
     expect is_conflict(job.decide(line, approve), "stale_revision")
     expect is_conflict(job.decide(line, naming(2, approve)), "stale_revision")
     expect job.decide(line, naming(-1, approve)).status() == 400
 
-    expect_line(job.revise(line, counted([1, 1, 475])), 2, "pending", zero)
-    expect is_conflict(job.decide(line, naming(2, reduce(counted([1, 1, 500])))), "not_a_reduction")
-    reduced = job.decide(line, naming(2, reduce(counted([1, 1, 460]))))
-    expect_line(reduced, 2, "reduced", counted([1, 1, 460]))
-    expect reduced.json_at("first_requested") == counted([1, 1, 450])
-    expect reduced.json_at("requested") == counted([1, 1, 475])
+    expect_line(job.revise(line, amounts(1, 1, 475)), 2, "pending", zero)
+    expect is_conflict(job.decide(line, naming(2, reduce(amounts(1, 1, 500)))), "not_a_reduction")
+    reduced = job.decide(line, naming(2, reduce(amounts(1, 1, 460))))
+    expect_line(reduced, 2, "reduced", amounts(1, 1, 460))
+    expect reduced.json_at("first_requested") == amounts(1, 1, 450)
+    expect reduced.json_at("requested") == amounts(1, 1, 475)
     expect is_conflict(job.decide(line, naming(2, approve)), "already_decided")
     expect is_conflict(job.decide(line, naming(1, approve)), "stale_revision")
   })
@@ -1521,33 +1536,33 @@ test "a revision replaces a pending request, and only the latest can be decided"
 test "billing goes on while a revision waits, and its approval has to cover that" with scenarios {
   with_server(() => {
     job = new_job()
-    line = job.approved_line(labor(10, 1_000))
-    invoice = job.invoice("1", [(line, labor(4, 400))]).text_at("id")
-    expect is_conflict(job.revise(line, labor(3, 1_200)), "uncovers_billing")
-    expect_line(job.revise(line, labor(5, 1_200)), 1, "pending", labor(10, 1_000))
-    expect job.invoice("2", [(line, labor(2, 200))]).status() == 201
+    line = job.approved_line(amounts(10, 0, 1_000))
+    invoice = job.invoice("1", [(line, amounts(4, 0, 400))]).text_at("id")
+    expect is_conflict(job.revise(line, amounts(3, 0, 1_200)), "uncovers_billing")
+    expect_line(job.revise(line, amounts(5, 0, 1_200)), 1, "pending", amounts(10, 0, 1_000))
+    expect job.invoice("2", [(line, amounts(2, 0, 200))]).status() == 201
     expect is_conflict(job.decide(line, naming(1, approve)), "uncovers_billing")
     expect job.line(line).text_at("decision") == "pending"
 
-    expect job.credit(line, invoice, labor(1, 100)).status() == 201
-    expect_line(job.withdraw(line, labor(0, 300)), 1, "pending", labor(10, 700))
+    expect job.credit(line, invoice, amounts(1, 0, 100)).status() == 201
+    expect_line(job.withdraw(line, amounts(0, 0, 300)), 1, "pending", amounts(10, 0, 700))
     approved = job.decide(line, naming(1, approve))
-    expect_line(approved, 1, "approved", labor(5, 1_200))
-    expect approved.json_at("billed") == labor(5, 500)
-    expect approved.json_at("available") == labor(0, 700)
-    expect_line(job.withdraw(line, labor(0, 700)), 1, "approved", labor(5, 500))
+    expect_line(approved, 1, "approved", amounts(5, 0, 1_200))
+    expect approved.json_at("billed") == amounts(5, 0, 500)
+    expect approved.json_at("available") == amounts(0, 0, 700)
+    expect_line(job.withdraw(line, amounts(0, 0, 700)), 1, "approved", amounts(5, 0, 500))
   })
 }
 
 test "rejecting a revision leaves the approval as it stands" with scenarios {
   with_server(() => {
     job = new_job()
-    line = job.approved_line(labor(4, 400))
-    expect job.revise(line, labor(2, 600)).status() == 201
+    line = job.approved_line(amounts(4, 0, 400))
+    expect job.revise(line, amounts(2, 0, 600)).status() == 201
     rejected = job.decide(line, naming(1, reject))
-    expect_line(rejected, 1, "rejected", labor(4, 400))
-    expect rejected.json_at("requested") == labor(2, 600)
-    expect job.invoice("1", [(line, labor(4, 400))]).status() == 201
+    expect_line(rejected, 1, "rejected", amounts(4, 0, 400))
+    expect rejected.json_at("requested") == amounts(2, 0, 600)
+    expect job.invoice("1", [(line, amounts(4, 0, 400))]).status() == 201
   })
 }
 
@@ -1577,15 +1592,19 @@ test "a revision needs the repair's shop, a note and amounts, and a retry doesn'
 test "an approval that races with a revision never approves the new amounts" with scenarios {
   with_server(() => {
     job = new_job()
-    line = job.file([labor(1, 100)]).text_at("lines.0.id")
+    line = job.file([amounts(1, 0, 100)]).text_at("lines.0.id")
     replies = simulate(only: [], () => tasks.map_index(2, i => {
-      if i == 0 { job.decide(line, naming(0, approve)) } else { job.revise(line, labor(9, 900)) }
+      if i == 0 {
+        job.decide(line, naming(0, approve))
+      } else {
+        job.revise(line, amounts(9, 0, 900))
+      }
     }))
 
     is_approved = replies[0].status() == 201
     expect replies[1].status() == 201 and (is_approved or is_conflict(replies[0], "stale_revision"))
     seen = job.line(line)
-    expect seen.json_at("approved") == if is_approved { labor(1, 100) } else { zero }
+    expect seen.json_at("approved") == if is_approved { amounts(1, 0, 100) } else { zero }
     expect seen.int_at("revision") == 1 and seen.text_at("decision") == "pending"
   })
 }
@@ -1620,7 +1639,7 @@ fn Job.cancel(self, line_id: Str, body: Str = cancellation) -> Reply {
 test "a cancelled request can't be decided, and the line can be revised again" with scenarios {
   with_server(() => {
     job = new_job()
-    line = job.file([labor(1, 90)]).text_at("lines.0.id")
+    line = job.file([amounts(1, 0, 90)]).text_at("lines.0.id")
     cancelled = job.cancel(line)
     expect_line(cancelled, 0, "cancelled", zero)
     expect cancelled.text_at("history.0.action") == "cancelled"
@@ -1631,8 +1650,8 @@ test "a cancelled request can't be decided, and the line can be revised again" w
     expect is_conflict(job.decide(line, approve), "already_decided")
     expect is_conflict(job.cancel(line), "already_decided")
 
-    expect job.revise(line, labor(1, 90)).status() == 201
-    expect_line(job.decide(line, naming(1, approve)), 1, "approved", labor(1, 90))
+    expect job.revise(line, amounts(1, 0, 90)).status() == 201
+    expect_line(job.decide(line, naming(1, approve)), 1, "approved", amounts(1, 0, 90))
     expect is_conflict(job.cancel(line, naming(1, cancellation)), "already_decided")
   })
 }
@@ -1641,7 +1660,7 @@ test "cancelling leaves the approval, and brings back no earlier request" with s
   with_server(() => {
     job = new_job()
     line = job.approved_line()
-    for wanted in [labor(9, 900), half] { expect job.revise(line, wanted).status() == 201 }
+    for wanted in [amounts(9, 0, 900), half] { expect job.revise(line, wanted).status() == 201 }
     expect is_conflict(job.cancel(line), "stale_revision")
     expect is_conflict(job.cancel(line, naming(1, cancellation)), "stale_revision")
 
@@ -1823,8 +1842,8 @@ test "older data opens at revision 0, and its pending lines are listed" with sce
     filed = job.estimator.client.get("{job.path}/supplements")
     (first, second) = (filed.text_at("items.0.lines.0.id"), filed.text_at("items.0.lines.1.id"))
     expect job.line(first).int_at("revision") == 0 and job.line(second).int_at("revision") == 0
-    expect job.line(second).json_at("approved") == labor(2, 200)
-    expect job.line(second).json_at("first_requested") == labor(4, 400)
+    expect job.line(second).json_at("approved") == amounts(2, 0, 200)
+    expect job.line(second).json_at("first_requested") == amounts(4, 0, 400)
     expect job.line(second).int_at("history.0.revision") == 0
 
     expect job.adjuster.waiting() == [first] and job.estimator.waiting() == [first]
@@ -1832,11 +1851,11 @@ test "older data opens at revision 0, and its pending lines are listed" with sce
       == filed.text_at("items.0.at")
 
     // Another start neither moves a revised line nor lists a decided one.
-    expect job.revise(second, labor(4, 400)).status() == 201
+    expect job.revise(second, amounts(4, 0, 400)).status() == 201
     start([])
     expect job.adjuster.waiting() == [first, second]
     expect job.decide(first, approve).status() == 201
-    expect_line(job.decide(second, naming(1, approve)), 1, "approved", labor(4, 400))
+    expect_line(job.decide(second, naming(1, approve)), 1, "approved", amounts(4, 0, 400))
     start([])
     expect job.adjuster.waiting() == []
   })
@@ -1878,7 +1897,7 @@ fn is_refused_at(reply: Reply, code: Str, position: Int) -> Bool {
 test "a supplement's approval gives each line what it asked for, and no more" with scenarios {
   with_server(() => {
     job = new_job()
-    wanted = [amounts("4.00", 1, "500.00"), labor(2, 160), amounts("0.00", 3, "45.50")]
+    wanted = [amounts(4, 1, 500), amounts(2, 0, 160), amounts(0, 3, 45.50)]
     (id, lines) = job.pending_supplement(wanted)
     reply = job.approve_rest(id)
     expect reply.status() == 201
@@ -1895,19 +1914,19 @@ test "a supplement's approval gives each line what it asked for, and no more" wi
 
     expect job.adjuster.waiting() == [] and job.estimator.waiting() == []
     expect job.invoice("1", List.filled_by(3, i => (lines[i], wanted[i]))).status() == 201
-    expect is_conflict(job.invoice("2", [(lines[0], amounts("0", 0, "0.01"))]), "exceeds_approval")
+    expect is_conflict(job.invoice("2", [(lines[0], amounts(0, 0, 0.01))]), "exceeds_approval")
   })
 }
 
 test "a supplement's approval leaves its decided and cancelled lines alone" with scenarios {
   with_server(() => {
     job = new_job()
-    (id, lines) = job.pending_supplement(List.filled(5, labor(4, 400)))
-    _ = job.decide(lines[0], reduce(labor(3, 300)))
+    (id, lines) = job.pending_supplement(List.filled(5, amounts(4, 0, 400)))
+    _ = job.decide(lines[0], reduce(amounts(3, 0, 300)))
     _ = job.decide(lines[1], reject)
     _ = job.cancel(lines[2])
     _ = job.decide(lines[3], approve)
-    _ = job.withdraw(lines[3], labor(1, 100))
+    _ = job.withdraw(lines[3], amounts(1, 0, 100))
     before = lines[..4].map(line => job.line(line).body)
 
     reply = job.approve_rest(id, "")
@@ -1915,7 +1934,7 @@ test "a supplement's approval leaves its decided and cancelled lines alone" with
     expect List.filled_by(5, i => reply.text_at("lines.{i}.decision"))
       == ["reduced", "rejected", "cancelled", "approved", "approved"]
     expect List.filled_by(5, i => reply.json_at("lines.{i}.approved"))
-      == [labor(3, 300), zero, zero, labor(3, 300), labor(4, 400)]
+      == [amounts(3, 0, 300), zero, zero, amounts(3, 0, 300), amounts(4, 0, 400)]
     expect lines[..4].map(line => job.line(line).body) == before
     expect job.line(lines[4]).int_at("history.size") == 1
     expect is_conflict(job.approve_rest(id, ""), "already_decided")
@@ -1986,11 +2005,11 @@ test "a supplement's approval takes no revision, whatever it asks for, even a li
     _ = job.decide(lines[0], reject)
     _ = job.decide(lines[2], reduce(half))
     wanted = each(
-      amounts("2.01", 1, "250"),
-      amounts("1", 2, "100"),
-      amounts("2", 1, "250.01"),
+      amounts(2.01, 1, 250),
+      amounts(1, 2, 100),
+      amounts(2, 1, 250.01),
       half,
-      labor(1, 100),
+      amounts(1, 0, 100),
     )
     for _ in 0..20 { expect job.revise(lines[2], wanted).status() == 201 }
     expect job.revise(lines[3], wanted).status() == 201
@@ -2011,19 +2030,19 @@ test "a supplement's approval leaves an earlier approval alone when its line is 
     with scenarios {
   with_server(() => {
     job = new_job()
-    (id, lines) = job.pending_supplement([counted([4, 1, 500]), labor(1, 100)])
+    (id, lines) = job.pending_supplement([amounts(4, 1, 500), amounts(1, 0, 100)])
     expect job.decide(lines[0], approve).status() == 201
-    expect job.revise(lines[0], labor(1, 80)).status() == 201
+    expect job.revise(lines[0], amounts(1, 0, 80)).status() == 201
 
     reply = job.approve_rest(id)
     expect reply.status() == 201 and reply.text_at("lines.1.decision") == "approved"
     first = job.line(lines[0])
-    expect first.json_at("approved") == counted([4, 1, 500])
+    expect first.json_at("approved") == amounts(4, 1, 500)
     expect first.text_at("decision") == "pending" and first.int_at("history.size") == 2
     expect job.adjuster.waiting() == [lines[0]] and job.estimator.waiting() == [lines[0]]
 
     expect is_refused_at(job.approve_rest(id), "stale_revision", 0)
-    expect_line(job.decide(lines[0], naming(1, approve)), 1, "approved", labor(1, 80))
+    expect_line(job.decide(lines[0], naming(1, approve)), 1, "approved", amounts(1, 0, 80))
     expect is_conflict(job.approve_rest(id), "already_decided")
   })
 }
@@ -2032,8 +2051,8 @@ test "revised lines don't block a supplement's approval, and keep their places o
     with scenarios {
   with_server(() => {
     job = new_job()
-    (id, lines) = job.pending_supplement(List.filled(5, labor(4, 400)))
-    for (i, wanted) in [(3, labor(9, 900)), (1, labor(3, 300)), (2, labor(4, 400))] {
+    (id, lines) = job.pending_supplement(List.filled(5, amounts(4, 0, 400)))
+    for (i, wanted) in [(3, amounts(9, 0, 900)), (1, amounts(3, 0, 300)), (2, amounts(4, 0, 400))] {
       wait(1m)
       expect job.revise(lines[i], wanted).status() == 201
     }
@@ -2044,7 +2063,7 @@ test "revised lines don't block a supplement's approval, and keep their places o
     expect List.filled_by(5, i => reply.text_at("lines.{i}.decision"))
       == ["approved", "pending", "pending", "pending", "approved"]
     expect List.filled_by(5, i => reply.json_at("lines.{i}.approved"))
-      == [labor(4, 400), zero, zero, zero, labor(4, 400)]
+      == [amounts(4, 0, 400), zero, zero, zero, amounts(4, 0, 400)]
 
     after = job.adjuster.client.get("/pending")
     expect line_ids(after) == [lines[3], lines[1], lines[2]]
@@ -2060,15 +2079,15 @@ test "a revision that no longer covers what's billed doesn't block a supplement'
     with scenarios {
   with_server(() => {
     job = new_job()
-    (id, lines) = job.pending_supplement([labor(4, 400), labor(4, 400)])
+    (id, lines) = job.pending_supplement([amounts(4, 0, 400), amounts(4, 0, 400)])
     expect job.decide(lines[0], approve).status() == 201
-    expect job.revise(lines[0], each(labor(1, 100), labor(1, 900))).status() == 201
-    expect job.invoice("1", [(lines[0], labor(2, 200))]).status() == 201
+    expect job.revise(lines[0], each(amounts(1, 0, 100), amounts(1, 0, 900))).status() == 201
+    expect job.invoice("1", [(lines[0], amounts(2, 0, 200))]).status() == 201
 
     reply = job.approve_rest(id)
     expect reply.status() == 201 and reply.text_at("lines.1.decision") == "approved"
     expect reply.text_at("lines.0.decision") == "pending"
-    expect reply.json_at("lines.0.approved") == labor(4, 400)
+    expect reply.json_at("lines.0.approved") == amounts(4, 0, 400)
   })
 }
 
@@ -2076,7 +2095,7 @@ test "when a cancellation races with a supplement's approval, each line is answe
     with scenarios {
   with_server(() => {
     job = new_job()
-    (id, lines) = job.pending_supplement([labor(1, 100), labor(1, 100)])
+    (id, lines) = job.pending_supplement([amounts(1, 0, 100), amounts(1, 0, 100)])
     replies = simulate(only: [], () => tasks.map_index(2, i => {
       if i == 0 { job.approve_rest(id) } else { job.cancel(lines[1]) }
     }))
@@ -2097,18 +2116,18 @@ test "a supplement's approval that races with a revision never approves the new 
     with scenarios {
   with_server(() => {
     job = new_job()
-    (id, lines) = job.pending_supplement([labor(1, 100), labor(1, 100)])
-    wanted = each(labor(1, 50), labor(9, 900))
+    (id, lines) = job.pending_supplement([amounts(1, 0, 100), amounts(1, 0, 100)])
+    wanted = each(amounts(1, 0, 50), amounts(9, 0, 900))
     replies = simulate(only: [], () => tasks.map_index(2, i => {
       if i == 0 { job.approve_rest(id) } else { job.revise(lines[1], wanted) }
     }))
 
     expect replies.all(reply => reply.status() == 201)
-    expect job.line(lines[0]).json_at("approved") == labor(1, 100)
+    expect job.line(lines[0]).json_at("approved") == amounts(1, 0, 100)
     second = job.line(lines[1])
     expect second.text_at("decision") == "pending" and second.int_at("revision") == 1
     was_in_time = replies[0].text_at("lines.1.decision") == "approved"
-    expect second.json_at("approved") == if was_in_time { labor(1, 100) } else { zero }
+    expect second.json_at("approved") == if was_in_time { amounts(1, 0, 100) } else { zero }
   })
 }
 
@@ -2182,7 +2201,7 @@ data Model {
   withdrawals_by_day: Map<Int, Int> = Map(),
 }
 
-fn counted(counts: [Int; 3]) -> Text { amounts("{counts[0]}.00", counts[1], "{counts[2]}.00") }
+fn as_amounts(a: [Int; 3]) -> Text { amounts(Hundredths(a[0]), a[1], Hundredths(a[2])) }
 fn plus(a: [Int; 3], b: [Int; 3]) -> [Int; 3] { [a[0] + b[0], a[1] + b[1], a[2] + b[2]] }
 fn minus(a: [Int; 3], b: [Int; 3]) -> [Int; 3] { [a[0] - b[0], a[1] - b[1], a[2] - b[2]] }
 fn fits(a: [Int; 3], b: [Int; 3]) -> Bool { a[0] <= b[0] and a[1] <= b[1] and a[2] <= b[2] }
@@ -2247,7 +2266,7 @@ fn Model.answer(edit self, place: Int, named: Naming, decision: Str, body: Str, 
     line.decision = decision
     line.approved = approved
     author = if decision == "cancelled" { @job.estimator } else { @job.adjuster }
-    line.shown.push((decision, counted(given), author.id))
+    line.shown.push((decision, as_amounts(given), author.id))
     @waiting.retain(id => id != line.id)
   }
 }
@@ -2269,13 +2288,13 @@ fn Model.approve_rest(edit self) {
     if line.decision != "pending" or line.revision > 0 { continue }
     line.decision = "approved"
     line.approved = line.requested
-    line.shown.push(("approved", counted(line.requested), @job.adjuster.id))
+    line.shown.push(("approved", as_amounts(line.requested), @job.adjuster.id))
     @waiting.retain(id => id != line.id)
   }
 }
 
 fn Model.revise(edit self, place: Int, wanted: [Int; 3]) {
-  reply = @job.revise(@lines[place].id, counted(wanted))
+  reply = @job.revise(@lines[place].id, as_amounts(wanted))
   is_allowed = fits(@lines[place].billed, wanted)
 
   // The daily limit comes before the quota, and then the quota's refusal counts nothing.
@@ -2287,7 +2306,7 @@ fn Model.revise(edit self, place: Int, wanted: [Int; 3]) {
     line.revision += 1
     line.requested = wanted
     line.decision = "pending"
-    line.shown.push(("revised", counted(wanted), @job.estimator.id))
+    line.shown.push(("revised", as_amounts(wanted), @job.estimator.id))
     @waiting.retain(id => id != line.id)
     @waiting.push(line.id)
   }
@@ -2295,7 +2314,7 @@ fn Model.revise(edit self, place: Int, wanted: [Int; 3]) {
 
 fn Model.withdraw(edit self, place: Int, counts: [Int; 3]) {
   edit line = @lines[place]
-  reply = @job.withdraw(line.id, counted(counts))
+  reply = @job.withdraw(line.id, as_amounts(counts))
   (is_well_formed, is_allowed) = (counts != [0, 0, 0], fits(counts, line.room()))
   is_item = counts != line.room()
   edit used = @withdrawals_by_day.get_or_insert(@day, 0)
@@ -2308,13 +2327,13 @@ fn Model.withdraw(edit self, place: Int, counts: [Int; 3]) {
   if is_accepted(reply, is_well_formed, is_allowed) {
     if is_item { used += 1 }
     line.approved = minus(line.approved, counts)
-    line.shown.push(("withdrawn", counted(counts), @job.adjuster.id))
+    line.shown.push(("withdrawn", as_amounts(counts), @job.adjuster.id))
   }
 }
 
 fn Model.invoice(edit self, number: Int, wanted: [(Int, [Int; 3])]) {
   charges = wanted.map(((line, charged)) => ModelCharge { line, charged, billed: charged })
-  reply = @job.invoice("{number}", charges.map(it => (@lines[it.line].id, counted(it.charged))))
+  reply = @job.invoice("{number}", charges.map(it => (@lines[it.line].id, as_amounts(it.charged))))
   if @adds(
     reply,
     charges.all(
@@ -2327,7 +2346,7 @@ fn Model.invoice(edit self, number: Int, wanted: [(Int, [Int; 3])]) {
     for charge in charges {
       edit line = @lines[charge.line]
       line.billed = plus(line.billed, charge.charged)
-      line.shown.push(("invoiced", counted(charge.charged), @job.estimator.id))
+      line.shown.push(("invoiced", as_amounts(charge.charged), @job.estimator.id))
     }
 
     @invoices.push(ModelInvoice { id: reply.text_at("id"), number, charges })
@@ -2341,12 +2360,12 @@ fn Model.still_billed(self, place: Int, which: Int) -> [Int; 3] {
 
 fn Model.credit(edit self, place: Int, which: Int, counts: [Int; 3]) {
   still_billed = @still_billed(place, which)
-  reply = @job.credit(@lines[place].id, @invoices[which % @invoices.size].id, counted(counts))
+  reply = @job.credit(@lines[place].id, @invoices[which % @invoices.size].id, as_amounts(counts))
   items = if counts == still_billed { 0 } else { 1 }
   if @adds(reply, counts != [0, 0, 0], fits(counts, still_billed), items) {
     edit line = @lines[place]
     line.billed = minus(line.billed, counts)
-    line.shown.push(("credited", counted(counts), @job.estimator.id))
+    line.shown.push(("credited", as_amounts(counts), @job.estimator.id))
     for edit charge in @invoices[which % @invoices.size].charges {
       if charge.line == place { charge.billed = minus(charge.billed, counts) }
     }
@@ -2357,7 +2376,8 @@ fn Model.follow(edit self, step: Step) {
   match step {
     :approve(line, named) => @answer(line, named, "approved", approve, @lines[line].requested)
     :approve_rest => @approve_rest()
-    :reduce(line, to, named) => @answer(line, named, "reduced", reduce(counted(to.all())), to.all())
+    :reduce(line, to, named) =>
+      @answer(line, named, "reduced", reduce(as_amounts(to.all())), to.all())
     :reject(line, named) => @answer(line, named, "rejected", reject, [0, 0, 0])
     :cancel(line, named) => @answer(line, named, "cancelled", cancellation, [0, 0, 0])
 
@@ -2383,9 +2403,9 @@ fn Model.compare(self) {
     for (reply, at) in [(seen, ""), (supplements, "items.0.lines.{i}.")] {
       expect reply.text_at("{at}id") == line.id and reply.text_at("{at}decision") == line.decision
       expect reply.int_at("{at}revision") == line.revision
-      expect reply.json_at("{at}first_requested") == counted(line.first_requested)
+      expect reply.json_at("{at}first_requested") == as_amounts(line.first_requested)
       expect ["requested", "approved", "billed", "available"].map(name => reply.json_at(at + name))
-        == [line.requested, line.approved, line.billed, line.room()].map(it => counted(it))
+        == [line.requested, line.approved, line.billed, line.room()].map(it => as_amounts(it))
     }
 
     expect line.shown == List.filled_by(seen.int_at("history.size"), n => {
@@ -2407,8 +2427,8 @@ fn Model.compare(self) {
     for n, charge in invoice.charges {
       at = "items.{i}.lines.{n}"
       expect listed.text_at("{at}.line_id") == @lines[charge.line].id
-      expect listed.json_at("{at}.amounts") == counted(charge.charged)
-      expect listed.json_at("{at}.billed") == counted(charge.billed)
+      expect listed.json_at("{at}.amounts") == as_amounts(charge.charged)
+      expect listed.json_at("{at}.billed") == as_amounts(charge.billed)
     }
   }
 }
@@ -2416,7 +2436,7 @@ fn Model.compare(self) {
 fn unanswered_model() -> Model {
   job = new_job()
   requests: List<[Int; 3]> = [[6, 5, 4], [3, 4, 5], [2, 1, 2]]
-  filed = job.file(requests.map(it => counted(it)))
+  filed = job.file(requests.map(it => as_amounts(it)))
   lines = List.filled_by(3, i => ModelLine {
     id: filed.text_at("lines.{i}.id"),
     first_requested: requests[i],
