@@ -11,9 +11,23 @@ import server/two_worlds
 
 const operator_token = "the-operators-long-test-token"
 
-const operators = "OPERATOR_TOKENS=operator:{operator_token}"
+// Runs a scene on a new server. A daily limit that isn't given isn't set, and `saved` is the files
+// that its data folder starts with.
+fn with_server(
+  shop_limit: Int? = none,
+  insurer_limit: Int? = none,
+  saved: [(Str, [u8])] = [],
+  autostart: Bool = true,
+  scene: fn(),
+) {
+  var settings: List<Text> = ["OPERATOR_TOKENS=operator:{operator_token}"]
+  if shop_limit is some(limit) { settings.push("SHOP_DAILY_LIMIT={limit}") }
+  if insurer_limit is some(limit) { settings.push("INSURER_DAILY_LIMIT={limit}") }
 
-fn with_server(scene: fn()) { scenarios.run(main, settings: [operators], scene) }
+  paths = saved.map(((name, _)) => "data/{name}")
+  files = List.filled_by(paths.size, i => (paths[i][..], saved[i].1))
+  scenarios.run(main, autostart: autostart, settings: settings, files: files, scene)
+}
 
 fn operator() -> TestClient {
   as_user("operator").with_header("authorization", "Bearer {operator_token}")
@@ -727,7 +741,7 @@ test "each of an invoice's lines is judged by its own quota, and one refusal ref
 }
 
 test "a line's last invoice counts toward the daily limit" with scenarios {
-  with_limit(102, () => {
+  with_server(shop_limit: 102, () => {
     job = new_job()
     charges = [(job.much_invoiced_line(), amounts(10, 0, 900))]
     expect is_over_limit(job.invoice("last", charges), 102, left: 0)
@@ -750,7 +764,7 @@ fn Job.keyed(self, key: Str) -> Job {
 test "whatever fails, a request is saved whole or not at all, and a retry doesn't repeat it"
     with scenarios {
   set_time_limit(5m)
-  with_limit(9, () => {
+  with_server(shop_limit: 9, () => {
     job = new_job()
     (door, hood, roof) = (job.approved_line(), job.approved_line(), job.approved_line())
     first = job.invoice("1", [(roof, asked)]).text_at("id")
@@ -1115,12 +1129,6 @@ test "of several spellings of a number that arrive together, one is accepted" wi
   })
 }
 
-fn with_data(saved: [(Str, [u8])], autostart: Bool = true, scene: fn()) {
-  paths = saved.map(((name, _)) => "data/{name}")
-  files = List.filled_by(paths.size, i => (paths[i][..], saved[i].1))
-  scenarios.run(main, autostart: autostart, settings: [operators], files: files, scene)
-}
-
 // Returns the first repair of the shop at this position among the companies, whose insurer is next.
 fn saved_job(position: Int) -> Job {
   companies = operator().get("/companies")
@@ -1138,7 +1146,7 @@ const old_data: [(Str, [u8])] = embed "../test/old_data/"
 
 test "old data with a retyped invoice number opens, and both invoices can be credited"
     with scenarios {
-  with_data(old_data, () => {
+  with_server(saved: old_data, () => {
     job = saved_job(0)
     estimator = job.estimator
     listed = estimator.client.get("{job.path}/invoices")
@@ -1155,10 +1163,6 @@ test "old data with a retyped invoice number opens, and both invoices can be cre
 }
 
 // ## The daily limit
-
-fn with_limit(limit: Int, scene: fn()) {
-  scenarios.run(main, settings: [operators, "SHOP_DAILY_LIMIT={limit}"], scene)
-}
 
 // Asks to open another repair with the same insurer.
 fn Job.open_another(self, by: Person) -> Reply {
@@ -1179,7 +1183,7 @@ fn move_to_midnight(offset: Duration) {
 
 test "a shop's estimators share one daily limit, which outlasts a kill and ends at midnight"
     with scenarios {
-  with_limit(6, () => {
+  with_server(shop_limit: 6, () => {
     job = new_job()
     three = List.filled(3, amounts(2, 0, 200))
     filed = job.file(three)
@@ -1233,7 +1237,7 @@ test "the daily limit is 10,000 unless it's set" with scenarios {
 
 test "at the daily limit, access, bad input, a number and a history are still judged first"
     with scenarios {
-  with_limit(3, () => {
+  with_server(shop_limit: 3, () => {
     job = new_job()
     line = job.approved_line()
     invoice = job.invoice("1", [(line, half)]).text_at("id")
@@ -1263,7 +1267,7 @@ test "a closing credit is accepted from a shop that's over a lowered daily limit
 }
 
 test "what's repeated or refused by a quota doesn't count toward the daily limit" with scenarios {
-  with_limit(1_003, () => {
+  with_server(shop_limit: 1_003, () => {
     job = new_job()
     for _ in 0..10 { expect job.file(List.filled(100, asked)).status() == 201 }
     expect is_conflict(job.file([asked]), "conflict")
@@ -1277,7 +1281,7 @@ test "what's repeated or refused by a quota doesn't count toward the daily limit
 
 test "repairs that arrive together don't pass the daily limit" with scenarios {
   set_time_limit(5m)
-  with_limit(10, () => {
+  with_server(shop_limit: 10, () => {
     (job, shop) = (new_job(), found("shop", "bo"))
     estimators = [shop, enroll(shop.company_id, "cy"), enroll(shop.company_id, "di")]
     replies =
@@ -1290,7 +1294,7 @@ test "repairs that arrive together don't pass the daily limit" with scenarios {
 
 test "when each kind of item races for the last of the daily limit, exactly one gets it"
     with scenarios {
-  with_limit(4, () => {
+  with_server(shop_limit: 4, () => {
     job = new_job()
     line = job.approved_line()
     invoice = job.invoice("1", [(line, half)]).text_at("id")
@@ -1308,7 +1312,7 @@ test "when each kind of item races for the last of the daily limit, exactly one 
 
 test "the service doesn't start with a daily limit that isn't from 1 to 10,000,000" with scenarios {
   name = each("SHOP_DAILY_LIMIT", "INSURER_DAILY_LIMIT")
-  scenarios.run(main, autostart: false, settings: [operators], () => {
+  with_server(autostart: false, () => {
     for bad in ["0", "many", "-1", "1.5", "10000001", ""] {
       process = start_command("{name}={bad}")
       expect process.wait_for_exit(10s) == 2
@@ -1318,11 +1322,6 @@ test "the service doesn't start with a daily limit that isn't from 1 to 10,000,0
     start(["{name}={each(1, 10_000_000)}"])
     expect new_job().estimator.client.get("/repairs").int_at("items.size") == 1
   })
-}
-
-fn with_limits(shop: Int, insurer: Int, scene: fn()) {
-  settings = [Text(operators), "SHOP_DAILY_LIMIT={shop}", "INSURER_DAILY_LIMIT={insurer}"]
-  scenarios.run(main, settings: settings, scene)
 }
 
 fn is_insurer_spent(reply: Reply, limit: Int) -> Bool {
@@ -1336,7 +1335,7 @@ fn Job.with_colleague(self, name: Str = "colleague") -> Job {
 
 test "an insurer's adjusters share one daily limit, which outlasts a kill and ends at midnight"
     with scenarios {
-  with_limits(shop: 10_000, insurer: 2, () => {
+  with_server(shop_limit: 10_000, insurer_limit: 2, () => {
     job = new_job()
     (line, some_of_it) = (job.approved_line(amounts(10, 0, 1_000)), amounts(1, 0, 100))
     expect job.invoice("1", [(line, amounts(4, 0, 400))]).status() == 201
@@ -1388,7 +1387,7 @@ test "a closing withdrawal is accepted from an insurer that's over a lowered dai
 
 test "withdrawals that arrive together don't pass the daily limit" with scenarios {
   set_time_limit(5m)
-  with_limits(shop: 2, insurer: 10, () => {
+  with_server(shop_limit: 2, insurer_limit: 10, () => {
     job = new_job()
     line = job.approved_line(amounts(10, 0, 1_000))
     jobs = [job, job.with_colleague("bo"), job.with_colleague("cy")]
@@ -1404,7 +1403,7 @@ test "withdrawals that arrive together don't pass the daily limit" with scenario
 
 test "when withdrawals race for an insurer's last item, one gets it, and a closing one needs none"
     with scenarios {
-  with_limits(shop: 3, insurer: 1, () => {
+  with_server(shop_limit: 3, insurer_limit: 1, () => {
     job = new_job()
     colleague = job.with_colleague()
     (door, hood) = (job.approved_line(), job.approved_line())
@@ -1421,7 +1420,7 @@ test "when withdrawals race for an insurer's last item, one gets it, and a closi
 
 test "whatever fails, a withdrawal and its retry are counted once" with scenarios {
   set_time_limit(5m)
-  with_limits(shop: 2, insurer: 2, () => {
+  with_server(shop_limit: 2, insurer_limit: 2, () => {
     job = new_job()
     line = job.approved_line(amounts(10, 0, 1_000))
     _ = simulate(() => job.keyed("once").withdraw(line, amounts(1, 0, 100)))
@@ -1433,7 +1432,7 @@ test "whatever fails, a withdrawal and its retry are counted once" with scenario
 
 test "an insurer's daily limit comes before the quota, whose refusal counts nothing"
     with scenarios {
-  with_limits(shop: 3, insurer: 101, () => {
+  with_server(shop_limit: 3, insurer_limit: 101, () => {
     job = new_job()
     (full, other) = (job.approved_line(), job.approved_line())
     for _ in 0..100 { expect job.withdraw(full, amounts(0, 0, 1)).status() == 201 }
@@ -1705,7 +1704,7 @@ test "when a cancellation races with an approval, exactly one answers the reques
 
 test "the daily limit and a quota stop a revision, but not a decision or a cancellation"
     with scenarios {
-  with_limit(23, () => {
+  with_server(shop_limit: 23, () => {
     job = new_job()
     (first, second) = (job.pending_line(), job.pending_line())
     for _ in 0..20 { expect job.revise(first, half).status() == 201 }
@@ -1837,7 +1836,7 @@ fn send_request_step(job: Job, which: Int, line_id: Str) -> Reply {
 const unrevised_data: [(Str, [u8])] = embed "../test/unrevised_data/"
 
 test "older data opens at revision 0, and its pending lines are listed" with scenarios {
-  with_data(unrevised_data, () => {
+  with_server(saved: unrevised_data, () => {
     job = saved_job(0)
     filed = job.estimator.client.get("{job.path}/supplements")
     (first, second) = (filed.text_at("items.0.lines.0.id"), filed.text_at("items.0.lines.1.id"))
@@ -1864,7 +1863,7 @@ test "older data opens at revision 0, and its pending lines are listed" with sce
 test "older lines are listed in the order they were filed, whatever fails at the first start"
     with scenarios {
   set_time_limit(5m)
-  with_data(unrevised_data, autostart: false, () => {
+  with_server(saved: unrevised_data, autostart: false, () => {
     simulate(() => start([]))
 
     // `simulate` only brings back a server that was running before it.
@@ -1983,7 +1982,7 @@ test "a retry of a supplement's approval gets its first reply" with scenarios {
 
 test "a supplement's approval needs no item of the daily limit, and outlasts a kill"
     with scenarios {
-  with_limit(101, () => {
+  with_server(shop_limit: 101, () => {
     job = new_job()
     (id, _) = job.pending_supplement(List.filled(100, asked))
     expect is_over_limit(job.file([asked]), 101, left: 0)
