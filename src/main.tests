@@ -1169,10 +1169,13 @@ fn Job.open_another(self, by: Person) -> Reply {
   by.client.post("/repairs", repair_body(@adjuster.company_id, "van"))
 }
 
-fn is_over_limit(reply: Reply, limit: Int, left: Int, whose: Str = "A shop's") -> Bool {
+type Side = shop | insurer
+
+fn is_over_limit(reply: Reply, limit: Int, left: Int, whose: Side = :shop) -> Bool {
+  owner: Str = if whose == :shop { "A shop's" } else { "An insurer's" }
   is_conflict(reply, "daily_limit")
     and reply.text_at("message")
-      == "{whose} daily limit of items is {limit}, and yours has {left} left today."
+      == "{owner} daily limit of items is {limit}, and yours has {left} left today."
 }
 
 // Sets the clock to this long after the next midnight, UTC.
@@ -1324,10 +1327,6 @@ test "the service doesn't start with a daily limit that isn't from 1 to 10,000,0
   })
 }
 
-fn is_insurer_spent(reply: Reply, limit: Int) -> Bool {
-  is_over_limit(reply, limit, left: 0, whose: "An insurer's")
-}
-
 // Returns the same job, with a new adjuster of the same insurer.
 fn Job.with_colleague(self, name: Str = "colleague") -> Job {
   Job { ..self, adjuster: enroll(@adjuster.company_id, name) }
@@ -1343,7 +1342,7 @@ test "an insurer's adjusters share one daily limit, which outlasts a kill and en
     repeat = job.keyed("once").withdraw(line, some_of_it)
     expect first.status() == 201 and repeat.status() == 201 and repeat.body == first.body
     expect job.with_colleague().withdraw(line, some_of_it).status() == 201
-    expect is_insurer_spent(job.withdraw(line, some_of_it), 2)
+    expect is_over_limit(job.withdraw(line, some_of_it), 2, left: 0, whose: :insurer)
     expect job.keyed("once").withdraw(line, some_of_it).body == first.body
 
     // Other refusals come first.
@@ -1360,10 +1359,10 @@ test "an insurer's adjusters share one daily limit, which outlasts a kill and en
 
     kill()
     start([])
-    expect is_insurer_spent(job.withdraw(line, some_of_it), 2)
+    expect is_over_limit(job.withdraw(line, some_of_it), 2, left: 0, whose: :insurer)
     expect job.withdraw(line, amounts(4, 0, 400)).status() == 201
     move_to_midnight(-1s)
-    expect is_insurer_spent(job.withdraw(later[1], some_of_it), 2)
+    expect is_over_limit(job.withdraw(later[1], some_of_it), 2, left: 0, whose: :insurer)
     move_clock(1s)
     expect job.withdraw(later[1], some_of_it).status() == 201
   })
@@ -1379,7 +1378,7 @@ test "a closing withdrawal is accepted from an insurer that's over a lowered dai
     }
 
     start(["INSURER_DAILY_LIMIT=1"])
-    expect is_insurer_spent(job.withdraw(line, amounts(8, 0, 799)), 1)
+    expect is_over_limit(job.withdraw(line, amounts(8, 0, 799)), 1, left: 0, whose: :insurer)
     expect job.withdraw(line, amounts(8, 0, 800)).status() == 201
     expect job.decide(job.pending_line(), approve).status() == 201
   })
@@ -1396,7 +1395,7 @@ test "withdrawals that arrive together don't pass the daily limit" with scenario
       () => tasks.map_index(30, i => jobs[i % 3].withdraw(line, amounts(0, 0, 1))),
     )
     expect replies.count(reply => reply.status() == 201) == 10
-    expect replies.count(reply => is_insurer_spent(reply, 10)) == 20
+    expect replies.count(reply => is_over_limit(reply, 10, left: 0, whose: :insurer)) == 20
     expect job.line(line).json_at("approved") == amounts(10, 0, 990)
   })
 }
@@ -1414,7 +1413,7 @@ test "when withdrawals race for an insurer's last item, one gets it, and a closi
     }))
 
     expect replies[..2].count(reply => reply.status() == 201) == 1 and replies[2].status() == 201
-    expect replies[..2].count(reply => is_insurer_spent(reply, 1)) == 1
+    expect replies[..2].count(reply => is_over_limit(reply, 1, left: 0, whose: :insurer)) == 1
   })
 }
 
@@ -1426,7 +1425,7 @@ test "whatever fails, a withdrawal and its retry are counted once" with scenario
     _ = simulate(() => job.keyed("once").withdraw(line, amounts(1, 0, 100)))
     expect job.keyed("once").withdraw(line, amounts(1, 0, 100)).status() == 201
     expect job.withdraw(line, amounts(1, 0, 100)).json_at("approved") == amounts(8, 0, 800)
-    expect is_insurer_spent(job.withdraw(line, amounts(1, 0, 100)), 2)
+    expect is_over_limit(job.withdraw(line, amounts(1, 0, 100)), 2, left: 0, whose: :insurer)
   })
 }
 
@@ -1438,7 +1437,7 @@ test "an insurer's daily limit comes before the quota, whose refusal counts noth
     for _ in 0..100 { expect job.withdraw(full, amounts(0, 0, 1)).status() == 201 }
     expect is_conflict(job.withdraw(full, amounts(0, 0, 1)), "conflict")
     expect job.withdraw(other, amounts(0, 0, 1)).status() == 201
-    expect is_insurer_spent(job.withdraw(full, amounts(0, 0, 1)), 101)
+    expect is_over_limit(job.withdraw(full, amounts(0, 0, 1)), 101, left: 0, whose: :insurer)
   })
 }
 
@@ -2187,17 +2186,18 @@ data ModelLine {
 data ModelCharge { line: Int, charged: [Int; 3], billed: [Int; 3] }
 data ModelInvoice { id: Text, number: Int, charges: List<ModelCharge> }
 
+// One company's daily limit, and how many items it has added on each day.
+data Allowance { side: Side, limit: Int = 10_000, used_by_day: Map<Int, Int> = Map() }
+
 data Model {
   job: Job,
   supplement_id: Text,
   lines: List<ModelLine>,
   waiting: List<Text>,  // The ids of the pending lines, with the oldest request first.
   invoices: List<ModelInvoice> = [],
-  limit: Int = 10_000,
   day: Int = 0,
-  items_by_day: Map<Int, Int>,
-  insurer_limit: Int = 10_000,
-  withdrawals_by_day: Map<Int, Int> = Map(),
+  shop: Allowance,
+  insurer: Allowance,
 }
 
 fn as_amounts(a: [Int; 3]) -> Text { amounts(Hundredths(a[0]), a[1], Hundredths(a[2])) }
@@ -2215,18 +2215,26 @@ fn is_accepted(reply: Reply, is_well_formed: Bool, is_allowed: Bool) -> Bool {
 }
 
 // The same for a request that adds items. The daily limit only refuses what's otherwise allowed.
-fn Model.adds(edit self, reply: Reply, is_well_formed: Bool, is_allowed: Bool, items: Int) -> Bool {
-  edit used = @items_by_day.get_or_insert(@day, 0)
-  if is_well_formed and is_allowed and items > 0 and used + items > @limit {
-    expect is_over_limit(reply, @limit, left: max(@limit - used, 0))
+fn Allowance.adds(
+  edit self,
+  day: Int,
+  reply: Reply,
+  is_well_formed: Bool,
+  is_allowed: Bool,
+  items: Int,
+) -> Bool {
+  if is_well_formed and is_allowed and items > @left(day) {
+    expect is_over_limit(reply, @limit, left: @left(day), whose: @side)
     return false
   }
 
   expect not is_conflict(reply, "daily_limit")
   if not is_accepted(reply, is_well_formed, is_allowed) { return false }
-  used += items
+  @used_by_day.get_or_insert(day, 0) += items
   true
 }
+
+fn Allowance.left(self, day: Int) -> Int { max(@limit - (@used_by_day.get(day) else 0), 0) }
 
 // Sends a decision or a cancellation, whose history entry would have these amounts.
 fn Model.answer(edit self, place: Int, named: Naming, decision: Str, body: Str, given: [Int; 3]) {
@@ -2298,9 +2306,8 @@ fn Model.revise(edit self, place: Int, wanted: [Int; 3]) {
 
   // The daily limit comes before the quota, and then the quota's refusal counts nothing.
   if wanted != [0, 0, 0] and is_allowed and @lines[place].revision == 20 {
-    is_spent = (@items_by_day.get(@day) else 0) >= @limit
-    expect is_conflict(reply, if is_spent { "daily_limit" } else { "conflict" })
-  } else if @adds(reply, wanted != [0, 0, 0], is_allowed, 1) {
+    expect is_conflict(reply, if @shop.left(@day) == 0 { "daily_limit" } else { "conflict" })
+  } else if @shop.adds(@day, reply, wanted != [0, 0, 0], is_allowed, 1) {
     edit line = @lines[place]
     line.revision += 1
     line.requested = wanted
@@ -2314,17 +2321,8 @@ fn Model.revise(edit self, place: Int, wanted: [Int; 3]) {
 fn Model.withdraw(edit self, place: Int, counts: [Int; 3]) {
   edit line = @lines[place]
   reply = @job.withdraw(line.id, as_amounts(counts))
-  (is_well_formed, is_allowed) = (counts != [0, 0, 0], fits(counts, line.room()))
-  is_item = counts != line.room()
-  edit used = @withdrawals_by_day.get_or_insert(@day, 0)
-  if is_well_formed and is_allowed and is_item and used >= @insurer_limit {
-    expect is_insurer_spent(reply, @insurer_limit)
-    return
-  }
-
-  expect not is_conflict(reply, "daily_limit")
-  if is_accepted(reply, is_well_formed, is_allowed) {
-    if is_item { used += 1 }
+  items = if counts == line.room() { 0 } else { 1 }
+  if @insurer.adds(@day, reply, counts != [0, 0, 0], fits(counts, line.room()), items) {
     line.approved = minus(line.approved, counts)
     line.shown.push(("withdrawn", as_amounts(counts), @job.adjuster.id))
   }
@@ -2333,7 +2331,8 @@ fn Model.withdraw(edit self, place: Int, counts: [Int; 3]) {
 fn Model.invoice(edit self, number: Int, wanted: [(Int, [Int; 3])]) {
   charges = wanted.map(((line, charged)) => ModelCharge { line, charged, billed: charged })
   reply = @job.invoice("{number}", charges.map(it => (@lines[it.line].id, as_amounts(it.charged))))
-  if @adds(
+  if @shop.adds(
+    @day,
     reply,
     charges.all(
       it => it.charged != [0, 0, 0] and charges.count(other => other.line == it.line) == 1
@@ -2361,7 +2360,7 @@ fn Model.credit(edit self, place: Int, which: Int, counts: [Int; 3]) {
   still_billed = @still_billed(place, which)
   reply = @job.credit(@lines[place].id, @invoices[which % @invoices.size].id, as_amounts(counts))
   items = if counts == still_billed { 0 } else { 1 }
-  if @adds(reply, counts != [0, 0, 0], fits(counts, still_billed), items) {
+  if @shop.adds(@day, reply, counts != [0, 0, 0], fits(counts, still_billed), items) {
     edit line = @lines[place]
     line.billed = minus(line.billed, counts)
     line.shown.push(("credited", as_amounts(counts), @job.estimator.id))
@@ -2448,7 +2447,8 @@ fn unanswered_model() -> Model {
     supplement_id: filed.text_at("id"),
     lines,
     waiting: lines.map(line => line.id),
-    items_by_day: Map.of_pairs([(0, 4)]),
+    shop: Allowance { side: :shop, used_by_day: Map.of_pairs([(0, 4)]) },
+    insurer: Allowance { side: :insurer },
   }
 }
 
@@ -2524,17 +2524,17 @@ fn Model.follow_daily(edit self, step: DailyStep) {
     :credit_all(line, invoice) => @credit(line, invoice, @still_billed(line, invoice))
     :withdraw_a_little(line) => @withdraw(line, [0, 0, 1])
     :withdraw_all(line) => @withdraw(line, @lines[line].room())
-    :open => _ = @adds(@job.open_another(@job.estimator), true, true, 1)
+    :open => _ = @shop.adds(@day, @job.open_another(@job.estimator), true, true, 1)
     :file(extra) => {
       filed = @job.file(List.filled(1 + extra, asked))
-      if @adds(filed, true, true, 1 + extra) {
+      if @shop.adds(@day, filed, true, true, 1 + extra) {
         for i in 0..=extra { @waiting.push(filed.text_at("lines.{i}.id")) }
       }
     }
     :change_limits(shop, insurer) => {
       start(["SHOP_DAILY_LIMIT={shop}", "INSURER_DAILY_LIMIT={insurer}"])
-      @limit = shop
-      @insurer_limit = insurer
+      @shop.limit = shop
+      @insurer.limit = insurer
     }
     :change_day(is_forward) => {
       move_clock(if is_forward { 24h } else { -24h })
