@@ -35,7 +35,7 @@ fn operator() -> TestClient {
 
 data Person { id: Text, company_id: Text, client: TestClient }
 
-fn enroll(company_id: Str, name: Str) -> Person {
+fn enroll_user(company_id: Str, name: Str) -> Person {
   added = operator().post("/companies/{company_id}/users", json.object().put("name", name).finish())
   Person {
     id: added.text_at("id"),
@@ -45,9 +45,9 @@ fn enroll(company_id: Str, name: Str) -> Person {
 }
 
 // Enrolls a company, and returns its first user.
-fn found(side: Str, name: Str) -> Person {
+fn enroll_company(side: Str, name: Str) -> Person {
   body = json.object().put("name", "{name} and Co").put("side", side).finish()
-  enroll(operator().post("/companies", body).text_at("id"), name)
+  enroll_user(operator().post("/companies", body).text_at("id"), name)
 }
 
 fn repair_body(insurer_id: Str, vehicle: Str) -> Text {
@@ -63,7 +63,8 @@ fn repair_body(insurer_id: Str, vehicle: Str) -> Text {
 data Job { estimator: Person, adjuster: Person, path: Text }
 
 fn new_job(name: Str = "ann") -> Job {
-  (estimator, adjuster) = (found("shop", "{name} estimator"), found("insurer", "{name} adjuster"))
+  (estimator, adjuster) =
+    (enroll_company("shop", "{name} estimator"), enroll_company("insurer", "{name} adjuster"))
   open_job(estimator, adjuster, "{name} sedan")
 }
 
@@ -91,7 +92,7 @@ fn Job.file(self, lines: [Text]) -> Reply {
 }
 
 // Files a supplement of one line, and returns the line's id.
-fn Job.pending_line(self) -> Text { @file([asked]).text_at("lines.0.id") }
+fn Job.pending_line(self, wanted: Str = asked) -> Text { @file([wanted]).text_at("lines.0.id") }
 
 fn Job.line(self, line_id: Str) -> Reply { @estimator.client.get("{@path}/lines/{line_id}") }
 
@@ -105,7 +106,7 @@ fn Job.decide(self, line_id: Str, decision: Str) -> Reply {
 }
 
 fn Job.approved_line(self, wanted: Str = asked) -> Text {
-  line_id = @file([wanted]).text_at("lines.0.id")
+  line_id = @pending_line(wanted)
   expect @decide(line_id, approve).status() == 201
   line_id
 }
@@ -156,7 +157,7 @@ test "only the operator enrolls a company" with scenarios {
 test "a user's token signs them in until it's revoked, and gives none of the operator's rights"
     with scenarios {
   with_server(() => {
-    eve = found("shop", "eve")
+    eve = enroll_company("shop", "eve")
     users = "/companies/{eve.company_id}/users"
     expect eve.client.post(users, `{"name":"friend"}`).status() == 403
     expect eve.client.get("/companies").status() == 403
@@ -171,7 +172,7 @@ test "a user's token signs them in until it's revoked, and gives none of the ope
 
 test "a list comes in pages, oldest first" with scenarios {
   with_server(() => {
-    for name in ["c", "b", "a"] { _ = found("shop", name) }
+    for name in ["c", "b", "a"] { _ = enroll_company("shop", name) }
     first = operator().get("/companies?limit=2")
     expect first.int_at("items.size") == 2 and first.text_at("items.0.name") == "c and Co"
     rest = operator().get("/companies?from={first.text_at("next")}")
@@ -200,9 +201,9 @@ test "every list's pages have each of its own rows once, oldest first" with scen
     var repairs: List<Text> = [job.path.trim_prefix("/repairs/")]
     var supplements = List<Text>(), invoices = List<Text>()
     for number in ["d", "c", "b", "a"] {
-      insurers.push(found("insurer", number).company_id)
-      _ = found("shop", number)
-      users.push(enroll(shop, number).id)
+      insurers.push(enroll_company("insurer", number).company_id)
+      _ = enroll_company("shop", number)
+      users.push(enroll_user(shop, number).id)
       repairs.push(open_job(job.estimator, job.adjuster, number).path.trim_prefix("/repairs/"))
       _ = open_job(other.estimator, other.adjuster, number)
 
@@ -252,7 +253,7 @@ test "a cursor from another repair's list shows none of its rows" with scenarios
 
 test "only a shop opens a repair, and only with an insurer" with scenarios {
   with_server(() => {
-    (eve, al) = (found("shop", "eve"), found("insurer", "al"))
+    (eve, al) = (enroll_company("shop", "eve"), enroll_company("insurer", "al"))
     insurers = eve.client.get("/insurers")
     expect insurers.int_at("items.size") == 1 and insurers.text_at("items.0.id") == al.company_id
 
@@ -274,13 +275,17 @@ test "only a shop opens a repair, and only with an insurer" with scenarios {
 test "a repair is seen by its shop and its insurer, and by nobody else" with scenarios {
   with_server(() => {
     job = new_job()
-    for insider in [job.estimator, job.adjuster, enroll(job.adjuster.company_id, "colleague")] {
+    for insider in [
+      job.estimator,
+      job.adjuster,
+      enroll_user(job.adjuster.company_id, "colleague"),
+    ] {
       expect insider.client.get(job.path).text_at("vehicle") == "ann sedan"
       expect insider.client.get("/repairs").int_at("items.size") == 1
     }
 
     // Sharing an insurer or a shop with the repair isn't enough.
-    (rival_shop, rival_insurer) = (found("shop", "bo"), found("insurer", "cy"))
+    (rival_shop, rival_insurer) = (enroll_company("shop", "bo"), enroll_company("insurer", "cy"))
     _ = open_job(rival_shop, job.adjuster, "van")
     _ = open_job(job.estimator, rival_insurer, "truck")
     for outsider in [rival_shop, rival_insurer] {
@@ -323,7 +328,8 @@ test "a shop files a supplement, which its insurer can read but can't file" with
     supplements = "{job.path}/supplements"
     expect job.adjuster.client.get("{supplements}/{filed.text_at("id")}").body == filed.body
     expect job.adjuster.client.post(supplements, supplement_body([asked])).status() == 403
-    expect found("shop", "bo").client.post(supplements, supplement_body([asked])).status() == 404
+    expect enroll_company("shop", "bo").client.post(supplements, supplement_body([asked])).status()
+      == 404
     expect job.adjuster.client.get(supplements).int_at("items.size") == 1
   })
 }
@@ -392,7 +398,7 @@ test "a decision is refused from a shop or a stranger, or if it's unclear or com
     line = job.pending_line()
     path = "{job.path}/lines/{line}/decision"
     expect job.estimator.client.post(path, approve).status() == 403
-    expect found("insurer", "cy").client.post(path, approve).status() == 404
+    expect enroll_company("insurer", "cy").client.post(path, approve).status() == 404
     expect operator().post(path, approve).status() == 404
     expect open_job(job.estimator, job.adjuster, "van").decide(line, approve).status() == 404
 
@@ -440,7 +446,7 @@ test "a token that's revoked between sign-in and the change saves nothing" with 
   (time, status, code) = each((500ms, 401, "token_revoked"), (10s, 503, "unavailable"))
   with_server(() => {
     job = new_job()
-    colleague = enroll(job.adjuster.company_id, "colleague")
+    colleague = enroll_user(job.adjuster.company_id, "colleague")
     expect job.approve_slowly(job.pending_line(), time, colleague.id).status() == 201
 
     line = job.pending_line()
@@ -472,7 +478,7 @@ test "a token that's revoked between sign-in and the read is shown nothing" with
       "/insurers",
     )
 
-    leaver = enroll(job.adjuster.company_id, "leaver")
+    leaver = enroll_user(job.adjuster.company_id, "leaver")
     replies = tasks.map_index(3, i => {
       if i < 2 {
         reader = if i == 0 { job.adjuster } else { leaver }
@@ -588,7 +594,7 @@ test "an adjuster withdraws part of an approval, unless billed work would be unc
       == 403
 
     // A colleague withdraws it, and the first decision is still there under its own author.
-    seen = Job { ..job, adjuster: enroll(job.adjuster.company_id, "senior") }.withdraw(line, half)
+    seen = job.with_colleague("senior").withdraw(line, half)
     expect seen.status() == 201 and seen.json_at("approved") == half
     expect seen.json_at("history.0.amounts") == asked
       and seen.text_at("history.0.author.name") == "ann adjuster"
@@ -863,7 +869,7 @@ test "a shop with the same insurer, or an insurer of the same shop, can't tell t
   is_shop = each(true, false)
   two_worlds.run(with_server, worlds => {
     job = new_job()
-    outsider = found(if is_shop { "shop" } else { "insurer" }, "bo")
+    outsider = enroll_company(if is_shop { "shop" } else { "insurer" }, "bo")
     (estimator, adjuster) = if is_shop {
       (outsider, job.adjuster)
     } else {
@@ -922,7 +928,7 @@ fn Job.use_every_route(self, name: Str) {
 }
 
 fn leaver(company_id: Str, name: Str) -> (TestClient, Call) {
-  spare = enroll(company_id, "{name} spare")
+  spare = enroll_user(company_id, "{name} spare")
   (spare.client, operator().new_request("DELETE", "/users/{spare.id}/token", ""))
 }
 
@@ -939,19 +945,19 @@ test "each route keeps customers apart" with scenarios {
 // Starts a server whose first company is the one that all customers work with.
 fn with_partner(side: Str, scene: fn()) {
   with_server(() => {
-    _ = found(side, "partner")
+    _ = enroll_company(side, "partner")
     scene()
   })
 }
 
 fn partners_user() -> Person {
-  enroll(operator().get("/companies?limit=1").text_at("items.0.id"), "partner")
+  enroll_user(operator().get("/companies?limit=1").text_at("items.0.id"), "partner")
 }
 
 // A customer here is one shop. Their insurer rightly sees them all, so it's listed as staff.
 fn set_up_shop(name: Str) -> Customer {
   adjuster = partners_user()
-  job = open_job(found("shop", "{name} estimator"), adjuster, "{name} sedan")
+  job = open_job(enroll_company("shop", "{name} estimator"), adjuster, "{name} sedan")
   job.use_every_route(name)
   Customer {
     people: [job.estimator.client],
@@ -975,7 +981,7 @@ test "each route keeps apart the shops of one insurer" with scenarios {
 // A customer here is one insurer, and the shop that they all use is listed as staff.
 fn set_up_insurer(name: Str) -> Customer {
   estimator = partners_user()
-  job = open_job(estimator, found("insurer", "{name} adjuster"), "{name} sedan")
+  job = open_job(estimator, enroll_company("insurer", "{name} adjuster"), "{name} sedan")
   job.use_every_route(name)
   Customer {
     people: [job.adjuster.client],
@@ -1065,7 +1071,11 @@ test "whoever sends which write under which key, it's done once for each user an
     job = new_job()
     line = job.approved_line()
     invoice = job.invoice("1", [(line, half)]).text_at("id")
-    colleagues = Job { ..job.with_colleague(), estimator: enroll(job.estimator.company_id, "bo") }
+    colleagues = Job {
+      ..job.with_colleague(),
+      estimator: enroll_user(job.estimator.company_id, "bo"),
+    }
+
     var firsts = Map<(Text, Bool), (KeyedWrite, Text)>()
     for send in sends + sends {
       if send.restarts_first { start([]) }
@@ -1132,21 +1142,21 @@ test "of several spellings of a number that arrive together, one is accepted" wi
 // Returns the first repair of the shop at this position among the companies, whose insurer is next.
 fn saved_job(position: Int) -> Job {
   companies = operator().get("/companies")
-  estimator = enroll(companies.text_at("items.{position}.id"), "eve {position}")
+  estimator = enroll_user(companies.text_at("items.{position}.id"), "eve {position}")
   Job {
     estimator,
-    adjuster: enroll(companies.text_at("items.{position + 1}.id"), "al {position}"),
+    adjuster: enroll_user(companies.text_at("items.{position + 1}.id"), "al {position}"),
     path: "/repairs/{estimator.client.get("/repairs").text_at("items.0.id")}",
   }
 }
 
 // A build that compared numbers exactly wrote this, and the journal's padding was then cut off. Its
 // first company is a shop with one repair, whose line is billed 2 hours and 200.00 by each invoice.
-const old_data: [(Str, [u8])] = embed "../test/old_data/"
+const data_with_repeated_number: [(Str, [u8])] = embed "../test/data_with_repeated_number/"
 
 test "old data with a retyped invoice number opens, and both invoices can be credited"
     with scenarios {
-  with_server(saved: old_data, () => {
+  with_server(saved: data_with_repeated_number, () => {
     job = saved_job(0)
     estimator = job.estimator
     listed = estimator.client.get("{job.path}/invoices")
@@ -1189,21 +1199,25 @@ test "a shop's estimators share one daily limit, which outlasts a kill and ends 
   with_server(shop_limit: 6, () => {
     job = new_job()
     three = List.filled(3, amounts(2, 0, 200))
-    filed = job.file(three)
+    (_, lines) = job.pending_supplement(three)
     expect is_over_limit(job.file(three), 6, left: 2)
     expect job.estimator.client.get("{job.path}/supplements").int_at("items.size") == 1
 
-    lines = List.filled_by(3, i => filed.text_at("lines.{i}.id"))
     for line in lines { expect job.decide(line, approve).status() == 201 }
     charges = lines[..2].map(line => (line, amounts(2, 0, 200)))
     invoice = job.keyed("once").invoice("1", charges)
     repeat = job.keyed("once").invoice("1", charges)
     expect invoice.status() == 201 and repeat.status() == 201 and repeat.body == invoice.body
 
-    expect is_over_limit(job.open_another(enroll(job.estimator.company_id, "second")), 6, left: 0)
-    expect job.open_another(found("shop", "bo")).status() == 201
+    expect is_over_limit(
+      job.open_another(enroll_user(job.estimator.company_id, "second")),
+      6,
+      left: 0,
+    )
+    expect job.open_another(enroll_company("shop", "bo")).status() == 201
 
-    // Other refusals come first, and neither a closing credit nor a withdrawal is an item.
+    // Other refusals come first. A closing credit isn't an item, and a withdrawal counts toward the
+    // insurer's limit, not the shop's.
     expect is_conflict(job.invoice("2", [(lines[2], amounts(3, 0, 200))]), "exceeds_approval")
     expect is_over_limit(
       job.credit(lines[0], invoice.text_at("id"), amounts(1, 0, 100)),
@@ -1285,8 +1299,8 @@ test "what's repeated or refused by a quota doesn't count toward the daily limit
 test "repairs that arrive together don't pass the daily limit" with scenarios {
   set_time_limit(5m)
   with_server(shop_limit: 10, () => {
-    (job, shop) = (new_job(), found("shop", "bo"))
-    estimators = [shop, enroll(shop.company_id, "cy"), enroll(shop.company_id, "di")]
+    (job, shop) = (new_job(), enroll_company("shop", "bo"))
+    estimators = [shop, enroll_user(shop.company_id, "cy"), enroll_user(shop.company_id, "di")]
     replies =
       simulate(only: [], () => tasks.map_index(30, i => job.open_another(estimators[i % 3])))
     expect replies.count(reply => reply.status() == 201) == 10
@@ -1329,7 +1343,7 @@ test "the service doesn't start with a daily limit that isn't from 1 to 10,000,0
 
 // Returns the same job, with a new adjuster of the same insurer.
 fn Job.with_colleague(self, name: Str = "colleague") -> Job {
-  Job { ..self, adjuster: enroll(@adjuster.company_id, name) }
+  Job { ..self, adjuster: enroll_user(@adjuster.company_id, name) }
 }
 
 test "an insurer's adjusters share one daily limit, which outlasts a kill and ends at midnight"
@@ -1354,7 +1368,7 @@ test "an insurer's adjusters share one daily limit, which outlasts a kill and en
     // Nothing else is stopped, and nor is anybody else.
     (id, later) = job.pending_supplement(List.filled(3, asked))
     expect job.decide(later[0], reject).status() == 201 and job.approve_rest(id).status() == 201
-    other = open_job(job.estimator, found("insurer", "bo"), "van")
+    other = open_job(job.estimator, enroll_company("insurer", "bo"), "van")
     expect other.withdraw(other.approved_line(), some_of_it).status() == 201
 
     kill()
@@ -1479,7 +1493,7 @@ test "a shop answers a reduction with a revision, and can bill only the differen
   with_server(() => {
     job = new_job()
     (full, less) = (amounts(4, 1, 500), amounts(3, 1, 420))
-    line = job.file([full]).text_at("lines.0.id")
+    line = job.pending_line(full)
     expect job.decide(line, reduce(less)).status() == 201
     expect job.invoice("1", [(line, less)]).status() == 201
 
@@ -1514,7 +1528,7 @@ test "a shop answers a reduction with a revision, and can bill only the differen
 test "a revision replaces a pending request, and only the latest can be decided" with scenarios {
   with_server(() => {
     job = new_job()
-    line = job.file([amounts(1, 1, 450)]).text_at("lines.0.id")
+    line = job.pending_line(amounts(1, 1, 450))
     expect_line(job.revise(line, amounts(1, 1, 4_500)), 1, "pending", zero)
     expect is_conflict(job.decide(line, approve), "stale_revision")
     expect is_conflict(job.decide(line, naming(2, approve)), "stale_revision")
@@ -1570,7 +1584,7 @@ test "a revision needs the repair's shop, a note and amounts, and a retry doesn'
     job = new_job()
     line = job.pending_line()
     expect Job { ..job, estimator: job.adjuster }.revise(line, half).status() == 403
-    expect Job { ..job, estimator: found("shop", "bo") }.revise(line, half).status() == 404
+    expect Job { ..job, estimator: enroll_company("shop", "bo") }.revise(line, half).status() == 404
     expect job.revise("unknown", half).status() == 404 and job.revise(line, zero).status() == 400
 
     path = "{job.path}/lines/{line}/revisions"
@@ -1590,7 +1604,7 @@ test "a revision needs the repair's shop, a note and amounts, and a retry doesn'
 test "an approval that races with a revision never approves the new amounts" with scenarios {
   with_server(() => {
     job = new_job()
-    line = job.file([amounts(1, 0, 100)]).text_at("lines.0.id")
+    line = job.pending_line(amounts(1, 0, 100))
     replies = simulate(only: [], () => tasks.map_index(2, i => {
       if i == 0 {
         job.decide(line, naming(0, approve))
@@ -1637,7 +1651,7 @@ fn Job.cancel(self, line_id: Str, body: Str = cancellation) -> Reply {
 test "a cancelled request can't be decided, and the line can be revised again" with scenarios {
   with_server(() => {
     job = new_job()
-    line = job.file([amounts(1, 0, 90)]).text_at("lines.0.id")
+    line = job.pending_line(amounts(1, 0, 90))
     cancelled = job.cancel(line)
     expect_line(cancelled, 0, "cancelled", zero)
     expect cancelled.text_at("history.0.action") == "cancelled"
@@ -1675,7 +1689,7 @@ test "a cancellation needs the repair's shop and no note, and a retry gets its f
     job = new_job()
     line = job.pending_line()
     expect Job { ..job, estimator: job.adjuster }.cancel(line).status() == 403
-    expect Job { ..job, estimator: found("shop", "bo") }.cancel(line).status() == 404
+    expect Job { ..job, estimator: enroll_company("shop", "bo") }.cancel(line).status() == 404
     expect job.cancel("unknown").status() == 404
     expect job.cancel(line, naming(-1, cancellation)).status() == 400
 
@@ -1719,19 +1733,19 @@ test "the daily limit and a quota stop a revision, but not a decision or a cance
 
 // ## The waiting list
 
-fn line_ids(page: Reply) -> List<Text> {
+fn waiting_ids(page: Reply) -> List<Text> {
   List.filled_by(page.int_at("items.size"), i => page.text_at("items.{i}.line.id"))
 }
 
-fn Person.waiting(self) -> List<Text> { line_ids(@client.get("/pending")) }
+fn Person.waiting(self) -> List<Text> { waiting_ids(@client.get("/pending")) }
 
 test "each side's waiting list has its own pending lines, with the oldest request first"
     with scenarios {
   with_server(() => {
     job = new_job()
-    (t, j) = (found("shop", "t"), found("insurer", "j"))
-    filed = job.file([asked, asked, asked])
-    [a, b, c] = List.filled_by(3, i => filed.text_at("lines.{i}.id")) else panic("three lines")
+    (t, j) = (enroll_company("shop", "t"), enroll_company("insurer", "j"))
+    (_, lines) = job.pending_supplement([asked, asked, asked])
+    [a, b, c] = lines else panic("three lines")
     d = open_job(t, job.adjuster, "van").pending_line()
     e = open_job(job.estimator, j, "truck").pending_line()
     expect job.revise(a, half).status() == 201
@@ -1741,13 +1755,13 @@ test "each side's waiting list has its own pending lines, with the oldest reques
     expect anonymous().get("/pending").status() == 401
 
     first = job.adjuster.client.get("/pending?limit=2")
-    expect line_ids(first) == [b, c]
+    expect waiting_ids(first) == [b, c]
     for line in [b, c] { expect job.decide(line, approve).status() == 201 }
     rest = job.adjuster.client.get("/pending?limit=2&from={first.text_at("next")}")
-    expect line_ids(rest) == [d, a] and rest.json_at("next") == "null"
+    expect waiting_ids(rest) == [d, a] and rest.json_at("next") == "null"
 
     // Another company's cursor shows none of its lines.
-    expect line_ids(j.client.get("/pending?from={first.text_at("next")}")) == [e]
+    expect waiting_ids(j.client.get("/pending?from={first.text_at("next")}")) == [e]
 
     kill()
     start([])
@@ -1776,12 +1790,12 @@ test "a waiting line is shown as in its supplement, with the time of its latest 
 test "the waiting list keeps the order of the requests when the clock is set back" with scenarios {
   with_server(() => {
     job = new_job()
-    filed = job.file(List.filled(100, asked))
-    lines = List.filled_by(100, i => filed.text_at("lines.{i}.id"))
+    (_, lines) = job.pending_supplement(List.filled(100, asked))
     move_clock(-1h)
     expect job.revise(lines[0], half).status() == 201
     later = job.pending_line()
-    expect line_ids(job.adjuster.client.get("/pending?limit=200")) == lines[1..] + [lines[0], later]
+    expect waiting_ids(job.adjuster.client.get("/pending?limit=200"))
+      == lines[1..] + [lines[0], later]
   })
 }
 
@@ -1801,7 +1815,7 @@ test "answering or revising a line between pages never skips or repeats another"
     expect reply.status() == 201
     var expected = lines[2..].filter(other => other != line)
     if how == "revise" { expected.push(line) }
-    expect line_ids(job.adjuster.client.get("/pending?from={first.text_at("next")}")) == expected
+    expect waiting_ids(job.adjuster.client.get("/pending?from={first.text_at("next")}")) == expected
   })
 }
 
@@ -1832,10 +1846,10 @@ fn send_request_step(job: Job, which: Int, line_id: Str) -> Reply {
 // first shop has a pending line, and one that asked for 4/0/400, was reduced to 3/0/300 and had
 // 1/0/100 withdrawn. Its second shop filed a and b on its second repair, c on its first, and d on
 // its second.
-const unrevised_data: [(Str, [u8])] = embed "../test/unrevised_data/"
+const data_before_revisions: [(Str, [u8])] = embed "../test/data_before_revisions/"
 
 test "older data opens at revision 0, and its pending lines are listed" with scenarios {
-  with_server(saved: unrevised_data, () => {
+  with_server(saved: data_before_revisions, () => {
     job = saved_job(0)
     filed = job.estimator.client.get("{job.path}/supplements")
     (first, second) = (filed.text_at("items.0.lines.0.id"), filed.text_at("items.0.lines.1.id"))
@@ -1862,7 +1876,7 @@ test "older data opens at revision 0, and its pending lines are listed" with sce
 test "older lines are listed in the order they were filed, whatever fails at the first start"
     with scenarios {
   set_time_limit(5m)
-  with_server(saved: unrevised_data, autostart: false, () => {
+  with_server(saved: data_before_revisions, autostart: false, () => {
     simulate(() => start([]))
 
     // `simulate` only brings back a server that was running before it.
@@ -1957,7 +1971,7 @@ test "a supplement's approval needs the repair's adjuster, and takes only a note
     job = new_job()
     (id, lines) = job.pending_supplement([asked, half])
     expect Job { ..job, adjuster: job.estimator }.approve_rest(id).status() == 403
-    expect Job { ..job, adjuster: found("insurer", "bo") }.approve_rest(id).status() == 404
+    expect Job { ..job, adjuster: enroll_company("insurer", "bo") }.approve_rest(id).status() == 404
     expect anonymous().post("{job.path}/supplements/{id}/approval", "").status() == 401
     expect job.approve_rest(id, `{"note":"` + "a".repeat(1_001) + `"}`).status() == 400
     expect job.approve_rest(id, `{"amounts":` + half + "}").status() == 400
@@ -2064,7 +2078,7 @@ test "revised lines don't block a supplement's approval, and keep their places o
       == [amounts(4, 0, 400), zero, zero, zero, amounts(4, 0, 400)]
 
     after = job.adjuster.client.get("/pending")
-    expect line_ids(after) == [lines[3], lines[1], lines[2]]
+    expect waiting_ids(after) == [lines[3], lines[1], lines[2]]
     for i in 0..3 {
       expect after.json_at("items.{i}") == before.json_at("items.{i + 2}")
     }
@@ -2413,7 +2427,7 @@ fn Model.compare(self) {
   }
 
   for person in [@job.estimator, @job.adjuster] {
-    expect line_ids(person.client.get("/pending?limit=200")) == @waiting
+    expect waiting_ids(person.client.get("/pending?limit=200")) == @waiting
   }
 
   listed = @job.adjuster.client.get("{@job.path}/invoices")
