@@ -1,19 +1,21 @@
 // These tests run the real server on a simulated network, disk and clock.
-import json
 import tasks
 import server/access_test { Customer }
 import server/request_search
 import server/scenarios {
-  Call, Reply, TestClient, anonymous, as_user, checkpoint, kill, move_clock, power_loss, start,
-  start_command, wait,
+  anonymous, Call, kill, move_clock, power_loss, Reply, start, start_command, TestClient, wait,
 }
 import server/two_worlds
-
-const operator_token = "the-operators-long-test-token"
+import ./scenes/helpers {
+  amounts, approve, asked, cancellation, credit_body, enroll_company, enroll_user, expect_line,
+  half, Hundredths, invoice_body, is_conflict, is_over_limit, is_refused_at, Job, move_to_midnight,
+  naming, new_job, open_job, operator, operator_token, Person, reduce, reject, repair_body, Side,
+  supplement_body, waiting_ids, withdrawal_body, zero,
+}
 
 // Runs a scene on a new server. A daily limit that isn't given isn't set, and `saved` is the files
 // that its data folder starts with.
-fn with_server(
+pub fn with_server(
   shop_limit: Int? = none,
   insurer_limit: Int? = none,
   saved: [(Str, [u8])] = [],
@@ -27,117 +29,6 @@ fn with_server(
   paths = saved.map(((name, _)) => "data/{name}")
   files = List.filled_by(paths.size, i => (paths[i][..], saved[i].1))
   scenarios.run(main, autostart: autostart, settings: settings, files: files, scene)
-}
-
-fn operator() -> TestClient {
-  as_user("operator").with_header("authorization", "Bearer {operator_token}")
-}
-
-data Person { id: Text, company_id: Text, client: TestClient }
-
-fn enroll_user(company_id: Str, name: Str) -> Person {
-  added = operator().post("/companies/{company_id}/users", json.object().put("name", name).finish())
-  Person {
-    id: added.text_at("id"),
-    company_id,
-    client: as_user(name).with_login(added, token_at: "token"),
-  }
-}
-
-// Enrolls a company, and returns its first user.
-fn enroll_company(side: Str, name: Str) -> Person {
-  body = json.object().put("name", "{name} and Co").put("side", side).finish()
-  enroll_user(operator().post("/companies", body).text_at("id"), name)
-}
-
-fn repair_body(insurer_id: Str, vehicle: Str) -> Text {
-  json.object()
-    .put("insurer_id", insurer_id)
-    .put("claim_number", "CL-1")
-    .put("vehicle", vehicle)
-    .put("original_estimate", 3200)
-    .finish()
-}
-
-// A repair, with someone on each side of it.
-data Job { estimator: Person, adjuster: Person, path: Text }
-
-fn new_job(name: Str = "ann") -> Job {
-  (estimator, adjuster) =
-    (enroll_company("shop", "{name} estimator"), enroll_company("insurer", "{name} adjuster"))
-  open_job(estimator, adjuster, "{name} sedan")
-}
-
-fn open_job(estimator: Person, adjuster: Person, vehicle: Str) -> Job {
-  opened = estimator.client.post("/repairs", repair_body(adjuster.company_id, vehicle))
-  Job { estimator, adjuster, path: "/repairs/{opened.text_at("id")}" }
-}
-
-type Hundredths = Decimal(2)
-
-// Writes amounts as a reply does, so they can be sent, or compared with one that came back.
-fn amounts(hours: Hundredths, parts: Int, money: Hundredths) -> Text {
-  "\{\"hours\":{hours},\"parts\":{parts},\"money\":{money}}"
-}
-
-const asked = amounts(4, 2, 500)
-
-fn supplement_body(lines: [Text]) -> Text {
-  items = lines.map(line => `{"description":"radiator support","amounts":` + line + "}")
-  `{"note":"found behind the bumper","lines":[` + items.join(",") + "]}"
-}
-
-fn Job.file(self, lines: [Text]) -> Reply {
-  @estimator.client.post("{@path}/supplements", supplement_body(lines))
-}
-
-// Files a supplement of one line, and returns the line's id.
-fn Job.pending_line(self, wanted: Str = asked) -> Text { @file([wanted]).text_at("lines.0.id") }
-
-fn Job.line(self, line_id: Str) -> Reply { @estimator.client.get("{@path}/lines/{line_id}") }
-
-const approve = `{"verdict":"approve"}`
-const reject = `{"verdict":"reject","note":"old damage"}`
-
-fn reduce(to: Str) -> Text { `{"verdict":"reduce","amounts":` + to + "}" }
-
-fn Job.decide(self, line_id: Str, decision: Str) -> Reply {
-  @adjuster.client.post("{@path}/lines/{line_id}/decision", decision)
-}
-
-fn Job.approved_line(self, wanted: Str = asked) -> Text {
-  line_id = @pending_line(wanted)
-  expect @decide(line_id, approve).status() == 201
-  line_id
-}
-
-const half = amounts(2, 1, 250)
-const zero = amounts(0, 0, 0)
-
-// Each charge is a line's id and its amounts.
-fn invoice_body(number: Str, charges: [(Text, Text)]) -> Text {
-  items = charges.map(((line_id, charged)) => "\{\"line_id\":\"{line_id}\",\"amounts\":{charged}}")
-  "\{\"number\":\"{number}\",\"lines\":[{items.join(",")}]}"
-}
-
-fn Job.invoice(self, number: Str, charges: [(Text, Text)]) -> Reply {
-  @estimator.client.post("{@path}/invoices", invoice_body(number, charges))
-}
-
-fn withdrawal_body(withdrawn: Str) -> Text {
-  `{"note":"priced too high","amounts":` + withdrawn + "}"
-}
-
-fn Job.withdraw(self, line_id: Str, withdrawn: Str) -> Reply {
-  @adjuster.client.post("{@path}/lines/{line_id}/withdrawals", withdrawal_body(withdrawn))
-}
-
-fn credit_body(invoice_id: Str, credited: Str) -> Text {
-  "\{\"invoice_id\":\"{invoice_id}\",\"amounts\":{credited},\"note\":\"part returned\"}"
-}
-
-fn Job.credit(self, line_id: Str, invoice_id: Str, credited: Str) -> Reply {
-  @estimator.client.post("{@path}/lines/{line_id}/credits", credit_body(invoice_id, credited))
 }
 
 test "only the operator enrolls a company" with scenarios {
@@ -657,10 +548,6 @@ test "credits that arrive together give back no more than their invoice" with sc
   })
 }
 
-fn is_conflict(reply: Reply, code: Str) -> Bool {
-  reply.status() == 409 and reply.text_at("error") == code
-}
-
 test "after 100 withdrawals, an adjuster can still withdraw all that's left" with scenarios {
   with_server(() => {
     job = new_job()
@@ -755,14 +642,6 @@ test "a line's last invoice counts toward the daily limit" with scenarios {
     expect job.invoice("last", charges).status() == 201
     expect is_over_limit(job.file([asked]), 103, left: 0)
   })
-}
-
-// Returns the same job, with both sides sending this idempotency key.
-fn Job.keyed(self, key: Str) -> Job {
-  var keyed = copy self
-  keyed.estimator.client = @estimator.client.with_header("idempotency-key", key)
-  keyed.adjuster.client = @adjuster.client.with_header("idempotency-key", key)
-  keyed
 }
 
 // This runs many times, each with a different fault inside `simulate`: a crash, a power loss, a
@@ -1011,8 +890,6 @@ test "no sequence of requests breaks a rule" (seed: request_search.Seed) with sc
   request_search.run(with_server, seed, set_up_customer)
 }
 
-// ## Whose key it is
-
 test "a key belongs to the user who sent it, so a colleague's withdrawal under it is done too"
     with scenarios {
   with_server(() => {
@@ -1105,8 +982,6 @@ test "whoever sends which write under which key, it's done once for each user an
   })
 }
 
-// ## Invoice numbers
-
 test "a retyped invoice number is refused, and only case and outer spaces are ignored"
     with scenarios {
   with_server(() => {
@@ -1170,28 +1045,6 @@ test "old data with a retyped invoice number opens, and both invoices can be cre
     expect is_conflict(job.invoice("A-1 ", [(line, amounts(1, 0, 100))]), "duplicate_number")
     expect job.invoice("A-2", [(line, amounts(1, 0, 100))]).status() == 201
   })
-}
-
-// ## The daily limit
-
-// Asks to open another repair with the same insurer.
-fn Job.open_another(self, by: Person) -> Reply {
-  by.client.post("/repairs", repair_body(@adjuster.company_id, "van"))
-}
-
-type Side = shop | insurer
-
-fn is_over_limit(reply: Reply, limit: Int, left: Int, whose: Side = :shop) -> Bool {
-  owner: Str = if whose == :shop { "A shop's" } else { "An insurer's" }
-  is_conflict(reply, "daily_limit")
-    and reply.text_at("message")
-      == "{owner} daily limit of items is {limit}, and yours has {left} left today."
-}
-
-// Sets the clock to this long after the next midnight, UTC.
-fn move_to_midnight(offset: Duration) {
-  now = Moment.from_ms(checkpoint().at)
-  move_clock(now.round_down(24h) + 24h + offset - now)
 }
 
 test "a shop's estimators share one daily limit, which outlasts a kill and ends at midnight"
@@ -1341,11 +1194,6 @@ test "the service doesn't start with a daily limit that isn't from 1 to 10,000,0
   })
 }
 
-// Returns the same job, with a new adjuster of the same insurer.
-fn Job.with_colleague(self, name: Str = "colleague") -> Job {
-  Job { ..self, adjuster: enroll_user(@adjuster.company_id, name) }
-}
-
 test "an insurer's adjusters share one daily limit, which outlasts a kill and ends at midnight"
     with scenarios {
   with_server(shop_limit: 10_000, insurer_limit: 2, () => {
@@ -1455,13 +1303,6 @@ test "an insurer's daily limit comes before the quota, whose refusal counts noth
   })
 }
 
-// ## Revisions
-
-// Returns the same decision or cancellation, naming this request.
-fn naming(revision: Int, body: Str) -> Text {
-  "\{\"revision\":{revision}," + body.trim_prefix("\{")
-}
-
 test "a decision names its request by a whole number from 0" with scenarios {
   with_server(() => {
     job = new_job()
@@ -1476,17 +1317,6 @@ test "a decision names its request by a whole number from 0" with scenarios {
     expect decided.int_at("revision") == 0 and decided.int_at("history.0.revision") == 0
     expect decided.json_at("first_requested") == asked
   })
-}
-
-fn Job.revise(self, line_id: Str, wanted: Str) -> Reply {
-  body = `{"note":"the rail is bent too","amounts":` + wanted + "}"
-  @estimator.client.post("{@path}/lines/{line_id}/revisions", body)
-}
-
-// Expects a 201 that shows the line at this revision, with this decision and approval.
-fn expect_line(reply: Reply, revision: Int, decision: Str, approved: Str) {
-  expect reply.status() == 201 and reply.int_at("revision") == revision
-  expect reply.text_at("decision") == decision and reply.json_at("approved") == approved
 }
 
 test "a shop answers a reduction with a revision, and can bill only the difference" with scenarios {
@@ -1642,12 +1472,6 @@ test "when an invoice races with the approval of a lower revision, exactly one g
   })
 }
 
-const cancellation = `{"note":"filed by mistake"}`
-
-fn Job.cancel(self, line_id: Str, body: Str = cancellation) -> Reply {
-  @estimator.client.post("{@path}/lines/{line_id}/cancellation", body)
-}
-
 test "a cancelled request can't be decided, and the line can be revised again" with scenarios {
   with_server(() => {
     job = new_job()
@@ -1730,14 +1554,6 @@ test "the daily limit and a quota stop a revision, but not a decision or a cance
     expect job.revise(second, half).status() == 201
   })
 }
-
-// ## The waiting list
-
-fn waiting_ids(page: Reply) -> List<Text> {
-  List.filled_by(page.int_at("items.size"), i => page.text_at("items.{i}.line.id"))
-}
-
-fn Person.waiting(self) -> List<Text> { waiting_ids(@client.get("/pending")) }
 
 test "each side's waiting list has its own pending lines, with the oldest request first"
     with scenarios {
@@ -1888,22 +1704,6 @@ test "older lines are listed in the order they were filed, whatever fails at the
     expect List.filled_by(4, i => listed.text_at("items.{i}.line.description"))
       == ["a", "b", "c", "d"]
   })
-}
-
-// ## Approving the rest of a supplement
-
-// Files a supplement, and returns its id and those of its lines.
-fn Job.pending_supplement(self, lines: [Text]) -> (Text, List<Text>) {
-  filed = @file(lines)
-  (filed.text_at("id"), List.filled_by(lines.size, i => filed.text_at("lines.{i}.id")))
-}
-
-fn Job.approve_rest(self, supplement_id: Str, body: Str = `{"note":"Seen at the shop"}`) -> Reply {
-  @adjuster.client.post("{@path}/supplements/{supplement_id}/approval", body)
-}
-
-fn is_refused_at(reply: Reply, code: Str, position: Int) -> Bool {
-  is_conflict(reply, code) and reply.text_at("field") == "lines[{position}]"
 }
 
 test "a supplement's approval gives each line what it asked for, and no more" with scenarios {
@@ -2160,8 +1960,6 @@ test "whatever fails, a supplement's approvals are saved together, and just once
     for line in lines { expect job.line(line).int_at("history.size") == 1 }
   })
 }
-
-// ## The server against a plain model
 
 // The model keeps running totals in place of a history, and shares no code with the server. It
 // counts hours, parts and money in small whole numbers, so that random steps often reach a limit.
