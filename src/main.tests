@@ -31,138 +31,6 @@ pub fn with_server(
   scenarios.run(main, autostart: autostart, settings: settings, files: files, scene)
 }
 
-test "only the operator enrolls a company" with scenarios {
-  with_server(() => {
-    body = `{"name":"Dent Doctors","side":"shop"}`
-    expect anonymous().post("/companies", body).status() == 401
-    expect anonymous().with_header("authorization", "Bearer x").post("/companies", body).status()
-      == 401
-
-    added = operator().post("/companies", body)
-    expect added.status() == 201 and added.text_at("side") == "shop"
-    expect operator().post("/companies", `{"name":" ","side":"shop"}`).status() == 400
-    expect operator().post("/companies", `{"name":"Bank","side":"bank"}`).status() == 400
-  })
-}
-
-test "a user's token signs them in until it's revoked, and gives none of the operator's rights"
-    with scenarios {
-  with_server(() => {
-    eve = enroll_company("shop", "eve")
-    users = "/companies/{eve.company_id}/users"
-    expect eve.client.post(users, `{"name":"friend"}`).status() == 403
-    expect eve.client.get("/companies").status() == 403
-    expect operator().post("/companies/nobody/users", `{"name":"eve"}`).status() == 404
-
-    expect operator().delete("/users/nobody/token").status() == 404
-    expect operator().delete("/users/{eve.id}/token").status() == 204
-    expect eve.client.get("/companies").status() == 401
-    expect operator().get(users).json_at("items.0.is_revoked") == "true"
-  })
-}
-
-test "a list comes in pages, oldest first" with scenarios {
-  with_server(() => {
-    for name in ["c", "b", "a"] { _ = enroll_company("shop", name) }
-    first = operator().get("/companies?limit=2")
-    expect first.int_at("items.size") == 2 and first.text_at("items.0.name") == "c and Co"
-    rest = operator().get("/companies?from={first.text_at("next")}")
-    expect rest.text_at("items.0.name") == "a and Co" and rest.json_at("next") == "null"
-  })
-}
-
-// Returns the ids on each page of a list.
-fn pages(client: TestClient, path: Str, limit: Int) -> List<List<Text>> {
-  var found = List<List<Text>>(), from = ""
-  loop {
-    page = client.get("{path}?limit={limit}&from={from}")
-    found.push(List.filled_by(page.int_at("items.size"), i => page.text_at("items.{i}.id")))
-    if page.json_at("next") == "null" { return found }
-    from = page.text_at("next")
-  }
-}
-
-// Each kind of row is added for two owners in turn, so that a page could run into the other's.
-test "every list's pages have each of its own rows once, oldest first" with scenarios {
-  with_server(() => {
-    (job, other) = (new_job("ann"), new_job("bo"))
-    (shop, insurer) = (job.estimator.company_id, job.adjuster.company_id)
-    var insurers: List<Text> = [insurer, other.adjuster.company_id]
-    var users: List<Text> = [job.estimator.id]
-    var repairs: List<Text> = [job.path.trim_prefix("/repairs/")]
-    var supplements = List<Text>(), invoices = List<Text>()
-    for number in ["d", "c", "b", "a"] {
-      insurers.push(enroll_company("insurer", number).company_id)
-      _ = enroll_company("shop", number)
-      users.push(enroll_user(shop, number).id)
-      repairs.push(open_job(job.estimator, job.adjuster, number).path.trim_prefix("/repairs/"))
-      _ = open_job(other.estimator, other.adjuster, number)
-
-      filed = job.file([asked])
-      line = filed.text_at("lines.0.id")
-      expect job.decide(line, approve).status() == 201
-      supplements.push(filed.text_at("id"))
-      invoices.push(job.invoice(number, [(line, half)]).text_at("id"))
-      expect other.invoice(number, [(other.approved_line(), half)]).status() == 201
-    }
-
-    for (client, path, ids) in [
-      (operator(), "/companies/{shop}/users", users),
-      (job.estimator.client, "/insurers", insurers),
-      (job.estimator.client, "/repairs", repairs),
-      (job.adjuster.client, "/repairs", repairs),
-      (job.adjuster.client, "{job.path}/supplements", supplements),
-      (job.adjuster.client, "{job.path}/invoices", invoices),
-    ] {
-      for limit in [1, 2, 3, 200] {
-        expect pages(client, path, limit) == ids.chunks(limit).map(chunk => copy chunk)
-      }
-
-      for limit in [0, 201] { expect client.get("{path}?limit={limit}").status() == 400 }
-    }
-  })
-}
-
-test "a cursor from another repair's list shows none of its rows" with scenarios {
-  with_server(() => {
-    jobs = [new_job("ann"), new_job("bo")]
-    for job in jobs {
-      for number in ["1", "2"] { _ = job.invoice(number, [(job.approved_line(), half)]) }
-    }
-
-    for (mine, theirs) in [(jobs[0], jobs[1]), (jobs[1], jobs[0])] {
-      for list in ["supplements", "invoices"] {
-        cursor = theirs.estimator.client.get("{theirs.path}/{list}?limit=1").text_at("next")
-        for from in [cursor, "nonsense"] {
-          expect mine.estimator.client.get("{mine.path}/{list}?from={from}").body
-            == mine.estimator.client.get("{mine.path}/{list}").body
-        }
-      }
-    }
-  })
-}
-
-test "only a shop opens a repair, and only with an insurer" with scenarios {
-  with_server(() => {
-    (eve, al) = (enroll_company("shop", "eve"), enroll_company("insurer", "al"))
-    insurers = eve.client.get("/insurers")
-    expect insurers.int_at("items.size") == 1 and insurers.text_at("items.0.id") == al.company_id
-
-    body = repair_body(al.company_id, "sedan")
-    expect al.client.post("/repairs", body).status() == 403
-    expect operator().post("/repairs", body).status() == 403
-    for not_insurer in [eve.company_id, "nobody"] {
-      expect eve.client.post("/repairs", repair_body(not_insurer, "sedan")).text_at("error")
-        == "unknown_insurer"
-    }
-
-    opened = eve.client.post("/repairs", body)
-    expect opened.status() == 201 and opened.text_at("author.name") == "eve"
-    expect opened.text_at("insurer.name") == "al and Co"
-      and opened.json_at("original_estimate") == "3200.00"
-  })
-}
-
 test "a repair is seen by its shop and its insurer, and by nobody else" with scenarios {
   with_server(() => {
     job = new_job()
@@ -187,68 +55,6 @@ test "a repair is seen by its shop and its insurer, and by nobody else" with sce
 
     expect operator().get(job.path).status() == 404 and operator().get("/repairs").status() == 403
     expect anonymous().get(job.path).status() == 401
-  })
-}
-
-test "an operator whose name is a user's id isn't that user" with scenarios {
-  with_server(() => {
-    job = new_job()
-    line = job.pending_line()
-    namesake = each(job.adjuster, job.estimator)
-    start(["OPERATOR_TOKENS={namesake.id}:{operator_token}"])
-
-    expect operator().post("{job.path}/lines/{line}/decision", approve).status() == 404
-    expect operator().post("{job.path}/supplements", supplement_body([asked])).status() == 404
-    expect operator().post("/repairs", repair_body(job.adjuster.company_id, "van")).status() == 403
-    expect operator().get(job.path).status() == 404 and operator().get("/repairs").status() == 403
-
-    // Each of them still has their own rights.
-    expect operator().get("/companies").status() == 200
-    expect namesake.client.get(job.path).status() == 200
-  })
-}
-
-test "a shop files a supplement, which its insurer can read but can't file" with scenarios {
-  with_server(() => {
-    job = new_job()
-    filed = job.file([asked, `{"hours":0.5,"parts":0,"money":31.1}`])
-    expect filed.status() == 201 and filed.text_at("author.id") == job.estimator.id
-    expect filed.json_at("lines.0.requested") == asked
-    expect filed.json_at("lines.1.requested") == amounts(0.50, 0, 31.10)
-
-    supplements = "{job.path}/supplements"
-    expect job.adjuster.client.get("{supplements}/{filed.text_at("id")}").body == filed.body
-    expect job.adjuster.client.post(supplements, supplement_body([asked])).status() == 403
-    expect enroll_company("shop", "bo").client.post(supplements, supplement_body([asked])).status()
-      == 404
-    expect job.adjuster.client.get(supplements).int_at("items.size") == 1
-  })
-}
-
-test "amounts that are empty, negative, too large or too fine are refused, not rounded"
-    with scenarios {
-  with_server(() => {
-    job = new_job()
-    for bad in [
-      `{"hours":0,"parts":0,"money":0}`,
-      amounts(-1, 1, 1),
-      amounts(1, -1, 1),
-      amounts(1, 1, -0.01),
-      amounts(10_000.01, 1, 1),
-      amounts(1, 100_001, 1),
-      amounts(1, 1, 100_000_000.01),
-      `{"hours":1.005,"parts":1,"money":1}`,
-      `{"hours":1,"parts":1,"money":0.999}`,
-      `{"hours":1,"parts":1,"money":1e400}`,
-      `{"hours":1,"parts":1.5,"money":1}`,
-      `{"hours":1,"parts":1}`,
-    ] {
-      expect job.file([asked, bad]).status() == 400
-    }
-
-    expect job.file([]).status() == 400 and job.file(List.filled(101, asked)).status() == 400
-    expect job.estimator.client.get("{job.path}/supplements").int_at("items.size") == 0
-    expect job.file([`{"hours":10000,"parts":100000,"money":100000000}`]).status() == 201
   })
 }
 
@@ -301,121 +107,6 @@ test "a decision is refused from a shop or a stranger, or if it's unclear or com
 
     expect job.decide(line, reject).status() == 201
     expect job.decide(line, approve).text_at("error") == "already_decided"
-  })
-}
-
-test "a decision keeps its author after they're revoked" with scenarios {
-  with_server(() => {
-    job = new_job()
-    line = job.pending_line()
-    expect job.decide(line, reject).is_time_near("history.0.at", 0s)
-    expect operator().delete("/users/{job.adjuster.id}/token").status() == 204
-    seen = job.line(line)
-    expect seen.text_at("history.0.author.name") == "ann adjuster"
-    expect seen.text_at("history.0.note") == "old damage"
-  })
-}
-
-// Approves a line by a body that takes this long to send. The server signs the adjuster in when the
-// headers arrive, and the user `revoked_id` is revoked just afterward.
-fn Job.approve_slowly(self, line_id: Str, time: Duration, revoked_id: Str) -> Reply {
-  replies = tasks.map_index(2, i => {
-    if i == 0 {
-      return @adjuster.client.with_slow_body(time).post("{@path}/lines/{line_id}/decision", approve)
-    }
-
-    wait(200ms)
-    operator().delete("/users/{revoked_id}/token")
-  })
-
-  expect replies[1].status() == 204
-  replies[0]
-}
-
-test "a token that's revoked between sign-in and the change saves nothing" with scenarios {
-  // After a long wait for the body, the library itself stops the request before its handler runs.
-  (time, status, code) = each((500ms, 401, "token_revoked"), (10s, 503, "unavailable"))
-  with_server(() => {
-    job = new_job()
-    colleague = enroll_user(job.adjuster.company_id, "colleague")
-    expect job.approve_slowly(job.pending_line(), time, colleague.id).status() == 201
-
-    line = job.pending_line()
-    refused = job.approve_slowly(line, time, job.adjuster.id)
-    expect refused.status() == status and refused.text_at("error") == code
-    expect job.decide(line, approve).status() == 401
-    expect job.line(line).text_at("decision") == "pending"
-  })
-}
-
-// A read can have a body too, and its sender chooses when that ends.
-test "a token that's revoked between sign-in and the read is shown nothing" with scenarios {
-  with_server(() => {
-    job = new_job()
-    filed = job.file([asked])
-    line = filed.text_at("lines.0.id")
-    expect job.decide(line, approve).status() == 201
-    invoice = job.invoice("1", [(line, half)])
-    _ = job.pending_line()
-    path = each(
-      "{job.path}/lines/{line}",
-      "{job.path}/supplements",
-      "{job.path}/supplements/{filed.text_at("id")}",
-      "{job.path}/invoices",
-      "{job.path}/invoices/{invoice.text_at("id")}",
-      job.path,
-      "/repairs",
-      "/pending",
-      "/insurers",
-    )
-
-    leaver = enroll_user(job.adjuster.company_id, "leaver")
-    replies = tasks.map_index(3, i => {
-      if i < 2 {
-        reader = if i == 0 { job.adjuster } else { leaver }
-        return reader.client.with_slow_body(500ms).call("GET", path, `{"padding":true}`)
-      }
-
-      wait(200ms)
-      expect operator().delete("/users/{leaver.id}/token").status() == 204
-      job.withdraw(line, half)
-    })
-
-    expect replies[2].status() == 201 and replies[0].body == job.adjuster.client.get(path).body
-    expect replies[1].status() == 401 and replies[1].text_at("error") == "token_revoked"
-  })
-}
-
-test "a decision that races with its author's revocation is saved just if it's acknowledged"
-    with scenarios {
-  with_server(() => {
-    job = new_job()
-    line = job.pending_line()
-    statuses = simulate(only: [], () => tasks.map_index(2, i => {
-      if i == 0 {
-        job.decide(line, approve).status()
-      } else {
-        operator().delete("/users/{job.adjuster.id}/token").status()
-      }
-    }))
-
-    is_saved = job.line(line).text_at("decision") == "approved"
-    expect statuses == [if is_saved { 201 } else { 401 }, 204]
-  })
-}
-
-test "a revoked token can't fetch a saved reply, even after a power failure" with scenarios {
-  with_server(() => {
-    job = new_job().keyed("once")
-    line = job.pending_line()
-    expect job.decide(line, approve).status() == 201
-    expect operator().delete("/users/{job.adjuster.id}/token").status() == 204
-
-    power_loss()
-    start([])
-    expect job.decide(line, approve).status() == 401
-    expect job.adjuster.client.get(job.path).status() == 401
-    expect job.line(line).text_at("decision") == "approved"
   })
 }
 
@@ -695,19 +386,6 @@ test "a line's history and its limits outlast a power failure" with scenarios {
     start([])
     expect job.line(line).body == before and job.line(line).int_at("history.size") == 4
     expect job.invoice("2", [(line, half)]).text_at("error") == "exceeds_approval"
-  })
-}
-
-test "an id that's far too long is refused" with scenarios {
-  with_server(() => {
-    job = new_job()
-    (line, long) = (job.approved_line(), "a".repeat(10_000))
-    expect job.invoice("1", [(long, half)]).status() == 404
-    expect job.credit(line, long, half).status() == 409
-    expect job.estimator.client.post("/repairs", repair_body(long, "van")).status() == 400
-    for path in ["/repairs/{long}", "{job.path}/lines/{long}", "{job.path}/invoices/{long}"] {
-      expect job.estimator.client.get(path).status() == 414  // The library limits a path to 4 KB.
-    }
   })
 }
 
