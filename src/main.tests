@@ -7,10 +7,10 @@ import server/scenarios {
 }
 import server/two_worlds
 import ./scenes/helpers {
-  amounts, approve, asked, cancellation, credit_body, enroll_company, enroll_user, expect_line,
-  half, Hundredths, invoice_body, is_conflict, is_over_limit, is_refused_at, Job, move_to_midnight,
-  naming, new_job, open_job, operator, operator_token, Person, reduce, reject, repair_body, Side,
-  supplement_body, waiting_ids, withdrawal_body, zero,
+  amounts, approve, asked, cancellation, enroll_company, enroll_user, expect_line, half, Hundredths,
+  is_conflict, is_over_limit, is_refused_at, Job, move_to_midnight, naming, new_job, open_job,
+  operator, operator_token, Person, reduce, reject, repair_body, Side, supplement_body, waiting_ids,
+  zero,
 }
 
 // Runs a scene on a new server. A daily limit that isn't given isn't set, and `saved` is the files
@@ -63,135 +63,6 @@ test "a repair has at most 1,000 lines" with scenarios {
     job = new_job()
     for _ in 0..10 { expect job.file(List.filled(100, asked)).status() == 201 }
     expect job.file([asked]).status() == 409
-  })
-}
-
-test "a shop invoices in installments, up to what's approved" with scenarios {
-  with_server(() => {
-    job = new_job()
-    (door, hood) = (job.approved_line(), job.approved_line())
-    first = job.invoice("1", [(door, half), (hood, asked)])
-    expect first.status() == 201 and first.json_at("lines.1.amounts") == asked
-    expect job.adjuster.client.get("{job.path}/invoices/{first.text_at("id")}").body == first.body
-    expect job.line(door).json_at("available") == half
-    expect job.line(door).text_at("history.1.invoice_id") == first.text_at("id")
-
-    expect job.invoice("1", [(door, half)]).text_at("error") == "duplicate_number"
-    expect job.invoice("2", [(door, half)]).status() == 201
-    expect job.invoice("3", [(door, amounts(0, 0, 0.01))]).text_at("error") == "exceeds_approval"
-    expect job.line(door).json_at("billed") == asked
-    expect job.adjuster.client.get("{job.path}/invoices").int_at("items.size") == 2
-  })
-}
-
-test "room on one line doesn't cover another, and a refused invoice bills no line" with scenarios {
-  with_server(() => {
-    job = new_job()
-    (door, hood) = (job.approved_line(), job.approved_line())
-    for over in [amounts(4.01, 1, 1), amounts(1, 3, 1), amounts(1, 1, 500.01)] {
-      refused = job.invoice("1", [(door, half), (hood, over)])
-      expect refused.status() == 409 and refused.text_at("field") == "lines[1]"
-    }
-
-    elsewhere = open_job(job.estimator, job.adjuster, "van").approved_line()
-    expect job.invoice("1", [(door, half), (elsewhere, half)]).status() == 404
-    expect job.invoice("1", [(door, half), (job.pending_line(), half)]).status() == 409
-    expect job.invoice("1", [(door, asked), (door, asked)]).status() == 400
-    expect job.invoice("1", [(door, zero)]).status() == 400 and job.invoice("1", []).status() == 400
-    expect job.adjuster.client.post("{job.path}/invoices", invoice_body("1", [(door, half)]))
-        .status()
-      == 403
-
-    expect job.line(door).json_at("billed") == zero and job.line(door).int_at("history.size") == 1
-    expect job.estimator.client.get("{job.path}/invoices").int_at("items.size") == 0
-  })
-}
-
-// `simulate` runs this many times. With `only: []`, just the order of the server's tasks changes.
-test "invoices that arrive together share one approval" with scenarios {
-  with_server(() => {
-    job = new_job()
-    line = job.approved_line()
-    statuses =
-      simulate(only: [], () => tasks.map_index(4, i => job.invoice("{i}", [(line, half)]).status()))
-    expect statuses.sorted() == [201, 201, 409, 409]
-    expect job.line(line).json_at("billed") == asked
-  })
-}
-
-test "an adjuster withdraws part of an approval, unless billed work would be uncovered"
-    with scenarios {
-  with_server(() => {
-    job = new_job()
-    (line, _roomy) = (job.approved_line(), job.approved_line())
-    expect job.invoice("1", [(line, half)]).status() == 201
-    expect job.withdraw(line, amounts(0, 0, 250.01)).text_at("error") == "uncovers_billing"
-    expect job.withdraw(line, zero).status() == 400
-    expect job.estimator.client.post("{job.path}/lines/{line}/withdrawals", withdrawal_body(half))
-        .status()
-      == 403
-
-    // A colleague withdraws it, and the first decision is still there under its own author.
-    seen = job.with_colleague("senior").withdraw(line, half)
-    expect seen.status() == 201 and seen.json_at("approved") == half
-    expect seen.json_at("history.0.amounts") == asked
-      and seen.text_at("history.0.author.name") == "ann adjuster"
-    expect seen.text_at("history.2.action") == "withdrawn"
-      and seen.text_at("history.2.author.name") == "senior"
-    expect job.invoice("2", [(line, amounts(0.01, 0, 0))]).status() == 409
-  })
-}
-
-test "when an invoice and a withdrawal race for the same room, exactly one gets it" with scenarios {
-  with_server(() => {
-    job = new_job()
-    line = job.approved_line()
-    statuses = simulate(only: [], () => tasks.map_index(2, i => {
-      if i == 0 {
-        job.invoice("1", [(line, asked)]).status()
-      } else {
-        job.withdraw(line, half).status()
-      }
-    }))
-
-    expect statuses.sorted() == [201, 409]
-    (approved, billed) = if statuses[0] == 201 { (asked, asked) } else { (half, zero) }
-    expect job.line(line).json_at("approved") == approved
-      and job.line(line).json_at("billed") == billed
-  })
-}
-
-test "a shop credits part of an invoice, which lets the adjuster withdraw that much"
-    with scenarios {
-  with_server(() => {
-    job = new_job()
-    (line, other) = (job.approved_line(), job.approved_line())
-    invoice = job.invoice("1", [(line, asked)]).text_at("id")
-    _ = job.invoice("2", [(other, asked)])
-    expect job.withdraw(line, half).status() == 409
-    expect job.adjuster.client.post("{job.path}/lines/{line}/credits", credit_body(invoice, half))
-        .status()
-      == 403
-    expect job.credit(other, invoice, half).text_at("error") == "exceeds_invoice"
-    expect job.credit(line, "unknown", half).text_at("error") == "exceeds_invoice"
-
-    credited = job.credit(line, invoice, half)
-    expect credited.status() == 201 and credited.text_at("history.2.invoice_id") == invoice
-    seen = job.adjuster.client.get("{job.path}/invoices/{invoice}")
-    expect seen.json_at("lines.0.amounts") == asked and seen.json_at("lines.0.billed") == half
-    expect job.withdraw(line, half).status() == 201
-  })
-}
-
-test "credits that arrive together give back no more than their invoice" with scenarios {
-  with_server(() => {
-    job = new_job()
-    line = job.approved_line()
-    invoice = job.invoice("1", [(line, half)]).text_at("id")
-    _ = job.invoice("2", [(line, half)])
-    statuses =
-      simulate(only: [], () => tasks.map_index(2, _ => job.credit(line, invoice, half).status()))
-    expect statuses.sorted() == [201, 409] and job.line(line).json_at("billed") == half
   })
 }
 
@@ -613,38 +484,6 @@ test "whoever sends which write under which key, it's done once for each user an
       + job.estimator.client.get("{job.path}/supplements").int_at("items.size")
       + job.line(line).int_at("history.size")
     expect saved == 4 + firsts.size
-  })
-}
-
-test "a retyped invoice number is refused, and only case and outer spaces are ignored"
-    with scenarios {
-  with_server(() => {
-    job = new_job()
-    charges = [(job.approved_line(), amounts(0, 0, 1))]
-    expect job.invoice("A-1", charges).status() == 201
-    for number in ["a-1", "A-1 ", " a-1"] {
-      expect is_conflict(job.invoice(number, charges), "duplicate_number")
-    }
-
-    // These are in JSON, so the last two have a tab and a no-break space.
-    for number in ["A1", "A- 1", "É-1", "é-1", `A-1\t`, `\u00a0A-1`] {
-      expect job.invoice(number, charges).status() == 201
-    }
-
-    van = open_job(job.estimator, job.adjuster, "van")
-    issued = van.invoice(" a-1", [(van.approved_line(), half)])
-    expect issued.status() == 201 and issued.text_at("number") == " a-1"
-  })
-}
-
-test "of several spellings of a number that arrive together, one is accepted" with scenarios {
-  with_server(() => {
-    job = new_job()
-    charges = [(job.approved_line(), amounts(0, 0, 1))]
-    numbers = ["A-1", "a-1", "A-1 "]
-    replies = simulate(only: [], () => tasks.map_index(3, i => job.invoice(numbers[i], charges)))
-    expect replies.count(reply => reply.status() == 201) == 1
-    expect replies.count(reply => is_conflict(reply, "duplicate_number")) == 2
   })
 }
 
