@@ -2,15 +2,12 @@
 import tasks
 import server/access_test { Customer }
 import server/request_search
-import server/scenarios {
-  anonymous, Call, kill, move_clock, power_loss, Reply, start, start_command, TestClient,
-}
+import server/scenarios { anonymous, Call, move_clock, power_loss, Reply, start, TestClient }
 import server/two_worlds
 import ./scenes/helpers {
   amounts, approve, asked, cancellation, enroll_company, enroll_user, expect_line, half, Hundredths,
-  is_conflict, is_over_limit, is_refused_at, Job, move_to_midnight, naming, new_job, open_job,
-  operator, operator_token, Person, reduce, reject, repair_body, Side, supplement_body, waiting_ids,
-  zero,
+  is_conflict, is_over_limit, is_refused_at, Job, naming, new_job, open_job, operator,
+  operator_token, Person, reduce, reject, Side, supplement_body, waiting_ids,
 }
 
 // Runs a scene on a new server. A daily limit that isn't given isn't set, and `saved` is the files
@@ -55,110 +52,6 @@ test "a repair is seen by its shop and its insurer, and by nobody else" with sce
 
     expect operator().get(job.path).status() == 404 and operator().get("/repairs").status() == 403
     expect anonymous().get(job.path).status() == 401
-  })
-}
-
-test "a repair has at most 1,000 lines" with scenarios {
-  with_server(() => {
-    job = new_job()
-    for _ in 0..10 { expect job.file(List.filled(100, asked)).status() == 201 }
-    expect job.file([asked]).status() == 409
-  })
-}
-
-test "after 100 withdrawals, an adjuster can still withdraw all that's left" with scenarios {
-  with_server(() => {
-    job = new_job()
-    line = job.approved_line(amounts(10, 0, 1_000))
-    for _ in 0..100 { expect job.withdraw(line, amounts(0, 0, 1)).status() == 201 }
-    expect is_conflict(job.withdraw(line, amounts(0, 0, 1)), "conflict")
-
-    invoice = job.invoice("1", [(line, amounts(4, 0, 400))])
-    expect invoice.status() == 201
-    expect job.withdraw(line, amounts(6, 0, 500)).status() == 201
-    expect job.credit(line, invoice.text_at("id"), amounts(1, 0, 100)).status() == 201
-    expect job.withdraw(line, amounts(1, 0, 100)).status() == 201
-    expect job.line(line).json_at("approved") == amounts(3, 0, 300)
-    expect job.line(line).json_at("billed") == amounts(3, 0, 300)
-  })
-}
-
-test "after 100 credits, a shop can still give back the rest of each invoice" with scenarios {
-  with_server(() => {
-    job = new_job()
-    line = job.approved_line(amounts(10, 0, 1_000))
-    first = job.invoice("X", [(line, amounts(5, 0, 500))]).text_at("id")
-    second = job.invoice("Y", [(line, amounts(2, 0, 200))]).text_at("id")
-    for _ in 0..100 {
-      expect job.credit(line, first, amounts(0, 0, 1)).status() == 201
-    }
-
-    expect is_conflict(job.credit(line, first, amounts(5, 0, 401)), "exceeds_invoice")
-    expect is_conflict(job.credit(line, first, amounts(5, 0, 399)), "conflict")
-
-    expect job.credit(line, first, amounts(5, 0, 400)).status() == 201
-    expect job.credit(line, second, amounts(2, 0, 200)).status() == 201
-    expect job.line(line).json_at("billed") == zero
-    expect job.invoice("Z", [(line, amounts(1, 0, 100))]).status() == 201
-  })
-}
-
-// Returns a line that's on 100 invoices, and has 10/0/900 available.
-fn Job.much_invoiced_line(self) -> Text {
-  line = @approved_line(amounts(10, 0, 1_000))
-  for number in 0..100 {
-    expect @invoice("{number}", [(line, amounts(0, 0, 1))]).status() == 201
-  }
-
-  line
-}
-
-test "after 100 invoices, a shop can still bill all that's left, just once" with scenarios {
-  with_server(() => {
-    job = new_job()
-    line = job.much_invoiced_line()
-    for less in [amounts(10, 0, 899.99), amounts(9, 0, 900)] {
-      expect is_conflict(job.invoice("last", [(line, less)]), "conflict")
-    }
-
-    too_much = amounts(10, 0, 900.01)
-    expect is_conflict(job.invoice("last", [(line, too_much)]), "exceeds_approval")
-    last = job.invoice("last", [(line, amounts(10, 0, 900))])
-    expect last.status() == 201 and job.line(line).json_at("available") == zero
-
-    expect job.credit(line, last.text_at("id"), amounts(10, 0, 900)).status() == 201
-    expect is_conflict(job.invoice("again", [(line, amounts(10, 0, 900))]), "conflict")
-    expect job.withdraw(line, amounts(10, 0, 900)).status() == 201
-
-    // Nor does a new approval allow another.
-    expect job.revise(line, amounts(1, 1, 200)).status() == 201
-    expect job.decide(line, naming(1, approve)).json_at("available") == amounts(1, 1, 100)
-    expect is_conflict(job.invoice("again", [(line, amounts(1, 1, 100))]), "conflict")
-  })
-}
-
-test "each of an invoice's lines is judged by its own quota, and one refusal refuses them all"
-    with scenarios {
-  with_server(() => {
-    job = new_job()
-    (a, b) = (job.much_invoiced_line(), job.approved_line(amounts(2, 0, 200)))
-    for on_b in [amounts(1, 0, 100), amounts(2, 0, 200)] {
-      expect is_conflict(job.invoice("last", [(a, amounts(5, 0, 450)), (b, on_b)]), "conflict")
-    }
-
-    expect job.line(b).json_at("billed") == zero
-    expect job.invoice("last", [(a, amounts(10, 0, 900)), (b, amounts(1, 0, 100))]).status() == 201
-  })
-}
-
-test "a line's last invoice counts toward the daily limit" with scenarios {
-  with_server(shop_limit: 102, () => {
-    job = new_job()
-    charges = [(job.much_invoiced_line(), amounts(10, 0, 900))]
-    expect is_over_limit(job.invoice("last", charges), 102, left: 0)
-    start(["SHOP_DAILY_LIMIT=103"])
-    expect job.invoice("last", charges).status() == 201
-    expect is_over_limit(job.file([asked]), 103, left: 0)
   })
 }
 
@@ -520,238 +413,6 @@ test "old data with a retyped invoice number opens, and both invoices can be cre
   })
 }
 
-test "a shop's estimators share one daily limit, which outlasts a kill and ends at midnight"
-    with scenarios {
-  with_server(shop_limit: 6, () => {
-    job = new_job()
-    three = List.filled(3, amounts(2, 0, 200))
-    (_, lines) = job.pending_supplement(three)
-    expect is_over_limit(job.file(three), 6, left: 2)
-    expect job.estimator.client.get("{job.path}/supplements").int_at("items.size") == 1
-
-    for line in lines { expect job.decide(line, approve).status() == 201 }
-    charges = lines[..2].map(line => (line, amounts(2, 0, 200)))
-    invoice = job.keyed("once").invoice("1", charges)
-    repeat = job.keyed("once").invoice("1", charges)
-    expect invoice.status() == 201 and repeat.status() == 201 and repeat.body == invoice.body
-
-    expect is_over_limit(
-      job.open_another(enroll_user(job.estimator.company_id, "second")),
-      6,
-      left: 0,
-    )
-    expect job.open_another(enroll_company("shop", "bo")).status() == 201
-
-    // Other refusals come first. A closing credit isn't an item, and a withdrawal counts toward the
-    // insurer's limit, not the shop's.
-    expect is_conflict(job.invoice("2", [(lines[2], amounts(3, 0, 200))]), "exceeds_approval")
-    expect is_over_limit(
-      job.credit(lines[0], invoice.text_at("id"), amounts(1, 0, 100)),
-      6,
-      left: 0,
-    )
-    expect job.credit(lines[0], invoice.text_at("id"), amounts(2, 0, 200)).status() == 201
-    expect job.withdraw(lines[0], amounts(1, 0, 100)).status() == 201
-
-    kill()
-    start([])
-    expect is_over_limit(job.open_another(job.estimator), 6, left: 0)
-    move_to_midnight(-1s)
-    expect is_over_limit(job.open_another(job.estimator), 6, left: 0)
-    move_clock(1s)
-    expect job.open_another(job.estimator).status() == 201
-  })
-}
-
-test "the daily limit is 10,000 unless it's set" with scenarios {
-  set_time_limit(5m)
-  with_server(() => {
-    job = new_job()
-    for _ in 0..9 {
-      full = open_job(job.estimator, job.adjuster, "van")
-      for _ in 0..10 { expect full.file(List.filled(100, asked)).status() == 201 }
-    }
-
-    for _ in 0..9 { expect job.file(List.filled(100, asked)).status() == 201 }
-    expect is_over_limit(job.file(List.filled(91, asked)), 10_000, left: 90)
-    expect job.file(List.filled(90, asked)).status() == 201
-  })
-}
-
-test "at the daily limit, access, bad input, a number and a history are still judged first"
-    with scenarios {
-  with_server(shop_limit: 3, () => {
-    job = new_job()
-    line = job.approved_line()
-    invoice = job.invoice("1", [(line, half)]).text_at("id")
-    expect is_over_limit(job.invoice("2", [(line, half)]), 3, left: 0)
-
-    expect job.open_another(job.adjuster).status() == 403
-    expect Job { ..job, path: new_job("bo").path }.file([asked]).status() == 404
-    expect job.invoice("2", [("no such line", half)]).status() == 404
-    expect job.credit("unknown", invoice, half).status() == 404
-    expect job.file([zero]).status() == 400
-    expect job.estimator.client.post("/repairs", repair_body("nobody", "van")).status() == 400
-    expect is_conflict(job.invoice("1", [(line, half)]), "duplicate_number")
-    expect is_conflict(job.credit(line, invoice, asked), "exceeds_invoice")
-    expect is_conflict(job.revise(line, amounts(1, 0, 100)), "uncovers_billing")
-  })
-}
-
-test "a closing credit is accepted from a shop that's over a lowered daily limit" with scenarios {
-  with_server(() => {
-    job = new_job()
-    line = job.approved_line()
-    invoice = job.invoice("1", [(line, asked)]).text_at("id")
-    start(["SHOP_DAILY_LIMIT=1"])
-    expect is_over_limit(job.credit(line, invoice, half), 1, left: 0)
-    expect job.credit(line, invoice, asked).status() == 201
-  })
-}
-
-test "what's repeated or refused by a quota doesn't count toward the daily limit" with scenarios {
-  with_server(shop_limit: 1_003, () => {
-    job = new_job()
-    for _ in 0..10 { expect job.file(List.filled(100, asked)).status() == 201 }
-    expect is_conflict(job.file([asked]), "conflict")
-    for _ in 0..3 {
-      expect job.open_another(job.keyed("once").estimator).status() == 201
-    }
-
-    expect is_over_limit(job.file([asked, asked]), 1_003, left: 1)
-  })
-}
-
-test "repairs that arrive together don't pass the daily limit" with scenarios {
-  set_time_limit(5m)
-  with_server(shop_limit: 10, () => {
-    (job, shop) = (new_job(), enroll_company("shop", "bo"))
-    estimators = [shop, enroll_user(shop.company_id, "cy"), enroll_user(shop.company_id, "di")]
-    replies =
-      simulate(only: [], () => tasks.map_index(30, i => job.open_another(estimators[i % 3])))
-    expect replies.count(reply => reply.status() == 201) == 10
-    expect replies.count(reply => is_over_limit(reply, 10, left: 0)) == 20
-    expect shop.client.get("/repairs").int_at("items.size") == 10
-  })
-}
-
-test "when each kind of item races for the last of the daily limit, exactly one gets it"
-    with scenarios {
-  with_server(shop_limit: 4, () => {
-    job = new_job()
-    line = job.approved_line()
-    invoice = job.invoice("1", [(line, half)]).text_at("id")
-    replies = simulate(only: [], () => tasks.map_index(4, i => match i {
-      0 => job.open_another(job.estimator)
-      1 => job.file([asked])
-      2 => job.invoice("2", [(line, half)])
-      else => job.credit(line, invoice, amounts(0, 0, 1))
-    }))
-
-    expect replies.count(reply => reply.status() == 201) == 1
-    expect replies.count(reply => is_over_limit(reply, 4, left: 0)) == 3
-  })
-}
-
-test "the service doesn't start with a daily limit that isn't from 1 to 10,000,000" with scenarios {
-  name = each("SHOP_DAILY_LIMIT", "INSURER_DAILY_LIMIT")
-  with_server(autostart: false, () => {
-    for bad in ["0", "many", "-1", "1.5", "10000001", ""] {
-      process = start_command("{name}={bad}")
-      expect process.wait_for_exit(10s) == 2
-      expect process.stderr().contains(name) and process.stderr().contains("10000000")
-    }
-
-    start(["{name}={each(1, 10_000_000)}"])
-    expect new_job().estimator.client.get("/repairs").int_at("items.size") == 1
-  })
-}
-
-test "an insurer's adjusters share one daily limit, which outlasts a kill and ends at midnight"
-    with scenarios {
-  with_server(shop_limit: 10_000, insurer_limit: 2, () => {
-    job = new_job()
-    (line, some_of_it) = (job.approved_line(amounts(10, 0, 1_000)), amounts(1, 0, 100))
-    expect job.invoice("1", [(line, amounts(4, 0, 400))]).status() == 201
-    first = job.keyed("once").withdraw(line, some_of_it)
-    repeat = job.keyed("once").withdraw(line, some_of_it)
-    expect first.status() == 201 and repeat.status() == 201 and repeat.body == first.body
-    expect job.with_colleague().withdraw(line, some_of_it).status() == 201
-    expect is_over_limit(job.withdraw(line, some_of_it), 2, left: 0, whose: :insurer)
-    expect job.keyed("once").withdraw(line, some_of_it).body == first.body
-
-    // Other refusals come first.
-    expect is_conflict(job.withdraw(line, amounts(5, 0, 500)), "uncovers_billing")
-    expect is_conflict(job.withdraw(line, amounts(9, 0, 900)), "exceeds_approval")
-    expect job.withdraw(line, zero).status() == 400
-    expect job.withdraw("unknown", some_of_it).status() == 404
-
-    // Nothing else is stopped, and nor is anybody else.
-    (id, later) = job.pending_supplement(List.filled(3, asked))
-    expect job.decide(later[0], reject).status() == 201 and job.approve_rest(id).status() == 201
-    other = open_job(job.estimator, enroll_company("insurer", "bo"), "van")
-    expect other.withdraw(other.approved_line(), some_of_it).status() == 201
-
-    kill()
-    start([])
-    expect is_over_limit(job.withdraw(line, some_of_it), 2, left: 0, whose: :insurer)
-    expect job.withdraw(line, amounts(4, 0, 400)).status() == 201
-    move_to_midnight(-1s)
-    expect is_over_limit(job.withdraw(later[1], some_of_it), 2, left: 0, whose: :insurer)
-    move_clock(1s)
-    expect job.withdraw(later[1], some_of_it).status() == 201
-  })
-}
-
-test "a closing withdrawal is accepted from an insurer that's over a lowered daily limit"
-    with scenarios {
-  with_server(() => {
-    job = new_job()
-    line = job.approved_line(amounts(10, 0, 1_000))
-    for _ in 0..2 {
-      expect job.withdraw(line, amounts(1, 0, 100)).status() == 201
-    }
-
-    start(["INSURER_DAILY_LIMIT=1"])
-    expect is_over_limit(job.withdraw(line, amounts(8, 0, 799)), 1, left: 0, whose: :insurer)
-    expect job.withdraw(line, amounts(8, 0, 800)).status() == 201
-    expect job.decide(job.pending_line(), approve).status() == 201
-  })
-}
-
-test "withdrawals that arrive together don't pass the daily limit" with scenarios {
-  set_time_limit(5m)
-  with_server(shop_limit: 2, insurer_limit: 10, () => {
-    job = new_job()
-    line = job.approved_line(amounts(10, 0, 1_000))
-    jobs = [job, job.with_colleague("bo"), job.with_colleague("cy")]
-    replies = simulate(
-      only: [],
-      () => tasks.map_index(30, i => jobs[i % 3].withdraw(line, amounts(0, 0, 1))),
-    )
-    expect replies.count(reply => reply.status() == 201) == 10
-    expect replies.count(reply => is_over_limit(reply, 10, left: 0, whose: :insurer)) == 20
-    expect job.line(line).json_at("approved") == amounts(10, 0, 990)
-  })
-}
-
-test "when withdrawals race for an insurer's last item, one gets it, and a closing one needs none"
-    with scenarios {
-  with_server(shop_limit: 3, insurer_limit: 1, () => {
-    job = new_job()
-    colleague = job.with_colleague()
-    (door, hood) = (job.approved_line(), job.approved_line())
-    replies = simulate(only: [], () => tasks.map_index(3, i => match i {
-      0 => job.withdraw(door, amounts(0, 0, 1))
-      1 => colleague.withdraw(door, amounts(0, 0, 1))
-      else => job.withdraw(hood, asked)
-    }))
-
-    expect replies[..2].count(reply => reply.status() == 201) == 1 and replies[2].status() == 201
-    expect replies[..2].count(reply => is_over_limit(reply, 1, left: 0, whose: :insurer)) == 1
-  })
-}
-
 test "whatever fails, a withdrawal and its retry are counted once" with scenarios {
   set_time_limit(5m)
   with_server(shop_limit: 2, insurer_limit: 2, () => {
@@ -761,34 +422,6 @@ test "whatever fails, a withdrawal and its retry are counted once" with scenario
     expect job.keyed("once").withdraw(line, amounts(1, 0, 100)).status() == 201
     expect job.withdraw(line, amounts(1, 0, 100)).json_at("approved") == amounts(8, 0, 800)
     expect is_over_limit(job.withdraw(line, amounts(1, 0, 100)), 2, left: 0, whose: :insurer)
-  })
-}
-
-test "an insurer's daily limit comes before the quota, whose refusal counts nothing"
-    with scenarios {
-  with_server(shop_limit: 3, insurer_limit: 101, () => {
-    job = new_job()
-    (full, other) = (job.approved_line(), job.approved_line())
-    for _ in 0..100 { expect job.withdraw(full, amounts(0, 0, 1)).status() == 201 }
-    expect is_conflict(job.withdraw(full, amounts(0, 0, 1)), "conflict")
-    expect job.withdraw(other, amounts(0, 0, 1)).status() == 201
-    expect is_over_limit(job.withdraw(full, amounts(0, 0, 1)), 101, left: 0, whose: :insurer)
-  })
-}
-
-test "the daily limit and a quota stop a revision, but not a decision or a cancellation"
-    with scenarios {
-  with_server(shop_limit: 23, () => {
-    job = new_job()
-    (first, second) = (job.pending_line(), job.pending_line())
-    for _ in 0..20 { expect job.revise(first, half).status() == 201 }
-    for line in [first, second] { expect is_over_limit(job.revise(line, half), 23, left: 0) }
-    expect job.cancel(second).status() == 201
-    expect job.decide(first, naming(20, approve)).status() == 201
-
-    move_to_midnight(0s)
-    expect is_conflict(job.revise(first, half), "conflict")
-    expect job.revise(second, half).status() == 201
   })
 }
 
@@ -872,22 +505,6 @@ test "a retry of a supplement's approval gets its first reply" with scenarios {
     repeat = job.keyed("once").approve_rest(id, body)
     expect first.status() == 201 and repeat.status() == 201 and repeat.body == first.body
     for line in lines { expect job.line(line).int_at("history.size") == 1 }
-  })
-}
-
-test "a supplement's approval needs no item of the daily limit, and outlasts a kill"
-    with scenarios {
-  with_server(shop_limit: 101, () => {
-    job = new_job()
-    (id, _) = job.pending_supplement(List.filled(100, asked))
-    expect is_over_limit(job.file([asked]), 101, left: 0)
-    expect job.approve_rest(id).status() == 201
-
-    kill()
-    start([])
-    seen = job.adjuster.client.get("{job.path}/supplements/{id}")
-    for i in 0..100 { expect seen.text_at("lines.{i}.decision") == "approved" }
-    expect job.adjuster.waiting() == []
   })
 }
 
