@@ -1,13 +1,12 @@
 // These tests run the real server on a simulated network, disk and clock.
-import tasks
 import server/access_test { Customer }
 import server/request_search
 import server/scenarios { anonymous, Call, move_clock, power_loss, Reply, start, TestClient }
 import server/two_worlds
 import ./scenes/helpers {
-  amounts, approve, asked, cancellation, enroll_company, enroll_user, expect_line, half, Hundredths,
-  is_conflict, is_over_limit, is_refused_at, Job, naming, new_job, open_job, operator,
-  operator_token, Person, reduce, reject, Side, supplement_body, waiting_ids,
+  amounts, approve, asked, cancellation, enroll_company, enroll_user, half, Hundredths, is_conflict,
+  is_over_limit, is_refused_at, Job, naming, new_job, open_job, operator, operator_token, Person,
+  reduce, reject, Side, supplement_body, waiting_ids,
 }
 
 // Runs a scene on a new server. A daily limit that isn't given isn't set, and `saved` is the files
@@ -52,60 +51,6 @@ test "a repair is seen by its shop and its insurer, and by nobody else" with sce
 
     expect operator().get(job.path).status() == 404 and operator().get("/repairs").status() == 403
     expect anonymous().get(job.path).status() == 401
-  })
-}
-
-// This runs many times, each with a different fault inside `simulate`: a crash, a power loss, a
-// full disk or a failed sync, at each write and sync in turn.
-test "whatever fails, a request is saved whole or not at all, and a retry doesn't repeat it"
-    with scenarios {
-  set_time_limit(5m)
-  with_server(shop_limit: 9, () => {
-    job = new_job()
-    (door, hood, roof) = (job.approved_line(), job.approved_line(), job.approved_line())
-    first = job.invoice("1", [(roof, asked)]).text_at("id")
-    replies = simulate(() => tasks.map_index(3, i => send_change(job, i, door, hood, roof, first)))
-
-    // The server is running again now. A call that was cut off has no status.
-    expect job.line(door).json_at("billed") == job.line(hood).json_at("billed")
-    if replies[0].end is :status(201) { expect job.line(door).json_at("billed") == half }
-    if replies[1].end is :status(201) { expect job.line(hood).json_at("approved") == half }
-    if replies[2].end is :status(201) { expect job.line(roof).json_at("billed") == half }
-
-    for i in 0..3 {
-      expect send_change(job, i, door, hood, roof, first).status() == 201
-    }
-
-    for line in [door, hood, roof] { expect job.line(line).json_at("billed") == half }
-    expect job.line(hood).json_at("approved") == half
-    expect job.estimator.client.get("{job.path}/invoices").int_at("items.size") == 2
-
-    // The repair, its three lines, three invoice lines and the credit were each counted once.
-    expect is_over_limit(job.file([asked, asked]), 9, left: 1)
-  })
-}
-
-fn send_change(job: Job, which: Int, door: Str, hood: Str, roof: Str, invoice_id: Str) -> Reply {
-  keyed = job.keyed("key-{which}")
-  match which {
-    0 => keyed.invoice("2", [(door, half), (hood, half)])
-    1 => keyed.withdraw(hood, half)
-    else => keyed.credit(roof, invoice_id, half)
-  }
-}
-
-test "a line's history and its limits outlast a power failure" with scenarios {
-  with_server(() => {
-    job = new_job()
-    line = job.approved_line()
-    invoice = job.invoice("1", [(line, asked)]).text_at("id")
-    _ = job.credit(line, invoice, half)
-    before = job.withdraw(line, half).body
-
-    power_loss()
-    start([])
-    expect job.line(line).body == before and job.line(line).int_at("history.size") == 4
-    expect job.invoice("2", [(line, half)]).text_at("error") == "exceeds_approval"
   })
 }
 
@@ -286,244 +231,6 @@ test "each route keeps apart the insurers of one shop" with scenarios {
 test "no sequence of requests breaks a rule" (seed: request_search.Seed) with scenarios {
   set_time_limit(5m)
   request_search.run(with_server, seed, set_up_customer)
-}
-
-test "a key belongs to the user who sent it, so a colleague's withdrawal under it is done too"
-    with scenarios {
-  with_server(() => {
-    job = new_job()
-    line = job.approved_line(amounts(10, 0, 1_000))
-    (mine, theirs) = (job.keyed("once"), job.with_colleague().keyed("once"))
-    first = mine.withdraw(line, amounts(0, 0, 100))
-    expect mine.withdraw(line, amounts(0, 0, 100)).body == first.body
-    expect job.line(line).json_at("approved") == amounts(10, 0, 900)
-
-    second = theirs.withdraw(line, amounts(0, 0, 100))
-    expect_line(second, 0, "approved", amounts(10, 0, 800))
-    expect second.int_at("history.size") == 3
-    for (i, sender, reply) in [(1, mine, first), (2, theirs, second)] {
-      expect second.text_at("history.{i}.action") == "withdrawn"
-      expect second.text_at("history.{i}.author.id") == sender.adjuster.id
-      repeat = sender.withdraw(line, amounts(0, 0, 100))
-      expect repeat.status() == 201 and repeat.body == reply.body
-    }
-
-    expect job.line(line).body == second.body
-  })
-}
-
-test "a replaced token has none of the old one's keys, and the history shows what that one saved"
-    with scenarios {
-  with_server(() => {
-    job = new_job()
-    line = job.approved_line(amounts(10, 0, 1_000))
-    expect job.keyed("once").withdraw(line, amounts(0, 0, 100)).status() == 201
-    expect operator().delete("/users/{job.adjuster.id}/token").status() == 204
-
-    replaced = job.with_colleague("ann adjuster")
-    seen = replaced.adjuster.client.get("{job.path}/lines/{line}")
-    expect seen.text_at("history.1.author.id") == job.adjuster.id
-    expect seen.json_at("history.1.amounts") == amounts(0, 0, 100)
-    expect_line(
-      replaced.keyed("once").withdraw(line, amounts(0, 0, 100)),
-      0,
-      "approved",
-      amounts(10, 0, 800),
-    )
-  })
-}
-
-// These are the writes that would count twice if they were repeated without a key.
-type KeyedWrite = open | file | revise | withdraw | credit
-data KeyedSend { write: KeyedWrite, is_colleague: Bool, key: Bool, restarts_first: Bool }
-type KeyedSends = List<KeyedSend> where 6 <= it.size <= 16
-
-test "whoever sends which write under which key, it's done once for each user and key" (
-  sends: KeyedSends,
-) with scenarios {
-  set_time_limit(5m)
-  with_server(() => {
-    job = new_job()
-    line = job.approved_line()
-    invoice = job.invoice("1", [(line, half)]).text_at("id")
-    colleagues = Job {
-      ..job.with_colleague(),
-      estimator: enroll_user(job.estimator.company_id, "bo"),
-    }
-
-    var firsts = Map<(Text, Bool), (KeyedWrite, Text)>()
-    for send in sends + sends {
-      if send.restarts_first { start([]) }
-      keyed = (if send.is_colleague { colleagues } else { job }).keyed("{send.key}")
-      reply = match send.write {
-        :open => keyed.open_another(keyed.estimator)
-        :file => keyed.file([asked])
-        :revise => keyed.revise(line, asked)
-        :withdraw => keyed.withdraw(line, amounts(0, 0, 1))
-        :credit => keyed.credit(line, invoice, amounts(0, 0, 1))
-      }
-
-      sender = if send.write == :withdraw { keyed.adjuster } else { keyed.estimator }
-      (write, body) = firsts.get_or_insert((sender.id, send.key), (send.write, reply.body))
-      if write == send.write {
-        expect reply.status() == 201 and reply.body == body
-      } else {
-        expect is_conflict(reply, "key_reused")
-      }
-    }
-
-    // The set-up saved a repair, a supplement and two entries.
-    saved = job.estimator.client.get("/repairs").int_at("items.size")
-      + job.estimator.client.get("{job.path}/supplements").int_at("items.size")
-      + job.line(line).int_at("history.size")
-    expect saved == 4 + firsts.size
-  })
-}
-
-// Returns the first repair of the shop at this position among the companies, whose insurer is next.
-fn saved_job(position: Int) -> Job {
-  companies = operator().get("/companies")
-  estimator = enroll_user(companies.text_at("items.{position}.id"), "eve {position}")
-  Job {
-    estimator,
-    adjuster: enroll_user(companies.text_at("items.{position + 1}.id"), "al {position}"),
-    path: "/repairs/{estimator.client.get("/repairs").text_at("items.0.id")}",
-  }
-}
-
-// A build that compared numbers exactly wrote this, and the journal's padding was then cut off. Its
-// first company is a shop with one repair, whose line is billed 2 hours and 200.00 by each invoice.
-const data_with_repeated_number: [(Str, [u8])] = embed "../test/data_with_repeated_number/"
-
-test "old data with a retyped invoice number opens, and both invoices can be credited"
-    with scenarios {
-  with_server(saved: data_with_repeated_number, () => {
-    job = saved_job(0)
-    estimator = job.estimator
-    listed = estimator.client.get("{job.path}/invoices")
-    line = listed.text_at("items.0.lines.0.line_id")
-    for i, number in ["A-1", "a-1"] {
-      id = listed.text_at("items.{i}.id")
-      expect estimator.client.get("{job.path}/invoices/{id}").text_at("number") == number
-      expect job.credit(line, id, amounts(1, 0, 100)).status() == 201
-    }
-
-    expect is_conflict(job.invoice("A-1 ", [(line, amounts(1, 0, 100))]), "duplicate_number")
-    expect job.invoice("A-2", [(line, amounts(1, 0, 100))]).status() == 201
-  })
-}
-
-test "whatever fails, a withdrawal and its retry are counted once" with scenarios {
-  set_time_limit(5m)
-  with_server(shop_limit: 2, insurer_limit: 2, () => {
-    job = new_job()
-    line = job.approved_line(amounts(10, 0, 1_000))
-    _ = simulate(() => job.keyed("once").withdraw(line, amounts(1, 0, 100)))
-    expect job.keyed("once").withdraw(line, amounts(1, 0, 100)).status() == 201
-    expect job.withdraw(line, amounts(1, 0, 100)).json_at("approved") == amounts(8, 0, 800)
-    expect is_over_limit(job.withdraw(line, amounts(1, 0, 100)), 2, left: 0, whose: :insurer)
-  })
-}
-
-test "whatever fails, a line and the waiting list change together, and just once" with scenarios {
-  set_time_limit(5m)
-  with_server(() => {
-    job = new_job()
-    lines = [job.approved_line(), job.pending_line(), job.pending_line()]
-    _ = simulate(() => tasks.map_index(3, i => send_request_step(job, i, lines[i])))
-    pending = lines.filter(line => job.line(line).text_at("decision") == "pending")
-    expect job.adjuster.waiting().sorted() == pending
-
-    for i, line in lines { expect send_request_step(job, i, line).status() == 201 }
-    expect job.adjuster.waiting() == [lines[0]] and job.line(lines[0]).int_at("revision") == 1
-  })
-}
-
-fn send_request_step(job: Job, which: Int, line_id: Str) -> Reply {
-  keyed = job.keyed("key-{which}")
-  match which {
-    0 => keyed.revise(line_id, half)
-    1 => keyed.decide(line_id, approve)
-    else => keyed.cancel(line_id)
-  }
-}
-
-// The last build without revisions wrote this, and the journal's padding was then cut off. Its
-// first shop has a pending line, and one that asked for 4/0/400, was reduced to 3/0/300 and had
-// 1/0/100 withdrawn. Its second shop filed a and b on its second repair, c on its first, and d on
-// its second.
-const data_before_revisions: [(Str, [u8])] = embed "../test/data_before_revisions/"
-
-test "older data opens at revision 0, and its pending lines are listed" with scenarios {
-  with_server(saved: data_before_revisions, () => {
-    job = saved_job(0)
-    filed = job.estimator.client.get("{job.path}/supplements")
-    (first, second) = (filed.text_at("items.0.lines.0.id"), filed.text_at("items.0.lines.1.id"))
-    expect job.line(first).int_at("revision") == 0 and job.line(second).int_at("revision") == 0
-    expect job.line(second).json_at("approved") == amounts(2, 0, 200)
-    expect job.line(second).json_at("first_requested") == amounts(4, 0, 400)
-    expect job.line(second).int_at("history.0.revision") == 0
-
-    expect job.adjuster.waiting() == [first] and job.estimator.waiting() == [first]
-    expect job.adjuster.client.get("/pending").text_at("items.0.since")
-      == filed.text_at("items.0.at")
-
-    // Another start neither moves a revised line nor lists a decided one.
-    expect job.revise(second, amounts(4, 0, 400)).status() == 201
-    start([])
-    expect job.adjuster.waiting() == [first, second]
-    expect job.decide(first, approve).status() == 201
-    expect_line(job.decide(second, naming(1, approve)), 1, "approved", amounts(4, 0, 400))
-    start([])
-    expect job.adjuster.waiting() == []
-  })
-}
-
-test "older lines are listed in the order they were filed, whatever fails at the first start"
-    with scenarios {
-  set_time_limit(5m)
-  with_server(saved: data_before_revisions, autostart: false, () => {
-    simulate(() => start([]))
-
-    // `simulate` only brings back a server that was running before it.
-    start([])
-    job = saved_job(2)
-    later = job.pending_line()
-    listed = job.adjuster.client.get("/pending")
-    expect listed.int_at("items.size") == 5 and listed.text_at("items.4.line.id") == later
-    expect List.filled_by(4, i => listed.text_at("items.{i}.line.description"))
-      == ["a", "b", "c", "d"]
-  })
-}
-
-test "a retry of a supplement's approval gets its first reply" with scenarios {
-  with_server(() => {
-    job = new_job()
-    (id, lines) = job.pending_supplement([asked, half])
-    body = each(`{"note":"fine"}`, "")
-    first = job.keyed("once").approve_rest(id, body)
-    repeat = job.keyed("once").approve_rest(id, body)
-    expect first.status() == 201 and repeat.status() == 201 and repeat.body == first.body
-    for line in lines { expect job.line(line).int_at("history.size") == 1 }
-  })
-}
-
-test "whatever fails, a supplement's approvals are saved together, and just once" with scenarios {
-  set_time_limit(5m)
-  with_server(() => {
-    job = new_job()
-    (id, lines) = job.pending_supplement([asked, half, asked])
-    reply = simulate(() => job.keyed("once").approve_rest(id))
-    entries = lines.map(line => job.line(line).int_at("history.size"))
-    if entries == [0, 0, 0] {
-      expect reply.end is not :status(201) and job.adjuster.waiting() == lines
-    } else {
-      expect entries == [1, 1, 1] and job.adjuster.waiting() == []
-    }
-
-    expect job.keyed("once").approve_rest(id).status() == 201
-    for line in lines { expect job.line(line).int_at("history.size") == 1 }
-  })
 }
 
 // The model keeps running totals in place of a history, and shares no code with the server. It

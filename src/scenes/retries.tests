@@ -1,0 +1,112 @@
+// Repeating a write under an `Idempotency-Key`. crashes.tests repeats them after a fault.
+import server/scenarios { start }
+import ../main { with_server }
+import ./helpers {
+  amounts, asked, enroll_user, expect_line, half, is_conflict, Job, new_job, operator,
+}
+
+test "a retry of a supplement's approval gets its first reply" with scenarios {
+  with_server(() => {
+    job = new_job()
+    (id, lines) = job.pending_supplement([asked, half])
+    body = each(`{"note":"fine"}`, "")
+    first = job.keyed("once").approve_rest(id, body)
+    repeat = job.keyed("once").approve_rest(id, body)
+    expect first.status() == 201 and repeat.status() == 201 and repeat.body == first.body
+    for line in lines { expect job.line(line).int_at("history.size") == 1 }
+  })
+}
+
+// ## Whose key it is
+
+test "a key belongs to the user who sent it, so a colleague's withdrawal under it is done too"
+    with scenarios {
+  with_server(() => {
+    job = new_job()
+    line = job.approved_line(amounts(10, 0, 1_000))
+    (mine, theirs) = (job.keyed("once"), job.with_colleague().keyed("once"))
+    first = mine.withdraw(line, amounts(0, 0, 100))
+    expect mine.withdraw(line, amounts(0, 0, 100)).body == first.body
+    expect job.line(line).json_at("approved") == amounts(10, 0, 900)
+
+    second = theirs.withdraw(line, amounts(0, 0, 100))
+    expect_line(second, 0, "approved", amounts(10, 0, 800))
+    expect second.int_at("history.size") == 3
+    for (i, sender, reply) in [(1, mine, first), (2, theirs, second)] {
+      expect second.text_at("history.{i}.action") == "withdrawn"
+      expect second.text_at("history.{i}.author.id") == sender.adjuster.id
+      repeat = sender.withdraw(line, amounts(0, 0, 100))
+      expect repeat.status() == 201 and repeat.body == reply.body
+    }
+
+    expect job.line(line).body == second.body
+  })
+}
+
+test "a replaced token has none of the old one's keys, and the history shows what that one saved"
+    with scenarios {
+  with_server(() => {
+    job = new_job()
+    line = job.approved_line(amounts(10, 0, 1_000))
+    expect job.keyed("once").withdraw(line, amounts(0, 0, 100)).status() == 201
+    expect operator().delete("/users/{job.adjuster.id}/token").status() == 204
+
+    replaced = job.with_colleague("ann adjuster")
+    seen = replaced.adjuster.client.get("{job.path}/lines/{line}")
+    expect seen.text_at("history.1.author.id") == job.adjuster.id
+    expect seen.json_at("history.1.amounts") == amounts(0, 0, 100)
+    expect_line(
+      replaced.keyed("once").withdraw(line, amounts(0, 0, 100)),
+      0,
+      "approved",
+      amounts(10, 0, 800),
+    )
+  })
+}
+
+// These are the writes that would count twice if they were repeated without a key.
+type KeyedWrite = open | file | revise | withdraw | credit
+data KeyedSend { write: KeyedWrite, is_colleague: Bool, key: Bool, restarts_first: Bool }
+type KeyedSends = List<KeyedSend> where 6 <= it.size <= 16
+
+test "whoever sends which write under which key, it's done once for each user and key" (
+  sends: KeyedSends,
+) with scenarios {
+  set_time_limit(5m)
+  with_server(() => {
+    job = new_job()
+    line = job.approved_line()
+    invoice = job.invoice("1", [(line, half)]).text_at("id")
+    colleagues = Job {
+      ..job.with_colleague(),
+      estimator: enroll_user(job.estimator.company_id, "bo"),
+    }
+
+    var firsts = Map<(Text, Bool), (KeyedWrite, Text)>()
+    for send in sends + sends {
+      if send.restarts_first { start([]) }
+      keyed = (if send.is_colleague { colleagues } else { job }).keyed("{send.key}")
+      reply = match send.write {
+        :open => keyed.open_another(keyed.estimator)
+        :file => keyed.file([asked])
+        :revise => keyed.revise(line, asked)
+        :withdraw => keyed.withdraw(line, amounts(0, 0, 1))
+        :credit => keyed.credit(line, invoice, amounts(0, 0, 1))
+      }
+
+      sender = if send.write == :withdraw { keyed.adjuster } else { keyed.estimator }
+      (write, body) = firsts.get_or_insert((sender.id, send.key), (send.write, reply.body))
+      if write == send.write {
+        expect reply.status() == 201 and reply.body == body
+      } else {
+        expect is_conflict(reply, "key_reused")
+      }
+    }
+
+    // The set-up saved a repair, a supplement and two entries.
+    saved = job.estimator.client.get("/repairs").int_at("items.size")
+      + job.estimator.client.get("{job.path}/supplements").int_at("items.size")
+      + job.line(line).int_at("history.size")
+    expect saved == 4 + firsts.size
+  })
+}
