@@ -3,8 +3,8 @@ import tasks
 import server/scenarios { kill, move_clock, start, start_command }
 import ../main { with_server }
 import ./helpers {
-  amounts, approve, asked, enroll_company, enroll_user, half, is_conflict, is_over_limit, Job,
-  move_to_midnight, new_job, open_job, reject, repair_body, zero,
+  amounts, approve, asked, enroll_company, enroll_user, expect_repeat, half, is_conflict,
+  is_over_limit, Job, move_to_midnight, new_job, open_job, reject, repair_body, zero,
 }
 
 test "the service doesn't start with a daily limit that isn't from 1 to 10,000,000" with scenarios {
@@ -35,8 +35,7 @@ test "a shop's estimators share one daily limit, which outlasts a kill and ends 
     for line in lines { expect job.decide(line, approve).status() == 201 }
     charges = lines[..2].map(line => (line, amounts(2, 0, 200)))
     invoice = job.keyed("once").invoice("1", charges)
-    repeat = job.keyed("once").invoice("1", charges)
-    expect invoice.status() == 201 and repeat.status() == 201 and repeat.body == invoice.body
+    expect_repeat(invoice, job.keyed("once").invoice("1", charges))
 
     expect is_over_limit(
       job.open_another(enroll_user(job.estimator.company_id, "second")),
@@ -152,8 +151,7 @@ test "an insurer's adjusters share one daily limit, which outlasts a kill and en
     (line, some_of_it) = (job.approved_line(amounts(10, 0, 1_000)), amounts(1, 0, 100))
     expect job.invoice("1", [(line, amounts(4, 0, 400))]).status() == 201
     first = job.keyed("once").withdraw(line, some_of_it)
-    repeat = job.keyed("once").withdraw(line, some_of_it)
-    expect first.status() == 201 and repeat.status() == 201 and repeat.body == first.body
+    expect_repeat(first, job.keyed("once").withdraw(line, some_of_it))
     expect job.with_colleague().withdraw(line, some_of_it).status() == 201
     expect is_over_limit(job.withdraw(line, some_of_it), 2, left: 0, whose: :insurer)
     expect job.keyed("once").withdraw(line, some_of_it).body == first.body

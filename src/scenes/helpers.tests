@@ -37,7 +37,6 @@ pub fn amounts(hours: Hundredths, parts: Int, money: Hundredths) -> Text {
 }
 
 pub const asked = amounts(4, 2, 500)
-
 pub const half = amounts(2, 1, 250)
 pub const zero = amounts(0, 0, 0)
 
@@ -198,6 +197,11 @@ pub fn is_over_limit(reply: Reply, limit: Int, left: Int, whose: Side = :shop) -
 pub fn expect_line(reply: Reply, revision: Int, decision: Str, approved: Str) {
   expect reply.status() == 201 and reply.int_at("revision") == revision
   expect reply.text_at("decision") == decision and reply.json_at("approved") == approved
+}
+
+// Expects a 201, and the same reply to its retry.
+pub fn expect_repeat(first: Reply, repeat: Reply) {
+  expect first.status() == 201 and repeat.status() == 201 and repeat.body == first.body
 }
 
 pub fn waiting_ids(page: Reply) -> List<Text> {

@@ -1,7 +1,7 @@
 // Opening the data that earlier releases saved.
 import server/scenarios { start }
 import ../main { with_server }
-import ./helpers { amounts, approve, enroll_user, Job, expect_line, is_conflict, naming, operator }
+import ./helpers { amounts, approve, enroll_user, expect_line, is_conflict, Job, naming, operator }
 
 // Returns the first repair of the shop at this position among the companies, whose insurer is next.
 fn saved_job(position: Int) -> Job {

@@ -2,7 +2,28 @@
 import server/scenarios { start }
 import ../main { with_server }
 import ./helpers {
-  amounts, asked, enroll_user, expect_line, half, is_conflict, Job, new_job, operator,
+  amounts, asked, enroll_user, expect_line, expect_repeat, half, is_conflict, Job, new_job,
+  operator,
+}
+
+test "a retry of a revision gets its first reply" with scenarios {
+  with_server(() => {
+    job = new_job()
+    line = job.pending_line()
+    first = job.keyed("once").revise(line, half)
+    expect_repeat(first, job.keyed("once").revise(line, half))
+    expect job.line(line).int_at("revision") == 1
+  })
+}
+
+test "a retry of a cancellation gets its first reply" with scenarios {
+  with_server(() => {
+    job = new_job()
+    line = job.pending_line()
+    body = each(`{}`, "")
+    first = job.keyed("once").cancel(line, body)
+    expect_repeat(first, job.keyed("once").cancel(line, body))
+  })
 }
 
 test "a retry of a supplement's approval gets its first reply" with scenarios {
@@ -11,8 +32,7 @@ test "a retry of a supplement's approval gets its first reply" with scenarios {
     (id, lines) = job.pending_supplement([asked, half])
     body = each(`{"note":"fine"}`, "")
     first = job.keyed("once").approve_rest(id, body)
-    repeat = job.keyed("once").approve_rest(id, body)
-    expect first.status() == 201 and repeat.status() == 201 and repeat.body == first.body
+    expect_repeat(first, job.keyed("once").approve_rest(id, body))
     for line in lines { expect job.line(line).int_at("history.size") == 1 }
   })
 }
@@ -35,8 +55,7 @@ test "a key belongs to the user who sent it, so a colleague's withdrawal under i
     for (i, sender, reply) in [(1, mine, first), (2, theirs, second)] {
       expect second.text_at("history.{i}.action") == "withdrawn"
       expect second.text_at("history.{i}.author.id") == sender.adjuster.id
-      repeat = sender.withdraw(line, amounts(0, 0, 100))
-      expect repeat.status() == 201 and repeat.body == reply.body
+      expect_repeat(reply, sender.withdraw(line, amounts(0, 0, 100)))
     }
 
     expect job.line(line).body == second.body

@@ -96,8 +96,7 @@ test "rejecting a revision leaves the approval as it stands" with scenarios {
   })
 }
 
-test "a revision needs the repair's shop, a note and amounts, and a retry doesn't repeat it"
-    with scenarios {
+test "a revision needs the repair's shop, a note and amounts" with scenarios {
   with_server(() => {
     job = new_job()
     line = job.pending_line()
@@ -112,10 +111,7 @@ test "a revision needs the repair's shop, a note and amounts, and a retry doesn'
         == 400
     }
 
-    first = job.keyed("once").revise(line, half)
-    repeat = job.keyed("once").revise(line, half)
-    expect first.status() == 201 and repeat.status() == 201 and repeat.body == first.body
-    expect job.line(line).int_at("revision") == 1
+    expect_line(job.revise(line, half), 1, "pending", zero)
   })
 }
 
@@ -197,8 +193,7 @@ test "cancelling leaves the approval, and brings back no earlier request" with s
   })
 }
 
-test "a cancellation needs the repair's shop and no note, and a retry gets its first reply"
-    with scenarios {
+test "a cancellation needs the repair's shop and no note" with scenarios {
   with_server(() => {
     job = new_job()
     line = job.pending_line()
@@ -206,11 +201,7 @@ test "a cancellation needs the repair's shop and no note, and a retry gets its f
     expect Job { ..job, estimator: enroll_company("shop", "bo") }.cancel(line).status() == 404
     expect job.cancel("unknown").status() == 404
     expect job.cancel(line, naming(-1, cancellation)).status() == 400
-
-    body = each(`{}`, "")
-    first = job.keyed("once").cancel(line, body)
-    repeat = job.keyed("once").cancel(line, body)
-    expect first.status() == 201 and repeat.status() == 201 and repeat.body == first.body
+    expect job.cancel(line, each(`{}`, "")).status() == 201
   })
 }
 
