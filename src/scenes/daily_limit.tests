@@ -3,8 +3,9 @@ import tasks
 import server/scenarios { kill, move_clock, start, start_command }
 import ../main { with_server }
 import ./helpers {
-  amounts, approve, asked, enroll_company, enroll_user, expect_repeat, half, is_conflict,
-  is_over_limit, Job, move_to_midnight, new_job, open_job, reject, repair_body, zero,
+  amounts, approve, asked, cancellation, enroll_company, enroll_user, expect_repeat, half,
+  is_conflict, is_over_limit, Job, move_to_midnight, naming, new_job, open_job, reject, repair_body,
+  zero,
 }
 
 test "the service doesn't start with a daily limit that isn't from 1 to 10,000,000" with scenarios {
@@ -108,6 +109,17 @@ test "a closing credit is accepted from a shop that's over a lowered daily limit
     start(["SHOP_DAILY_LIMIT=1"])
     expect is_over_limit(job.credit(line, invoice, half), 1, left: 0)
     expect job.credit(line, invoice, asked).status() == 201
+  })
+}
+
+test "cancelling a revision gives back no item of the daily limit" with scenarios {
+  with_server(shop_limit: 4, () => {
+    job = new_job()
+    line = job.pending_line()
+    expect job.revise(line, half).status() == 201
+    expect job.cancel(line, naming(1, cancellation)).status() == 201
+    expect is_over_limit(job.file([asked, asked]), 4, left: 1)
+    expect job.revise(line, half).status() == 201
   })
 }
 

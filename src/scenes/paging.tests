@@ -1,7 +1,9 @@
 // Lists, and the pages that they come in.
 import server/scenarios { TestClient }
 import ../main { with_server }
-import ./helpers { approve, asked, enroll_company, enroll_user, half, new_job, open_job, operator }
+import ./helpers {
+  approve, asked, enroll_company, enroll_user, half, new_job, open_job, operator, repair_body,
+}
 
 test "a list comes in pages, oldest first" with scenarios {
   with_server(() => {
@@ -10,6 +12,28 @@ test "a list comes in pages, oldest first" with scenarios {
     expect first.int_at("items.size") == 2 and first.text_at("items.0.name") == "c and Co"
     rest = operator().get("/companies?from={first.text_at("next")}")
     expect rest.text_at("items.0.name") == "a and Co" and rest.json_at("next") == "null"
+  })
+}
+
+test "a page has 50 items unless it's asked for more, and an unknown query field is ignored"
+    with scenarios {
+  with_server(() => {
+    (shop, insurer) = (enroll_company("shop", "eve"), enroll_company("insurer", "al"))
+    for n in 1..=51 {
+      body = repair_body(insurer.company_id, "sedan").replace("CL-1", "CL-{n}")
+      expect shop.client.post("/repairs", body).status() == 201
+    }
+
+    first = shop.client.get("/repairs")
+    expect first.int_at("items.size") == 50
+    for i in 0..50 {
+      expect first.text_at("items.{i}.claim_number") == "CL-{i + 1}"
+    }
+
+    rest = shop.client.get("/repairs?from={first.text_at("next")}")
+    expect rest.int_at("items.size") == 1 and rest.text_at("items.0.claim_number") == "CL-51"
+    expect rest.json_at("next") == "null"
+    expect shop.client.get("/repairs?claim_number=CL-3").body == first.body
   })
 }
 

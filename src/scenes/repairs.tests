@@ -1,8 +1,8 @@
 // Opening a repair, and filing supplements on it.
-import server/scenarios
+import server/scenarios { Reply }
 import ../main { with_server }
 import ./helpers {
-  amounts, asked, enroll_company, half, new_job, operator, repair_body, supplement_body,
+  amounts, asked, enroll_company, half, Job, new_job, operator, repair_body, supplement_body,
 }
 
 test "only a shop opens a repair, and only with an insurer" with scenarios {
@@ -67,6 +67,28 @@ test "amounts that are empty, negative, too large or too fine are refused, not r
     expect job.file([]).status() == 400 and job.file(List.filled(101, asked)).status() == 400
     expect job.estimator.client.get("{job.path}/supplements").int_at("items.size") == 0
     expect job.file([`{"hours":10000,"parts":100000,"money":100000000}`]).status() == 201
+  })
+}
+
+fn Job.file_with_texts(self, description: Str, note: Str) -> Reply {
+  line = "\{\"description\":\"{description}\",\"amounts\":{asked}}"
+  @estimator.client.post("{@path}/supplements", "\{\"note\":\"{note}\",\"lines\":[{line}]}")
+}
+
+test "a description and a note are limited in bytes, not characters" with scenarios {
+  with_server(() => {
+    job = new_job()
+    (description, note) = ("é".repeat(100), "é".repeat(500))
+    filed = job.file_with_texts(description, note)
+    expect filed.status() == 201 and filed.text_at("lines.0.description") == description
+    expect filed.text_at("note") == note
+
+    for (refused, field) in [
+      (job.file_with_texts(description + "a", note), "lines[0].description"),
+      (job.file_with_texts(description, note + "a"), "note"),
+    ] {
+      expect refused.status() == 400 and refused.text_at("field") == field
+    }
   })
 }
 

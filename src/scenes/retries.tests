@@ -1,9 +1,9 @@
 // Repeating a write under an `Idempotency-Key`. crashes.tests repeats them after a fault.
-import server/scenarios { start }
+import server/scenarios { as_user, start }
 import ../main { with_server }
 import ./helpers {
-  amounts, asked, enroll_user, expect_line, expect_repeat, half, is_conflict, Job, new_job,
-  operator,
+  amounts, approve, asked, enroll_company, enroll_user, expect_line, expect_repeat, half,
+  is_conflict, Job, new_job, operator, zero,
 }
 
 test "a retry of a revision gets its first reply" with scenarios {
@@ -34,6 +34,40 @@ test "a retry of a supplement's approval gets its first reply" with scenarios {
     first = job.keyed("once").approve_rest(id, body)
     expect_repeat(first, job.keyed("once").approve_rest(id, body))
     for line in lines { expect job.line(line).int_at("history.size") == 1 }
+  })
+}
+
+test "a refusal doesn't use up a key, and a credit doesn't make its invoice's retry bill again"
+    with scenarios {
+  with_server(() => {
+    job = new_job()
+    (whole, part) = (amounts(10, 0, 1_000), amounts(4, 0, 400))
+    line = job.pending_line(whole)
+    keyed = job.keyed("once")
+    expect is_conflict(keyed.invoice("1", [(line, part)]), "exceeds_approval")
+    expect job.decide(line, approve).status() == 201
+    first = keyed.invoice("1", [(line, part)])
+    expect_repeat(first, keyed.invoice("1", [(line, part)]))
+    expect job.line(line).json_at("billed") == part
+
+    expect job.credit(line, first.text_at("id"), part).status() == 201
+    expect is_conflict(job.invoice("1", [(line, part)]), "duplicate_number")
+    expect_repeat(first, keyed.invoice("1", [(line, part)]))
+    expect job.line(line).json_at("billed") == zero
+    expect job.invoice("2", [(line, whole)]).status() == 201
+  })
+}
+
+test "a retry of adding a user adds no other, and doesn't show the token again" with scenarios {
+  with_server(() => {
+    users = "/companies/{enroll_company("shop", "eve").company_id}/users"
+    keyed = operator().with_header("idempotency-key", "once")
+    added = keyed.post(users, `{"name":"bo"}`)
+    repeat = keyed.post(users, `{"name":"bo"}`)
+    expect added.status() == 201 and is_conflict(repeat, "already_done")
+    expect not repeat.contains(added.text_at("token"))
+    expect operator().get(users).int_at("items.size") == 2
+    expect as_user("bo").with_login(added, token_at: "token").get("/repairs").status() == 200
   })
 }
 
