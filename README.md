@@ -112,16 +112,16 @@ The proofs start once a caller is signed in and the request is parsed, and stop 
 - A revision is accepted exactly when it has the next number and covers what's billed.
 - A line accepts an invoice or a withdrawal exactly when its billing stays covered, and a credit exactly when that invoice still bills as much.
 
-**Proved of every route, and also checked at every change** (src/rules.stet)
+**Proved of every route, and also checked at every change** (src/state/rules.stet)
 - No route edits or removes a repair, a supplement, an invoice or an entry in a line's history. Each new one has its caller as its author. Only the repair's insurer adds a decision or a withdrawal, and only its shop adds the rest.
 - An invoice is saved with a charge on each line that it names. A line is only charged by an invoice that's saved in the same change and names it, and only once by each.
 - A new invoice has a number that no other on its repair has, ignoring outer spaces and the case of A to Z.
 - A supplement is saved with each line that it names, and no line is added without one.
 - A company's count for a day only rises, and only by a change that its own user makes on that day.
 
-**Proved of the waiting list** (src/waiting.stet, src/access.stet): a new service's list has exactly the pending lines, and every change keeps it so, which is also checked for each line that changes. A caller's list is drawn from exactly those on their own repairs. That older data's lines are all added at the first start is only tested.
+**Proved of the waiting list** (src/state/waiting.stet, src/state/access.stet): a new service's list has exactly the pending lines, and every change keeps it so, which is also checked for each line that changes. A caller's list is drawn from exactly those on their own repairs. That older data's lines are all added at the first start is only tested.
 
-**Proved of the quotas** (src/rules.stet): none of them refuses a decision, a supplement's approval, a cancellation or a closing reversal. Nor does one refuse an invoice if each of its lines was on fewer than 100, or was on just 100 and is billed for all that's available. The check of a line's charge fails in every other case, as for a 102nd. That this then refuses the invoice is only tested.
+**Proved of the quotas** (src/state/rules.stet): none of them refuses a decision, a supplement's approval, a cancellation or a closing reversal. Nor does one refuse an invoice if each of its lines was on fewer than 100, or was on just 100 and is billed for all that's available. The check of a line's charge fails in every other case, as for a 102nd. That this then refuses the invoice is only tested.
 
 **Proved of the nine writes on a repair** (src/state.stet, and their handlers)
 - Each route makes only its own change, on the repair, supplement or line that was named, and saves just what was sent. No other line or row changes, apart from the caller's company's daily count and the waiting list.
@@ -131,7 +131,7 @@ The proofs start once a caller is signed in and the request is parsed, and stop 
 - A supplement's approval is accepted exactly when its caller is the repair's insurer, the supplement is on that repair, and it has a pending line that has never been revised. Each such line gains one approval of what it was filed with, with the caller's note. No other line changes, or moves on the waiting list.
 - No other code adds to a line's history, so a revised request is decided only by a decision that names it.
 
-**Proved of who sees what** (src/access.stet)
+**Proved of who sees what** (src/state/access.stet)
 - Permission to read a repair is given to the users of its shop and its insurer until they're revoked, and to nobody else. An outsider's read or change is refused with the same plain 404, whether or not the repair exists. A revoked user's read gets the same 401, whatever the repair.
 - That permission reads the supplement, line or invoice that's asked for, and only from that repair. A list is drawn from all of that repair's rows and no others, and the list of repairs from just the caller's own.
 - Revoking a user removes their token, and a token finds only a user who still has it (src/state.stet).

@@ -14,7 +14,7 @@ import ./companies
 import ./invoices
 import ./ledger { Line }
 import ./lines
-import ./pending
+import ./waiting
 import ./repairs
 import ./state { DailyLimit, database, operator_role, State }
 import ./supplements
@@ -50,7 +50,7 @@ fn add_routes(edit router: http.Router<Text>) {
   repairs.add_routes(edit router)
   supplements.add_routes(edit router)
   lines.add_routes(edit router)
-  pending.add_routes(edit router)
+  waiting.add_routes(edit router)
   invoices.add_routes(edit router)
   router.health("/healthz", () => true)
 }

@@ -2,7 +2,7 @@
 // what, daily.stet how much a company may add in a day, and waiting.stet which lines are pending.
 // rules.stet has the rules that every change has to follow, and effects.stet has the terms in which
 // each change claims what it does.
-part access, daily, effects, rules, waiting
+part state/access, state/daily, state/effects, state/rules, state/waiting
 
 import error
 import json { Json }
