@@ -14,10 +14,10 @@ import ./companies
 import ./invoices
 import ./ledger { Line }
 import ./lines
-import ./waiting
 import ./repairs
 import ./state { DailyLimit, database, operator_role, State }
 import ./supplements
+import ./waiting
 
 // Only its own handler makes each change, so none can be slipped in beside another.
 claim never uses State.open_repair except [repairs.open]

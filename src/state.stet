@@ -2,7 +2,8 @@
 // what, daily.stet how much a company may add in a day, and waiting.stet which lines are pending.
 // rules.stet has the rules that every change has to follow, and effects.stet has the terms in which
 // each change claims what it does.
-part state/access, state/daily, state/effects, state/rules, state/waiting
+part state/access, state/companies, state/daily, state/effects, state/repairs, state/rules
+part state/supplements, state/waiting
 
 import error
 import json { Json }
@@ -15,48 +16,6 @@ import server/store
 import ./amounts { Amounts, Measure, Money, nothing, SomeAmounts }
 import ./fields { Label, Note, Reason, Stamp }
 import ./ledger { Action, Entry, Line, Revision }
-
-// The operator runs the service and enrolls its users. They have no part in any repair.
-pub const operator_role = 1
-
-pub type Side = shop | insurer
-pub Side is Json
-
-pub data Company { name: Label, side: Side }
-
-// A shop's users are its estimators, and an insurer's are its adjusters. Revoking a user removes
-// only their token, so that what they did keeps its author.
-pub data User { company_id: Text, name: Label, token_hash: Text? }
-
-pub data UserIndexes { token: store.Index<Text>, company: store.Index<Text> }
-
-pub UserIndexes is store.Indexes<Text, User> {
-  fn add_keys(edit self, _id: Text, user: User) {
-    if user.token_hash is some(hash) { @token.add_unique(hash) }
-    @company.add(user.company_id)
-  }
-}
-
-// The original estimate is only for reference. It gives no room to any line.
-pub data Repair {
-  shop_id: Text,
-  insurer_id: Text,
-  claim_number: Label,
-  vehicle: Label,
-  original_estimate: Money,
-  opened: Stamp,
-}
-
-pub data RepairIndexes { company: store.Index<Text> }
-
-pub RepairIndexes is store.Indexes<Text, Repair> {
-  fn add_keys(edit self, _id: Text, repair: Repair) {
-    @company.add(repair.shop_id)
-    @company.add(repair.insurer_id)
-  }
-}
-
-pub data Supplement { note: Note, line_ids: List<Text>, filed: Stamp }
 
 // What an invoice charges is kept only in its lines' histories.
 pub data Invoice { number: Label, line_ids: List<Text>, issued: Stamp }
@@ -93,149 +52,6 @@ pub State is store.Tables
 pub const database = saved_state.Database<State>.new()
 
 fn stamp(tx: Tx) -> Stamp { Stamp { author_id: tx.user_id, at: tx.now } }
-
-// ## Companies and users
-
-pub fn State.add_company(edit self, id: Str, take company: Company) {
-  @companies.insert(id, company)
-}
-
-pub fn State.add_user(edit self, id: Str, take user: User) {
-  if not @companies.has(user.company_id) { fail error.not_found() }
-  @users.insert(id, user)
-}
-
-pub fn State.revoke_user(edit self, id: Str) {
-  claim succeeds == ((old @users).row(id) is not none)
-  claim if succeeds { @users.row(id) is some(user) and user.token_hash is none }
-  claim if succeeds { @users.differs_only_at(old @users, id) }
-
-  if not @users.update(id, user => { user.token_hash = none }) { fail error.not_found() }
-}
-
-// Returns the id of the user whose token has this hash.
-pub fn State.user_with_token(self, hash: Str) -> Text? {
-  // A revoked user has no hash, so they're never found.
-  claim match result {
-    some(id) => @users.row(id)?.token_hash == hash
-    none => every id: Text { @users.row(id)?.token_hash != hash }
-  }
-
-  (id, _) = try @users.find(it => it.token, hash)
-  id
-}
-
-// ## Repairs
-
-pub data NewRepair is Json {
-  insurer_id: Text,
-  claim_number: Label,
-  vehicle: Label,
-  original_estimate: Money,
-}
-
-// Returns the new repair's id.
-pub fn State.open_repair(edit self, edit tx: Tx, new: NewRepair, limit: DailyLimit) -> Text {
-  spec shop = (old @users).row(old tx.user_id)?.company_id
-  claim succeeds
-    == (shop is some(id)
-      and (old @companies).row(id)?.side == :shop
-      and (old @companies).row(new.insurer_id)?.side == :insurer
-      and (old self).has_allowance(old tx, 1, limit))
-  claim if succeeds {
-    @repairs.row(result) is some(repair)
-      and shop == repair.shop_id
-      and repair.insurer_id == new.insurer_id
-      and repair.claim_number == new.claim_number
-      and repair.vehicle == new.vehicle
-      and repair.original_estimate == new.original_estimate
-  }
-
-  claim if succeeds {
-    @repairs.differs_only_at(old @repairs, result)
-      and @counted(old self, old tx, 1)
-      and identical(self, State { ..old self, repairs: @repairs, daily_items: @daily_items })
-  }
-
-  shop_id = @shop_of(tx.user_id)
-  NewRepair { insurer_id, claim_number, vehicle, original_estimate } = new
-  if @companies.get(insurer_id)?.side != :insurer {
-    fail error.bad_request("There's no such insurer.", code: "unknown_insurer")
-  }
-
-  id = tx.new_id()
-  @repairs.insert(id, Repair {
-    shop_id,
-    insurer_id,
-    claim_number,
-    vehicle,
-    original_estimate,
-    opened: stamp(tx),
-  })
-
-  @count_items(tx, 1, limit)
-  id
-}
-
-// ## Supplements
-
-pub data NewLine is Json { description: Label, amounts: SomeAmounts }
-pub type NewLines = List<NewLine> where 1 <= it.size <= 100, "must have 1 to 100 lines"
-pub data NewSupplement is Json { note: Note = "", lines: NewLines }
-
-// Returns the new supplement's id.
-pub fn State.file_supplement(
-  edit self,
-  edit tx: Tx,
-  repair_id: Str,
-  new: NewSupplement,
-  limit: DailyLimit,
-) -> Text {
-  claim succeeds
-    == ((old self).side_in(old tx.user_id, repair_id) == :shop
-      and (old self).has_allowance(old tx, new.lines.size, limit))
-  claim if succeeds {
-    @supplements.row((repair_id, result)) is some(supplement)
-      and supplement.note == new.note
-      and supplement.line_ids.size == new.lines.size
-      and @only_added_lines(old self, repair_id, supplement.line_ids, new.lines)
-      and @only_listed(old self, old tx, repair_id, supplement.line_ids)
-  }
-
-  claim if succeeds {
-    @supplements.differs_only_at(old @supplements, (repair_id, result))
-      and @counted(old self, old tx, new.lines.size)
-      and identical(self, State {
-        ..old self,
-        supplements: @supplements,
-        lines: @lines,
-        waiting: @waiting,
-        daily_items: @daily_items,
-      })
-  }
-
-  claim if (old self).side_in(old tx.user_id, repair_id) is none {
-    fails refusal and is_plain_404(refusal)
-  }
-
-  @permit(tx, repair_id, :shop)
-
-  var line_ids = List<Text>()
-  for done, line in new.lines {
-    invariant line_ids.size == done and @only_added_lines(old self, repair_id, line_ids, new.lines)
-    invariant @only_listed(old self, old tx, repair_id, line_ids)
-
-    line_id = tx.new_id()
-    @lines.insert((repair_id, line_id), Line(line.description, line.amounts))
-    @put_waiting((repair_id, line_id), place: line_id, since: tx.now)
-    line_ids.push(line_id)
-  }
-
-  id = tx.new_id()
-  @supplements.insert((repair_id, id), Supplement { note: new.note, line_ids, filed: stamp(tx) })
-  @count_items(tx, new.lines.size, limit)
-  id
-}
 
 // ## Lines
 
@@ -307,83 +123,6 @@ pub fn State.decide(edit self, tx: Tx, repair_id: Str, line_id: Str, new: NewDec
   entry = Entry { action, amounts, note: new.note, stamp: stamp(tx), revision: new.revision }
   @record(repair_id, line_id, entry)
   @waiting.remove((repair_id, line_id))
-}
-
-pub data NewApproval is Json { note: Note = "" }
-
-// Approves each of a supplement's pending lines that has never been revised.
-pub fn State.approve_rest(edit self, tx: Tx, repair_id: Str, supplement_id: Str, new: NewApproval) {
-  claim match (old @supplements).row((repair_id, supplement_id)) {
-    none => fails
-    some(supplement) => succeeds
-        == ((old self).side_in(tx.user_id, repair_id) == :insurer
-          and any id in supplement.line_ids { (old self).awaits_first_answer((repair_id, id)) })
-      and if succeeds {
-        @only_approved(
-          old self,
-          tx,
-          repair_id,
-          supplement.line_ids,
-          supplement.line_ids.size,
-          new.note,
-        )
-      }
-  }
-
-  // No answer is overridden.
-  claim if succeeds {
-    every key: (Text, Text) {
-      (old self).is_pending(key) or identical(@lines.row(key), (old @lines).row(key))
-    }
-  }
-
-  // The adjuster named no revision, so a revised line neither changes nor moves.
-  claim if succeeds { @left_revised_alone(old self) }
-  claim if (old self).side_in(tx.user_id, repair_id) is none {
-    fails refusal and is_plain_404(refusal)
-  }
-
-  @permit(tx, repair_id, :insurer)
-
-  line_ids = error.found(@supplements.get((repair_id, supplement_id))).line_ids
-  var has_approved = false
-  for done, line_id in line_ids {
-    invariant @only_approved(old self, tx, repair_id, line_ids, done, new.note)
-    invariant has_approved
-      == any i in 0..done { (old self).awaits_first_answer((repair_id, line_ids[i])) }
-
-    if @approve_as_filed(tx, repair_id, line_id, new.note) { has_approved = true }
-  }
-
-  if has_approved { return }
-
-  // Any line that's pending has been revised.
-  position = line_ids.find_where(id => @lines.read((repair_id, id), it => it.is_pending()) == true)
-    else fail error.conflict("The supplement has no pending line.", code: "already_decided")
-  refusal = error.conflict(
-    "That line was revised, so it needs a decision of its own.",
-    code: "stale_revision",
-  )
-  fail error.with_field(refusal, "lines[{position}]")
-}
-
-// Approves the request that a line was filed with, if that's still pending, and returns whether it
-// did. An adjuster who names a supplement has named no other.
-fn State.approve_as_filed(edit self, tx: Tx, repair_id: Str, line_id: Str, note: Note) -> Bool {
-  spec key = (repair_id, line_id)
-  claim succeeds and result == (old self).awaits_first_answer(key)
-  claim if succeeds and result {
-    (old @lines).row(key) is some(line)
-      and @only_answered(old self, key, signed_entry(tx, :approved, line.first_requested, note))
-  } else {
-    identical(self, old self)
-  }
-
-  some(some(amounts)) =
-    @lines.read((repair_id, line_id), line => line.pending_as_filed()) else return false
-  @record(repair_id, line_id, Entry { action: :approved, amounts, note, stamp: stamp(tx) })
-  @waiting.remove((repair_id, line_id))
-  true
 }
 
 // `amounts` is the line's whole new request.
