@@ -2,8 +2,8 @@
 // what, daily.stet how much a company may add in a day, and waiting.stet which lines are pending.
 // rules.stet has the rules that every change has to follow, and effects.stet has the terms in which
 // each change claims what it does.
-part state/access, state/companies, state/daily, state/effects, state/repairs, state/rules
-part state/supplements, state/waiting
+part state/access, state/companies, state/daily, state/effects, state/invoices, state/repairs
+part state/reversals, state/rules, state/supplements, state/waiting
 
 import error
 import json { Json }
@@ -16,23 +16,6 @@ import server/store
 import ./amounts { Amounts, Measure, Money, nothing, SomeAmounts }
 import ./fields { Label, Note, Reason, Stamp }
 import ./ledger { Action, Entry, Line, Revision }
-
-// What an invoice charges is kept only in its lines' histories.
-pub data Invoice { number: Label, line_ids: List<Text>, issued: Stamp }
-
-pub data InvoiceIndexes { number: store.Index<(Text, Text)> }
-
-pub InvoiceIndexes is store.Indexes<(Text, Text), Invoice> {
-  fn add_keys(edit self, key: (Text, Text), invoice: Invoice) {
-    // Old data may have two with one key, so a rule keeps the new ones unique, and not this index.
-    @number.add(number_key(key.0, invoice.number))
-  }
-}
-
-// Numbers that differ only in ASCII case, or in spaces at either end, have the same key.
-fn number_key(repair_id: Str, number: Str) -> (Text, Text) {
-  (repair_id, number.trim_chars(" ").lower_ascii())
-}
 
 // A route can only change a row through this module, and only see a repair through access.stet.
 // A key with two parts is a repair's id and then the row's own.
@@ -199,191 +182,4 @@ pub fn State.cancel(edit self, tx: Tx, repair_id: Str, line_id: Str, new: NewCan
   entry = Entry { action: :cancelled, amounts: nothing, note, stamp: stamp(tx), revision }
   @record(repair_id, line_id, entry)
   @waiting.remove((repair_id, line_id))
-}
-
-pub data NewWithdrawal is Json { amounts: SomeAmounts, note: Note = "" }
-
-pub fn State.withdraw(
-  edit self,
-  tx: Tx,
-  repair_id: Str,
-  line_id: Str,
-  new: NewWithdrawal,
-  limit: DailyLimit,
-) {
-  spec key = (repair_id, line_id)
-  spec wanted = signed_entry(tx, :withdrawn, new.amounts, new.note)
-  claim succeeds
-    == ((old self).side_in(tx.user_id, repair_id) == :insurer
-      and (old self).allows_reversal(tx, key, wanted, limit))
-  claim if succeeds { @only_reversed(old self, tx, key, wanted) }
-  claim if (old self).side_in(tx.user_id, repair_id) is none {
-    fails refusal and is_plain_404(refusal)
-  }
-
-  @permit(tx, repair_id, :insurer)
-
-  entry = Entry { action: :withdrawn, amounts: new.amounts, note: new.note, stamp: stamp(tx) }
-  @record_reversal(tx, repair_id, line_id, entry, limit)
-}
-
-// Adds a withdrawal or a credit to a line's history, and counts it unless it's closing.
-fn State.record_reversal(
-  edit self,
-  tx: Tx,
-  repair_id: Str,
-  line_id: Str,
-  entry: Entry,
-  limit: DailyLimit,
-) {
-  proved require @users.row(tx.user_id) is not none
-  claim succeeds == (old self).allows_reversal(tx, (repair_id, line_id), entry, limit)
-  claim if succeeds { @only_reversed(old self, tx, (repair_id, line_id), entry) }
-
-  is_closing =
-    error.found(@lines.read((repair_id, line_id), line => entry.is_closing(line.history)))
-  @record(repair_id, line_id, entry)
-  if not is_closing { @count_items(tx, 1, limit) }
-}
-
-// ## Invoices
-
-pub data Charge is Json { line_id: Text, amounts: SomeAmounts }
-
-pub type Charges = List<Charge>
-  where 1 <= it.size <= 100 and Set.of(it.map(charge => charge.line_id)).size == it.size,
-    "must have 1 to 100 different lines"
-
-pub data NewInvoice is Json { number: Label, lines: Charges }
-
-// Returns the new invoice's id. If one line refuses its charge, the whole change fails.
-pub fn State.issue_invoice(
-  edit self,
-  edit tx: Tx,
-  repair_id: Str,
-  new: NewInvoice,
-  limit: DailyLimit,
-) -> Text {
-  claim succeeds
-    == ((old self).side_in(old tx.user_id, repair_id) == :shop
-      and not (old self).has_number(repair_id, new.number)
-      and every charge in new.lines { (old self).has_room(repair_id, charge) }
-      and (old self).has_allowance(old tx, new.lines.size, limit))
-  claim if succeeds {
-    @invoices.row((repair_id, result)) is some(invoice)
-      and invoice.number == new.number
-      and invoice.line_ids == new.lines.map(charge => charge.line_id)
-  }
-
-  claim if succeeds {
-    @only_charged(old self, old tx, repair_id, result, new.lines, new.lines.size)
-  }
-
-  claim if succeeds {
-    @invoices.differs_only_at(old @invoices, (repair_id, result))
-      and @counted(old self, old tx, new.lines.size)
-      and identical(self, State {
-        ..old self,
-        invoices: @invoices,
-        lines: @lines,
-        daily_items: @daily_items,
-      })
-  }
-
-  claim if (old self).side_in(old tx.user_id, repair_id) is none {
-    fails refusal and is_plain_404(refusal)
-  }
-
-  @permit(tx, repair_id, :shop)
-
-  id = tx.new_id()
-  invoice = Invoice {
-    number: new.number,
-    line_ids: new.lines.map(charge => charge.line_id),
-    issued: stamp(tx),
-  }
-
-  if @is_number_used(repair_id, new.number) {
-    fail error.conflict("The repair has an invoice with that number.", code: "duplicate_number")
-  }
-
-  @charge_lines(tx, repair_id, id, new.lines)
-  @invoices.insert((repair_id, id), invoice)
-  @count_items(tx, new.lines.size, limit)
-  id
-}
-
-fn State.is_number_used(self, repair_id: Str, number: Str) -> Bool {
-  claim result == @has_number(repair_id, number)
-
-  prove every other: Text {
-    is_same_number(other, number) == (number_key(repair_id, other) == number_key(repair_id, number))
-  } by {
-    same_numbers_share_a_key(repair_id, other, number)
-  }
-
-  keys = @invoices.all_with_key(it => it.number, number_key(repair_id, number)).keys()
-  prove every key in keys {
-    @invoices.row((repair_id, key.1)) is some(invoice) and is_same_number(invoice.number, number)
-  }
-
-  not keys.is_empty()
-}
-
-// Charges each line in turn, and fails at the first that refuses. The store then undoes the others.
-fn State.charge_lines(edit self, tx: Tx, repair_id: Str, invoice_id: Text, charges: Charges) {
-  claim succeeds == every charge in charges { (old self).has_room(repair_id, charge) }
-  claim if succeeds {
-    @only_charged(old self, tx, repair_id, invoice_id, charges, charges.size)
-  }
-
-  claim identical(self, State { ..old self, lines: @lines }) and @lines.has_same_origin(old @lines)
-
-  // No line comes twice, so each charge meets its line as it was before this invoice.
-  prove every i in 0..charges.size, j in 0..i { charges[i].line_id != charges[j].line_id }
-  for position, charge in charges {
-    invariant @only_charged(old self, tx, repair_id, invoice_id, charges, position)
-
-    // It only gets this far if all of the earlier charges fitted.
-    invariant every i in 0..position { (old self).has_room(repair_id, charges[i]) }
-
-    entry = Entry {
-      action: :invoiced(invoice_id),
-      amounts: charge.amounts,
-      note: "",
-      stamp: stamp(tx),
-    }
-
-    @record(repair_id, charge.line_id, entry) catch failure {
-      fail error.with_field(failure, "lines[{position}]")
-    }
-  }
-}
-
-pub data NewCredit is Json { invoice_id: Text, amounts: SomeAmounts, note: Note = "" }
-
-pub fn State.credit(
-  edit self,
-  tx: Tx,
-  repair_id: Str,
-  line_id: Str,
-  new: NewCredit,
-  limit: DailyLimit,
-) {
-  spec key = (repair_id, line_id)
-  spec wanted = signed_entry(tx, :credited(new.invoice_id), new.amounts, new.note)
-  claim succeeds
-    == ((old self).side_in(tx.user_id, repair_id) == :shop
-      and (old self).allows_reversal(tx, key, wanted, limit))
-  claim if succeeds { @only_reversed(old self, tx, key, wanted) }
-  claim if (old self).side_in(tx.user_id, repair_id) is none {
-    fails refusal and is_plain_404(refusal)
-  }
-
-  @permit(tx, repair_id, :shop)
-
-  // An invoice that isn't in this line's history bills nothing on it, so the line refuses that too.
-  action = Action.credited(new.invoice_id)
-  entry = Entry { action, amounts: new.amounts, note: new.note, stamp: stamp(tx) }
-  @record_reversal(tx, repair_id, line_id, entry, limit)
 }
