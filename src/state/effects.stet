@@ -1,5 +1,5 @@
-// The terms in which state.stet claims what each change does, and when it's accepted. Only claims
-// use these, so that a slip in the code can't change them too.
+// The terms in which each change claims what it does, and when it's accepted. Only claims use
+// these, so that a slip in the code can't change them too.
 part of state
 
 spec fn signed_entry(tx: Tx, action: Action, amounts: Amounts, note: Note) -> Entry {
