@@ -36,6 +36,5 @@ pub fn State.decide(edit self, tx: Tx, repair_id: Str, line_id: Str, new: NewDec
   }
 
   entry = Entry { action, amounts, note: new.note, stamp: stamp(tx), revision: new.revision }
-  @record(repair_id, line_id, entry)
-  @waiting.remove((repair_id, line_id))
+  @record_answer(repair_id, line_id, entry)
 }

@@ -13,6 +13,15 @@ fn State.record(edit self, repair_id: Str, line_id: Str, entry: Entry) {
   if not is_found { fail error.not_found() }
 }
 
+// Adds a decision or a cancellation to a line's history, which takes it off the waiting list.
+fn State.record_answer(edit self, repair_id: Str, line_id: Str, answer: Entry) {
+  claim succeeds == (old self).allows((repair_id, line_id), answer)
+  claim if succeeds { @only_answered(old self, (repair_id, line_id), answer) }
+
+  @record(repair_id, line_id, answer)
+  @waiting.remove((repair_id, line_id))
+}
+
 fn refused(reason: ledger.Refusal) -> error.Error {
   match reason {
     :stale_revision =>

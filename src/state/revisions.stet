@@ -73,6 +73,5 @@ pub fn State.cancel(edit self, tx: Tx, repair_id: Str, line_id: Str, new: NewCan
 
   NewCancellation { note, revision } = new
   entry = Entry { action: :cancelled, amounts: nothing, note, stamp: stamp(tx), revision }
-  @record(repair_id, line_id, entry)
-  @waiting.remove((repair_id, line_id))
+  @record_answer(repair_id, line_id, entry)
 }

@@ -133,7 +133,6 @@ fn State.approve_as_filed(edit self, tx: Tx, repair_id: Str, line_id: Str, note:
 
   some(some(amounts)) =
     @lines.read((repair_id, line_id), line => line.pending_as_filed()) else return false
-  @record(repair_id, line_id, Entry { action: :approved, amounts, note, stamp: stamp(tx) })
-  @waiting.remove((repair_id, line_id))
+  @record_answer(repair_id, line_id, Entry { action: :approved, amounts, note, stamp: stamp(tx) })
   true
 }
