@@ -1,10 +1,10 @@
 // The amounts that are asked for, approved and billed. All of them are exact, and nothing rounds.
 import json { Json }
 
-pub type Time = Decimal(2)
+pub type LaborHours = Decimal(2)
 pub type Cash = Decimal(2)
 
-pub type Hours = Time where 0 <= it <= 10_000
+pub type Hours = LaborHours where 0 <= it <= 10_000
 pub type Parts = Int where 0 <= it <= 100_000
 pub type Money = Cash where 0 <= it <= 100_000_000
 
@@ -31,7 +31,7 @@ pub fn Amounts.units(self, measure: Measure) -> Int {
 
 pub fn Amounts.from_units(units: fn(Measure) -> Int) -> Amounts {
   Amounts {
-    hours: Time.units(units(:hours)),
+    hours: LaborHours.units(units(:hours)),
     parts: units(:parts),
     money: Cash.units(units(:money)),
   }

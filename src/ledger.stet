@@ -173,7 +173,7 @@ pub fn Line.pending_as_filed(self) -> Amounts? {
   claim if result is some(amounts) {
     amounts == @first_requested
       and amounts == latest_request(@history, @first_requested)
-      and @is_covered_by(amounts)
+      and @would_be_covered_by(amounts)
   }
 
   proof all_sums_match_spec(@history)

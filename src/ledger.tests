@@ -1,4 +1,4 @@
-import ./amounts { Cash, Time }
+import ./amounts { Cash, LaborHours }
 
 const asked = Amounts { hours: 4, parts: 2, money: 500 }
 
@@ -171,7 +171,7 @@ type Few = Int where 0 <= it <= 3
 type Step = withdraw([Few; 3]) | invoice(Bool, [Few; 3]) | credit(Bool, [Few; 3])
 
 fn amounts_of(counts: [Int]) -> Amounts {
-  Amounts { hours: Time(counts[0]), parts: counts[1], money: Cash(counts[2]) }
+  Amounts { hours: LaborHours(counts[0]), parts: counts[1], money: Cash(counts[2]) }
 }
 
 test "a line accepts the same steps as a plain model, and ends with its totals" (

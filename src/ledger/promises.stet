@@ -8,15 +8,15 @@ part of ledger
 
 // The spec's main rule: no more hours, parts or money are billed than are approved.
 pub proof fn billing_is_covered(line: Line) {
-  claim is_covered(line.history, amounts => amounts.hours.units) by {
+  claim is_billed_within_approval(line.history, amounts => amounts.hours.units) by {
     line_sums_match_spec(line.history, :hours, amounts => amounts.hours.units)
   }
 
-  claim is_covered(line.history, amounts => amounts.parts) by {
+  claim is_billed_within_approval(line.history, amounts => amounts.parts) by {
     line_sums_match_spec(line.history, :parts, amounts => amounts.parts)
   }
 
-  claim is_covered(line.history, amounts => amounts.money.units) by {
+  claim is_billed_within_approval(line.history, amounts => amounts.money.units) by {
     line_sums_match_spec(line.history, :money, amounts => amounts.money.units)
   }
 }
@@ -59,7 +59,7 @@ pub proof fn totals_are_right(line: Line, invoice_id: Str, measure: Measure) {
 
 // ## What's billed and approved
 
-spec fn is_covered(history: [Entry], size: fn(Amounts) -> Int) -> Bool {
+spec fn is_billed_within_approval(history: [Entry], size: fn(Amounts) -> Int) -> Bool {
   invoiced_less_credited(history, size) <= decided_less_withdrawn(history, size)
 }
 
@@ -139,9 +139,10 @@ pub spec fn is_unanswered(history: [Entry]) -> Bool {
 // `Line.record` accepts exactly these entries.
 pub spec fn Line.allows(self, entry: Entry) -> Bool {
   match entry.action {
-    :approved | :reduced => @is_answered_by(entry) and @is_covered_by(entry.amounts)
+    :approved | :reduced => @is_answered_by(entry) and @would_be_covered_by(entry.amounts)
     :rejected | :cancelled => @is_answered_by(entry)
-    :revised => entry.revision == latest_revision(@history) + 1 and @is_covered_by(entry.amounts)
+    :revised =>
+      entry.revision == latest_revision(@history) + 1 and @would_be_covered_by(entry.amounts)
     :invoiced(_) | :withdrawn => @has_room_for(entry.amounts)
 
     // Its invoice has to still bill that much.
@@ -174,7 +175,7 @@ spec fn suits_verdict(decision: Entry, requested: Amounts) -> Bool {
 }
 
 // All that's billed would be covered if just this much were approved.
-spec fn Line.is_covered_by(self, approval: Amounts) -> Bool {
+spec fn Line.would_be_covered_by(self, approval: Amounts) -> Bool {
   every measure: Measure {
     invoiced_less_credited(@history, amounts => amounts.units(measure)) <= approval.units(measure)
   }

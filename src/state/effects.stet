@@ -71,14 +71,14 @@ spec fn State.only_reversed(self, was: State, tx: Tx, key: (Text, Text), entry: 
 }
 
 // The line is pending, and has never been revised.
-spec fn State.awaits_first_answer(self, key: (Text, Text)) -> Bool {
+spec fn State.is_pending_as_filed(self, key: (Text, Text)) -> Bool {
   @lines.row(key) is some(line)
     and ledger.is_unanswered(line.history)
     and ledger.latest_revision(line.history) == 0
 }
 
-// Each of the first `count` lines that awaited its first answer has gained an approval of what it
-// was filed with, and left the waiting list. Nothing else has changed.
+// Each of the first `count` lines that was pending as filed has gained an approval of what it was
+// filed with, and left the waiting list. Nothing else has changed.
 spec fn State.only_approved(
   self,
   was: State,
@@ -92,7 +92,7 @@ spec fn State.only_approved(
     and identical(self, State { ..was, lines: @lines, waiting: @waiting })
     and every key: (Text, Text) {
       if key.0 == repair_id
-          and was.awaits_first_answer(key)
+          and was.is_pending_as_filed(key)
           and any i in 0..count { line_ids[i] == key.1 } {
         was.lines.row(key) is some(line)
           and @gained(was, key, signed_entry(tx, :approved, line.first_requested, note))
@@ -136,7 +136,7 @@ spec fn State.only_listed(self, was: State, tx: Tx, repair_id: Str, line_ids: [T
 
 // One line has gained a decision, a cancellation or a closing reversal, and no other line or repair
 // has changed.
-spec fn State.only_closed(self, was: State, key: (Text, Text)) -> Bool {
+spec fn State.only_answered_or_closed(self, was: State, key: (Text, Text)) -> Bool {
   was.lines.row(key) is some(earlier)
     and @lines.row(key)?.history.last() is some(entry)
     and (entry.action is :approved | :reduced | :rejected | :cancelled
@@ -157,20 +157,20 @@ spec fn State.only_gained_approvals(self, was: State) -> Bool {
 }
 
 // The line was on fewer than 100 invoices, or on just 100 and this charge bills all the rest.
-spec fn is_due(charge: Entry, earlier: [Entry]) -> Bool {
+spec fn is_within_invoice_quota(charge: Entry, earlier: [Entry]) -> Bool {
   opaque
   invoices = earlier.count(entry => entry.action is :invoiced(_))
   invoices < 100 or (invoices == 100 and ledger.is_all_available(charge.amounts, earlier))
 }
 
 // Any number of lines have each gained such a charge, and no other line or repair has changed.
-spec fn State.only_gained_due_charges(self, was: State) -> Bool {
+spec fn State.only_charged_within_quota(self, was: State) -> Bool {
   identical(@repairs, was.repairs) and every key: (Text, Text) {
     identical(@lines.row(key), was.lines.row(key))
       or (was.lines.row(key) is some(earlier)
         and @lines.row(key)?.history.last() is some(entry)
         and entry.action is :invoiced(_)
-        and is_due(entry, earlier.history)
+        and is_within_invoice_quota(entry, earlier.history)
         and @gained(was, key, entry))
   }
 }

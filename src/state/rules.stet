@@ -206,14 +206,14 @@ fn guard_quotas(before: State, after: State, edit tx: Tx) {
   // No quota refuses a decision, a cancellation or a closing reversal, whatever the line and its
   // repair already hold.
   claim every key: (Text, Text) {
-    if after.only_closed(before, key) { identical(tx.broken_rule, old tx.broken_rule) }
+    if after.only_answered_or_closed(before, key) { identical(tx.broken_rule, old tx.broken_rule) }
   }
 
   // Nor does one refuse a supplement's approval.
   claim if after.only_gained_approvals(before) { identical(tx.broken_rule, old tx.broken_rule) }
 
   // However a line's first 100 invoices were split, the rest of its approval can still be billed.
-  claim if after.only_gained_due_charges(before) { identical(tx.broken_rule, old tx.broken_rule) }
+  claim if after.only_charged_within_quota(before) { identical(tx.broken_rule, old tx.broken_rule) }
 
   State { repairs, lines, .. } = after
   repairs_fit = repairs.all_new_values(
@@ -278,7 +278,7 @@ fn fits_invoice_quota(was: Line?, now: Line?) -> Bool {
       and now is some(line)
       and line.history.last() is some(entry)
       and line.history == earlier.history + [entry] {
-    result == (entry.action is not :invoiced(_) or is_due(entry, earlier.history))
+    result == (entry.action is not :invoiced(_) or is_within_invoice_quota(entry, earlier.history))
   }
 
   history = now?.history else return true

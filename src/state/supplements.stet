@@ -69,7 +69,7 @@ pub fn State.approve_rest(edit self, tx: Tx, repair_id: Str, supplement_id: Str,
     none => fails
     some(supplement) => succeeds
         == ((old self).side_in(tx.user_id, repair_id) == :insurer
-          and any id in supplement.line_ids { (old self).awaits_first_answer((repair_id, id)) })
+          and any id in supplement.line_ids { (old self).is_pending_as_filed((repair_id, id)) })
       and if succeeds {
         @only_approved(
           old self,
@@ -102,7 +102,7 @@ pub fn State.approve_rest(edit self, tx: Tx, repair_id: Str, supplement_id: Str,
   for done, line_id in line_ids {
     invariant @only_approved(old self, tx, repair_id, line_ids, done, new.note)
     invariant has_approved
-      == any i in 0..done { (old self).awaits_first_answer((repair_id, line_ids[i])) }
+      == any i in 0..done { (old self).is_pending_as_filed((repair_id, line_ids[i])) }
 
     if @approve_as_filed(tx, repair_id, line_id, new.note) { has_approved = true }
   }
@@ -123,7 +123,7 @@ pub fn State.approve_rest(edit self, tx: Tx, repair_id: Str, supplement_id: Str,
 // did. An adjuster who names a supplement has named no other.
 fn State.approve_as_filed(edit self, tx: Tx, repair_id: Str, line_id: Str, note: Note) -> Bool {
   spec key = (repair_id, line_id)
-  claim succeeds and result == (old self).awaits_first_answer(key)
+  claim succeeds and result == (old self).is_pending_as_filed(key)
   claim if succeeds and result {
     (old @lines).row(key) is some(line)
       and @only_answered(old self, key, signed_entry(tx, :approved, line.first_requested, note))
