@@ -90,10 +90,10 @@ pub fn Entry.is_closing(self, earlier: [Entry]) -> Bool {
   }
 }
 
-// The bound keeps the sums from overflowing, and no line reaches it. The quotas in rules.stet allow
-// 20 revisions, 21 answers and 300 more entries. Beyond those, each of 101 invoices can have one
-// closing credit. The last invoice and each closing withdrawal take all that's available, so each
-// needs a decision or a credit to have freed more since the one before. That makes 664 at most.
+// The bound keeps the sums from overflowing, and no line reaches it. The quotas allow 20 revisions,
+// 21 answers and 300 more entries. Beyond those, each of 101 invoices can have one closing credit.
+// The last invoice and each closing withdrawal take all that's available, so each needs a decision
+// or a credit to have freed more since the one before. That makes 664 at most.
 pub type History = List<Entry> where it.size <= 1_000
 
 pub type Line {

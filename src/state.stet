@@ -1,11 +1,11 @@
 // The stored tables. Each subject has a part in state/, with its rows, the bodies of its requests
 // and the changes that they make. These parts apply to every subject:
 // - access.stet says who may see and do what, and daily.stet how much a company may add in a day.
-// - rules.stet has the rules that every change has to follow.
+// - rules.stet has the rules that every change has to follow, and quotas.stet those about size.
 // - effects.stet has the terms in which each change claims what it does.
 part state/access, state/companies, state/daily, state/decisions, state/effects, state/invoices
-part state/lines, state/repairs, state/reversals, state/revisions, state/rules, state/supplements
-part state/waiting
+part state/lines, state/quotas, state/repairs, state/reversals, state/revisions, state/rules
+part state/supplements, state/waiting
 
 import error
 import json { Json }

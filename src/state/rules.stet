@@ -200,95 +200,3 @@ fn has_new_invoices(
     }
   }
 }
-
-// A request may break these, and then gets 409 with the message.
-fn guard_quotas(before: State, after: State, edit tx: Tx) {
-  // No quota refuses a decision, a cancellation or a closing reversal, whatever the line and its
-  // repair already hold.
-  claim every key: (Text, Text) {
-    if after.only_answered_or_closed(before, key) { identical(tx.broken_rule, old tx.broken_rule) }
-  }
-
-  // Nor does one refuse a supplement's approval.
-  claim if after.only_gained_approvals(before) { identical(tx.broken_rule, old tx.broken_rule) }
-
-  // However a line's first 100 invoices were split, the rest of its approval can still be billed.
-  claim if after.only_charged_within_quota(before) { identical(tx.broken_rule, old tx.broken_rule) }
-
-  State { repairs, lines, .. } = after
-  repairs_fit = repairs.all_new_values(
-    before.repairs,
-    repair => repair.shop_id,
-    shop_id => repairs.count_by(it => it.company, shop_id) <= 100_000,
-  )
-  tx.guard_rule("quota of repairs", repairs_fit, message: "A shop can have 100,000 repairs.")
-
-  lines_fit = lines.all_changes(before.lines, (key, was, _) => {
-    was is not none or lines.count_under(key.0) <= 1_000
-  })
-
-  tx.guard_rule("quota of lines", lines_fit, message: "A repair can have 1,000 lines.")
-
-  invoices_fit = lines.all_changes(before.lines, (_, was, now) => fits_invoice_quota(was, now))
-  tx.guard_rule(
-    "quota of invoices",
-    invoices_fit,
-    message: "A line can be on 100 invoices, and one more that bills all that's available.",
-  )
-
-  credits_fit = lines.all_changes(
-    before.lines,
-    (_, was, now) => fits_quota(was, now, 100, action => action is :credited(_)),
-  )
-  tx.guard_rule("quota of credits", credits_fit, message: "A line can have 100 credits.")
-
-  revisions_fit = lines.all_changes(
-    before.lines,
-    (_, was, now) => fits_quota(was, now, 20, action => action is :revised),
-  )
-  tx.guard_rule("quota of revisions", revisions_fit, message: "A line can have 20 revisions.")
-
-  // Each kind of entry has its own quota, so that a shop can't fill a line to block a withdrawal.
-  withdrawals_fit = lines.all_changes(
-    before.lines,
-    (_, was, now) => fits_quota(was, now, 100, action => action is :withdrawn),
-  )
-  tx.guard_rule(
-    "quota of withdrawals",
-    withdrawals_fit,
-    message: "A line can have 100 withdrawals.",
-  )
-}
-
-// Whether each new entry of this kind has fewer than `quota` before it, or is a closing reversal.
-// Older entries aren't judged, since closing reversals can take a line past its quota.
-fn fits_quota(was: Line?, now: Line?, quota: Int, is_counted: fn(Action) -> Bool) -> Bool {
-  history = now?.history else return true
-  kept = was?.history.size else 0
-  every i in kept..history.size {
-    not is_counted(history[i].action)
-      or history[..i].count(entry => is_counted(entry.action)) < quota
-      or history[i].is_closing(history[..i])
-  }
-}
-
-// Whether each new charge is one of the line's first 100, or is the next and bills all the rest.
-fn fits_invoice_quota(was: Line?, now: Line?) -> Bool {
-  claim if was is some(earlier)
-      and now is some(line)
-      and line.history.last() is some(entry)
-      and line.history == earlier.history + [entry] {
-    result == (entry.action is not :invoiced(_) or is_within_invoice_quota(entry, earlier.history))
-  }
-
-  history = now?.history else return true
-  kept = was?.history.size else 0
-  every i in kept..history.size {
-    if history[i].action is :invoiced(_) {
-      invoices = history[..i].count(entry => entry.action is :invoiced(_))
-      invoices < 100 or (invoices == 100 and history[i].takes_all_available(history[..i]))
-    } else {
-      true
-    }
-  }
-}
