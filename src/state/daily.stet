@@ -52,6 +52,9 @@ fn State.count_items(edit self, tx: Tx, items: Size, limit: DailyLimit) {
 fn items_added(before: State, after: State) -> Int {
   var items =
     after.repairs.size() - before.repairs.size() + after.lines.size() - before.lines.size()
+
+  // `all_changes` is the store's way to see each changed row beside its old self. The closure
+  // always returns true, so it's called just once for each.
   _ = after.lines.all_changes(before.lines, (_, was, now) => {
     history = now?.history else return true
     kept = was?.history.size else 0
