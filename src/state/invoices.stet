@@ -100,6 +100,12 @@ fn State.is_number_used(self, repair_id: Str, number: Str) -> Bool {
   not keys.is_empty()
 }
 
+// The index gives two numbers one key exactly when they're the same.
+proof fn same_numbers_share_a_key(repair_id: Str, first: Str, second: Str) {
+  claim is_same_number(first, second)
+    == (number_key(repair_id, first) == number_key(repair_id, second))
+}
+
 // Charges each line in turn, and fails at the first that refuses. The store then undoes the others.
 fn State.charge_lines(edit self, tx: Tx, repair_id: Str, invoice_id: Text, charges: Charges) {
   claim succeeds == every charge in charges { (old self).has_room(repair_id, charge) }
