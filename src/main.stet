@@ -1,6 +1,6 @@
 // A service where body shops ask for additions to an estimate, insurers decide them line by line,
 // and invoices stay within what's approved. NOTES.md lists the rules that must always hold, and
-// README.md says what enforces each.
+// README.md says what's proved and what's only tested.
 
 import codec
 import cores

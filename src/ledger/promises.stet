@@ -29,7 +29,7 @@ pub proof fn no_invoice_is_over_credited(line: Line, invoice_id: Str, measure: M
 }
 
 // Wherever an approval has risen, that entry is a decision which names the request that was pending
-// then, and it gives no more than that request asked for. rules.stet says who may add a decision.
+// then, and it gives no more than that asked for. state/rules.stet says who may add a decision.
 pub proof fn approval_rises_only_by_a_decision(line: Line, at: Size, measure: Measure) {
   require at < line.history.size
 
