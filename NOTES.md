@@ -2,7 +2,7 @@
 
 ## Rules that must always hold
 1. A line is never billed, after credits, for more hours, parts or money than is approved for it now, even when requests arrive together. So no withdrawal, revision, decision or cancellation leaves billed work uncovered, and room left on one line never covers another.
-2. An approval rises only by an adjuster's decision on the very request that they named, and a revised request is decided in no other way, even when the revision arrives at the same moment.
+2. An approval rises, and a revised request is decided, only by an adjuster's decision on the very request that they named, even when a revision arrives at the same moment.
 3. A supplement's approval never changes a line that's already decided or cancelled, or a line of another supplement.
 4. An invoice and its lines agree. It charges each line that it names, once, no line is charged in any other way, and a credit never gives back more than its invoice still bills on that line.
 5. No new invoice repeats a number on its repair.
